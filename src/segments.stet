@@ -43,6 +43,15 @@ pub fn Segments.first(self) -> Segment {
   @spans[0].start
 }
 
+// Returns the first member that isn't to be avoided, or just the first if they all are.
+pub fn Segments.first_except(self, avoid: [Segment]) -> Segment {
+  claim @has(result)
+
+  if avoid.is_empty() { return @first() }
+  others = @without(union(avoid.map(segment => Segments.only(segment)))) else return @first()
+  others.first()
+}
+
 // Returns the set's one member, or none if it has more.
 pub fn Segments.sole_member(self) -> Segment? {
   claim if result is some(member) {

@@ -1,0 +1,202 @@
+// Families of addresses, and the symbolic paths that they turn into as they're redirected.
+import ./segments { Segment, Segments }
+
+pub type Address = List<Segment>
+
+// The addresses that have one segment from each slot. A rule's pattern is a family too.
+pub data Family { slots: List<Segments> }
+
+// A form is a symbolic path: it says how to build an address from another one, segment by segment.
+pub type Form = List<Term>
+pub type Term = fixed(Segment) | slot(Size)
+
+pub spec fn Family.contains(self, address: [Int]) -> Bool {
+  address.size == @slots.size and every at, slot in @slots { slot.has(address[at]) }
+}
+
+// True if the form can be filled in from an address that has this many segments.
+pub spec fn fits(form: [Term], size: Int) -> Bool {
+  every term in form {
+    if term is :slot(at) { at < size }
+  }
+}
+
+pub spec fn value_of(term: Term, address: [Int]) -> Int {
+  match term {
+    :fixed(segment) => segment
+    :slot(at) => address.get(at) else 0
+  }
+}
+
+// The address that the form builds from this one.
+pub spec fn filled(form: [Term], address: [Int]) -> [Int] {
+  claim result.size == form.size
+  claim every at, term in form { result[at] == value_of(term, address) }
+
+  form.map(term => value_of(term, address))
+}
+
+pub fn fill(form: [Term], address: [Segment]) -> Address {
+  proved require fits(form, address.size)
+  claim result == filled(form, address)
+
+  form.map(term => match term {
+    :fixed(segment) => segment
+    :slot(at) => address[at]
+  })
+}
+
+// Returns the form that leaves an address as it is.
+pub fn identity(size: Size) -> Form {
+  claim fits(result, size)
+  claim every address: Address {
+    if address.size == size { filled(result, address) == address }
+  }
+
+  List.filled_by(size, at => Term.slot(at))
+}
+
+// Returns the form that has the effect of `first` followed by `second`.
+pub fn compose(first: [Term], second: [Term]) -> Form {
+  proved require fits(second, first.size)
+  claim every size: Size {
+    if fits(first, size) { fits(result, size) }
+  }
+
+  claim every address: Address {
+    filled(result, address) == filled(second, filled(first, address))
+  }
+
+  second.map(term => if term is :slot(at) { first[at] } else { term })
+}
+
+// Returns the members that the form turns into addresses of the pattern.
+pub fn Family.matching(self, form: [Term], pattern: Family) -> Family? {
+  proved require fits(form, @slots.size)
+  claim if result is some(part) { part.slots.size == @slots.size }
+  claim every address: Address {
+    (result is some(part) and part.contains(address))
+      == (@contains(address) and pattern.contains(filled(form, address)))
+  }
+
+  if not @may_match(form, pattern) { return none }
+  var part = copy self
+  for at, term in form {
+    invariant part.slots.size == @slots.size
+    invariant every address: Address {
+      part.contains(address)
+        == (@contains(address)
+          and every done in 0..at { pattern.slots[done].has(value_of(form[done], address)) })
+    }
+
+    match term {
+      :fixed(segment) => if not pattern.slots[at].has(segment) { return none }
+      :slot(index) => part = try part.keeping(index, pattern.slots[at])
+    }
+  }
+
+  part
+}
+
+// A quick test that allocates nothing, since most rules have nothing to do with most families. It
+// can wrongly say yes when the form uses a slot twice.
+pub fn Family.may_match(self, form: [Term], pattern: Family) -> Bool {
+  proved require fits(form, @slots.size)
+  claim if result { form.size == pattern.slots.size }
+  claim if not result {
+    every address: Address {
+      not (@contains(address) and pattern.contains(filled(form, address)))
+    }
+  }
+
+  if form.size != pattern.slots.size { return false }
+  for at, term in form {
+    is_possible = match term {
+      :fixed(segment) => pattern.slots[at].has(segment)
+      :slot(index) => pattern.slots[at].overlaps(@slots[index])
+    }
+
+    if not is_possible { return false }
+  }
+
+  true
+}
+
+// Returns the members that the other family lacks, as families that don't overlap.
+pub fn Family.without(self, other: Family) -> List<Family> {
+  proved require other.slots.size == @slots.size
+  claim every piece in result { piece.slots.size == @slots.size }
+  claim every address: Address {
+    is_in_any(result, address) == (@contains(address) and not other.contains(address))
+  }
+
+  // Each piece agrees with the other family up to some slot, and differs there.
+  var pieces = List<Family>(), agreeing = copy self
+  for at, slot in other.slots {
+    invariant agreeing.slots.size == @slots.size
+    invariant every piece in pieces { piece.slots.size == @slots.size }
+    invariant every address: Address {
+      agreeing.contains(address)
+        == (@contains(address) and every done in 0..at { other.slots[done].has(address[done]) })
+    }
+
+    invariant every address: Address {
+      is_in_any(pieces, address) == (@contains(address) and not agreeing.contains(address))
+    }
+
+    if agreeing.dropping(at, slot) is some(piece) { pieces.push(piece) }
+    agreeing = agreeing.keeping(at, slot) else return pieces
+  }
+
+  pieces
+}
+
+pub spec fn is_in_any(families: [Family], address: [Int]) -> Bool {
+  any family in families { family.contains(address) }
+}
+
+// Returns the members whose segment at this position is in the set.
+fn Family.keeping(take self, at: Size, set: Segments) -> Family? {
+  proved require at < @slots.size
+  claim if result is some(part) { part.slots.size == (old self).slots.size }
+  claim every address: Address {
+    (result is some(part) and part.contains(address))
+      == ((old self).contains(address) and set.has(address[at]))
+  }
+
+  @slots[at] = try @slots[at].intersection(set)
+  self
+}
+
+// Returns the members whose segment at this position isn't in the set.
+fn Family.dropping(self, at: Size, set: Segments) -> Family? {
+  proved require at < @slots.size
+  claim if result is some(part) { part.slots.size == @slots.size }
+  claim every address: Address {
+    (result is some(part) and part.contains(address))
+      == (@contains(address) and not set.has(address[at]))
+  }
+
+  rest = try @slots[at].without(set)
+  var part = copy self
+  part.slots[at] = rest
+  part
+}
+
+// Returns a member. Where there's a choice, its segments differ from each other and from those to
+// avoid, so that a reader can tell where each one goes.
+pub fn Family.example(self, avoid: [Segment]) -> Address {
+  claim @contains(result)
+
+  var address = Address(), used = copy avoid
+  for at, slot in @slots {
+    invariant address.size == at
+    invariant every done in 0..at { @slots[done].has(address[done]) }
+
+    segment = slot.first_except(used)
+    address.push(segment)
+    used.push(segment)
+  }
+
+  address
+}
