@@ -11,7 +11,7 @@ pub type Form = List<Term>
 pub type Term = fixed(Segment) | slot(Size)
 
 pub spec fn Family.contains(self, address: [Int]) -> Bool {
-  address.size == @slots.size and every at, slot in @slots { slot.has(address[at]) }
+  address.size == @slots.size and every at, slot in @slots { slot.contains(address[at]) }
 }
 
 // True if the form can be filled in from an address that has this many segments.
@@ -86,7 +86,7 @@ pub fn Family.matching(self, form: [Term], pattern: Family) -> Family? {
     invariant every address: Address {
       part.contains(address)
         == (@contains(address)
-          and every done in 0..at { pattern.slots[done].has(value_of(form[done], address)) })
+          and every done in 0..at { pattern.slots[done].contains(value_of(form[done], address)) })
     }
 
     match term {
@@ -137,7 +137,8 @@ pub fn Family.without(self, other: Family) -> List<Family> {
     invariant every piece in pieces { piece.slots.size == @slots.size }
     invariant every address: Address {
       agreeing.contains(address)
-        == (@contains(address) and every done in 0..at { other.slots[done].has(address[done]) })
+        == (@contains(address)
+          and every done in 0..at { other.slots[done].contains(address[done]) })
     }
 
     invariant every address: Address {
@@ -161,7 +162,7 @@ fn Family.keeping(take self, at: Size, set: Segments) -> Family? {
   claim if result is some(part) { part.slots.size == (old self).slots.size }
   claim every address: Address {
     (result is some(part) and part.contains(address))
-      == ((old self).contains(address) and set.has(address[at]))
+      == ((old self).contains(address) and set.contains(address[at]))
   }
 
   @slots[at] = try @slots[at].intersection(set)
@@ -174,13 +175,34 @@ fn Family.dropping(self, at: Size, set: Segments) -> Family? {
   claim if result is some(part) { part.slots.size == @slots.size }
   claim every address: Address {
     (result is some(part) and part.contains(address))
-      == (@contains(address) and not set.has(address[at]))
+      == (@contains(address) and not set.contains(address[at]))
   }
 
   rest = try @slots[at].without(set)
   var part = copy self
   part.slots[at] = rest
   part
+}
+
+// True if the two forms build the same address from every member.
+pub fn Family.agrees_on(self, left: [Term], right: [Term]) -> Bool {
+  proved require fits(left, @slots.size), fits(right, @slots.size)
+  claim if result {
+    every address: Address {
+      if @contains(address) { filled(left, address) == filled(right, address) }
+    }
+  }
+
+  left.size == right.size and every at in 0..left.size { @resolve(left[at]) == @resolve(right[at]) }
+}
+
+// Replaces a slot that has only one member with that member.
+pub fn Family.resolve(self, term: Term) -> Term {
+  claim every address: Address {
+    if @contains(address) { value_of(result, address) == value_of(term, address) }
+  }
+
+  if term is :slot(at) and @slots[at].sole_member() is some(member) { :fixed(member) } else { term }
 }
 
 // Returns a member. Where there's a choice, its segments differ from each other and from those to
@@ -191,7 +213,7 @@ pub fn Family.example(self, avoid: [Segment]) -> Address {
   var address = Address(), used = copy avoid
   for at, slot in @slots {
     invariant address.size == at
-    invariant every done in 0..at { @slots[done].has(address[done]) }
+    invariant every done in 0..at { @slots[done].contains(address[done]) }
 
     segment = slot.first_except(used)
     address.push(segment)

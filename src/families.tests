@@ -1,7 +1,4 @@
-// Returns the family whose slots hold these inclusive ranges.
-fn family_of(ranges: [(Int, Int)]) -> Family {
-  Family { slots: ranges.map(((low, high)) => Segments.between(low, high + 1)) }
-}
+import ./helpers { family_of }
 
 test "matching narrows the slots that the form uses" {
   family = family_of([(0, 9), (0, 9)])

@@ -18,7 +18,7 @@ pub fn Segments.between(start: Segment, end: Segment) -> Segments {
 }
 
 pub fn Segments.only(segment: Segment) -> Segments {
-  claim every other: Segment { result.has(other) == (other == segment) }
+  claim every other: Segment { result.contains(other) == (other == segment) }
 
   Segments.between(segment, segment + 1)
 }
@@ -27,25 +27,28 @@ fn Segments.of(take spans: List<Span>) -> Segments? {
   if spans.is_empty() { none } else { Segments { spans } }
 }
 
-spec fn covers(spans: [Span], segment: Segment) -> Bool {
+spec fn covers(spans: [Span], segment: Int) -> Bool {
   any span in spans { span.start <= segment < span.end }
 }
 
+// The claims' version of `has`, since a claim's numbers can be of any size.
+pub spec fn Segments.contains(self, segment: Int) -> Bool { covers(@spans, segment) }
+
 pub fn Segments.has(self, segment: Segment) -> Bool {
-  claim result == covers(@spans, segment)
+  claim result == @contains(segment)
 
   @spans.any(span => span.start <= segment < span.end)
 }
 
 pub fn Segments.first(self) -> Segment {
-  claim @has(result)
+  claim @contains(result)
 
   @spans[0].start
 }
 
 // Returns the first member that isn't to be avoided, or just the first if they all are.
 pub fn Segments.first_except(self, avoid: [Segment]) -> Segment {
-  claim @has(result)
+  claim @contains(result)
 
   if avoid.is_empty() { return @first() }
   others = @without(union(avoid.map(segment => Segments.only(segment)))) else return @first()
@@ -55,7 +58,7 @@ pub fn Segments.first_except(self, avoid: [Segment]) -> Segment {
 // Returns the set's one member, or none if it has more.
 pub fn Segments.sole_member(self) -> Segment? {
   claim if result is some(member) {
-    every other: Segment { @has(other) == (other == member) }
+    every other: Segment { @contains(other) == (other == member) }
   }
 
   [span] = @spans else return none
@@ -64,7 +67,7 @@ pub fn Segments.sole_member(self) -> Segment? {
 
 pub fn Segments.overlaps(self, other: Segments) -> Bool {
   claim if not result {
-    every segment: Segment { not (@has(segment) and other.has(segment)) }
+    every segment: Segment { not (@contains(segment) and other.contains(segment)) }
   }
 
   @spans.any(ours => other.spans.any(theirs => ours.start < theirs.end and theirs.start < ours.end))
@@ -72,7 +75,8 @@ pub fn Segments.overlaps(self, other: Segments) -> Bool {
 
 pub fn Segments.intersection(self, other: Segments) -> Segments? {
   claim every segment: Segment {
-    (result is some(shared) and shared.has(segment)) == (@has(segment) and other.has(segment))
+    (result is some(shared) and shared.contains(segment))
+      == (@contains(segment) and other.contains(segment))
   }
 
   var spans = List<Span>()
@@ -89,7 +93,8 @@ pub fn Segments.intersection(self, other: Segments) -> Segments? {
 
 pub fn Segments.without(self, other: Segments) -> Segments? {
   claim every segment: Segment {
-    (result is some(rest) and rest.has(segment)) == (@has(segment) and not other.has(segment))
+    (result is some(rest) and rest.contains(segment))
+      == (@contains(segment) and not other.contains(segment))
   }
 
   var spans = copy @spans

@@ -1,0 +1,185 @@
+// Pushes families of addresses through the redirects, splitting them wherever they part ways.
+import ./families { Address, Family, Form, Term, compose, filled, fits, identity }
+import ./routing { Rule, Share, first_match, response, split }
+
+// One redirect. `to` builds the new address from the one at the start of the chain.
+pub data Hop { rule: Size, to: Form }
+
+pub type Ending =
+  | page(rule: Size)
+  | not_found
+  | loop(back_to: Size)     // the last address is the same as the one after this many hops
+  | unresolved(rule: Size)  // this rule would redirect the last address again
+
+// A family whose members all take the same redirects, and end in the same way.
+pub data Chain { family: Family, hops: List<Hop>, ending: Ending }
+
+// Where an address has got to after some of the hops.
+pub spec fn address_after(hops: [Hop], count: Int, start: [Int]) -> [Int] {
+  hop = hops.get(count - 1) else return start
+  filled(hop.to, start)
+}
+
+pub spec fn takes_hops(rules: [Rule], hops: [Hop], start: [Int]) -> Bool {
+  every at, hop in hops {
+    first_match(rules, address_after(hops, at, start)) == hop.rule
+      and response(rules, address_after(hops, at, start)) is :moved(next)
+      and next == filled(hop.to, start)
+  }
+}
+
+// True if a request for the address really goes as the chain says.
+pub spec fn follows(rules: [Rule], chain: Chain, start: [Int]) -> Bool {
+  last = address_after(chain.hops, chain.hops.size, start)
+  takes_hops(rules, chain.hops, start) and match chain.ending {
+    :page(rule) => first_match(rules, last) == rule and response(rules, last) is :page
+    :not_found => response(rules, last) is :not_found
+    :loop(back_to) =>
+      back_to < chain.hops.size and address_after(chain.hops, back_to, start) == last
+    :unresolved(rule) => first_match(rules, last) == rule and response(rules, last) is :moved(_)
+  }
+}
+
+pub spec fn is_covered(chains: [Chain], address: [Int]) -> Bool {
+  any chain in chains { chain.family.contains(address) }
+}
+
+// True if the chain keeps to the depth limit, and is only unresolved because of it.
+pub spec fn is_finished(chain: Chain, depth: Int) -> Bool {
+  chain.hops.size <= depth and (chain.ending is not :unresolved(_) or chain.hops.size == depth)
+}
+
+// True if the chain is about some of its parent's members, and is right wherever its parent is.
+pub spec fn continues(rules: [Rule], chain: Chain, parent: Chain) -> Bool {
+  chain.family.slots.size == parent.family.slots.size and every address: Address {
+    if chain.family.contains(address) {
+      parent.family.contains(address)
+        and (not follows(rules, parent, address) or follows(rules, chain, address))
+    }
+  }
+}
+
+// True if the chain's forms can be filled in, and its next rule can be applied.
+pub spec fn is_well_formed(rules: [Rule], chain: Chain) -> Bool {
+  size = chain.family.slots.size
+  last_size = if chain.hops.last() is some(hop) { hop.to.size } else { size }
+  (every hop in chain.hops { fits(hop.to, size) })
+    and (chain.ending is not :unresolved(index)
+      or (rules.get(index) is some(rule)
+        and rule.action is :redirect(_)
+        and rule.pattern.slots.size == last_size))
+}
+
+// Follows the chain's members for up to `depth` redirects in all.
+pub fn follow(rules: [Rule], start: Chain, depth: Size) -> List<Chain> {
+  proved require is_well_formed(rules, start), start.hops.size <= depth
+  claim every chain in result {
+    is_well_formed(rules, chain) and is_finished(chain, depth) and continues(rules, chain, start)
+  }
+
+  claim every address: Address {
+    if start.family.contains(address) { is_covered(result, address) }
+  }
+
+  var finished = List<Chain>(), pending: List<Chain> = [start]
+  while not pending.is_empty() {
+    invariant every chain in finished {
+      is_well_formed(rules, chain) and is_finished(chain, depth) and continues(rules, chain, start)
+    }
+
+    invariant every chain in pending {
+      is_well_formed(rules, chain) and chain.hops.size <= depth and continues(rules, chain, start)
+    }
+
+    invariant every address: Address {
+      if start.family.contains(address) {
+        is_covered(finished, address) or is_covered(pending, address)
+      }
+    }
+
+    next = pending.pop() else break
+    if next.ending is :unresolved(_) and next.hops.size < depth {
+      pending.append(advance(rules, next))
+    } else {
+      finished.push(next)
+    }
+  }
+
+  finished
+}
+
+// Takes the redirect that an unresolved chain has stopped at.
+fn advance(rules: [Rule], parent: Chain) -> List<Chain> {
+  proved require is_well_formed(rules, parent), parent.ending is :unresolved(_)
+  claim every chain in result {
+    is_well_formed(rules, chain)
+      and chain.hops.size == parent.hops.size + 1
+      and continues(rules, chain, parent)
+  }
+
+  claim every address: Address {
+    if parent.family.contains(address) { is_covered(result, address) }
+  }
+
+  :unresolved(rule) = parent.ending else panic("the chain has ended")
+  :redirect(target) = rules[rule].action else panic("the rule doesn't redirect")
+  to = compose(parent.form_after(parent.hops.size), target)
+  hops = parent.hops + [Hop { rule, to }]
+  prove every address: Address {
+    if parent.family.contains(address) and follows(rules, parent, address) {
+      takes_hops(rules, hops, address)
+    }
+  }
+
+  for back_to in 0..hops.size {
+    if parent.family.agrees_on(parent.form_after(back_to), to) {
+      return [Chain { family: parent.family, hops, ending: :loop(back_to) }]
+    }
+  }
+
+  split(rules, parent.family, to)
+    .map(share => Chain { family: share.family, hops, ending: ending_at(rules, share.rule) })
+}
+
+// How a chain stands when this rule handles its last address.
+pub fn ending_at(rules: [Rule], rule: Size?) -> Ending {
+  index = rule else return :not_found
+  match rules[index].action {
+    :serve => :page(index)
+    :redirect(_) => :unresolved(index)
+  }
+}
+
+pub fn Chain.form_after(self, count: Size) -> Form {
+  if count == 0 { identity(@family.slots.size) } else { @hops[count - 1].to }
+}
+
+// Returns what happens to every member of the family.
+pub fn trace_family(rules: [Rule], family: Family, depth: Size) -> List<Chain> {
+  claim every chain in result { is_traced(rules, chain, family, depth) }
+  claim every address: Address {
+    if family.contains(address) { is_covered(result, address) }
+  }
+
+  var chains = List<Chain>()
+  shares = split(rules, family, identity(family.slots.size))
+  for at, share in shares {
+    invariant every chain in chains { is_traced(rules, chain, family, depth) }
+    invariant every address: Address {
+      if routing.is_shared_out(shares[..at], address) { is_covered(chains, address) }
+    }
+
+    start = Chain { family: share.family, hops: [], ending: ending_at(rules, share.rule) }
+    chains.append(follow(rules, start, depth))
+  }
+
+  chains
+}
+
+pub spec fn is_traced(rules: [Rule], chain: Chain, family: Family, depth: Int) -> Bool {
+  is_well_formed(rules, chain) and is_finished(chain, depth) and every address: Address {
+    if chain.family.contains(address) {
+      family.contains(address) and follows(rules, chain, address)
+    }
+  }
+}

@@ -1,0 +1,24 @@
+import ./families { identity }
+import ./helpers { family_of, serve }
+
+test "an earlier rule takes its part of a family away from a later one" {
+  rules = [serve([(3, 4)]), serve([(0, 7)]), serve([(4, 4)])]
+  expect split(rules, family_of([(3, 9)]), identity(1)) == [
+    Share { family: family_of([(3, 4)]), rule: 0 },
+    Share { family: family_of([(5, 7)]), rule: 1 },
+    Share { family: family_of([(8, 9)]), rule: none },
+  ]
+}
+
+test "a family is split by where the form sends it" {
+  rules = [serve([(0, 9)]), serve([(1, 1), (0, 4)])]
+  expect split(rules, family_of([(0, 9)]), [:fixed(1), :slot(0)]) == [
+    Share { family: family_of([(0, 4)]), rule: 1 },
+    Share { family: family_of([(5, 9)]), rule: none },
+  ]
+}
+
+test "with no rules, nothing is taken" {
+  family = family_of([(0, 9)])
+  expect split([], family, identity(1)) == [Share { family, rule: none }]
+}
