@@ -37,7 +37,6 @@ pub spec fn filled(form: [Term], address: [Int]) -> [Int] {
 }
 
 pub fn fill(form: [Term], address: [Segment]) -> Address {
-  proved require fits(form, address.size)
   claim result == filled(form, address)
 
   form.map(term => match term {
