@@ -1,0 +1,114 @@
+// Proposes rules that send a long chain's addresses straight to their page.
+import ./chains { Hop, address_after, follows, takes_hops }
+import ./families { Address, Family, filled }
+import ./routes { Route, has_route, starts_at }
+import ./routing { Rule, first_match, response }
+
+part proofs/shortcuts
+
+// The shortcuts go just above the rule that they speed up. There the earlier rules still win, and
+// a shortcut only matches what that rule did, so it takes nothing from any other.
+pub data Proposal { shortcuts: List<Rule>, replaces_rule: Bool }
+
+// Where a visitor is after this many redirects, or as many as there are.
+pub spec fn location_after(rules: [Rule], address: [Int], count: Int) -> [Int] {
+  if count <= 0 { return address }
+  :moved(next) = response(rules, address) else return address
+  location_after(rules, next, count - 1)
+}
+
+pub spec data Redirects { count: Int }
+
+// True if the address's redirects stop at the destination, however many there are.
+pub spec fn ends_at(rules: [Rule], address: [Int], destination: [Int]) -> Bool {
+  response(rules, destination) is not :moved(_) and any redirects: Redirects {
+    location_after(rules, address, redirects.count) == destination
+  }
+}
+
+// True if each address ends at the same place under both lists, or under neither, and the same
+// addresses have pages.
+pub spec fn has_same_destinations(rules: [Rule], edited: [Rule]) -> Bool {
+  every address: Address {
+    (response(edited, address) is :page) == (response(rules, address) is :page)
+      and every destination: Address {
+        ends_at(edited, address, destination) == ends_at(rules, address, destination)
+      }
+  }
+}
+
+pub spec fn is_shortcut(rules: [Rule], index: Size, shortcut: Rule) -> Bool {
+  rules.get(index) is some(rule)
+    and rule.action is :redirect(_)
+    and shortcut.action is :redirect(target)
+    and every address: Address {
+      if shortcut.pattern.contains(address) {
+        rule.pattern.contains(address)
+          and (first_match(rules, address) != index
+            or ends_at(rules, address, filled(target, address)))
+      }
+    }
+}
+
+// Each shortcut is safe by itself, so a user may pick just some of them and keep the rule.
+pub spec fn is_safe(rules: [Rule], index: Size, proposal: Proposal) -> Bool {
+  (every shortcut in proposal.shortcuts { is_shortcut(rules, index, shortcut) })
+    and (not proposal.replaces_rule or every address: Address {
+      if first_match(rules, address) == index {
+        first_match(proposal.shortcuts, address) is not none
+      }
+    })
+}
+
+// Returns a rule that skips the route's redirects, if it takes `long` or more to get to a page.
+pub fn shortcut_for(route: Route, long: Size) -> Rule? {
+  chain = route.chain
+  last = try chain.hops.last()
+  if chain.ending is not :page(_) or chain.hops.size < long { return none }
+  Rule { pattern: chain.family, action: :redirect(last.to.map(term => chain.family.resolve(term))) }
+}
+
+// Returns the shortcuts for a rule. If they leave it nothing to do, they replace it.
+pub fn propose(rules: [Rule], index: Size, depth: Size, long: Size) -> Proposal {
+  proved require index < rules.size
+  claim is_safe(rules, index, result)
+
+  found = routes.routes_from_rule(rules, index, depth)
+  var shortcuts = List<Rule>(), replaces_rule = not found.is_empty()
+  for at, route in found {
+    invariant every shortcut in shortcuts { is_shortcut(rules, index, shortcut) }
+    invariant every address: Address {
+      if replaces_rule and has_route(found[..at], address) {
+        any shortcut in shortcuts { shortcut.pattern.contains(address) }
+      }
+    }
+
+    if shortcut_for(route, long) is some(shortcut) {
+      proof shortcut_is_safe(rules, index, route, depth, long, shortcut)
+      shortcuts.push(shortcut)
+    } else {
+      replaces_rule = false
+    }
+  }
+
+  Proposal { shortcuts, replaces_rule }
+}
+
+// Returns the rules with a proposal applied to each.
+pub fn apply(rules: [Rule], proposals: [Proposal]) -> List<Rule> {
+  proved require proposals.size == rules.size
+  proved require every index, proposal in proposals { is_safe(rules, index, proposal) }
+  claim has_same_destinations(rules, result)
+
+  var edited = List<Rule>()
+  for index, proposal in proposals {
+    invariant every address: Address { is_edited_up_to(rules, index, edited, address) }
+
+    proof edit_one_more(rules, index, edited, proposal)
+    edited.extend(proposal.shortcuts)
+    if not proposal.replaces_rule { edited.push(rules[index]) }
+  }
+
+  proof skipping_keeps_destinations(rules, edited)
+  edited
+}
