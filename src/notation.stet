@@ -1,0 +1,153 @@
+// Reads the notation for sets, patterns and targets.
+import scan
+import ./families { Family, Form, Term }
+import ./segments { Segment, Segments }
+import ./vocabulary { Vocabulary, all_numbers, all_words, anything, number_range }
+
+// The words and the named sets that a file has used so far.
+pub type Notation { vocabulary: Vocabulary, sets: Map<Text, Segments> }
+
+// A family, and the name of each slot that's a capture.
+pub data Pattern { family: Family, names: List<Text?> }
+
+pub data Mistake { message: Text }
+
+const digits = ascii_set("0123456789")
+const name_bytes = ascii_set_where(c => c is 'a'..='z' | 'A'..='Z' | '0'..='9' | '_' | '-')
+
+// The notation is made of characters that a URL's path can't hold, so nothing needs escaping. A
+// `*` is refused too, since whoever writes one expects a wildcard.
+const reserved = ascii_set(" \"#*/<>?\\\{|}")
+
+pub fn Notation.new() -> Notation {
+  years = number_range("1900", "2099") else panic("the years are a valid range")
+  sets = Map<Text, Segments>.of_pairs([
+    ("any", anything),
+    ("word", all_words),
+    ("number", all_numbers),
+    ("year", years),
+  ])
+
+  Notation { vocabulary: Vocabulary.new(), sets }
+}
+
+// Reads a definition such as `section = "news" | "sport"`.
+pub fn Notation.define_set(edit self, text: Str) {
+  (before, some(members)) = text.cut('=') else fail mistake("expected `set NAME = MEMBERS`")
+  name = read_name(before)
+  if @sets.has(name) { fail mistake("there's already a set called `{name}`") }
+  @sets[name] = @read_set(members)
+}
+
+// Reads a pattern such as `/news/{when: year}/{slug}`.
+pub fn Notation.read_pattern(edit self, text: Str) -> Pattern {
+  var slots = List<Segments>(), names = List<Text?>()
+  for piece in split_path(text) {
+    capture = between_braces(piece) else {
+      slots.push(Segments.only(@read_literal(piece)))
+      names.push(none)
+      continue
+    }
+
+    (before, members) = capture.cut(':')
+    name = read_name(before)
+    if names.has(name) { fail mistake("`{name}` is captured twice") }
+    slots.push(if members is some(set) { @read_set(set) } else { anything })
+    names.push(name)
+  }
+
+  Pattern { family: Family { slots }, names }
+}
+
+// Reads a target such as `/stories/{slug}`, which may use the pattern's captures.
+pub fn Notation.read_target(edit self, text: Str, pattern: Pattern) -> Form {
+  var target = Form()
+  for piece in split_path(text) {
+    if between_braces(piece) is some(capture) {
+      name = read_name(capture)
+      at = pattern.names.find(name) else fail mistake("the pattern doesn't capture `{name}`")
+      target.push(:slot(at))
+    } else {
+      target.push(:fixed(@read_literal(piece)))
+    }
+  }
+
+  target
+}
+
+// Reads a set such as `year except 2001 | 2008..2010`.
+fn Notation.read_set(edit self, text: Str) -> Segments {
+  var input = scan.new(text)
+  var set = @read_choices(edit input)
+  if input.eat_keyword("except", name_bytes) {
+    set = set.without(@read_choices(edit input)) else fail mistake("`except` leaves nothing")
+  }
+
+  if input.skip_to_token() is not none {
+    fail mistake("didn't expect `{text[input.offset()..].trim()}` after a set")
+  }
+
+  set
+}
+
+fn Notation.read_choices(edit self, edit input: scan.Scanner) -> Segments {
+  var choices: List<Segments> = [@read_choice(edit input)]
+  while input.eat_token("|") { choices.push(@read_choice(edit input)) }
+  segments.union(choices)
+}
+
+fn Notation.read_choice(edit self, edit input: scan.Scanner) -> Segments {
+  if input.eat_token("\"") {
+    word = input.eat_until('"')
+    if not input.eat("\"") { fail mistake("a quote isn't closed") }
+    if word.is_empty() { fail mistake("there's nothing between the quotes") }
+    return Segments.only(@read_literal(word))
+  }
+
+  low = input.eat_word(digits)
+  if not low.is_empty() {
+    high = if input.eat_token("..") { input.eat_word(digits) } else { low }
+    return number_range(low, high) else fail mistake(
+      "expected a rising range such as 1..12 or 01..12, of up to {vocabulary.max_digits} digits"
+    )
+  }
+
+  name = input.eat_word(name_bytes)
+  if name.is_empty() {
+    fail mistake("expected a set's name, a number or a word in quotes")
+  }
+
+  @sets.get(name) else fail mistake("there's no set called `{name}`, and a word needs quotes")
+}
+
+fn Notation.read_literal(edit self, text: Str) -> Segment {
+  if text == "." or text == ".." { fail mistake("a browser never sends `{text}` as a segment") }
+  if text.find_in(reserved) is some(at) {
+    fail mistake("a segment can't contain `{Char(text[at])}`, as `{text}` does")
+  }
+
+  for char in text.chars {
+    if char.is_unsafe_to_print() { fail mistake("a segment can't contain a control character") }
+  }
+
+  @vocabulary.learn(text)
+}
+
+fn read_name(text: Str) -> Text {
+  name = text.trim()
+  is_name =
+    name.get(0) is some(first) and first.is_letter() and name.skip(0, name_bytes) == name.size
+  if not is_name or name == "except" { fail mistake("`{name}` can't be a name") }
+  name
+}
+
+// Returns a path's pieces. The last is empty if the path ends with a slash.
+fn split_path(text: Str) -> List<Str> {
+  rest = text.trim().strip_prefix("/") else fail mistake("a path has to start with `/`")
+  if text.contains("//") { fail mistake("a path can't contain `//`") }
+  rest.split('/').list()
+}
+
+fn between_braces(piece: Str) -> Str? { (try piece.strip_prefix("\{")).strip_suffix("}") }
+
+pub fn mistake(take message: Text) -> Mistake { Mistake { message } }

@@ -1,0 +1,55 @@
+// True if the address, which is read as a pattern with no captures, is in the pattern's family.
+fn matches(pattern: Str, address: Str) -> Bool {
+  var notation = Notation.new()
+  notation.define_set(`section = "news" | "sport"`)
+  family = notation.read_pattern(pattern).family
+  wanted = notation.read_pattern(address).family
+  wanted.matching(families.identity(wanted.slots.size), family) is not none
+}
+
+test "a pattern matches whole segments, exactly as they're spelled" {
+  expect matches("/", "/") and not matches(`/{page}`, "/")
+  expect matches(`/news/{slug}`, "/news/café") and not matches(`/news/{slug}`, "/News/a")
+  expect not matches(`/news/{slug}`, "/news/a/b") and not matches("/news", "/news/")
+}
+
+test "a capture matches the members of its set" {
+  expect matches(`/{s: section}`, "/sport") and not matches(`/{s: section}`, "/section")
+  expect matches(`/{y: year}`, "/2099") and not matches(`/{y: year}`, "/2100")
+  expect matches(`/{m: 01..12}`, "/07") and not matches(`/{m: 01..12}`, "/7")
+  expect matches(`/{w: word | 7}`, "/7") and not matches(`/{w: word | 7}`, "/8")
+  expect matches(`/{n: number}`, "/007") and matches(`/{n: "007"}`, "/007")
+  expect matches(`/{s:any except section|"a:b"}`, "/art")
+  expect not matches(`/{s:any except section|"a:b"}`, "/a:b")
+}
+
+test "a target names the pattern's captures" {
+  var notation = Notation.new()
+  pattern = notation.read_pattern(`/a/{x}/{y}`)
+  expect notation.read_target(`/{y}/a/{x}`, pattern) == [:slot(2), :fixed(0), :slot(1)]
+  expect notation.read_target(`/{z}`, pattern) fails mistake("the pattern doesn't capture `z`")
+}
+
+fn mistake_in(pattern: Str) -> Text? {
+  var notation = Notation.new()
+  _ = notation.read_pattern(pattern) catch e { return e.message }
+  none
+}
+
+expect mistake_in("news") == "a path has to start with `/`"
+expect mistake_in("/a//b") == "a path can't contain `//`"
+expect mistake_in("/old/*") == "a segment can't contain `*`, as `*` does"
+expect mistake_in(`/{id}.html`) == "a segment can't contain `\{`, as `\{id}.html` does"
+expect mistake_in("/a/../b") == "a browser never sends `..` as a segment"
+expect mistake_in("/a\u{1b}") == "a segment can't contain a control character"
+expect mistake_in(`/{x}/{x}`) == "`x` is captured twice"
+expect mistake_in(`/{}`) == "`` can't be a name"
+expect mistake_in(`/{x: news}`) == "there's no set called `news`, and a word needs quotes"
+expect mistake_in(`/{x: year |}`) == "expected a set's name, a number or a word in quotes"
+expect mistake_in(`/{x: "news}`) == "a quote isn't closed"
+expect mistake_in(`/{x: ""}`) == "there's nothing between the quotes"
+expect mistake_in(`/{x: year word}`) == "didn't expect `word` after a set"
+expect mistake_in(`/{x: year except number}`) == "`except` leaves nothing"
+
+expect mistake_in(`/{x: 9..1}`)
+  == "expected a rising range such as 1..12 or 01..12, of up to 18 digits"
