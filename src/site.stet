@@ -1,0 +1,69 @@
+// Reads a file of rules.
+import ./notation { Mistake, Notation, mistake }
+import ./routing { Action, Rule }
+
+// Where a rule was written, and what it calls its captures. Lines count from 1.
+pub data Source { line: Size, names: List<Text?> }
+
+pub data Site { notation: Notation, rules: List<Rule>, sources: List<Source> }
+  where sources.size == rules.size
+
+pub data BadLine { line: Size, message: Text }
+
+// A file can be read in the notation of an earlier one, so that their words get the same segments.
+pub fn read_site(text: Str, take notation: Notation = Notation.new()) -> Site {
+  lines = text.lines().map(line => split_comment(line).0.trim())
+
+  // Sets are read first, so that a shortcut can use any of them wherever it's put.
+  for index, line in lines {
+    if set_definition(line) is some(definition) {
+      notation.define_set(definition) catch e { fail bad_line(index, e) }
+    }
+  }
+
+  var rules = List<Rule>(), sources = List<Source>()
+  for index, line in lines {
+    if line.is_empty() or set_definition(line) is not none { continue }
+    (rule, names) = read_rule(edit notation, line) catch e { fail bad_line(index, e) }
+    rules.push(rule)
+    sources.push(Source { line: index + 1, names })
+  }
+
+  Site { notation, rules, sources }
+}
+
+// Returns what's before a line's comment, and the comment. A `#` inside a word doesn't start one,
+// so that a target's fragment is refused and not silently dropped.
+pub fn split_comment(line: Str) -> (Str, Str) {
+  for at, byte in line.bytes {
+    if byte == '#' and (at == 0 or line[at - 1].is_space()) { return (line[..at], line[at..]) }
+  }
+
+  (line, "")
+}
+
+fn set_definition(line: Str) -> Str? {
+  if line.words().first() == "set" { line.strip_prefix("set") } else { none }
+}
+
+fn read_rule(edit notation: Notation, line: Str) -> (Rule, List<Text?>) {
+  (pattern_text, target_text) = split_rule(line)
+  pattern = notation.read_pattern(pattern_text)
+  action: Action = match target_text {
+    some(target) => :redirect(notation.read_target(target, pattern))
+    none => :serve
+  }
+
+  (Rule { pattern: pattern.family, action }, pattern.names)
+}
+
+// Returns a rule's pattern, and its target if it redirects.
+fn split_rule(line: Str) -> (Str, Str?) {
+  if line.cut_text("->") is (pattern, some(target)) { return (pattern, target) }
+  if line.words().last() == "serve" { return (line.trim_suffix("serve"), none) }
+  fail mistake("expected `PATTERN serve`, `PATTERN -> TARGET` or `set NAME = MEMBERS`")
+}
+
+fn bad_line(index: Size, cause: Mistake) -> BadLine {
+  BadLine { line: index + 1, message: cause.message }
+}

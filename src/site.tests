@@ -1,0 +1,29 @@
+test "rules keep their order and their lines" {
+  site = read_site("# Old pages\r\n/a/\{x} -> /\{x}  # since 2009\r\n\r\n\t/serve\tserve\r\n")
+  expect site.rules.map(rule => rule.action) == [:redirect([:slot(1)]), :serve]
+  expect site.sources == [Source { line: 2, names: [none, "x"] }, Source { line: 4, names: [none] }]
+}
+
+test "a set can be used above its definition" {
+  expect read_site("/\{s: late} serve\nset late = 1..3").rules
+    == read_site(`/{s: 1..3} serve`).rules
+}
+
+const no_rule = "expected `PATTERN serve`, `PATTERN -> TARGET` or `set NAME = MEMBERS`"
+
+expect read_site("").rules.is_empty()
+expect read_site("/a serve\n/serve") fails BadLine { line: 2, message: no_rule }
+expect read_site("/a /b") fails BadLine { line: 1, message: no_rule }
+expect read_site("/a ->") fails BadLine { line: 1, message: "a path has to start with `/`" }
+
+expect read_site("/a -> /b#top") fails BadLine {
+  line: 1,
+  message: "a segment can't contain `#`, as `b#top` does",
+}
+
+expect read_site("set a") fails BadLine { line: 1, message: "expected `set NAME = MEMBERS`" }
+
+expect read_site("\nset year = 1") fails BadLine {
+  line: 2,
+  message: "there's already a set called `year`",
+}
