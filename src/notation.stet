@@ -5,7 +5,7 @@ import ./segments { Segment, Segments }
 import ./vocabulary { Vocabulary, all_numbers, all_words, anything, number_range }
 
 // The words and the named sets that a file has used so far.
-pub type Notation { vocabulary: Vocabulary, sets: Map<Text, Segments> }
+pub type Notation { pub readonly vocabulary: Vocabulary, pub readonly sets: Map<Text, Segments> }
 
 // A family, and the name of each slot that's a capture.
 pub data Pattern { family: Family, names: List<Text?> }
