@@ -1,0 +1,31 @@
+import ./site { read_site }
+
+// Returns each finding's cause, its rule and the other rules that lead there.
+fn outline(lines: [Str], depth: Size = 20, long: Size = 2) -> List<(Cause, Size, List<Size>)> {
+  find_problems(read_site(lines.join("\n")).rules, depth, long)
+    .map(finding => (finding.cause, finding.rule, finding.also_from))
+}
+
+test "a single redirect to a page is no problem" {
+  expect outline(["/a -> /b", "/b serve"]).is_empty()
+}
+
+test "a loop is reported once, at a rule that's part of it" {
+  expect outline(["/in -> /b", "/a -> /b", "/b -> /a"]) == [(:loop([1, 2]), 1, [0, 2])]
+}
+
+test "a dead end is reported once, at its last redirect" {
+  expect outline(["/a -> /b", "/b -> /c", "/d -> /c"])
+    == [(:dead_end(1), 1, [0]), (:dead_end(2), 2, [])]
+}
+
+test "an unreachable rule isn't blamed for where it would lead" {
+  expect outline([`/{x} serve`, "/a -> /b/c"]) == [(:unreachable(1), 1, [])]
+}
+
+test "the limits say which chains are long, and which are unresolved" {
+  lines = ["/a -> /b", "/b -> /c", "/c -> /d", "/d serve"]
+  expect outline(lines) == [(:long_chain(0), 0, []), (:long_chain(1), 1, [])]
+  expect outline(lines, long: 3) == [(:long_chain(0), 0, [])]
+  expect outline(lines, depth: 2) == [(:unresolved(0), 0, []), (:long_chain(1), 1, [])]
+}
