@@ -2,6 +2,9 @@
 import ./families { Address, Family, Form, Term, compose, filled, fits, identity }
 import ./routing { Rule, Share, first_match, response, split }
 
+// The most redirects that are followed from one address.
+pub type Depth = Int where it >= 1
+
 // One redirect. `to` builds the new address from the one at the start of the chain.
 pub data Hop { rule: Size, to: Form }
 
@@ -71,7 +74,7 @@ pub spec fn is_well_formed(rules: [Rule], chain: Chain) -> Bool {
 }
 
 // Follows the chain's members for up to `depth` redirects in all.
-pub fn follow(rules: [Rule], start: Chain, depth: Size) -> List<Chain> {
+pub fn follow(rules: [Rule], start: Chain, depth: Depth) -> List<Chain> {
   proved require is_well_formed(rules, start), start.hops.size <= depth
   claim every chain in result {
     is_well_formed(rules, chain) and is_finished(chain, depth) and continues(rules, chain, start)
@@ -155,7 +158,7 @@ pub fn Chain.form_after(self, count: Size) -> Form {
 }
 
 // Returns what happens to every member of the family.
-pub fn trace_family(rules: [Rule], family: Family, depth: Size) -> List<Chain> {
+pub fn trace_family(rules: [Rule], family: Family, depth: Depth) -> List<Chain> {
   claim every chain in result { is_traced(rules, chain, family, depth) }
   claim every address: Address {
     if family.contains(address) { is_covered(result, address) }

@@ -1,7 +1,11 @@
 import ./helpers { family_of, redirect, serve }
 
 // Returns each chain's family, the rules that redirect it and its ending, with the shortest first.
-fn outline(rules: [Rule], ranges: [(Int, Int)], depth: Size) -> List<(Family, List<Size>, Ending)> {
+fn outline(
+  rules: [Rule],
+  ranges: [(Int, Int)],
+  depth: Depth,
+) -> List<(Family, List<Size>, Ending)> {
   trace_family(rules, family_of(ranges), depth)
     .sorted_by(chain => chain.hops.size)
     .map(chain => (chain.family, chain.hops.map(hop => hop.rule), chain.ending))

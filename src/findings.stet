@@ -1,7 +1,8 @@
 // Picks out the routes that are problems, and gathers those with one cause into one finding.
-import ./chains { Chain }
+import ./chains { Chain, Depth }
 import ./routes { Route }
 import ./routing { Rule }
+import ./shortcuts { Long }
 
 pub type Cause =
   | unreachable(rule: Size)
@@ -14,8 +15,8 @@ pub type Cause =
 // address of its pattern goes instead. `also_from` has the other rules that lead to the same cause.
 pub data Finding { cause: Cause, rule: Size, routes: List<Route>, also_from: List<Size> = [] }
 
-// Returns the findings in the order of their rules. A chain of `long` redirects or more is long.
-pub fn find_problems(rules: [Rule], depth: Size, long: Size) -> List<Finding> {
+// Returns the findings in the order of their rules.
+pub fn find_problems(rules: [Rule], depth: Depth, long: Long) -> List<Finding> {
   var findings = List<Finding>(), by_cause = Map<Cause, List<Route>>()
   for index in 0..rules.size {
     found = routes.routes_from_rule(rules, index, depth)
@@ -32,7 +33,7 @@ pub fn find_problems(rules: [Rule], depth: Size, long: Size) -> List<Finding> {
   findings
 }
 
-fn cause_of(chain: Chain, long: Size) -> Cause? {
+fn cause_of(chain: Chain, long: Long) -> Cause? {
   first = try chain.hops.first()
   match chain.ending {
     :page(_) => if chain.hops.size >= long { :long_chain(first.rule) } else { none }
@@ -42,7 +43,7 @@ fn cause_of(chain: Chain, long: Size) -> Cause? {
   }
 }
 
-fn unreachable(rules: [Rule], index: Size, depth: Size) -> Finding {
+fn unreachable(rules: [Rule], index: Size, depth: Depth) -> Finding {
   elsewhere = routes.routes_of_family(rules, rules[index].pattern, depth)
   shortest = elsewhere.min_by(route => route.chain.hops.size) else panic("a family has a member")
   Finding { cause: :unreachable(index), rule: index, routes: [shortest] }

@@ -1,7 +1,7 @@
 import ./site { read_site }
 
 // Returns each finding's cause, its rule and the other rules that lead there.
-fn outline(lines: [Str], depth: Size = 20, long: Size = 2) -> List<(Cause, Size, List<Size>)> {
+fn outline(lines: [Str], depth: Depth = 20, long: Long = 2) -> List<(Cause, Size, List<Size>)> {
   find_problems(read_site(lines.join("\n")).rules, depth, long)
     .map(finding => (finding.cause, finding.rule, finding.also_from))
 }

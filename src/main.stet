@@ -2,23 +2,29 @@
 import cli
 import io
 import system
+import ./chains { Depth }
+import ./findings
 import ./report
+import ./shortcuts { Long }
 import ./site { Site }
 
 // Finds the redirects that go nowhere in a file of routing rules.
 data Options {
   depth: Depth = 20,  // call a chain unresolved if it needs more than N redirects
+  long: Long = 2,     // propose a shortcut for a chain of N redirects or more
   command: Command,
 }
 
 type Command =
+  | check(rules: cli.FileOrDash)  // report unreachable rules, loops, dead ends and long chains
   // show where an address or a pattern's addresses go
   | trace(rules: cli.FileOrDash, pattern: Text)
 
-type Depth = Size where it >= 1, "has to be at least 1"
+Options is cli.Cli {
+  depth as "--depth N", long as "--long N", command as "COMMAND"
+}
 
-Options is cli.Cli { depth as "--depth N", command as "COMMAND" }
-
+const exit_problems: u8 = 1
 const exit_bad_input: u8 = 2
 const exit_output_lost: u8 = 3
 
@@ -27,6 +33,14 @@ data BadInput { message: Text }
 
 fn run(options: Options) -> Outcome {
   match options.command {
+    :check(file) => {
+      site = parse(file, read(file))
+      found = findings.find_problems(site.rules, options.depth, options.long)
+      Outcome {
+        output: report.check_report(file.text(), site, found, options.depth, options.long),
+        exit_code: if found.is_empty() { 0 } else { exit_problems },
+      }
+    }
     :trace(file, pattern_text) => {
       var site = parse(file, read(file))
       pattern = site.notation.read_pattern(pattern_text) catch e {

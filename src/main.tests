@@ -54,6 +54,84 @@ test "trace tells a missing page, a dead end and an unresolved chain apart" with
   })
 }
 
+test "check reports the newspaper's problems" with scenarios {
+  with_tool(() => {
+    expect run_command("check rules") == printed(
+      lines: """
+        rules:8: unreachable: all that it matches is taken by line 7
+          example:  /sport/2012/olympics
+                    served by line 7
+
+        rules:11: dead end: it redirects to where no rule matches
+          family:   /stories/\{section: section}/\{year: 1900..2004}/\{slug}
+          example:  /stories/news/1900/example
+                 -> /news/1900/example  (line 11)
+                    dead end: no rule matches
+
+        rules:12: loop: the redirects go in a circle through lines 12, 16
+          family:   /comment/\{slug: word}
+          example:  /comment/example
+                 -> /opinion/example  (line 12)
+                 -> /comment/example  (line 16)
+                    loop: it has been here before
+          also reached from lines 16, 18
+
+        rules:15: long chain: it takes up to 2 redirects to get to a page
+          family:   /archive/\{year: 2005..2009}/\{section: section}/\{slug}
+          example:  /archive/2005/news/example
+                 -> /stories/news/2005/example  (line 15)
+                 -> /news/2005/example  (line 11)
+                    served by line 7
+          shortcut: replace line 15 with
+            /archive/\{year: 2005..2009}/\{section: section}/\{slug} -> /\{section}/\{year}/\{slug}
+
+        10 rules checked: 1 unreachable rule, 1 dead end, 1 loop, 1 long chain
+        """,
+      exit_code: 1,
+    )
+  })
+}
+
+test "check says what earlier rules take from a family, and where to add a shortcut"
+    with scenarios {
+  rules = """
+    /a/1 serve
+    /a/\{x} -> /b/\{x}
+    /b/\{x: number} -> /c/\{x}
+    /\{y: "b" | "c"}/\{x} serve
+    """
+  with_tool(() => {
+    expect run_command("check -", input: rules) == printed(
+      lines: """
+        -:2: long chain: it takes up to 2 redirects to get to a page
+          family:   /a/\{x: number}  (unless taken by line 1)
+          example:  /a/0
+                 -> /b/0  (line 2)
+                 -> /c/0  (line 3)
+                    served by line 4
+          shortcut: just above line 2, add
+            /a/\{x: number} -> /c/\{x}
+
+        4 rules checked: 1 long chain
+        """,
+      exit_code: 1,
+    )
+    expect run_command("check - --long 3", input: rules) == printed("4 rules checked: no problems")
+    expect run_command("check - --depth 1", input: rules) == printed(
+      lines: """
+        -:2: unresolved: still redirecting after 1 redirect
+          family:   /a/\{x: number}  (unless taken by line 1)
+          example:  /a/0
+                 -> /b/0  (line 2)
+                    unresolved: line 3 redirects it again, past the depth limit
+
+        4 rules checked: 1 unresolved chain
+        """,
+      exit_code: 1,
+    )
+  })
+}
+
 test "bad input is refused, with where it went wrong" with scenarios {
   with_tool(() => {
     expect run_command("trace x /") == refused("\"x\": no such file or folder")
@@ -62,6 +140,7 @@ test "bad input is refused, with where it went wrong" with scenarios {
     expect run_command("trace - /", input: [0xff]) == refused("-: it isn't UTF-8 text")
     expect run_command("trace rules a") == refused("in the pattern: a path has to start with `/`")
     expect run_command("trace rules / --depth 0").exit_code == 2
+    expect run_command("check rules --long 1").exit_code == 2
     expect run_command("--help").stdout.contains("usage")
   })
 }

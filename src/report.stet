@@ -1,11 +1,114 @@
 // Writes what the analysis found, for people to read.
+import ./chains { Depth }
+import ./findings { Cause, Finding }
 import ./notation { Pattern }
-import ./printing { address_text, pattern_text }
+import ./printing { address_text, list_text, pattern_text, rule_text }
 import ./routes { Route }
+import ./shortcuts { Long, Proposal }
 import ./site { Site }
 
+// Returns each finding under the name of its file and line, and then how many there are.
+pub fn check_report(
+  file_name: Str,
+  site: Site,
+  found: [Finding],
+  depth: Depth,
+  long: Long,
+) -> Text {
+  var text = ""
+  for finding in found {
+    text.add("{file_name}:{site.sources[finding.rule].line}: {headline(site, finding, depth)}\n")
+    for route in finding.routes {
+      if finding.cause is not :unreachable(_) { text.add(family_text(site, finding.rule, route)) }
+      text.add(example_text(site, route))
+    }
+
+    if not finding.also_from.is_empty() {
+      text.add("  also reached from {lines_text(site, finding.also_from)}\n")
+    }
+
+    if finding.cause is :long_chain(rule) {
+      text.add(proposal_text(site, rule, shortcuts.propose(site.rules, rule, depth, long)))
+    }
+
+    text.add("\n")
+  }
+
+  text + summary(site, found)
+}
+
+fn headline(site: Site, finding: Finding, depth: Depth) -> Text {
+  match finding.cause {
+    :unreachable(rule) => {
+      takers = routes.earlier_takers(site.rules, rule, site.rules[rule].pattern)
+      "unreachable: all that it matches is taken by {lines_text(site, takers)}"
+    }
+    :loop(rules) => "loop: the redirects go in a circle through {lines_text(site, rules)}"
+    :dead_end(_) => "dead end: it redirects to where no rule matches"
+    :unresolved(_) => "unresolved: still redirecting after {depth.with_noun("redirect")}"
+    :long_chain(_) => {
+      most =
+        finding.routes.map(route => route.chain.hops.size).max() else panic("a finding has a route")
+      "long chain: it takes up to {most} redirects to get to a page"
+    }
+  }
+}
+
+// A route's family can include addresses that never reach its rule, so this says who takes those.
+fn family_text(site: Site, rule: Size, route: Route) -> Text {
+  family = route.chain.family
+  text = "  family:   {pattern_text(site.notation, family, site.sources[rule].names, :brief)}"
+  takers = routes.earlier_takers(site.rules, rule, family)
+  if takers.is_empty() {
+    "{text}\n"
+  } else {
+    "{text}  (unless taken by {lines_text(site, takers)})\n"
+  }
+}
+
+fn proposal_text(site: Site, rule: Size, proposal: Proposal) -> Text {
+  source = site.sources[rule]
+  var text = if proposal.replaces_rule {
+    "  shortcut: replace line {source.line} with\n"
+  } else {
+    "  shortcut: just above line {source.line}, add\n"
+  }
+
+  for shortcut in proposal.shortcuts {
+    text.add("    {rule_text(site.notation, shortcut, source.names)}\n")
+  }
+
+  text
+}
+
+fn lines_text(site: Site, rules: [Size]) -> Text {
+  lines = list_text(rules.map(rule => "{site.sources[rule].line}"), ", ", :brief)
+  if rules.size == 1 { "line {lines}" } else { "lines {lines}" }
+}
+
+fn summary(site: Site, found: [Finding]) -> Text {
+  var counts = Map<Text, Int>()
+  for finding in found { counts.increment(noun_for(finding.cause)) }
+
+  problems = if found.is_empty() {
+    "no problems"
+  } else {
+    counts.map((noun, count) => count.with_noun(noun)).join(", ")
+  }
+
+  "{site.rules.size.with_noun("rule")} checked: {problems}\n"
+}
+
+table noun_for(cause: Cause) -> Str {
+  :unreachable(_) => "unreachable rule"
+  :loop(_)        => "loop"
+  :dead_end(_)    => "dead end"
+  :unresolved(_)  => "unresolved chain"
+  :long_chain(_)  => "long chain"
+}
+
 // Returns each way that the pattern's addresses go, in the order of the rules that they meet.
-pub fn trace_report(site: Site, pattern: Pattern, depth: Size) -> Text {
+pub fn trace_report(site: Site, pattern: Pattern, depth: Depth) -> Text {
   routes.routes_of_family(site.rules, pattern.family, depth)
     .sorted_by(route => rules_met(site, route))
     .map(route => {

@@ -1,5 +1,5 @@
 // Works out what becomes of the addresses that reach a rule, with an example of each outcome.
-import ./chains { Chain, address_after, follows, is_finished, is_well_formed }
+import ./chains { Chain, Depth, address_after, follows, is_finished, is_well_formed }
 import ./families { Address, Family, fill, identity, is_in_any }
 import ./routing { Rule, first_match, split }
 import ./segments { Segment }
@@ -27,7 +27,7 @@ pub spec fn has_route(routes: [Route], address: [Int]) -> Bool {
 }
 
 // Returns the routes that the family's members take, whichever rules they start at.
-pub fn routes_of_family(rules: [Rule], family: Family, depth: Size) -> List<Route> {
+pub fn routes_of_family(rules: [Rule], family: Family, depth: Depth) -> List<Route> {
   claim every route in result {
     is_sound(rules, route, depth) and chains.is_traced(rules, route.chain, family, depth)
   }
@@ -58,7 +58,7 @@ pub spec fn starts_at(rules: [Rule], index: Size, route: Route, depth: Int) -> B
 //
 // The rule's whole pattern is followed, so a route's family may include addresses that earlier
 // rules take. That keeps the families few and short to write, as one would write a new rule.
-pub fn routes_from_rule(rules: [Rule], index: Size, depth: Size) -> List<Route> {
+pub fn routes_from_rule(rules: [Rule], index: Size, depth: Depth) -> List<Route> {
   proved require index < rules.size
   claim every route in result { starts_at(rules, index, route, depth) }
   claim every address: Address {

@@ -1,10 +1,13 @@
 // Proposes rules that send a long chain's addresses straight to their page.
-import ./chains { Hop, address_after, follows, takes_hops }
+import ./chains { Depth, Hop, address_after, follows, takes_hops }
 import ./families { Address, Family, filled }
 import ./routes { Route, has_route, starts_at }
 import ./routing { Rule, first_match, response }
 
 part proofs/shortcuts
+
+// A chain of this many redirects or more is needlessly long.
+pub type Long = Int where it >= 2
 
 // The shortcuts go just above the rule that they speed up. There the earlier rules still win, and
 // a shortcut only matches what that rule did, so it takes nothing from any other.
@@ -61,7 +64,7 @@ pub spec fn is_safe(rules: [Rule], index: Size, proposal: Proposal) -> Bool {
 }
 
 // Returns a rule that skips the route's redirects, if it takes `long` or more to get to a page.
-pub fn shortcut_for(route: Route, long: Size) -> Rule? {
+pub fn shortcut_for(route: Route, long: Long) -> Rule? {
   chain = route.chain
   last = try chain.hops.last()
   if chain.ending is not :page(_) or chain.hops.size < long { return none }
@@ -69,8 +72,8 @@ pub fn shortcut_for(route: Route, long: Size) -> Rule? {
 }
 
 // Returns the shortcuts for a rule. If they leave it nothing to do, they replace it.
-pub fn propose(rules: [Rule], index: Size, depth: Size, long: Size) -> Proposal {
-  proved require index < rules.size
+pub fn propose(rules: [Rule], index: Size, depth: Depth, long: Long) -> Proposal {
+  require index < rules.size
   claim is_safe(rules, index, result)
 
   found = routes.routes_from_rule(rules, index, depth)

@@ -54,6 +54,7 @@ fn read_rule(edit notation: Notation, line: Str) -> (Rule, List<Text?>) {
     none => :serve
   }
 
+  // allow(slow-guard): this runs once for each rule, over a few segments.
   (Rule { pattern: pattern.family, action }, pattern.names)
 }
 

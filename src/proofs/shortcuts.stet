@@ -34,8 +34,8 @@ proof fn shortcut_is_safe(
   rules: [Rule],
   index: Size,
   route: Route,
-  depth: Size,
-  long: Size,
+  depth: Depth,
+  long: Long,
   shortcut: Rule,
 ) {
   require starts_at(rules, index, route, depth), shortcut_for(route, long) == shortcut
