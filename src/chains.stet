@@ -73,7 +73,8 @@ pub spec fn is_well_formed(rules: [Rule], chain: Chain) -> Bool {
         and rule.pattern.slots.size == last_size))
 }
 
-// Follows the chain's members for up to `depth` redirects in all.
+// Follows the chain's members for up to `depth` redirects in all. Where they part ways, those that
+// meet the earlier rule come first.
 pub fn follow(rules: [Rule], start: Chain, depth: Depth) -> List<Chain> {
   proved require is_well_formed(rules, start), start.hops.size <= depth
   claim every chain in result {
@@ -102,7 +103,7 @@ pub fn follow(rules: [Rule], start: Chain, depth: Depth) -> List<Chain> {
 
     next = pending.pop() else break
     if next.ending is :unresolved(_) and next.hops.size < depth {
-      pending.append(advance(rules, next))
+      pending.append(advance(rules, next).reversed())
     } else {
       finished.push(next)
     }

@@ -5,6 +5,7 @@ import system
 import ./chains { Depth }
 import ./findings
 import ./report
+import ./rewrite
 import ./shortcuts { Long }
 import ./site { Site }
 
@@ -19,6 +20,7 @@ type Command =
   | check(rules: cli.FileOrDash)  // report unreachable rules, loops, dead ends and long chains
   // show where an address or a pattern's addresses go
   | trace(rules: cli.FileOrDash, pattern: Text)
+  | shorten(rules: cli.FileOrDash)  // print the rules with every shortcut in place
 
 Options is cli.Cli {
   depth as "--depth N", long as "--long N", command as "COMMAND"
@@ -48,6 +50,10 @@ fn run(options: Options) -> Outcome {
       }
 
       Outcome { output: report.trace_report(site, pattern, options.depth) }
+    }
+    :shorten(file) => {
+      text = read(file)
+      Outcome { output: rewrite.shorten(text, parse(file, text), options.depth, options.long) }
     }
   }
 }

@@ -132,6 +132,13 @@ test "check says what earlier rules take from a family, and where to add a short
   })
 }
 
+test "shorten prints the rules with their shortcuts" with scenarios {
+  with_tool(() => {
+    expect run_command("shorten -", input: "/a -> /b\n/b -> /c\n/c serve\n")
+      == printed("/a -> /c\n/b -> /c\n/c serve")
+  })
+}
+
 test "bad input is refused, with where it went wrong" with scenarios {
   with_tool(() => {
     expect run_command("trace x /") == refused("\"x\": no such file or folder")

@@ -110,22 +110,11 @@ table noun_for(cause: Cause) -> Str {
 // Returns each way that the pattern's addresses go, in the order of the rules that they meet.
 pub fn trace_report(site: Site, pattern: Pattern, depth: Depth) -> Text {
   routes.routes_of_family(site.rules, pattern.family, depth)
-    .sorted_by(route => rules_met(site, route))
     .map(route => {
       family = pattern_text(site.notation, route.chain.family, pattern.names, :brief)
       "{family}\n{example_text(site, route)}"
     })
     .join("\n")
-}
-
-// The end of the list stands for no rule, so that it sorts last.
-fn rules_met(site: Site, route: Route) -> List<Size> {
-  last = match route.chain.ending {
-    :page(rule) | :unresolved(rule) => rule
-    :not_found | :loop(_) => site.rules.size
-  }
-
-  route.chain.hops.map(hop => hop.rule) + [last]
 }
 
 // Returns the example, each address that it's sent to, and how that ends.

@@ -1,0 +1,25 @@
+fn shortened(text: Str) -> Text { shorten(text, read_site(text), depth: 20, long: 2) }
+
+test "a replaced rule leaves its indent and its comment, and other lines don't change" {
+  expect shortened("# Old\r\n  /a  ->  /b # why\r\n\r\n/b->/c\r\n/c serve")
+    == "# Old\r\n  /a -> /c  # why\r\n\r\n/b->/c\r\n/c serve\r\n"
+}
+
+test "a rule stays below its shortcuts if some addresses still need it" {
+  rest = """
+    /b/old -> /c/new
+    /b/kept serve
+    /b/\{x: word} -> /c/\{x}
+    /c/\{x} serve
+
+    """
+  expect shortened("/a/\{slug} -> /b/\{slug}\n{rest}") == """
+    /a/old -> /c/new
+    /a/\{slug: word except "old" | "kept"} -> /c/\{slug}
+    /a/\{slug} -> /b/\{slug}
+    {rest}
+    """
+}
+
+expect shortened("") == ""
+expect shortened("\u{feff}/a -> /b\n/b -> /c\n/c serve\n") == "/a -> /c\n/b -> /c\n/c serve\n"
