@@ -135,14 +135,36 @@ fn advance(rules: [Rule], parent: Chain) -> List<Chain> {
     }
   }
 
-  for back_to in 0..hops.size {
-    if parent.family.agrees_on(parent.form_after(back_to), to) {
-      return [Chain { family: parent.family, hops, ending: :loop(back_to) }]
+  if first_repeat(parent.family, hops) is some(back_to) {
+    return [Chain { family: parent.family, hops, ending: :loop(back_to) }]
+  }
+
+  // A share may loop where the whole family doesn't, if a slot has been narrowed to one member.
+  split(rules, parent.family, to).map(share => {
+    ending: Ending = match first_repeat(share.family, hops) {
+      some(back_to) => :loop(back_to)
+      none => ending_at(rules, share.rule)
+    }
+
+    Chain { family: share.family, hops, ending }
+  })
+}
+
+// Returns how many hops it took to first get to the last address, if every member has been there
+// before.
+fn first_repeat(family: Family, hops: [Hop]) -> Size? {
+  proved require every hop in hops { fits(hop.to, family.slots.size) }
+  claim if result is some(back_to) {
+    back_to < hops.size and every address: Address {
+      if family.contains(address) {
+        address_after(hops, back_to, address) == address_after(hops, hops.size, address)
+      }
     }
   }
 
-  split(rules, parent.family, to)
-    .map(share => Chain { family: share.family, hops, ending: ending_at(rules, share.rule) })
+  last = try hops.last()
+  if family.agrees_on(identity(family.slots.size), last.to) { return 0 }
+  hops[..hops.size - 1].find_where(hop => family.agrees_on(hop.to, last.to)).map(at => at + 1)
 }
 
 // How a chain stands when this rule handles its last address.

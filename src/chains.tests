@@ -25,6 +25,11 @@ test "swapping two segments loops after two redirects" {
   expect outline(rules, [(3, 3), (3, 3)], 20) == [(family_of([(3, 3), (3, 3)]), [0], :loop(0))]
 }
 
+test "the part of a family that comes straight back is a loop at once" {
+  rules = [redirect([(1, 1), (0, 9)], [:slot(1), :slot(1)])]
+  expect outline(rules, [(1, 1), (0, 9)], 1).has((family_of([(1, 1), (1, 1)]), [0], :loop(0)))
+}
+
 test "meeting a rule twice isn't a loop if the address has changed" {
   rules = [serve([(0, 0), (0, 0)]), redirect([(0, 9), (0, 9)], [:slot(1), :fixed(0)])]
   expect outline(rules, [(1, 9), (1, 9)], 20) == [(family_of([(1, 9), (1, 9)]), [1, 1], :page(0))]

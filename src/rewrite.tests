@@ -1,3 +1,5 @@
+import ./model
+
 fn shortened(text: Str) -> Text { shorten(text, read_site(text), depth: 20, long: 2) }
 
 test "a replaced rule leaves its indent and its comment, and other lines don't change" {
@@ -23,3 +25,21 @@ test "a rule stays below its shortcuts if some addresses still need it" {
 
 expect shortened("") == ""
 expect shortened("\u{feff}/a -> /b\n/b -> /c\n/c serve\n") == "/a -> /c\n/b -> /c\n/c serve\n"
+
+test "in the model, every address ends where it did, and no page is two redirects away" {
+  var changed = 0
+  for seed in 0..2000 {
+    text = model.random_rules(seed).join("\n") + "\n"
+    output = shortened(text)
+    if output != text { changed += 1 }
+    for address in model.all_addresses() {
+      before = model.visit(text.lines(), address)
+      after = model.visit(output.lines(), address)
+      expect after.fate == before.fate and after.last == before.last
+      expect after.lines.size
+        == if after.fate is :page { min(before.lines.size, 1) } else { before.lines.size }
+    }
+  }
+
+  expect changed > 50
+}
