@@ -19,7 +19,7 @@ const name_bytes = ascii_set_where(c => c is 'a'..='z' | 'A'..='Z' | '0'..='9' |
 // `*` is refused too, since whoever writes one expects a wildcard.
 const reserved = ascii_set(" \"#*/<>?\\\{|}")
 
-pub fn Notation.new() -> Notation {
+pub fn Notation.new(take vocabulary: Vocabulary = Vocabulary.new()) -> Notation {
   years = number_range("1900", "2099") else panic("the years are a valid range")
   sets = Map<Text, Segments>.of_pairs([
     ("any", anything),
@@ -28,7 +28,7 @@ pub fn Notation.new() -> Notation {
     ("year", years),
   ])
 
-  Notation { vocabulary: Vocabulary.new(), sets }
+  Notation { vocabulary, sets }
 }
 
 // Reads a definition such as `section = "news" | "sport"`.

@@ -46,7 +46,7 @@ test "any set reads back as itself" (first: Choice, others: List<Choice>, exclud
   }
 
   written = rule_text(site.notation, site.rules[0], site.sources[0].names)
-  expect read_site(written, site.notation).rules == site.rules
+  expect read_site(written, site.notation.vocabulary).rules == site.rules
 }
 
 test "a description cuts a long list short" {

@@ -6,7 +6,7 @@ import ./site { Site, read_site, split_comment }
 
 // `site` is what was read from `text`. Comments, and lines that need no shortcut, stay as they are.
 pub fn shorten(text: Str, site: Site, depth: Depth, long: Long) -> Text {
-  claim read_site(result, site.notation) returns edited
+  claim read_site(result, site.notation.vocabulary) returns edited
     and has_same_destinations(site.rules, edited.rules)
 
   proposals =
@@ -14,7 +14,7 @@ pub fn shorten(text: Str, site: Site, depth: Depth, long: Long) -> Text {
   output = with_proposals(text, site, proposals)
 
   // The proof is about rules and not their text, so check that the text says the same.
-  written = read_site(output, site.notation) catch e {
+  written = read_site(output, site.notation.vocabulary) catch e {
     panic("a shortcut can't be read back: {e.message}")
   }
 

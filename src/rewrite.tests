@@ -23,6 +23,11 @@ test "a rule stays below its shortcuts if some addresses still need it" {
     """
 }
 
+test "a shortcut may use a set that's defined further down" {
+  rest = "/b/\{x} -> /c/\{x}\nset few = 1..3\n/c/\{x: few} serve\n"
+  expect shortened("/a/\{x: 1..3} -> /b/\{x}\n{rest}") == "/a/\{x: few} -> /c/\{x}\n{rest}"
+}
+
 expect shortened("") == ""
 expect shortened("\u{feff}/a -> /b\n/b -> /c\n/c serve\n") == "/a -> /c\n/b -> /c\n/c serve\n"
 

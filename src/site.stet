@@ -1,6 +1,7 @@
 // Reads a file of rules.
 import ./notation { Mistake, Notation, mistake }
 import ./routing { Action, Rule }
+import ./vocabulary { Vocabulary }
 
 // Where a rule was written, and what it calls its captures. Lines count from 1.
 pub data Source { line: Size, names: List<Text?> }
@@ -10,8 +11,10 @@ pub data Site { notation: Notation, rules: List<Rule>, sources: List<Source> }
 
 pub data BadLine { line: Size, message: Text }
 
-// A file can be read in the notation of an earlier one, so that their words get the same segments.
-pub fn read_site(text: Str, take notation: Notation = Notation.new()) -> Site {
+// A file can be read with the vocabulary of an earlier one, so that their words get the same
+// segments.
+pub fn read_site(text: Str, take vocabulary: Vocabulary = Vocabulary.new()) -> Site {
+  var notation = Notation.new(vocabulary)
   lines = text.lines().map(line => split_comment(line).0.trim())
 
   // Sets are read first, so that a shortcut can use any of them wherever it's put.
