@@ -1,9 +1,7 @@
 // Pushes families of addresses through the redirects, splitting them wherever they part ways.
 import ./families { Address, Family, Form, Term, compose, filled, fits, identity }
+import ./limits { Depth }
 import ./routing { Rule, Share, first_match, response, split }
-
-// The most redirects that are followed from one address.
-pub type Depth = Int where it >= 1
 
 // One redirect. `to` builds the new address from the one at the start of the chain.
 pub data Hop { rule: Size, to: Form }

@@ -2,17 +2,17 @@
 import cli
 import io
 import system
-import ./chains { Depth }
 import ./findings
+import ./limits { Depth, FamilyCount, Limits, Long }
 import ./report
 import ./rewrite
-import ./shortcuts { Long }
 import ./site { Site }
 
 // Finds the redirects that go nowhere in a file of routing rules.
 data Options {
-  depth: Depth = 20,  // call a chain unresolved if it needs more than N redirects
-  long: Long = 2,     // propose a shortcut for a chain of N redirects or more
+  depth: Depth = 20,          // call a chain unresolved if it needs more than N redirects
+  long: Long = 2,             // propose a shortcut for a chain of N redirects or more
+  families: FamilyCount = 3,  // list or shorten up to N families for each finding
   command: Command,
 }
 
@@ -23,7 +23,7 @@ type Command =
   | shorten(rules: cli.FileOrDash)  // print the rules with every shortcut in place
 
 Options is cli.Cli {
-  depth as "--depth N", long as "--long N", command as "COMMAND"
+  depth as "--depth N", long as "--long N", families as "--families N", command as "COMMAND"
 }
 
 const exit_problems: u8 = 1
@@ -34,12 +34,13 @@ data Outcome { output: Text, exit_code: u8 = 0 }
 data BadInput { message: Text }
 
 fn run(options: Options) -> Outcome {
+  limits = Limits { depth: options.depth, long: options.long, families: options.families }
   match options.command {
     :check(file) => {
       site = parse(file, read(file))
-      found = findings.find_problems(site.rules, options.depth, options.long)
+      found = findings.find_problems(site.rules, limits)
       Outcome {
-        output: report.check_report(file.text(), site, found, options.depth, options.long),
+        output: report.check_report(file.text(), site, found, limits.depth),
         exit_code: if found.is_empty() { 0 } else { exit_problems },
       }
     }
@@ -49,11 +50,11 @@ fn run(options: Options) -> Outcome {
         fail BadInput { message: "in the pattern: {e.message}" }
       }
 
-      Outcome { output: report.trace_report(site, pattern, options.depth) }
+      Outcome { output: report.trace_report(site, pattern, limits.depth) }
     }
     :shorten(file) => {
       text = read(file)
-      Outcome { output: rewrite.shorten(text, parse(file, text), options.depth, options.long) }
+      Outcome { output: rewrite.shorten(text, parse(file, text), limits) }
     }
   }
 }

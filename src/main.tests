@@ -132,6 +132,40 @@ test "check says what earlier rules take from a family, and where to add a short
   })
 }
 
+test "check shows the widest families, and keeps a rule whose shortcuts it doesn't all list"
+    with scenarios {
+  rules = """
+    /a/\{x} -> /b/\{x}
+    /b/old -> /c/new
+    /b/\{x} -> /c/\{x}
+    /c/\{x} serve
+    """
+
+  with_tool(() => {
+    expect run_command("check - --families 1", input: rules) == printed(
+      """
+        -:1: long chain: it takes up to 2 redirects to get to a page
+          family:   /a/\{x: any except "old"}
+          example:  /a/example
+                 -> /b/example  (line 1)
+                 -> /c/example  (line 3)
+                    served by line 4
+          and 1 more family
+          shortcut: just above line 1, add
+            /a/\{x: any except "old"} -> /c/\{x}
+
+        4 rules checked: 1 long chain
+        """,
+      exit_code: 1,
+    )
+    expect run_command("check -", input: rules).stdout.contains("""
+        shortcut: replace line 1 with
+          /a/\{x: any except "old"} -> /c/\{x}
+          /a/old -> /c/new
+      """)
+  })
+}
+
 test "shorten prints the rules with their shortcuts" with scenarios {
   with_tool(() => {
     expect run_command("shorten -", input: "/a -> /b\n/b -> /c\n/c serve\n")

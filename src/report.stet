@@ -1,20 +1,14 @@
 // Writes what the analysis found, for people to read.
-import ./chains { Depth }
 import ./findings { Cause, Finding }
+import ./limits { Depth }
 import ./notation { Pattern }
 import ./printing { address_text, list_text, pattern_text, rule_text }
 import ./routes { Route }
-import ./shortcuts { Long, Proposal }
+import ./shortcuts { Proposal }
 import ./site { Site }
 
 // Returns each finding under the name of its file and line, and then how many there are.
-pub fn check_report(
-  file_name: Str,
-  site: Site,
-  found: [Finding],
-  depth: Depth,
-  long: Long,
-) -> Text {
+pub fn check_report(file_name: Str, site: Site, found: [Finding], depth: Depth) -> Text {
   var text = ""
   for finding in found {
     text.add("{file_name}:{site.sources[finding.rule].line}: {headline(site, finding, depth)}\n")
@@ -23,13 +17,15 @@ pub fn check_report(
       text.add(example_text(site, route))
     }
 
+    if finding.routes_left_out > 0 {
+      text.add("  and {finding.routes_left_out.with_noun("more family", "more families")}\n")
+    }
+
     if not finding.also_from.is_empty() {
       text.add("  also reached from {lines_text(site, finding.also_from)}\n")
     }
 
-    if finding.cause is :long_chain(rule) {
-      text.add(proposal_text(site, rule, shortcuts.propose(site.rules, rule, depth, long)))
-    }
+    if finding.proposal is some(proposal) { text.add(proposal_text(site, finding.rule, proposal)) }
 
     text.add("\n")
   }
@@ -46,11 +42,8 @@ fn headline(site: Site, finding: Finding, depth: Depth) -> Text {
     :loop(rules) => "loop: the redirects go in a circle through {lines_text(site, rules)}"
     :dead_end(_) => "dead end: it redirects to where no rule matches"
     :unresolved(_) => "unresolved: still redirecting after {depth.with_noun("redirect")}"
-    :long_chain(_) => {
-      most =
-        finding.routes.map(route => route.chain.hops.size).max() else panic("a finding has a route")
-      "long chain: it takes up to {most} redirects to get to a page"
-    }
+    :long_chain(_) =>
+      "long chain: it takes up to {finding.most_redirects} redirects to get to a page"
   }
 }
 

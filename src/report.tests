@@ -1,4 +1,5 @@
 // These tests read the printed report of random rules, and hold it against the model.
+import ./limits { Limits }
 import ./model { all_addresses, ask, captures, random_rules, visit }
 import ./site { read_site }
 
@@ -10,7 +11,8 @@ fn for_each_report(check: fn([Str], Depth, [Str])) {
     text = random_rules(seed).join("\n")
     depth = [1, 2, 3, 20][seed % 4]
     site = read_site(text)
-    report = check_report("f", site, findings.find_problems(site.rules, depth, 2), depth, 2)
+    limits = Limits { depth, long: 2, families: 1000 }
+    report = check_report("f", site, findings.find_problems(site.rules, limits), depth)
     blocks = report.split_text("\n\n").list()
     check(text.lines(), depth, blocks[..blocks.size - 1])
   }

@@ -1,16 +1,20 @@
 // Writes a file of rules again with its shortcuts in place.
-import ./chains { Depth }
+import ./limits { Limits }
 import ./printing { rule_text }
-import ./shortcuts { Long, Proposal, has_same_destinations }
+import ./routes
+import ./shortcuts { Proposal, has_same_destinations }
 import ./site { Site, read_site, split_comment }
 
 // `site` is what was read from `text`. Comments, and lines that need no shortcut, stay as they are.
-pub fn shorten(text: Str, site: Site, depth: Depth, long: Long) -> Text {
+pub fn shorten(text: Str, site: Site, limits: Limits) -> Text {
   claim read_site(result, site.notation.vocabulary) returns edited
     and has_same_destinations(site.rules, edited.rules)
 
-  proposals =
-    List.filled_by(site.rules.size, index => shortcuts.propose(site.rules, index, depth, long))
+  proposals = List.filled_by(site.rules.size, index => {
+    found = routes.routes_from_rule(site.rules, index, limits.depth)
+    shortcuts.propose(site.rules, index, found, limits)
+  })
+
   output = with_proposals(text, site, proposals)
 
   // The proof is about rules and not their text, so check that the text says the same.

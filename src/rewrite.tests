@@ -1,6 +1,8 @@
 import ./model
 
-fn shortened(text: Str) -> Text { shorten(text, read_site(text), depth: 20, long: 2) }
+fn shortened(text: Str) -> Text {
+  shorten(text, read_site(text), Limits { depth: 20, long: 2, families: 1000 })
+}
 
 test "a replaced rule leaves its indent and its comment, and other lines don't change" {
   expect shortened("# Old\r\n  /a  ->  /b # why\r\n\r\n/b->/c\r\n/c serve")
@@ -16,8 +18,8 @@ test "a rule stays below its shortcuts if some addresses still need it" {
 
     """
   expect shortened("/a/\{slug} -> /b/\{slug}\n{rest}") == """
-    /a/old -> /c/new
     /a/\{slug: word except "old" | "kept"} -> /c/\{slug}
+    /a/old -> /c/new
     /a/\{slug} -> /b/\{slug}
     {rest}
     """

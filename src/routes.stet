@@ -1,6 +1,7 @@
 // Works out what becomes of the addresses that reach a rule, with an example of each outcome.
-import ./chains { Chain, Depth, address_after, follows, is_finished, is_well_formed }
+import ./chains { Chain, address_after, follows, is_finished, is_well_formed }
 import ./families { Address, Family, fill, identity, is_in_any }
+import ./limits { Depth }
 import ./routing { Rule, first_match, split }
 import ./segments { Segment }
 
@@ -59,7 +60,7 @@ pub spec fn starts_at(rules: [Rule], index: Size, route: Route, depth: Int) -> B
 // The rule's whole pattern is followed, so a route's family may include addresses that earlier
 // rules take. That keeps the families few and short to write, as one would write a new rule.
 pub fn routes_from_rule(rules: [Rule], index: Size, depth: Depth) -> List<Route> {
-  proved require index < rules.size
+  require index < rules.size
   claim every route in result { starts_at(rules, index, route, depth) }
   claim every address: Address {
     if first_match(rules, address) == index { has_route(result, address) }

@@ -1,13 +1,11 @@
 // Proposes rules that send a long chain's addresses straight to their page.
-import ./chains { Depth, Hop, address_after, follows, takes_hops }
+import ./chains { Hop, address_after, follows, takes_hops }
 import ./families { Address, Family, filled }
+import ./limits { Depth, Limits, Long }
 import ./routes { Route, has_route, starts_at }
 import ./routing { Rule, first_match, response }
 
 part proofs/shortcuts
-
-// A chain of this many redirects or more is needlessly long.
-pub type Long = Int where it >= 2
 
 // The shortcuts go just above the rule that they speed up. There the earlier rules still win, and
 // a shortcut only matches what that rule did, so it takes nothing from any other.
@@ -64,19 +62,23 @@ pub spec fn is_safe(rules: [Rule], index: Size, proposal: Proposal) -> Bool {
 }
 
 // Returns a rule that skips the route's redirects, if it takes `long` or more to get to a page.
-pub fn shortcut_for(route: Route, long: Long) -> Rule? {
+fn shortcut_for(route: Route, long: Long) -> Rule? {
   chain = route.chain
   last = try chain.hops.last()
   if chain.ending is not :page(_) or chain.hops.size < long { return none }
   Rule { pattern: chain.family, action: :redirect(last.to.map(term => chain.family.resolve(term))) }
 }
 
-// Returns the shortcuts for a rule. If they leave it nothing to do, they replace it.
-pub fn propose(rules: [Rule], index: Size, depth: Depth, long: Long) -> Proposal {
-  require index < rules.size
+// Returns the widest shortcuts for a rule, given its routes. If they leave it nothing to do, they
+// replace it.
+pub fn propose(rules: [Rule], index: Size, found: [Route], limits: Limits) -> Proposal {
+  proved require every route in found { starts_at(rules, index, route, limits.depth) }
+  proved require every address: Address {
+    if first_match(rules, address) == index { has_route(found, address) }
+  }
+
   claim is_safe(rules, index, result)
 
-  found = routes.routes_from_rule(rules, index, depth)
   var shortcuts = List<Rule>(), replaces_rule = not found.is_empty()
   for at, route in found {
     invariant every shortcut in shortcuts { is_shortcut(rules, index, shortcut) }
@@ -86,12 +88,18 @@ pub fn propose(rules: [Rule], index: Size, depth: Depth, long: Long) -> Proposal
       }
     }
 
-    if shortcut_for(route, long) is some(shortcut) {
-      proof shortcut_is_safe(rules, index, route, depth, long, shortcut)
+    if shortcut_for(route, limits.long) is some(shortcut) {
+      proof shortcut_is_safe(rules, index, route, limits.depth, limits.long, shortcut)
       shortcuts.push(shortcut)
     } else {
       replaces_rule = false
     }
+  }
+
+  shortcuts.sort_by(shortcut => shortcut.pattern.narrowness())
+  if shortcuts.size > limits.families {
+    shortcuts.truncate(limits.families)
+    replaces_rule = false
   }
 
   Proposal { shortcuts, replaces_rule }
