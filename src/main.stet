@@ -20,7 +20,7 @@ type Command =
   | check(rules: cli.FileOrDash)  // report unreachable rules, loops, dead ends and long chains
   // show where an address or a pattern's addresses go
   | trace(rules: cli.FileOrDash, pattern: Text)
-  | shorten(rules: cli.FileOrDash)  // print the rules with every shortcut in place
+  | shorten(rules: cli.FileOrDash)  // print the rules with the proposed shortcuts in place
 
 Options is cli.Cli {
   depth as "--depth N", long as "--long N", families as "--families N", command as "COMMAND"

@@ -193,3 +193,21 @@ test "a reader that goes away ends the tool with 141" with scenarios {
     expect process.wait_for_exit(1m) == 141
   })
 }
+
+test "a damaged file is refused or analyzed, and never causes a panic" {
+  limits = Limits { depth: 20, long: 2, families: 3 }
+  var analyzed = 0
+  for at in 0..newspaper.size {
+    for byte in "/\{}|\"#:. 0a\r\n".bytes {
+      var damaged = copy newspaper
+      damaged[at] = byte
+      text = damaged.into_text() else panic("the file is ASCII")
+      site = site.read_site(text) catch _ { continue }
+      _ = report.check_report("f", site, findings.find_problems(site.rules, limits), limits.depth)
+      _ = rewrite.shorten(text, site, limits)
+      analyzed += 1
+    }
+  }
+
+  expect analyzed > 1000
+}
