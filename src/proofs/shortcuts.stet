@@ -41,22 +41,25 @@ proof fn shortcut_is_safe(
   require starts_at(rules, index, route, depth), shortcut_for(route, long) == shortcut
   claim is_shortcut(rules, index, shortcut)
 
+  chain = route.chain
+  :redirect(target) = shortcut.action else return
   prove every address: Address {
-    if follows(rules, route.chain, address) {
-      location_after(rules, address, route.chain.hops.size)
-        == address_after(route.chain.hops, route.chain.hops.size, address)
+    if chain.family.contains(address) {
+      filled(target, address) == address_after(chain.hops, chain.hops.size, address)
     }
-  } by {
-    hops_are_redirects(rules, route.chain.hops, address, route.chain.hops.size)
   }
 
   prove every address: Address {
-    if follows(rules, route.chain, address) {
-      ends_at(rules, address, address_after(route.chain.hops, route.chain.hops.size, address))
+    if follows(rules, chain, address) {
+      ends_at(rules, address, address_after(chain.hops, chain.hops.size, address))
     }
   } by {
-    stops_there(rules, address, Redirects { count: route.chain.hops.size })
+    hops_are_redirects(rules, chain.hops, address, chain.hops.size)
+    stops_there(rules, address, Redirects { count: chain.hops.size })
   }
+
+  // The example shows that the rule redirects.
+  prove response(rules, address_after(chain.hops, 0, route.example)) is :moved(_)
 }
 
 proof fn stops_there(rules: [Rule], address: [Int], redirects: Redirects) {
