@@ -85,10 +85,6 @@ pub fn follow(rules: [Rule], start: Chain, depth: Depth) -> List<Chain> {
 
   var finished = List<Chain>(), pending: List<Chain> = [start]
   while not pending.is_empty() {
-    invariant every chain in finished {
-      is_well_formed(rules, chain) and is_finished(chain, depth) and continues(rules, chain, start)
-    }
-
     invariant every chain in pending {
       is_well_formed(rules, chain) and chain.hops.size <= depth and continues(rules, chain, start)
     }

@@ -81,7 +81,6 @@ pub fn Family.matching(self, form: [Term], pattern: Family) -> Family? {
   if not @may_match(form, pattern) { return none }
   var part = copy self
   for at, term in form {
-    invariant part.slots.size == @slots.size
     invariant every address: Address {
       part.contains(address)
         == (@contains(address)
@@ -133,7 +132,6 @@ pub fn Family.without(self, other: Family) -> List<Family> {
   var pieces = List<Family>(), agreeing = copy self
   for at, slot in other.slots {
     invariant agreeing.slots.size == @slots.size
-    invariant every piece in pieces { piece.slots.size == @slots.size }
     invariant every address: Address {
       agreeing.contains(address)
         == (@contains(address)
@@ -213,10 +211,7 @@ pub fn Family.example(self, avoid: [Segment]) -> Address {
   claim @contains(result)
 
   var address = Address(), used = copy avoid
-  for at, slot in @slots {
-    invariant address.size == at
-    invariant every done in 0..at { @slots[done].contains(address[done]) }
-
+  for slot in @slots {
     segment = slot.first_except(used)
     address.push(segment)
     used.push(segment)

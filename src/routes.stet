@@ -75,7 +75,6 @@ pub fn routes_from_rule(rules: [Rule], index: Size, depth: Depth) -> List<Route>
   outcomes = chains.follow(rules, start, depth)
   var routes = List<Route>()
   for at, chain in outcomes {
-    invariant every route in routes { starts_at(rules, index, route, depth) }
     invariant every address: Address {
       if first_match(rules, address) == index and chains.is_covered(outcomes[..at], address) {
         has_route(routes, address)

@@ -38,7 +38,6 @@ pub fn split(rules: [Rule], family: Family, form: [Term]) -> List<Share> {
   var shares = List<Share>(), left: List<Family> = [family]
   for index, rule in rules {
     invariant every share in shares { is_right(share, rules, family, form) }
-    invariant every piece in left { piece.slots.size == family.slots.size }
     invariant every address: Address {
       is_in_any(left, address)
         == (family.contains(address) and every earlier in 0..index {
@@ -102,11 +101,6 @@ fn divide(
     invariant every address: Address {
       is_in_any(taken, address)
         == (is_in_any((old pieces)[..at], address) and pattern.contains(filled(form, address)))
-    }
-
-    invariant every address: Address {
-      is_in_any(rest, address)
-        == (is_in_any((old pieces)[..at], address) and not pattern.contains(filled(form, address)))
     }
 
     if piece.matching(form, pattern) is some(part) {

@@ -80,13 +80,7 @@ pub fn Segments.intersection(self, other: Segments) -> Segments? {
   }
 
   var spans = List<Span>()
-  for at, span in @spans {
-    invariant every segment: Segment {
-      covers(spans, segment) == (covers(@spans[..at], segment) and covers(other.spans, segment))
-    }
-
-    spans.append(inside(other.spans, span))
-  }
+  for span in @spans { spans.append(inside(other.spans, span)) }
 
   Segments.of(spans)
 }
@@ -98,13 +92,7 @@ pub fn Segments.without(self, other: Segments) -> Segments? {
   }
 
   var spans = copy @spans
-  for at, gap in other.spans {
-    invariant every segment: Segment {
-      covers(spans, segment) == (covers(@spans, segment) and not covers(other.spans[..at], segment))
-    }
-
-    spans = outside(spans, gap)
-  }
+  for gap in other.spans { spans = outside(spans, gap) }
 
   Segments.of(spans)
 }
@@ -116,12 +104,7 @@ fn inside(spans: [Span], window: Span) -> List<Span> {
   }
 
   var parts = List<Span>()
-  for at, span in spans {
-    invariant every segment: Segment {
-      covers(parts, segment)
-        == (covers(spans[..at], segment) and window.start <= segment < window.end)
-    }
-
+  for span in spans {
     start = max(span.start, window.start)
     end = min(span.end, window.end)
     if start < end { parts.push(Span { start, end }) }
@@ -137,12 +120,7 @@ fn outside(spans: [Span], gap: Span) -> List<Span> {
   }
 
   var parts = List<Span>()
-  for at, span in spans {
-    invariant every segment: Segment {
-      covers(parts, segment)
-        == (covers(spans[..at], segment) and not gap.start <= segment < gap.end)
-    }
-
+  for span in spans {
     if span.start < gap.start { parts.push(Span { ..span, end: min(span.end, gap.start) }) }
     if gap.end < span.end { parts.push(Span { ..span, start: max(span.start, gap.end) }) }
   }

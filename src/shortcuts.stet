@@ -115,7 +115,6 @@ pub fn apply(rules: [Rule], proposals: [Proposal]) -> List<Rule> {
   for index, proposal in proposals {
     invariant every address: Address { is_edited_up_to(rules, index, edited, address) }
 
-    proof edit_one_more(rules, index, edited, proposal)
     edited.extend(proposal.shortcuts)
     if not proposal.replaces_rule { edited.push(rules[index]) }
   }

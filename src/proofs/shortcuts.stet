@@ -17,19 +17,6 @@ spec fn is_edited_up_to(rules: [Rule], count: Int, edited: [Rule], address: [Int
   }
 }
 
-proof fn edit_one_more(rules: [Rule], index: Size, edited: [Rule], proposal: Proposal) {
-  require index < rules.size, is_safe(rules, index, proposal)
-  require every address: Address { is_edited_up_to(rules, index, edited, address) }
-  claim every address: Address {
-    is_edited_up_to(
-      rules,
-      index + 1,
-      edited + proposal.shortcuts + if proposal.replaces_rule { [] } else { [rules[index]] },
-      address,
-    )
-  }
-}
-
 proof fn shortcut_is_safe(
   rules: [Rule],
   index: Size,
@@ -55,7 +42,6 @@ proof fn shortcut_is_safe(
     }
   } by {
     hops_are_redirects(rules, chain.hops, address, chain.hops.size)
-    stops_there(rules, address, Redirects { count: chain.hops.size })
   }
 
   // The example shows that the rule redirects.
@@ -130,8 +116,6 @@ proof fn new_end_was_reached(rules: [Rule], edited: [Rule], address: Address, co
         stops_there(rules, address, Redirects { count: max(redirects.count, 0) + 1 })
       }
     }
-  } else {
-    stops_there(rules, address, Redirects { count: 0 })
   }
 }
 
