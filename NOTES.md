@@ -13,3 +13,18 @@
 4. A chain that's cut off by the depth limit is called unresolved, and never a page, a loop or a dead end.
 5. A rule is called unreachable exactly when no address can get to it.
 6. No address that loops or meets a dead end is overlooked.
+
+## Other rules that a user would notice
+- Segments are compared exactly as they're spelled, so case, leading zeros and `%` escapes all matter.
+- `/a` and `/a/` are different addresses. A capture never matches the nothing after a final slash.
+- A segment can't be `.` or `..`, or hold a space, a control character or any of `" # * < > ? \ { | }`. So there are no queries, fragments or redirects to other sites.
+- A `#` starts a comment only at the start of a line or after white space.
+- A rule may use a set that's defined further down. A set may use only those above it, and can't be defined twice.
+- Only one mistake in a file is reported, and sets are read before rules.
+- A loop is an address that comes up twice. Meeting the same rule twice isn't one.
+- A loop or a dead end is reported once, at the rule that's nearest to it, with the other rules that lead there. Loops through the same set of rules count as one.
+- A family that's still on the move at the depth limit is unresolved, even if one of its addresses has happened to come round already.
+- A rule that's only partly hidden by earlier ones isn't a finding.
+- Only a chain that ends at a page gets a shortcut. The shortcut replaces its rule if the rule is left with nothing to do, and otherwise goes just above it.
+- A description cuts a list of more than six members or lines short. A shortcut is always written in full.
+- `shorten` ends every line with CR LF if any line had one, and drops a byte order mark.
