@@ -1,54 +1,106 @@
-// A slow and obvious router that works on text, one address at a time. It shares no code with the
-// program. It reads files with one rule on each line, whose sets use no names of their own.
-import random
+// A slow and obvious router that works on text, one address at a time. It's written from README.md,
+// and shares no code with the program. It expects a valid file, with its spaces as they're printed.
 
-pub type Answer = page(line: Int) | moved(line: Int, to: Text) | missing
+type Choice = anything | word | number | exactly(Text) | range(Text, Text) | named(Members)
+data Members { included: List<Choice>, excluded: List<Choice> }
+data Piece { name: Text?, members: Members }
+pub data Pattern { pieces: List<Piece> }
+pub data Rule { line: Int, pattern: Pattern, target: Text? }
+pub data Router { sets: Map<Text, Members>, rules: List<Rule> }
 
-pub fn ask(rules: [Str], address: Str) -> Answer {
-  for index, rule in rules {
-    (pattern, target) = rule.trim_suffix(" serve").cut_text(" -> ")
-    captured = captures(pattern, address) else continue
-    template = target else return :page(index + 1)
-    var to = Text(template)
-    for name, value in captured { to = to.replace("\{{name}}", value) }
-    return :moved(index + 1, to)
-  }
-
-  :missing
-}
-
-// Returns what the pattern captures, if it matches the address.
-pub fn captures(pattern: Str, address: Str) -> Map<Text, Text>? {
-  pieces = pattern.split('/').list()
-  segments = address.split('/').list()
-  if pieces.size != segments.size { return none }
-
-  var captured = Map<Text, Text>()
-  for at, piece in pieces {
-    if piece.starts_with("\{") {
-      (name, set) = piece[1..piece.size - 1].cut_text(": ")
-      (included, excluded) = (set else "any").cut_text(" except ")
-      if segments[at].is_empty() or not is_listed(included, segments[at]) { return none }
-      if excluded is some(list) and is_listed(list, segments[at]) { return none }
-      captured[name] = segments[at]
-    } else if piece != segments[at] {
-      return none
+pub fn Router.new(text: Str) -> Router {
+  lines = text.lines().map(line => line.cut('#').0.trim())
+  var router = Router { sets: Map(), rules: [] }
+  for line in lines {
+    if line.strip_prefix("set ")?.cut_text(" = ") is some((name, some(members))) {
+      router.sets[name] = router.members(members)
     }
   }
 
-  captured
+  for index, line in lines {
+    if not line.starts_with("/") { continue }
+    (pattern, target) = line.trim_suffix(" serve").cut_text(" -> ")
+    router.rules.push(Rule { line: index + 1, pattern: router.pattern(pattern), target })
+  }
+
+  router
 }
 
-// The generated ranges have one digit at each end.
-fn is_listed(choices: Str, segment: Str) -> Bool {
-  is_number = segment.bytes.all(byte => byte.is_digit())
-  choices.split_text(" | ").any(choice => match choice.cut_text("..") {
-    ("any", _) => true
-    ("word", _) => not is_number
-    ("number", _) => is_number
-    (low, some(high)) => segment.size == 1 and low <= segment <= high
-    (one, none) => one.trim_chars("\"") == segment
+pub fn Router.pattern(self, text: Str) -> Pattern {
+  pieces = text[1..].split('/').map(piece => {
+    if piece.starts_with("\{") {
+      (name, set) = piece[1..piece.size - 1].cut_text(": ")
+      Piece { name, members: @members(set else "any") }
+    } else {
+      Piece { name: none, members: Members { included: [:exactly(piece)], excluded: [] } }
+    }
   })
+
+  Pattern { pieces }
+}
+
+fn Router.members(self, text: Str) -> Members {
+  (included, excluded) = text.cut_text(" except ")
+  Members { included: @choices(included), excluded: excluded.map(list => @choices(list)) else [] }
+}
+
+fn Router.choices(self, text: Str) -> List<Choice> {
+  text.split_text(" | ").map(choice => match choice.cut_text("..") {
+    ("any", _) => Choice.anything
+    ("word", _) => :word
+    ("number", _) => :number
+    ("year", _) => :range("1900", "2099")
+    (low, some(high)) => :range(low, high)
+    (one, none) if one.starts_with("\"") or is_number(one) => :exactly(one.trim_chars("\""))
+    (name, none) => :named(@sets[name])
+  })
+}
+
+fn is_number(segment: Str) -> Bool {
+  1 <= segment.size <= 18 and segment.bytes.all(byte => byte.is_digit())
+}
+
+fn Members.has(self, segment: Str) -> Bool {
+  @included.any(choice => choice.has(segment)) and not @excluded.any(choice => choice.has(segment))
+}
+
+fn Choice.has(self, segment: Str) -> Bool {
+  match self {
+    :anything => not segment.is_empty()
+    :word => not segment.is_empty() and not is_number(segment)
+    :number => is_number(segment)
+    :exactly(text) => segment == text
+    :range(low, high) => is_number(segment)
+      and (low.size, low[..]) <= (segment.size, segment)
+      and (segment.size, segment) <= (high.size, high[..])
+      and (low.size == high.size or segment.size == 1 or not segment.starts_with("0"))
+    :named(members) => members.has(segment)
+  }
+}
+
+pub fn Pattern.matches(self, address: Str) -> Bool { @takes(address[1..].split('/').list()) }
+
+fn Pattern.takes(self, segments: [Str]) -> Bool {
+  segments.size == @pieces.size and every at, piece in @pieces { piece.members.has(segments[at]) }
+}
+
+pub type Answer = page(line: Int) | moved(line: Int, to: Text) | missing
+
+pub fn Router.ask(self, address: Str) -> Answer {
+  segments = address[1..].split('/').list()
+  rule = @rules.first_where(each => each.pattern.takes(segments)) else return :missing
+  var to = Text(rule.target else return :page(rule.line))
+  for at, piece in rule.pattern.pieces {
+    if piece.name is some(name) { to = to.replace("\{{name}}", segments[at]) }
+  }
+
+  :moved(rule.line, to)
+}
+
+// Returns the line of the rule that handles the address.
+pub fn Router.first_line(self, address: Str) -> Int? {
+  segments = address[1..].split('/').list()
+  @rules.first_where(rule => rule.pattern.takes(segments))?.line
 }
 
 pub type Fate = page | missing | loop
@@ -56,16 +108,15 @@ pub type Fate = page | missing | loop
 // `lines` has the line of each redirect. A visit stops when an address comes up for a second time.
 pub data Visit { lines: List<Int>, last: Text, fate: Fate }
 
-pub fn visit(rules: [Str], start: Str) -> Visit {
-  var lines = List<Int>(), seen = Set<Text>(), last = Text(start)
+pub fn Router.visit(self, start: Str) -> Visit {
+  var lines = List<Int>(), seen = List<Text>(), last = Text(start)
   while not seen.has(last) {
-    seen.add(last)
-    match ask(rules, last) {
+    match @ask(last) {
       :page(_) => return Visit { lines, last, fate: :page }
       :missing => return Visit { lines, last, fate: :missing }
       :moved(line, to) => {
         lines.push(line)
-        last = to
+        seen.push(replace(edit last, to))
       }
     }
   }
@@ -73,53 +124,18 @@ pub fn visit(rules: [Str], start: Str) -> Visit {
   Visit { lines, last, fate: :loop }
 }
 
-const literals: List<Text> = ["a", "b", "1", "2", "3"]
+test "the model reads sets, ranges and comments as README.md describes them" {
+  router = Router("""
+    # Months, and then days
+    /\{x: late except 12}/ -> /\{x}  # a comment
 
-const sets: List<Text> = [
-  "",
-  "",
-  ": word",
-  ": number",
-  `: "a" | "b"`,
-  ": 1..2",
-  `: "b" | 2..3`,
-  `: any except "a" | 3`,
-]
+    /\{x: 0..31} serve
+    set month = 01..12
+    set late = month except 01..06
+    """)
 
-// Returns an address of each kind that the generated rules can tell apart.
-pub fn all_addresses() -> List<Text> {
-  segments = literals + ["other", "01"]
-  ones = segments.map(segment => "/{segment}")
-  ones + ones.flat_map(first => ones.map(second => first + second) + ["{first}/"])
+  expect router.visit("/11/") == Visit { lines: [2], last: "/11", fate: :page }
+  expect router.visit("/07/") == Visit { lines: [2], last: "/07", fate: :missing }
+  expect router.first_line(each("/0", "/9", "/31")) == 4
+  expect router.first_line(each("/12/", "/06/", "/7/", "/32", "/00", "/", "/1a")) is none
 }
-
-pub fn random_rules(seed: Int) -> List<Text> {
-  var rng = random.new(seed)
-  List.filled_by(rng.between(2, 10), _ => random_rule(edit rng))
-}
-
-fn random_rule(edit rng: random.Rng) -> Text {
-  var pattern = "", parts = copy literals
-  for name in ["x", "y"].first_items(1 + rng.below(2)) {
-    if rng.chance(0.4) {
-      pattern.add("/{pick(edit rng, literals)}")
-    } else {
-      pattern.add("/\{{name}{pick(edit rng, sets)}}")
-      parts.grow_by(3, "\{{name}}")
-    }
-  }
-
-  if pattern.count("/") == 1 and rng.chance(0.1) { pattern.add("/") }
-  if rng.chance(0.35) { return "{pattern} serve" }
-  second = if rng.chance(0.1) {
-    "/"
-  } else if rng.chance(0.5) {
-    "/{pick(edit rng, parts)}"
-  } else {
-    ""
-  }
-
-  "{pattern} -> /{pick(edit rng, parts)}{second}"
-}
-
-fn pick(edit rng: random.Rng, choices: [Text]) -> Text { choices[rng.below(choices.size)] }

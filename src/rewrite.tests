@@ -1,4 +1,5 @@
-import ./model
+import ./model { Router }
+import ./samples { for_each_sample }
 
 fn shortened(text: Str) -> Text {
   shorten(text, read_site(text), Limits { depth: 20, long: 2, families: 1000 })
@@ -35,18 +36,17 @@ expect shortened("\u{feff}/a -> /b\n/b -> /c\n/c serve\n") == "/a -> /c\n/b -> /
 
 test "in the model, every address ends where it did, and no page is two redirects away" {
   var changed = 0
-  for seed in 0..2000 {
-    text = model.random_rules(seed).join("\n") + "\n"
-    output = shortened(text)
-    if output != text { changed += 1 }
-    for address in model.all_addresses() {
-      before = model.visit(text.lines(), address)
-      after = model.visit(output.lines(), address)
+  for_each_sample(sample => {
+    output = shortened(sample.text)
+    if output != sample.text { changed += 1 }
+    edited = Router(output)
+    for address in sample.addresses {
+      (before, after) = (sample.router.visit(address), edited.visit(address))
       expect after.fate == before.fate and after.last == before.last
       expect after.lines.size
         == if after.fate is :page { min(before.lines.size, 1) } else { before.lines.size }
     }
-  }
+  })
 
   expect changed > 50
 }
