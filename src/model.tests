@@ -26,11 +26,12 @@ pub fn Router.new(text: Str) -> Router {
   router
 }
 
+// A set whose list has been cut short could hold any segment.
 pub fn Router.pattern(self, text: Str) -> Pattern {
   pieces = text[1..].split('/').map(piece => {
     if piece.starts_with("\{") {
       (name, set) = piece[1..piece.size - 1].cut_text(": ")
-      Piece { name, members: @members(set else "any") }
+      Piece { name, members: @members(if piece.contains("...") { "any" } else { set else "any" }) }
     } else {
       Piece { name: none, members: Members { included: [:exactly(piece)], excluded: [] } }
     }
@@ -101,6 +102,27 @@ pub fn Router.ask(self, address: Str) -> Answer {
 pub fn Router.first_line(self, address: Str) -> Int? {
   segments = address[1..].split('/').list()
   @rules.first_where(rule => rule.pattern.takes(segments))?.line
+}
+
+// Returns an address of each kind that the rules can tell apart, if the segments include every
+// kind.
+pub fn Router.addresses(self, segments: [Text]) -> List<Text> {
+  var addresses = List<Text>()
+  for size, rules in @rules.group_by(rule => rule.pattern.pieces.size) {
+    var starts: List<Text> = [""]
+    for at in 0..size {
+      choices = if at == size - 1 { segments + [""] } else { copy segments }
+      kinds = choices.group_by(segment => {
+        rules.map(rule => rule.pattern.pieces[at].members.has(segment))
+      })
+
+      starts = starts.flat_map(start => kinds.map((_, alike) => "{start}/{alike[0]}"))
+    }
+
+    addresses.append(starts)
+  }
+
+  addresses
 }
 
 pub type Fate = page | missing | loop

@@ -48,5 +48,5 @@ test "in the model, every address ends where it did, and no page is two redirect
     }
   })
 
-  expect changed > 50
+  expect changed > 500
 }

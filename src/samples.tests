@@ -8,10 +8,16 @@ pub data Sample { text: Text, limits: Limits, router: Router, addresses: List<Te
 
 pub fn for_each_sample(check: fn(Sample)) {
   for seed in 0..2000 {
-    text = random_rules(seed).join("\n") + "\n"
-    limits = Limits { depth: [1, 2, 3, 20][seed % 4], long: 2, families: 1000 }
-    check(Sample { text, limits, router: Router(text), addresses: all_addresses() })
+    check(crowded_sample(seed))
+    check(layered_sample(seed))
   }
+}
+
+// Short rules over a few segments, which often hide each other or go in circles.
+fn crowded_sample(seed: Int) -> Sample {
+  text = random_rules(seed).join("\n") + "\n"
+  limits = Limits { depth: [1, 2, 3, 20][seed % 4], long: 2, families: 1000 }
+  Sample { text, limits, router: Router(text), addresses: all_addresses() }
 }
 
 const literals: List<Text> = ["a", "b", "1", "2", "3"]
@@ -60,6 +66,133 @@ fn random_rule(edit rng: random.Rng) -> Text {
   }
 
   "{pattern} -> /{pick(edit rng, parts)}{second}"
+}
+
+// Rules that use all of the notation. Most redirect to an earlier layer of the site, as a redesign
+// would, so long chains are common.
+fn layered_sample(seed: Int) -> Sample {
+  var rng = random.new(seed)
+  patterns = List.filled_by(rng.between(3, 10), _ => random_pattern(edit rng))
+  var lines = List<Text>()
+  for at, pattern in patterns {
+    if at == 0 or rng.chance(0.1) {
+      lines.push("{pattern} serve")
+    } else {
+      aim = if rng.chance(0.15) { rng.below(patterns.size) } else { max(at - 1 - rng.below(2), 0) }
+      lines.push("{pattern} -> {random_target(edit rng, pattern, patterns[aim])}")
+    }
+  }
+
+  rng.shuffle(edit lines)
+  for _ in 0..rng.below(3) { add_exceptions(edit rng, edit lines) }
+
+  text = with_trimmings(edit rng, lines)
+  limits = Limits {
+    depth: [1, 2, 3, 4, 20, 20][rng.below(6)],
+    long: [2, 2, 3, 4][rng.below(4)],
+    families: [1, 2, 3, 3, 1000][rng.below(5)],
+  }
+
+  router = Router(text)
+  Sample { text, limits, router, addresses: router.addresses(shuffled_segments(edit rng)) }
+}
+
+// The program's own examples are called "example", "example-2" and so on.
+const words: List<Text> = ["a", "b", "example", "example-2", "serve", "1", "07", "12", "2004"]
+const definitions: List<Text> = [`set few = "a" | "example" | 12`, "set most = any except few | 1"]
+
+const wide_sets: List<Text> = [
+  "any",
+  "word",
+  "number",
+  "year",
+  "few",
+  "most",
+  "01..12",
+  "0..120",
+  "9..10",
+  "year except 2004",
+  `"a" | "b"`,
+  `"example-2" | 07 | 1`,
+  `word except "example"`,
+  `few | number except 01..09`,
+]
+
+// Between them, these have a member of every kind that `words` and `wide_sets` can tell apart.
+fn shuffled_segments(edit rng: random.Rng) -> List<Text> {
+  var segments = words + ["other", "example-3", "9".repeat(19), "9".repeat(18), "007", "00"]
+  segments.extend(["0", "8", "9", "10", "11", "13", "120", "121", "01", "09"])
+  segments.extend(["1899", "1900", "2099", "2100"])
+  rng.shuffle(edit segments)
+  segments
+}
+
+fn random_pattern(edit rng: random.Rng) -> Text {
+  var pattern = ""
+  for name in ["x", "y", "z"].first_items([1, 2, 2, 3, 3][rng.below(5)]) {
+    if rng.chance(if name == "x" { 0.7 } else { 0.2 }) {
+      pattern.add("/{pick(edit rng, words)}")
+    } else if rng.chance(0.6) {
+      pattern.add("/\{{name}}")
+    } else {
+      pattern.add("/\{{name}: {pick(edit rng, wide_sets)}}")
+    }
+  }
+
+  if pattern.count("/") < 3 and rng.chance(0.1) { pattern + "/" } else { pattern }
+}
+
+// Returns a target that has the literal segments of `aim`, and so is likely to match it.
+fn random_target(edit rng: random.Rng, pattern: Str, aim: Str) -> Text {
+  captures = ["x", "y", "z"].filter(name => pattern.contains("\{{name}")).map(name => "\{{name}}")
+  var target = ""
+  for piece in aim[1..].split('/') {
+    if not piece.starts_with("\{") {
+      target.add("/{piece}")
+    } else if captures.is_empty() or rng.chance(0.15) {
+      target.add("/{pick(edit rng, words)}")
+    } else {
+      target.add("/{pick(edit rng, captures)}")
+    }
+  }
+
+  target
+}
+
+// Puts special cases of one rule above it, which split up the families that are sent there.
+fn add_exceptions(edit rng: random.Rng, edit lines: List<Text>) {
+  at = rng.below(lines.size)
+  general = copy lines[at]
+  name = pick(edit rng, ["x", "y", "z"])
+  (before, some(rest)) = general.cut_text("\{{name}") else return
+  (_, some(after)) = rest.cut('}') else return
+  for _ in 0..rng.between(2, 5) {
+    word = pick(edit rng, words)
+    lines.insert(at, before + word + after.replace("\{{name}}", word))
+  }
+}
+
+// Adds the sets' definitions, comments, indents and blank lines, so that no rule's line follows
+// from its position.
+fn with_trimmings(edit rng: random.Rng, take lines: List<Text>) -> Text {
+  var at = 0
+  for definition in definitions {
+    at = rng.between(at, lines.size)
+    lines.insert(at, definition)
+    at = min(at + 1, lines.size)
+  }
+
+  newline = if rng.chance(0.2) { "\r\n" } else { "\n" }
+  var text = ""
+  for line in lines {
+    if rng.chance(0.2) { text.add(pick(edit rng, ["", "  ", "# /a -> /b"]) + newline) }
+    if rng.chance(0.1) { text.add("\t") }
+    text.add(line)
+    if rng.chance(0.1) { text.add("  # /b serve") }
+    text.add(newline)
+  }
+
+  text
 }
 
 fn pick(edit rng: random.Rng, choices: [Text]) -> Text { choices[rng.below(choices.size)] }

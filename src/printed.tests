@@ -1,0 +1,73 @@
+// Takes a printed report apart, so that tests can hold what a user reads against the model.
+import ./findings
+import ./report
+import ./samples { Sample }
+import ./site { read_site }
+
+// A list of lines, such as "lines 1, 2, 3, 4, 5, ...2 more".
+pub data Lines { shown: List<Int> = [], more: Int = 0 }
+
+pub fn Lines.new(text: Str) -> Lines {
+  (listed, cut) = text.cut_text(", ...")
+  shown = listed.words().filter_map(word => word.trim_chars(ascii_set(",)")).to_int())
+  Lines { shown, more: cut?.cut(' ').0.to_int() else 0 }
+}
+
+pub fn Lines.may_have(self, line: Int) -> Bool {
+  @shown.has(line) or (@more > 0 and @shown.all(shown => shown < line))
+}
+
+// `steps` has the lines below the example, down to the one that says how it ends.
+pub data Route { family: Text, takers: Lines, example: Text, steps: List<Text> }
+
+pub data Finding {
+  line: Int,
+  kind: Text,
+  headline: Text,
+  routes: List<Route> = [],
+  left_out: Int = 0,
+  also_from: Lines = Lines {},
+  placement: Text = "",
+  shortcuts: List<Text> = [],
+}
+
+pub data Report { findings: List<Finding>, summary: Text }
+
+pub fn check(sample: Sample) -> Report {
+  site = read_site(sample.text)
+  found = findings.find_problems(site.rules, sample.limits)
+  text = report.check_report("f", site, found, sample.limits.depth)
+  blocks = text.split_text("\n\n").list()
+  Report { findings: blocks[..blocks.size - 1].map(read_finding), summary: blocks[blocks.size - 1] }
+}
+
+fn read_finding(block: Str) -> Finding {
+  lines = block.lines()
+  ["f", place, kind, headline] = lines[0].split(':').list() else panic("there's no headline")
+  line = place.to_int() else panic("there's no line number")
+  var finding = Finding { line, kind: kind.trim(), headline: headline.trim() }, family = ""
+  for at in 1..lines.size {
+    match lines[at].trim().cut(' ') {
+      ("family:", some(rest)) => family = rest.trim()
+      ("example:", _) => finding.routes.push(read_route(family, lines[at..]))
+      ("and", some(rest)) => finding.left_out = rest.cut(' ').0.to_int() else panic("no count")
+      ("also", some(rest)) => finding.also_from = Lines(rest)
+      ("shortcut:", some(rest)) => {
+        finding.placement = rest
+        finding.shortcuts = lines[at + 1..].map(shortcut => Text(shortcut.trim()))
+      }
+      else => {}
+    }
+  }
+
+  finding
+}
+
+// `lines` starts with the example.
+fn read_route(heading: Str, lines: [Str]) -> Route {
+  (family, takers) = heading.cut_text("  (unless taken by ")
+  example = lines[0].strip_prefix("  example:  ") else panic("there's no example")
+  hops = lines[1..].find_where(line => not line.contains("-> ")) else panic("there's no ending")
+  steps = lines[1..hops + 2].map(line => Text(line.trim()))
+  Route { family, takers: Lines(takers else ""), example, steps }
+}
