@@ -23,7 +23,8 @@
 - Only one mistake in a file is reported, and sets are read before rules.
 - A loop is an address that comes up twice. Meeting the same rule twice isn't one.
 - A loop or a dead end is reported once, at the rule that's nearest to it, with the other rules that lead there. Loops through the same set of rules count as one.
-- A family that's still on the move at the depth limit is unresolved, even if one of its addresses has happened to come round already.
+- A chain stops as soon as its example comes round. If that's sooner than for the rest of its family, the addresses like the example are split off as a family of their own.
+- A family whose example is still on the move at the depth limit is unresolved, even if another of its addresses has happened to come round already.
 - A rule that's only partly hidden by earlier ones isn't a finding.
 - Only a chain that ends at a page gets a shortcut. The shortcut replaces its rule if the rule is left with nothing to do, and otherwise goes just above it.
 - A description cuts a list of more than six members or lines short. A shortcut is always written in full.

@@ -193,6 +193,30 @@ pub fn Family.agrees_on(self, left: [Term], right: [Term]) -> Bool {
   left.size == right.size and every at in 0..left.size { @resolve(left[at]) == @resolve(right[at]) }
 }
 
+// Given a member on which the two forms agree, returns those that agree for the same reason: they
+// have its segments in the slots that the forms use differently.
+pub fn Family.agreeing_like(self, member: [Segment], left: [Term], right: [Term]) -> Family {
+  proved require @contains(member), filled(left, member) == filled(right, member)
+  claim result.contains(member)
+  claim every address: Address {
+    if result.contains(address) {
+      @contains(address) and filled(left, address) == filled(right, address)
+    }
+  }
+
+  slots = List.filled_by(@slots.size, at => {
+    if is_used_differently(at, left, right) { Segments.only(member[at]) } else { @slots[at] }
+  })
+
+  Family { slots }
+}
+
+fn is_used_differently(slot: Size, left: [Term], right: [Term]) -> Bool {
+  any at in 0..left.size {
+    left[at] != right[at] and (left[at] == :slot(slot) or right[at] == :slot(slot))
+  }
+}
+
 // Replaces a slot that has only one member with that member.
 pub fn Family.resolve(self, term: Term) -> Term {
   claim every address: Address {

@@ -166,6 +166,24 @@ test "check shows the widest families, and keeps a rule whose shortcuts it doesn
   })
 }
 
+test "a rule whose only visitor comes straight back is a loop, even at depth 1" with scenarios {
+  rules = "/b serve\n/\{x: \"a\" | \"b\"} -> /a"
+  with_tool(() => {
+    expect run_command(each("check -", "check - --depth 1"), input: rules) == printed(
+      """
+        -:2: loop: the redirects go in a circle through line 2
+          family:   /a
+          example:  /a
+                 -> /a  (line 2)
+                    loop: it has been here before
+
+        2 rules checked: 1 loop
+        """,
+      exit_code: 1,
+    )
+  })
+}
+
 test "shorten prints the rules with their shortcuts" with scenarios {
   with_tool(() => {
     expect run_command("shorten -", input: "/a -> /b\n/b -> /c\n/c serve\n")

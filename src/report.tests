@@ -27,7 +27,7 @@ fn expect_chain(sample: Sample, route: printed.Route) {
   var seen = List<Text>(), address = copy route.example
   for step in route.steps[..route.steps.size - 1] {
     :moved(line, to) = sample.router.ask(address) else panic("{address} isn't redirected")
-    expect step == "-> {to}  (line {line})"
+    expect step == "-> {to}  (line {line})" and not seen.has(address)
     seen.push(replace(edit address, to))
   }
 
@@ -39,7 +39,7 @@ fn expect_chain(sample: Sample, route: printed.Route) {
     :moved(_, _) if ending == "loop: it has been here before" => expect seen.has(address)
     :moved(line, _) => {
       expect ending == "unresolved: line {line} redirects it again, past the depth limit"
-      expect seen.size == sample.limits.depth
+      expect seen.size == sample.limits.depth and not seen.has(address)
     }
   }
 }

@@ -1,5 +1,7 @@
 // Works out what becomes of the addresses that reach a rule, with an example of each outcome.
-import ./chains { Chain, address_after, follows, is_finished, is_well_formed }
+import ./chains {
+  Chain, address_after, continues, follows, is_covered, is_finished, is_well_formed,
+}
 import ./families { Address, Family, fill, identity, is_in_any }
 import ./limits { Depth }
 import ./routing { Rule, first_match, split }
@@ -16,11 +18,24 @@ pub fn Route.visits(self) -> List<Address> {
   List.filled_by(@chain.hops.size + 1, at => fill(@chain.form_after(at), @example))
 }
 
+// True if the example is never at one address twice, except where a loop ends.
+pub spec fn stops_on_coming_round(route: Route) -> Bool {
+  hops = route.chain.hops
+  every later in 0..=hops.size {
+    every earlier in 0..later {
+      if address_after(hops, earlier, route.example) == address_after(hops, later, route.example) {
+        later == hops.size and route.chain.ending is :loop(_)
+      }
+    }
+  }
+}
+
 pub spec fn is_sound(rules: [Rule], route: Route, depth: Int) -> Bool {
   is_well_formed(rules, route.chain)
     and is_finished(route.chain, depth)
     and route.chain.family.contains(route.example)
     and follows(rules, route.chain, route.example)
+    and stops_on_coming_round(route)
 }
 
 pub spec fn has_route(routes: [Route], address: [Int]) -> Bool {
@@ -37,9 +52,7 @@ pub fn routes_of_family(rules: [Rule], family: Family, depth: Depth) -> List<Rou
     if family.contains(address) { has_route(result, address) }
   }
 
-  chains.trace_family(rules, family, depth).map(chain => {
-    Route { chain, example: chain.family.example(fixed_segments(chain)) }
-  })
+  with_examples(rules, family, [family], chains.trace_family(rules, family, depth), depth)
 }
 
 // True if the route is right for its example, and for all its other members that reach the rule.
@@ -72,19 +85,118 @@ pub fn routes_from_rule(rules: [Rule], index: Size, depth: Depth) -> List<Route>
   if arrivals.is_empty() { return [] }
 
   start = Chain { family: rules[index].pattern, hops: [], ending: chains.ending_at(rules, index) }
-  outcomes = chains.follow(rules, start, depth)
+  with_examples(rules, start.family, arrivals, chains.follow(rules, start, depth), depth)
+}
+
+// True if the chain is about part of the whole, and is right for its members that are arrivals.
+spec fn is_right_for(rules: [Rule], whole: Family, arrivals: [Family], chain: Chain) -> Bool {
+  every address: Address {
+    if chain.family.contains(address) {
+      whole.contains(address)
+        and (not is_in_any(arrivals, address) or follows(rules, chain, address))
+    }
+  }
+}
+
+// Gives each chain an example from among the arrivals, and leaves out those that have none. If an
+// example comes round before its chain does, the members like it get a shorter chain of their own.
+fn with_examples(
+  rules: [Rule],
+  whole: Family,
+  arrivals: [Family],
+  take pending: List<Chain>,
+  depth: Depth,
+) -> List<Route> {
+  proved require every chain in pending {
+    is_well_formed(rules, chain)
+      and is_finished(chain, depth)
+      and is_right_for(rules, whole, arrivals, chain)
+  }
+
+  claim every route in result {
+    is_sound(rules, route, depth)
+      and is_in_any(arrivals, route.example)
+      and is_right_for(rules, whole, arrivals, route.chain)
+  }
+
+  claim every address: Address {
+    if is_in_any(arrivals, address) and is_covered(old pending, address) {
+      has_route(result, address)
+    }
+  }
+
   var routes = List<Route>()
-  for at, chain in outcomes {
+  pending.reverse()
+  while not pending.is_empty() {
+    invariant every chain in pending {
+      is_well_formed(rules, chain)
+        and is_finished(chain, depth)
+        and is_right_for(rules, whole, arrivals, chain)
+    }
+
+    invariant every route in routes {
+      is_sound(rules, route, depth)
+        and is_in_any(arrivals, route.example)
+        and is_right_for(rules, whole, arrivals, route.chain)
+    }
+
     invariant every address: Address {
-      if first_match(rules, address) == index and chains.is_covered(outcomes[..at], address) {
-        has_route(routes, address)
+      if is_in_any(arrivals, address) and is_covered(old pending, address) {
+        has_route(routes, address) or is_covered(pending, address)
       }
     }
 
-    if example_among(arrivals, chain) is some(example) { routes.push(Route { chain, example }) }
+    chain = pending.pop() else break
+    example = example_among(arrivals, chain) else continue
+    route = Route { chain, example }
+    if early_loop(rules, route) is some(looping) {
+      others = route.chain.family.without(looping.chain.family)
+      pending.append(others.map(family => Chain { ..route.chain, family }))
+      routes.push(looping)
+    } else {
+      routes.push(route)
+    }
   }
 
   routes
+}
+
+// If the example comes round before its chain says so, returns its route as far as that.
+fn early_loop(rules: [Rule], route: Route) -> Route? {
+  proved require is_well_formed(rules, route.chain), route.chain.family.contains(route.example)
+  claim if result is none { stops_on_coming_round(route) }
+  claim if result is some(looping) {
+    looping.example == route.example
+      and looping.chain.family.contains(route.example)
+      and looping.chain.hops.size <= route.chain.hops.size
+      and looping.chain.ending is :loop(_)
+      and is_well_formed(rules, looping.chain)
+      and continues(rules, looping.chain, route.chain)
+      and stops_on_coming_round(looping)
+  }
+
+  Route { chain, example } = route
+  (back_to, count) = try first_return(route.visits())
+  if count == chain.hops.size and chain.ending is :loop(_) { return none }
+  family = chain.family.agreeing_like(example, chain.form_after(back_to), chain.form_after(count))
+  Route { chain: Chain { family, hops: chain.hops[..count], ending: :loop(back_to) }, example }
+}
+
+// Returns both positions of the first address to come up for a second time.
+fn first_return(visits: [Address]) -> (Size, Size)? {
+  claim if result is some((first, second)) {
+    first < second < visits.size and visits[first] == visits[second]
+  }
+
+  claim every later in 0..(result?.1 else visits.size) {
+    every earlier in 0..later { visits[earlier] != visits[later] }
+  }
+
+  for second, address in visits {
+    if visits[..second].find(address) is some(first) { return (first, second) }
+  }
+
+  none
 }
 
 // Returns the parts of a rule's pattern that no earlier rule takes.

@@ -23,3 +23,19 @@ test "an example doesn't loop sooner than its family" {
   [route] = routes_of_family(rules, family_of([(0, 9)]), 20) else panic("expected one route")
   expect route.visits() == [[1], [0], [0]]
 }
+
+test "a chain stops where its example comes round, whatever the depth limit" {
+  rules = [serve([(1, 1)]), redirect([(0, 1)], [:fixed(0)])]
+  [route] = routes_from_rule(rules, 1, each(1, 2, 20)) else panic("expected one route")
+  expect route.visits() == [[0], [0]]
+  expect route.chain.family == family_of([(0, 0)]) and route.chain.ending == :loop(0)
+}
+
+test "an example that comes round early takes only the members like it out of its family" {
+  rules = [redirect([(0, 1), (0, 0), (2, 9)], [:slot(1), :slot(1), :slot(2)])]
+  found = routes_of_family(rules, rules[0].pattern, 1)
+  expect found.map(route => (route.chain.family, route.chain.ending)) == [
+    (family_of([(0, 0), (0, 0), (2, 9)]), :loop(0)),
+    (family_of([(1, 1), (0, 0), (2, 9)]), :unresolved(0)),
+  ]
+}
