@@ -104,25 +104,27 @@ pub fn Router.first_line(self, address: Str) -> Int? {
   @rules.first_where(rule => rule.pattern.takes(segments))?.line
 }
 
-// Returns an address of each kind that the rules can tell apart, if the segments include every
-// kind.
+// Returns an address of each kind that the rules match, and some that just miss, if the segments
+// include every kind. A redirect can move a segment anywhere, so every piece of every rule counts.
 pub fn Router.addresses(self, segments: [Text]) -> List<Text> {
-  var addresses = List<Text>()
-  for size, rules in @rules.group_by(rule => rule.pattern.pieces.size) {
-    var starts: List<Text> = [""]
-    for at in 0..size {
-      choices = if at == size - 1 { segments + [""] } else { copy segments }
-      kinds = choices.group_by(segment => {
-        rules.map(rule => rule.pattern.pieces[at].members.has(segment))
-      })
+  pieces = @rules.flat_map(rule => rule.pattern.pieces)
+  kinds = segments
+    .group_by(segment => pieces.map(piece => piece.members.has(segment)))
+    .map((_, alike) => alike[0])
 
-      starts = starts.flat_map(start => kinds.map((_, alike) => "{start}/{alike[0]}"))
-    }
+  Set.of(@rules.flat_map(rule => rule.pattern.addresses(kinds + [""]))).keys()
+}
 
-    addresses.append(starts)
+fn Pattern.addresses(self, segments: [Text]) -> List<Text> {
+  var members: List<Text> = [""], near_misses = List<Text>()
+  for piece in @pieces {
+    fitting = segments.filter(segment => piece.members.has(segment))
+    near_misses = near_misses.map(start => "{start}/{fitting[0]}")
+      + segments.filter(other => not fitting.has(other)).map(other => "{members[0]}/{other}")
+    members = members.flat_map(start => fitting.map(segment => "{start}/{segment}"))
   }
 
-  addresses
+  members + near_misses
 }
 
 pub type Fate = page | missing | loop

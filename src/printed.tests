@@ -71,3 +71,19 @@ fn read_route(heading: Str, lines: [Str]) -> Route {
   steps = lines[1..hops + 2].map(line => Text(line.trim()))
   Route { family, takers: Lines(takers else ""), example, steps }
 }
+
+// Edits the file as the findings' shortcuts say, from the bottom up so that no line number changes.
+pub fn carry_out(text: Str, found: [Finding]) -> Text {
+  var lines = text.lines().map(line => Text(line))
+  for finding in reverse found {
+    if finding.placement == "replace line {finding.line} with" {
+      lines.remove(finding.line - 1)
+    } else if not finding.shortcuts.is_empty() {
+      expect finding.placement == "just above line {finding.line}, add"
+    }
+
+    for shortcut in reverse finding.shortcuts { lines.insert(finding.line - 1, shortcut) }
+  }
+
+  lines.join("\n")
+}

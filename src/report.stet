@@ -1,15 +1,15 @@
 // Writes what the analysis found, for people to read.
 import ./findings { Cause, Finding }
 import ./limits { Depth }
-import ./notation { Pattern }
+import ./notation { Notation, Pattern }
 import ./printing { address_text, list_text, pattern_text, rule_text }
 import ./routes { Route }
 import ./shortcuts { Proposal }
-import ./site { Site }
+import ./site { Site, reads_as }
 
 // Returns each finding under the name of its file and line, and then how many there are.
 pub fn check_report(file_name: Str, site: Site, found: [Finding], depth: Depth) -> Text {
-  var text = ""
+  var text = "", reader = copy site.notation
   for finding in found {
     text.add("{file_name}:{site.sources[finding.rule].line}: {headline(site, finding, depth)}\n")
     for route in finding.routes {
@@ -25,7 +25,9 @@ pub fn check_report(file_name: Str, site: Site, found: [Finding], depth: Depth) 
       text.add("  also reached from {lines_text(site, finding.also_from)}\n")
     }
 
-    if finding.proposal is some(proposal) { text.add(proposal_text(site, finding.rule, proposal)) }
+    if finding.proposal is some(proposal) {
+      text.add(proposal_text(site, finding.rule, proposal, edit reader))
+    }
 
     text.add("\n")
   }
@@ -59,7 +61,8 @@ fn family_text(site: Site, rule: Size, route: Route) -> Text {
   }
 }
 
-fn proposal_text(site: Site, rule: Size, proposal: Proposal) -> Text {
+// The proof is about rules and not their text, so `reader` checks that each line says the same.
+fn proposal_text(site: Site, rule: Size, proposal: Proposal, edit reader: Notation) -> Text {
   source = site.sources[rule]
   var text = if proposal.replaces_rule {
     "  shortcut: replace line {source.line} with\n"
@@ -68,7 +71,9 @@ fn proposal_text(site: Site, rule: Size, proposal: Proposal) -> Text {
   }
 
   for shortcut in proposal.shortcuts {
-    text.add("    {rule_text(site.notation, shortcut, source.names)}\n")
+    line = "    {rule_text(site.notation, shortcut, source.names)}"
+    if not reads_as(edit reader, line, shortcut) { panic("a shortcut reads back differently") }
+    text.add("{line}\n")
   }
 
   text

@@ -1,7 +1,9 @@
 // These tests read the printed report of random rules, and hold it against the model.
 import ./model { Router }
 import ./printed
+import ./rewrite
 import ./samples { Sample, for_each_sample }
+import ./site { read_site }
 
 fn for_each_report(check: fn(Sample, [printed.Finding])) {
   for_each_sample(sample => check(sample, printed.check(sample).findings))
@@ -90,25 +92,57 @@ test "each address that goes wrong is reported, at the rule where it starts" {
   })
 }
 
-test "any one shortcut, added where the report says, keeps every destination" {
+fn expect_same_destinations(sample: Sample, edited: Router) {
+  for address in sample.addresses {
+    (before, after) = (sample.router.visit(address), edited.visit(address))
+    expect after.fate == before.fate and after.last == before.last
+  }
+}
+
+test "any one shortcut, added above its rule, keeps every destination" {
   var tried = 0
   for_each_report((sample, found) => {
     for finding in found {
       for shortcut in finding.shortcuts {
         var lines = sample.text.lines()
         lines.insert(finding.line - 1, shortcut)
-        edited = Router(lines.join("\n"))
-        for address in sample.addresses {
-          (before, after) = (sample.router.visit(address), edited.visit(address))
-          expect after.fate == before.fate and after.last == before.last
-        }
-
+        expect_same_destinations(sample, Router(lines.join("\n")))
         tried += 1
       }
     }
   })
 
   expect tried > 1000
+}
+
+test "doing what one finding says keeps every destination, and shortens its examples" {
+  var replaced = 0
+  for_each_report((sample, found) => {
+    for finding in found.filter(each => each.kind == "long chain") {
+      edited = Router(printed.carry_out(sample.text, [finding]))
+      expect_same_destinations(sample, edited)
+      for route in finding.routes { expect edited.visit(route.example).lines.size == 1 }
+
+      // A rule is replaced exactly when its shortcuts would leave it nothing to do.
+      added = printed.Finding { ..finding, placement: "just above line {finding.line}, add" }
+      with_both = Router(printed.carry_out(sample.text, [added]))
+      moved_to = finding.line + finding.shortcuts.size
+      is_needed = sample.addresses.any(address => with_both.first_line(address) == moved_to)
+      expect finding.placement.starts_with("replace") == not is_needed
+      if not is_needed { replaced += 1 }
+    }
+  })
+
+  expect replaced > 500
+}
+
+test "doing what all the findings say keeps every destination, and is what shorten does" {
+  for_each_report((sample, found) => {
+    edited = Router(printed.carry_out(sample.text, found))
+    expect_same_destinations(sample, edited)
+    site = read_site(sample.text)
+    expect Router(rewrite.shorten(sample.text, site, sample.limits)) == edited
+  })
 }
 
 test "the samples have plenty of each finding, and some that the default cuts to three families" {

@@ -3,7 +3,7 @@ import random
 import ./limits { Limits }
 import ./model { Router }
 
-// `addresses` has one of each kind that the file's rules can tell apart.
+// `addresses` has one of each kind that the file's rules match, and some that they don't.
 pub data Sample { text: Text, limits: Limits, router: Router, addresses: List<Text> }
 
 pub fn for_each_sample(check: fn(Sample)) {

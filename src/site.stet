@@ -15,7 +15,7 @@ pub data BadLine { line: Size, message: Text }
 // segments.
 pub fn read_site(text: Str, take vocabulary: Vocabulary = Vocabulary.new()) -> Site {
   var notation = Notation.new(vocabulary)
-  lines = text.lines().map(line => split_comment(line).0.trim())
+  lines = text.lines().map(line => without_comment(line))
 
   // Sets are read first, so that a shortcut can use any of them wherever it's put.
   for index, line in lines {
@@ -34,6 +34,14 @@ pub fn read_site(text: Str, take vocabulary: Vocabulary = Vocabulary.new()) -> S
 
   Site { notation, rules, sources }
 }
+
+// True if a file that has this notation would read the line as the rule.
+pub fn reads_as(edit notation: Notation, line: Str, rule: Rule) -> Bool {
+  (written, _) = read_rule(edit notation, without_comment(line)) catch _ { return false }
+  written == rule
+}
+
+fn without_comment(line: Str) -> Str { split_comment(line).0.trim() }
 
 // Returns what's before a line's comment, and the comment. A `#` inside a word doesn't start one,
 // so that a target's fragment is refused and not silently dropped.

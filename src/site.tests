@@ -27,3 +27,11 @@ expect read_site("\nset year = 1") fails BadLine {
   line: 2,
   message: "there's already a set called `year`",
 }
+
+test "a line reads as a rule only if it says just the same" {
+  Site { notation, rules, .. } = read_site("set few = 1..3\n/\{x: few} -> /a/\{x}")
+  var reader = copy notation
+  expect reads_as(edit reader, `  /{y: 1..3} -> /a/{y}  # why`, rules[0])
+  wrong = each(`/{x: 1..4} -> /a/{x}`, `/{x: few} -> /b/{x}`, `/{x: few} -> /a/{y}`, "# /a", "")
+  expect not reads_as(edit reader, wrong, rules[0])
+}
