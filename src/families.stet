@@ -14,6 +14,14 @@ pub spec fn Family.contains(self, address: [Int]) -> Bool {
   address.size == @slots.size and every at, slot in @slots { slot.contains(address[at]) }
 }
 
+pub proof fn has_member(family: Family) {
+  claim any address: Address { family.contains(address) }
+
+  prove family.contains(first_member(family))
+}
+
+fn first_member(family: Family) -> Address { family.slots.map(slot => slot.first()) }
+
 // True if the form can be filled in from an address that has this many segments.
 pub spec fn fits(form: [Term], size: Int) -> Bool {
   every term in form {

@@ -4,7 +4,7 @@
 type Choice = anything | word | number | exactly(Text) | range(Text, Text) | named(Members)
 data Members { included: List<Choice>, excluded: List<Choice> }
 data Piece { name: Text?, members: Members }
-pub data Pattern { pieces: List<Piece> }
+pub data Pattern { text: Text, pieces: List<Piece> }
 pub data Rule { line: Int, pattern: Pattern, target: Text? }
 pub data Router { sets: Map<Text, Members>, rules: List<Rule> }
 
@@ -37,7 +37,7 @@ pub fn Router.pattern(self, text: Str) -> Pattern {
     }
   })
 
-  Pattern { pieces }
+  Pattern { text, pieces }
 }
 
 fn Router.members(self, text: Str) -> Members {
@@ -104,16 +104,18 @@ pub fn Router.first_line(self, address: Str) -> Int? {
   @rules.first_where(rule => rule.pattern.takes(segments))?.line
 }
 
-// Returns an address of each kind that the rules match, and some that just miss, if the segments
+// Returns an address of each kind that the patterns match, and some that just miss, if the segments
 // include every kind. A redirect can move a segment anywhere, so every piece of every rule counts.
-pub fn Router.addresses(self, segments: [Text]) -> List<Text> {
-  pieces = @rules.flat_map(rule => rule.pattern.pieces)
-  kinds = segments
+pub fn Router.addresses(self, patterns: [Pattern], segments: [Text]) -> List<Text> {
+  pieces = (@patterns() + patterns).flat_map(pattern => pattern.pieces)
+  kinds = (segments + [""])
     .group_by(segment => pieces.map(piece => piece.members.has(segment)))
     .map((_, alike) => alike[0])
 
-  Set.of(@rules.flat_map(rule => rule.pattern.addresses(kinds + [""]))).keys()
+  Set.of(patterns.flat_map(pattern => pattern.addresses(kinds))).keys()
 }
+
+pub fn Router.patterns(self) -> List<Pattern> { @rules.map(rule => rule.pattern) }
 
 fn Pattern.addresses(self, segments: [Text]) -> List<Text> {
   var members: List<Text> = [""], near_misses = List<Text>()

@@ -13,12 +13,20 @@ pub fn Lines.new(text: Str) -> Lines {
   Lines { shown, more: cut?.cut(' ').0.to_int() else 0 }
 }
 
+// How a report has to write these lines.
+pub fn Lines.of(lines: [Int]) -> Lines {
+  all = Set.of(lines).keys().sorted()
+  if all.size <= 6 { Lines { shown: all } } else { Lines { shown: all[..5], more: all.size - 5 } }
+}
+
 pub fn Lines.may_have(self, line: Int) -> Bool {
   @shown.has(line) or (@more > 0 and @shown.all(shown => shown < line))
 }
 
 // `steps` has the lines below the example, down to the one that says how it ends.
 pub data Route { family: Text, takers: Lines, example: Text, steps: List<Text> }
+
+pub fn Route.is_cut_short(self) -> Bool { @family.contains("...") }
 
 pub data Finding {
   line: Int,
@@ -39,6 +47,15 @@ pub fn check(sample: Sample) -> Report {
   text = report.check_report("f", site, found, sample.limits.depth)
   blocks = text.split_text("\n\n").list()
   Report { findings: blocks[..blocks.size - 1].map(read_finding), summary: blocks[blocks.size - 1] }
+}
+
+pub fn trace(sample: Sample, pattern: Str) -> List<Route> {
+  var site = read_site(sample.text)
+  family = site.notation.read_pattern(pattern)
+  report.trace_report(site, family, sample.limits.depth).split_text("\n\n").map(block => {
+    lines = block.lines()
+    read_route(lines[0], lines[1..])
+  })
 }
 
 fn read_finding(block: Str) -> Finding {

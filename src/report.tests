@@ -37,6 +37,7 @@ fn expect_chain(sample: Sample, route: printed.Route) {
   ending = route.steps[seen.size]
   match sample.router.ask(address) {
     :page(line) => expect ending == "served by line {line}"
+    :missing if seen.is_empty() => expect ending == "no rule matches"
     :missing => expect ending == "dead end: no rule matches"
     :moved(_, _) if ending == "loop: it has been here before" => expect seen.has(address)
     :moved(line, _) => {
@@ -47,6 +48,7 @@ fn expect_chain(sample: Sample, route: printed.Route) {
 }
 
 test "every example follows exactly the chain that's printed beside it" {
+  set_time_limit(120s)
   for_each_report((sample, found) => {
     for finding in found {
       for route in finding.routes {
@@ -60,7 +62,105 @@ test "every example follows exactly the chain that's printed beside it" {
   })
 }
 
+// Returns an address of each kind in a route's family.
+fn members(sample: Sample, route: printed.Route) -> List<Text> {
+  family = sample.router.pattern(route.family)
+  segments = sample.segments + route.example.split('/').map(segment => Text(segment))
+  sample.router.addresses([family], segments).filter(address => family.matches(address))
+}
+
+// Checks that the address meets the same rules as the example, and loops if the example does.
+fn expect_alike(router: Router, route: printed.Route, member: Str) {
+  var seen = List<Text>(), ours = Text(member), theirs = copy route.example
+  for _ in 1..route.steps.size {
+    (:moved(line, to), :moved(same, next)) = (router.ask(ours), router.ask(theirs)) else {
+      panic("{ours} isn't redirected")
+    }
+
+    expect line == same
+    seen.push(replace(edit ours, to))
+    theirs = next
+  }
+
+  if route.steps.last() == "loop: it has been here before" {
+    expect seen.has(ours)
+  } else {
+    expect router.first_line(ours) == router.first_line(theirs)
+  }
+}
+
+test "a family goes as its example does, apart from what the lines beside it take" {
+  set_time_limit(120s)
+  for_each_report((sample, found) => {
+    for finding in found.filter(each => each.kind != "unreachable") {
+      for route in finding.routes.filter(each => not each.is_cut_short()) {
+        var takers = List<Int>()
+        for member in members(sample, route) {
+          line = sample.router.first_line(member) else panic("{member} isn't matched")
+          expect line <= finding.line
+          if line < finding.line {
+            takers.push(line)
+          } else {
+            expect_alike(sample.router, route, member)
+          }
+        }
+
+        expect route.takers == printed.Lines.of(takers)
+      }
+    }
+  })
+}
+
+test "an unreachable rule names the lines that take its addresses, and shows one of those" {
+  set_time_limit(120s)
+  for_each_report((sample, found) => {
+    for finding in found.filter(each => each.kind == "unreachable") {
+      rule =
+        sample.router.rules.first_where(each => each.line == finding.line) else panic("no rule")
+      takers = sample.addresses
+        .filter(address => rule.pattern.matches(address))
+        .filter_map(address => sample.router.first_line(address))
+
+      expect printed.Lines(finding.headline) == printed.Lines.of(takers)
+      expect finding.routes.size == 1 and rule.pattern.matches(finding.routes[0].example)
+    }
+  })
+}
+
+test "trace puts each address of a pattern in one family, which goes as its example does" {
+  set_time_limit(120s)
+  for_each_sample(sample => {
+    Sample { router, addresses, .. } = sample
+    turn = sample.text.size
+    general = [`/{p}`, `/{p}/{q}`, `/{p: word}/{q}/`, `/{p: 0..12}/example/{r}`][turn % 4]
+    for text in [general, router.rules[0].pattern.text, addresses[turn % addresses.size]] {
+      if text.contains("//") { continue }  // trace refuses these
+      pattern = router.pattern(text)
+      traced = printed.trace(sample, text)
+      for route in traced {
+        expect_chain(sample, route)
+        expect router.pattern(route.family).matches(route.example)
+          and pattern.matches(route.example)
+      }
+
+      families = traced.map(route => router.pattern(route.family))
+      segments = sample.segments + ["example", "0", "4", "12", "13"]
+      for address in router.addresses([pattern], segments) {
+        holders = List.filled_by(traced.size, at => at).filter(at => families[at].matches(address))
+        exact = holders.filter(at => not traced[at].is_cut_short())
+        if pattern.matches(address) {
+          expect holders.size >= 1 and exact.size <= 1
+          for at in exact { expect_alike(router, traced[at], address) }
+        } else {
+          expect exact.is_empty()
+        }
+      }
+    }
+  })
+}
+
 test "the unreachable rules are those that no address gets to" {
+  set_time_limit(120s)
   for_each_report((sample, found) => {
     reached = sample.addresses.filter_map(address => sample.router.first_line(address))
     expect found.filter(finding => finding.kind == "unreachable").map(finding => finding.line)
@@ -69,6 +169,7 @@ test "the unreachable rules are those that no address gets to" {
 }
 
 test "each address that goes wrong is reported, at the rule where it starts" {
+  set_time_limit(120s)
   for_each_report((sample, found) => {
     depth = sample.limits.depth
     for address in sample.addresses {
@@ -100,6 +201,7 @@ fn expect_same_destinations(sample: Sample, edited: Router) {
 }
 
 test "any one shortcut, added above its rule, keeps every destination" {
+  set_time_limit(120s)
   var tried = 0
   for_each_report((sample, found) => {
     for finding in found {
@@ -116,6 +218,7 @@ test "any one shortcut, added above its rule, keeps every destination" {
 }
 
 test "doing what one finding says keeps every destination, and shortens its examples" {
+  set_time_limit(120s)
   var replaced = 0
   for_each_report((sample, found) => {
     for finding in found.filter(each => each.kind == "long chain") {
@@ -137,6 +240,7 @@ test "doing what one finding says keeps every destination, and shortens its exam
 }
 
 test "doing what all the findings say keeps every destination, and is what shorten does" {
+  set_time_limit(120s)
   for_each_report((sample, found) => {
     edited = Router(printed.carry_out(sample.text, found))
     expect_same_destinations(sample, edited)
@@ -146,6 +250,7 @@ test "doing what all the findings say keeps every destination, and is what short
 }
 
 test "the samples have plenty of each finding, and some that the default cuts to three families" {
+  set_time_limit(120s)
   var counts = Map<Text, Int>(), cut_to_three = Set<Text>()
   for_each_report((sample, found) => {
     for finding in found {

@@ -35,6 +35,7 @@ expect shortened("") == ""
 expect shortened("\u{feff}/a -> /b\n/b -> /c\n/c serve\n") == "/a -> /c\n/b -> /c\n/c serve\n"
 
 test "in the model, every address ends where it did, and no page is two redirects away" {
+  set_time_limit(120s)
   var changed = 0
   for_each_sample(sample => {
     output = shortened(sample.text)

@@ -238,10 +238,44 @@ fn fixed_segments(chain: Chain) -> List<Segment> {
   })
 }
 
-// Returns the rules before this one that take some of the family.
+pub spec fn takes_some(rules: [Rule], index: Int, family: Family) -> Bool {
+  any address: Address {
+    family.contains(address) and first_match(rules, address) == index
+  }
+}
+
+// Returns the rules before this one that take some of the family, in order.
 pub fn earlier_takers(rules: [Rule], index: Size, family: Family) -> List<Size> {
-  var takers =
-    split(rules[..index], family, identity(family.slots.size)).filter_map(share => share.rule)
+  claim every taker in result { taker < index and takes_some(rules, taker, family) }
+  claim every taker: Size {
+    if taker < index and takes_some(rules, taker, family) { result.has(taker) }
+  }
+
+  claim every at in 1..result.size { result[at - 1] < result[at] }
+
+  shares = split(rules[..index], family, identity(family.slots.size))
+  prove every share in shares {
+    if share.rule is some(taker) { takes_some(rules, taker, family) }
+  } by {
+    families.has_member(share.family)
+  }
+
+  prove every address: Address {
+    if family.contains(address) and first_match(rules, address) is some(taker) and taker < index {
+      any share in shares { share.rule == taker }
+    }
+  }
+
+  var takers = shares.filter_map(share => share.rule).sorted()
+  spec found = takers
+  prove every taker in found {
+    any share in shares { share.rule == taker }
+  }
+
+  prove every share in shares {
+    if share.rule is some(taker) { found.has(taker) }
+  }
+
   takers.dedup()
   takers
 }

@@ -3,8 +3,13 @@ import random
 import ./limits { Limits }
 import ./model { Router }
 
-// `addresses` has one of each kind that the file's rules match, and some that they don't.
-pub data Sample { text: Text, limits: Limits, router: Router, addresses: List<Text> }
+pub data Sample {
+  text: Text,
+  limits: Limits,
+  router: Router,
+  segments: List<Text>,   // one or more of each kind that the rules can tell apart
+  addresses: List<Text>,  // one of each kind that the rules match, and some that they don't
+}
 
 pub fn for_each_sample(check: fn(Sample)) {
   for seed in 0..2000 {
@@ -17,10 +22,17 @@ pub fn for_each_sample(check: fn(Sample)) {
 fn crowded_sample(seed: Int) -> Sample {
   text = random_rules(seed).join("\n") + "\n"
   limits = Limits { depth: [1, 2, 3, 20][seed % 4], long: 2, families: 1000 }
-  Sample { text, limits, router: Router(text), addresses: all_addresses() }
+  Sample {
+    text,
+    limits,
+    router: Router(text),
+    segments: crowded_segments,
+    addresses: all_addresses(),
+  }
 }
 
 const literals: List<Text> = ["a", "b", "1", "2", "3"]
+const crowded_segments: List<Text> = literals + ["other", "01"]
 
 const sets: List<Text> = [
   "",
@@ -34,8 +46,7 @@ const sets: List<Text> = [
 ]
 
 fn all_addresses() -> List<Text> {
-  segments = literals + ["other", "01"]
-  ones = segments.map(segment => "/{segment}")
+  ones = crowded_segments.map(segment => "/{segment}")
   ones + ones.flat_map(first => ones.map(second => first + second) + ["{first}/"])
 }
 
@@ -94,7 +105,14 @@ fn layered_sample(seed: Int) -> Sample {
   }
 
   router = Router(text)
-  Sample { text, limits, router, addresses: router.addresses(shuffled_segments(edit rng)) }
+  segments = shuffled_segments(edit rng)
+  Sample {
+    text,
+    limits,
+    router,
+    segments,
+    addresses: router.addresses(router.patterns(), segments),
+  }
 }
 
 // The program's own examples are called "example", "example-2" and so on.
