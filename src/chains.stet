@@ -1,7 +1,9 @@
 // Pushes families of addresses through the redirects, splitting them wherever they part ways.
 import ./families { Address, Family, Form, Term, compose, filled, fits, identity }
 import ./limits { Depth }
-import ./routing { Rule, Share, first_match, response, split }
+import ./routing { Rule, Share, first_match, location_after, response, split }
+
+part proofs/chains
 
 // One redirect. `to` builds the new address from the one at the start of the chain.
 pub data Hop { rule: Size, to: Form }

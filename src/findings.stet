@@ -1,16 +1,9 @@
 // Picks out the routes that are problems, and gathers those with one cause into one finding.
-import ./chains { Chain }
-import ./limits { Depth, FamilyCount, Limits, Long }
+import ./causes { Cause, cause_of }
+import ./limits { Depth, FamilyCount, Limits }
 import ./routes { Route }
 import ./routing { Rule }
 import ./shortcuts { Proposal }
-
-pub type Cause =
-  | unreachable(rule: Size)
-  | loop(rules: List<Size>)  // the rules in the circle, in the file's order
-  | dead_end(rule: Size)     // the last redirect
-  | unresolved(rule: Size)   // the first redirect
-  | long_chain(rule: Size)   // the first redirect
 
 pub data Finding {
   cause: Cause,
@@ -63,16 +56,6 @@ fn findings_at(rules: [Rule], index: Size, limits: Limits) -> List<Finding> {
   }
 
   findings
-}
-
-fn cause_of(chain: Chain, long: Long) -> Cause? {
-  first = try chain.hops.first()
-  match chain.ending {
-    :page(_) => if chain.hops.size >= long { :long_chain(first.rule) } else { none }
-    :not_found => :dead_end(chain.hops[chain.hops.size - 1].rule)
-    :unresolved(_) => :unresolved(first.rule)
-    :loop(back_to) => :loop(Set.of(chain.hops[back_to..].map(hop => hop.rule)).keys().sorted())
-  }
 }
 
 fn route_instead(rules: [Rule], index: Size, depth: Depth) -> Route {

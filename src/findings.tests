@@ -1,3 +1,4 @@
+import ./limits { Long }
 import ./site { read_site }
 
 // Returns each finding's cause, its rule and the other rules that lead there.

@@ -1,5 +1,6 @@
 // Writes what the analysis found, for people to read.
-import ./findings { Cause, Finding }
+import ./causes { Cause }
+import ./findings { Finding }
 import ./limits { Depth }
 import ./notation { Notation, Pattern }
 import ./printing { address_text, list_text, pattern_text, rule_text }

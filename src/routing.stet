@@ -24,6 +24,13 @@ pub spec fn response(rules: [Rule], address: [Int]) -> Response {
   }
 }
 
+// Where a visitor is after this many redirects, or as many as there are.
+pub spec fn location_after(rules: [Rule], address: [Int], count: Int) -> [Int] {
+  if count <= 0 { return address }
+  :moved(next) = response(rules, address) else return address
+  location_after(rules, next, count - 1)
+}
+
 // The part of a family that one rule takes, or that no rule does.
 pub data Share { family: Family, rule: Size? }
 

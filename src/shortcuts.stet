@@ -1,22 +1,15 @@
 // Proposes rules that send a long chain's addresses straight to their page.
-import ./chains { Hop, address_after, follows, takes_hops }
+import ./chains { Chain, address_after, follows, hops_are_redirects }
 import ./families { Address, Family, filled }
 import ./limits { Depth, Limits, Long }
 import ./routes { Route, has_route, starts_at }
-import ./routing { Rule, first_match, response }
+import ./routing { Rule, first_match, location_after, response }
 
 part proofs/shortcuts
 
 // The shortcuts go just above the rule that they speed up. There the earlier rules still win, and
 // a shortcut only matches what that rule did, so it takes nothing from any other.
 pub data Proposal { shortcuts: List<Rule>, replaces_rule: Bool }
-
-// Where a visitor is after this many redirects, or as many as there are.
-pub spec fn location_after(rules: [Rule], address: [Int], count: Int) -> [Int] {
-  if count <= 0 { return address }
-  :moved(next) = response(rules, address) else return address
-  location_after(rules, next, count - 1)
-}
 
 pub spec data Redirects { count: Int }
 
@@ -61,6 +54,10 @@ pub spec fn is_safe(rules: [Rule], index: Size, proposal: Proposal) -> Bool {
     })
 }
 
+pub spec fn is_long(chain: Chain, long: Int) -> Bool {
+  chain.ending is :page(_) and chain.hops.size >= long
+}
+
 // Returns a rule that skips the route's redirects, if it takes `long` or more to get to a page.
 fn shortcut_for(route: Route, long: Long) -> Rule? {
   chain = route.chain
@@ -78,6 +75,7 @@ pub fn propose(rules: [Rule], index: Size, found: [Route], limits: Limits) -> Pr
   }
 
   claim is_safe(rules, index, result)
+  claim (result.shortcuts.size > 0) == any route in found { is_long(route.chain, limits.long) }
 
   var shortcuts = List<Rule>(), replaces_rule = not found.is_empty()
   for at, route in found {

@@ -53,22 +53,6 @@ proof fn stops_there(rules: [Rule], address: [Int], redirects: Redirects) {
   claim ends_at(rules, address, location_after(rules, address, redirects.count))
 }
 
-proof fn hops_are_redirects(rules: [Rule], hops: [Hop], address: [Int], count: Int) {
-  require takes_hops(rules, hops, address), 0 <= count <= hops.size
-  claim location_after(rules, address, count) == address_after(hops, count, address)
-
-  if count > 0 {
-    hops_are_redirects(rules, hops, address, count - 1)
-    one_more_redirect(rules, address, count - 1)
-  }
-}
-
-proof fn one_more_redirect(rules: [Rule], address: [Int], count: Int) {
-  require count >= 0
-  claim location_after(rules, address, count + 1)
-    == location_after(rules, location_after(rules, address, count), 1)
-}
-
 proof fn stops_in_one_place(rules: [Rule], address: [Int], first: Int, second: Int) {
   require response(rules, location_after(rules, address, first)) is not :moved(_)
   require response(rules, location_after(rules, address, second)) is not :moved(_)
