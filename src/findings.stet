@@ -1,9 +1,12 @@
 // Picks out the routes that are problems, and gathers those with one cause into one finding.
-import ./causes { Cause, cause_of }
-import ./limits { Depth, FamilyCount, Limits }
-import ./routes { Route }
-import ./routing { Rule }
-import ./shortcuts { Proposal }
+import ./causes { Cause, cause_of, goes_wrong, is_harmless, runs_into, shows }
+import ./families { Address }
+import ./limits { Depth, FamilyCount, Limits, Long }
+import ./routes { Route, has_route, is_sound, starts_at }
+import ./routing { Rule, first_match }
+import ./shortcuts { Proposal, is_safe }
+
+part proofs/findings
 
 pub data Finding {
   cause: Cause,
@@ -18,23 +21,138 @@ pub data Finding {
   also_from: List<Size> = [],  // the other rules that lead to the same cause
 }
 
+pub spec fn is_unreachable(rules: [Rule], index: Int) -> Bool {
+  0 <= index < rules.size and every address: Address { first_match(rules, address) != index }
+}
+
+// True if some address that starts at the rule runs into the cause.
+pub spec fn leads_to(rules: [Rule], limits: Limits, index: Int, cause: Cause) -> Bool {
+  any address: Address {
+    first_match(rules, address) == index and runs_into(rules, limits, address, cause)
+  }
+}
+
+// True if the route is an example of the cause, at this rule.
+pub spec fn is_evidence(
+  rules: [Rule],
+  limits: Limits,
+  index: Size,
+  cause: Cause,
+  route: Route,
+) -> Bool {
+  if cause is :unreachable(rule) {
+    rule == index
+      and is_unreachable(rules, index)
+      and is_sound(rules, route, limits.depth)
+      and rules[index].pattern.contains(route.example)
+  } else {
+    starts_at(rules, index, route, limits.depth)
+      and shows(route.chain, limits.long, cause)
+      and runs_into(rules, limits, route.example, cause)
+  }
+}
+
+// True if all that the finding says is so, and it has shortcuts just when it's about a long chain.
+pub spec fn is_real(rules: [Rule], limits: Limits, finding: Finding) -> Bool {
+  1 <= finding.routes.size <= limits.families
+    and (every route in finding.routes {
+      is_evidence(rules, limits, finding.rule, finding.cause, route)
+    })
+    and (every index in finding.also_from {
+      index == finding.rule or leads_to(rules, limits, index, finding.cause)
+    })
+    and (finding.proposal is not none) == (finding.cause is :long_chain(_))
+    and (finding.proposal is not some(proposal)
+      or (proposal.shortcuts.size > 0 and is_safe(rules, finding.rule, proposal)))
+}
+
+// True if the finding is at the rule, or is also reached from it.
+pub spec fn names(finding: Finding, index: Int) -> Bool {
+  finding.rule == index or any other in finding.also_from { other == index }
+}
+
+// True if the findings tell of all that's wrong with the rule and the addresses that start at it.
+pub spec fn is_accounted_for(rules: [Rule], limits: Limits, found: [Finding], index: Size) -> Bool {
+  (not is_unreachable(rules, index)
+      or any finding in found { finding.cause == :unreachable(index) })
+    and every address: Address {
+      if first_match(rules, address) == index and goes_wrong(rules, limits, address) {
+        any finding in found {
+          names(finding, index) and runs_into(rules, limits, address, finding.cause)
+        }
+      }
+    }
+}
+
 // Returns the findings in the order of their rules.
 pub fn find_problems(rules: [Rule], limits: Limits) -> List<Finding> {
+  claim every finding in result { is_real(rules, limits, finding) }
+  claim every index in 0..rules.size { is_accounted_for(rules, limits, result, index) }
+
   var by_cause = Map<Cause, Finding>()
   for index in 0..rules.size {
-    for finding in take findings_at(rules, index, limits) {
-      if edit by_cause.get(finding.cause) is some(known) {
-        known.merge(finding)
-      } else {
-        by_cause[finding.cause] = finding
-      }
+    invariant every done in 0..index { is_accounted_for(rules, limits, by_cause.values(), done) }
+
+    spec before = by_cause.values()
+    gather(rules, limits, edit by_cause, findings_at(rules, index, limits))
+    prove every done in 0..index { is_accounted_for(rules, limits, by_cause.values(), done) } by {
+      stays_accounted_for(rules, limits, before, by_cause.values(), done)
     }
   }
 
   by_cause.values().sorted_by(finding => finding.rule)
 }
 
+// Adds findings to those that are known. The rules and the limits are only for the claims.
+fn gather(
+  rules: [Rule],
+  limits: Limits,
+  edit by_cause: Map<Cause, Finding>,
+  take found: List<Finding>,
+) {
+  proved require every cause, finding in by_cause {
+    finding.cause == cause and is_real(rules, limits, finding)
+  }
+
+  proved require every finding in found {
+    is_real(rules, limits, finding) and finding.also_from.is_empty()
+  }
+
+  claim every cause, finding in by_cause {
+    finding.cause == cause and is_real(rules, limits, finding)
+  }
+
+  claim is_kept((old by_cause).values(), by_cause.values())
+  claim is_kept(old found, by_cause.values())
+
+  for at, finding in take found {
+    invariant every cause, each in by_cause { each.cause == cause and is_real(rules, limits, each) }
+    invariant every _, each in old by_cause {
+      by_cause.get(each.cause) is some(now) and includes(now, each)
+    }
+
+    invariant every each in (old found)[..at] {
+      by_cause.get(each.cause) is some(now) and includes(now, each)
+    }
+
+    if edit by_cause.get(finding.cause) is some(known) {
+      spec earlier = known
+      spec later = finding
+      known.merge(finding)
+      proof merged_is_real(rules, limits, earlier, later, known)
+    } else {
+      by_cause[finding.cause] = finding
+    }
+  }
+}
+
 fn findings_at(rules: [Rule], index: Size, limits: Limits) -> List<Finding> {
+  claim every finding in result {
+    is_real(rules, limits, finding) and finding.also_from.is_empty()
+  }
+
+  claim is_accounted_for(rules, limits, result, index)
+
   found = routes.routes_from_rule(rules, index, limits.depth)
   if found.is_empty() {
     instead = route_instead(rules, index, limits.depth)
@@ -42,23 +160,59 @@ fn findings_at(rules: [Rule], index: Size, limits: Limits) -> List<Finding> {
   }
 
   proposal = shortcuts.propose(rules, index, found, limits)
-  var by_cause = Map<Cause, List<Route>>()
-  for route in take found {
-    if cause_of(route.chain, limits.long) is some(cause) {
-      by_cause.get_or_insert(cause, []).push(route)
-    }
+  spec all = found
+  by_cause = group_by_cause(found, limits.long)
+  spec groups = by_cause
+  prove every cause, group in groups {
+    every route in group { is_evidence(rules, limits, index, cause, route) }
+  } by {
+    causes.shown_cause_is_met(rules, limits, route.chain, route.example, cause)
+  }
+
+  prove every cause, _ in groups {
+    if cause is :long_chain(_) { proposal.shortcuts.size > 0 }
   }
 
   var findings = List<Finding>()
   for cause, group in take by_cause {
+    invariant every finding in findings {
+      is_real(rules, limits, finding) and finding.also_from.is_empty()
+    }
+
+    invariant every at in 0..findings.size {
+      findings[at].cause == groups.entry_list()[at].key and findings[at].rule == index
+    }
+
     finding = summarize(cause, index, group, limits.families)
     findings.push(if cause is :long_chain(_) { Finding { ..finding, proposal } } else { finding })
   }
 
+  proof routes_account_for_rule(rules, limits, index, all, findings)
   findings
 }
 
+// Leaves out the routes that are harmless.
+fn group_by_cause(take found: List<Route>, long: Long) -> Map<Cause, List<Route>> {
+  claim every cause, group in result {
+    group.size > 0
+      and every route in group { (old found).has(route) and shows(route.chain, long, cause) }
+  }
+
+  claim every route in old found {
+    is_harmless(route.chain, long) or any cause, _ in result { shows(route.chain, long, cause) }
+  }
+
+  var by_cause = Map<Cause, List<Route>>()
+  for route in take found {
+    if cause_of(route.chain, long) is some(cause) { by_cause.get_or_insert(cause, []).push(route) }
+  }
+
+  by_cause
+}
+
 fn route_instead(rules: [Rule], index: Size, depth: Depth) -> Route {
+  claim is_sound(rules, result, depth) and rules[index].pattern.contains(result.example)
+
   elsewhere = routes.routes_of_family(rules, rules[index].pattern, depth)
   elsewhere.min_by(route => route.chain.hops.size) else panic("a family has a member")
 }
@@ -78,6 +232,9 @@ fn summarize(cause: Cause, rule: Size, take found: List<Route>, shown: FamilyCou
 
 // A cause is reported at the rule that's nearest to it, and at the earlier of two that tie.
 fn Finding.merge(edit self, take later: Finding) {
+  proved require later.also_from.is_empty()
+  claim is_merger(self, old self, old later)
+
   if later.fewest_redirects < @fewest_redirects {
     self = Finding { ..later, also_from: (@also_from + [@rule]).sorted() }
   } else {

@@ -1,4 +1,3 @@
-import ./limits { Long }
 import ./site { read_site }
 
 // Returns each finding's cause, its rule and the other rules that lead there.

@@ -134,12 +134,6 @@ fn with_examples(
         and is_right_for(rules, whole, arrivals, chain)
     }
 
-    invariant every route in routes {
-      is_sound(rules, route, depth)
-        and is_in_any(arrivals, route.example)
-        and is_right_for(rules, whole, arrivals, route.chain)
-    }
-
     invariant every address: Address {
       if is_in_any(arrivals, address) and is_covered(old pending, address) {
         has_route(routes, address) or is_covered(pending, address)
@@ -260,20 +254,10 @@ pub fn earlier_takers(rules: [Rule], index: Size, family: Family) -> List<Size> 
     families.has_member(share.family)
   }
 
-  prove every address: Address {
-    if family.contains(address) and first_match(rules, address) is some(taker) and taker < index {
-      any share in shares { share.rule == taker }
-    }
-  }
-
   var takers = shares.filter_map(share => share.rule).sorted()
   spec found = takers
   prove every taker in found {
     any share in shares { share.rule == taker }
-  }
-
-  prove every share in shares {
-    if share.rule is some(taker) { found.has(taker) }
   }
 
   takers.dedup()

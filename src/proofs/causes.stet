@@ -19,7 +19,6 @@ pub proof fn shown_cause_is_met(
       and response_after(rules, address, at) is :moved(_)
   }
 
-  if cause is :dead_end(rule) { prove leads_nowhere(rules, address, size - 1, rule) }
   if cause is :loop(circle) and chain.ending is :loop(back_to) {
     prove goes_round(rules, address, back_to, size, circle)
   }

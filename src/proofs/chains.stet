@@ -31,7 +31,6 @@ pub proof fn visitor_follows(rules: [Rule], chain: Chain, address: [Int], depth:
       location_after(rules, address, count) == address_after(chain.hops, chain.hops.size, address)
     }
   } by {
-    hops_are_redirects(rules, chain.hops, address, chain.hops.size)
     if chain.ending is :page(_) | :not_found { stays_there(rules, address, chain.hops.size, count) }
   }
 }
