@@ -22,7 +22,7 @@
 - A rule may use a set that's defined further down. A set may use only those above it, and can't be defined twice.
 - Only one mistake in a file is reported, and sets are read before rules.
 - A loop is an address that comes up twice. Meeting the same rule twice isn't one.
-- A loop or a dead end is reported once, at the rule that's nearest to it, with the other rules that lead there. Loops through the same set of rules count as one.
+- A loop or a dead end is reported once, at the rule that's nearest to it, with the other rules that lead there. A rule in a loop's circle is nearer than any outside it. Loops through the same set of rules count as one.
 - A chain stops as soon as its example comes round. If that's sooner than for the rest of its family, the addresses like the example are split off as a family of their own.
 - A family whose example is still on the move at the depth limit is unresolved, even if another of its addresses has happened to come round already.
 - A rule that's only partly hidden by earlier ones isn't a finding.

@@ -235,9 +235,16 @@ fn Finding.merge(edit self, take later: Finding) {
   proved require later.also_from.is_empty()
   claim is_merger(self, old self, old later)
 
-  if later.fewest_redirects < @fewest_redirects {
+  if later.distance() < @distance() {
     self = Finding { ..later, also_from: (@also_from + [@rule]).sorted() }
   } else {
     @also_from.push(later.rule)
   }
+}
+
+// A rule in a loop's circle is nearer than one outside it, even if its family takes as long to come
+// round.
+fn Finding.distance(self) -> (Bool, Size) {
+  is_outside = @cause is :loop(circle) and not circle.has(@rule)
+  (is_outside, @fewest_redirects)
 }

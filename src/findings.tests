@@ -14,6 +14,10 @@ test "a loop is reported once, at a rule that's part of it" {
   expect outline(["/in -> /b", "/a -> /b", "/b -> /a"]) == [(:loop([1, 2]), 1, [0, 2])]
 }
 
+test "a rule in the circle gets the loop, even if one outside it comes round as soon" {
+  expect outline(["/in -> /a", `/{x} -> /a`]) == [(:loop([1]), 1, [0])]
+}
+
 test "a dead end is reported once, at its last redirect" {
   expect outline(["/a -> /b", "/b -> /c", "/d -> /c"])
     == [(:dead_end(1), 1, [0]), (:dead_end(2), 2, [])]

@@ -132,7 +132,8 @@ fn Pattern.addresses(self, segments: [Text]) -> List<Text> {
 pub type Fate = page | missing | loop
 
 // `lines` has the line of each redirect. A visit stops when an address comes up for a second time.
-pub data Visit { lines: List<Int>, last: Text, fate: Fate }
+// `circle` has the lines since that address first came up.
+pub data Visit { lines: List<Int>, last: Text, fate: Fate, circle: List<Int> = [] }
 
 pub fn Router.visit(self, start: Str) -> Visit {
   var lines = List<Int>(), seen = List<Text>(), last = Text(start)
@@ -147,7 +148,8 @@ pub fn Router.visit(self, start: Str) -> Visit {
     }
   }
 
-  Visit { lines, last, fate: :loop }
+  circle = Set.of(lines[seen.find(last) else panic("it has been seen")..]).keys().sorted()
+  Visit { lines, last, fate: :loop, circle }
 }
 
 test "the model reads sets, ranges and comments as README.md describes them" {

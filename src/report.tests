@@ -1,5 +1,6 @@
 // These tests read the printed report of random rules, and hold it against the model.
-import ./model { Router }
+import ./limits { Limits }
+import ./model { Router, Visit }
 import ./printed
 import ./rewrite
 import ./samples { Sample, for_each_sample }
@@ -9,9 +10,28 @@ fn for_each_report(check: fn(Sample, [printed.Finding])) {
   for_each_sample(sample => check(sample, printed.check(sample).findings))
 }
 
-fn is_reported(found: [printed.Finding], kind: Str, line: Int) -> Bool {
+// True if the finding's headline says what goes wrong on this visit. A visit that loops within the
+// depth limit may belong to a family that's unresolved.
+fn describes(finding: printed.Finding, visit: Visit, limits: Limits) -> Bool {
+  count = visit.lines.size
+  match finding.kind {
+    "loop" =>
+      visit.fate is :loop and printed.Lines(finding.headline) == printed.Lines.of(visit.circle)
+    "dead end" =>
+      visit.fate is :missing and count <= limits.depth and visit.lines.last() == finding.line
+    "unresolved" => (count > limits.depth or visit.fate is :loop) and visit.lines[0] == finding.line
+    "long chain" => visit.fate is :page
+      and limits.long <= count <= limits.depth
+      and visit.lines[0] == finding.line
+    else => false
+  }
+}
+
+fn is_reported(found: [printed.Finding], kind: Str, visit: Visit, limits: Limits) -> Bool {
   found.any(finding => {
-    finding.kind == kind and (finding.line == line or finding.also_from.may_have(line))
+    finding.kind == kind
+      and describes(finding, visit, limits)
+      and (finding.line == visit.lines[0] or finding.also_from.may_have(visit.lines[0]))
   })
 }
 
@@ -174,7 +194,7 @@ test "each address that goes wrong is reported, at the rule where it starts" {
     depth = sample.limits.depth
     for address in sample.addresses {
       real = sample.router.visit(address)
-      line = real.lines.first() else continue
+      if real.lines.is_empty() { continue }
       kind = match real.fate {
         _ if real.lines.size > depth => "unresolved"
         :loop => "loop"
@@ -188,7 +208,97 @@ test "each address that goes wrong is reported, at the rule where it starts" {
         continue
       }
 
-      expect is_reported(found, kind, line)
+      expect is_reported(found, kind, real, sample.limits)
+    }
+  })
+}
+
+test "each finding is true of its examples, and of an address from each line that it names" {
+  set_time_limit(120s)
+  for_each_report((sample, found) => {
+    visits = sample.addresses
+      .map(address => sample.router.visit(address))
+      .filter(visit => visit.lines.size > 0)
+    for finding in found.filter(each => each.kind != "unreachable") {
+      for route in finding.routes {
+        expect describes(finding, sample.router.visit(route.example), sample.limits)
+      }
+
+      described = visits.filter(visit => describes(finding, visit, sample.limits))
+      for line in finding.also_from.shown {
+        expect line != finding.line and described.any(visit => visit.lines[0] == line)
+      }
+
+      expect finding.also_from.shown == printed.Lines.of(finding.also_from.shown).shown
+      if finding.kind == "long chain" {
+        most = described.map(visit => visit.lines.size).max() else 0
+        expect finding.headline == "it takes up to {most} redirects to get to a page"
+      }
+    }
+  })
+}
+
+test "a loop is reported at a line in its circle, unless all of those are unresolved" {
+  set_time_limit(120s)
+  for_each_report((_, found) => {
+    for finding in found.filter(each => each.kind == "loop") {
+      circle = printed.Lines(finding.headline)
+      expect circle.may_have(finding.line)
+        or not finding.also_from.shown.any(line => circle.shown.has(line))
+    }
+  })
+}
+
+test "findings come once each, in the order of their lines, and the summary counts them" {
+  set_time_limit(120s)
+  for_each_sample(sample => {
+    printed.Report { findings: found, summary } = printed.check(sample)
+    expect found.map(finding => finding.line).is_sorted()
+    causes =
+      found.map(each => if each.kind == "loop" { each.headline } else { "{each.kind} {each.line}" })
+    expect Set.of(causes).size == found.size
+
+    counts = found.group_by(finding => finding.kind).map((kind, alike) => {
+      noun = match kind {
+        "unreachable" => "unreachable rule"
+        "unresolved" => "unresolved chain"
+        else => kind[..]
+      }
+
+      alike.size.with_noun(noun)
+    })
+
+    problems = if found.is_empty() { "no problems" } else { counts.join(", ") }
+    expect summary == "{sample.router.rules.size} rules checked: {problems}\n"
+  })
+}
+
+test "--families keeps the widest of a finding's families and shortcuts, and counts the rest" {
+  set_time_limit(120s)
+  for_each_report((sample, found) => {
+    limit = sample.limits.families
+    uncut =
+      printed.check(Sample { ..sample, limits: Limits { ..sample.limits, families: 1_000_000 } })
+    expect found.size == uncut.findings.size
+    for at, whole in uncut.findings {
+      captures = whole.routes.map(route => route.family.count("\{"))
+      expect whole.left_out == 0 and captures.reversed().is_sorted()
+      if whole.kind == "long chain" {
+        expect whole.shortcuts.map(rule => rule.cut_text(" -> ").0.count("\{")) == captures
+      }
+
+      is_cut = whole.routes.size > limit
+      expect found[at] == printed.Finding {
+        ..whole,
+        routes: whole.routes.first_items(limit),
+        left_out: max(whole.routes.size - limit, 0),
+        shortcuts: whole.shortcuts.first_items(limit),
+        placement: if is_cut and whole.kind == "long chain" {
+          "just above line {whole.line}, add"
+        } else {
+          whole.placement
+        },
+      }
     }
   })
 }
