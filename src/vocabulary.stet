@@ -7,6 +7,8 @@
 // - the empty segment after a final slash, which no capture matches
 import ./segments { Segment, Segments }
 
+part proofs/vocabulary
+
 pub const max_digits = 18  // Any more wouldn't fit in a Segment.
 
 const first_unnamed: Segment = -(1 << 56)
@@ -18,11 +20,83 @@ pub const all_words = Segments.between(first_unnamed, first_number)
 pub const all_numbers = Segments.between(first_number, after_slash)
 
 pub type Vocabulary { words: List<Text> = [], segments: Map<Text, Segment> = Map() }
+  claim every at, word in @words { is_word(word) and @segments.get(word) == at }
+  claim every word, at in @segments { 0 <= at < @words.size and @words[at] == word }
+
+pub spec fn is_number(text: [u8]) -> Bool {
+  1 <= text.size <= max_digits and every byte in text { '0' <= byte <= '9' }
+}
+
+spec fn is_word(text: [u8]) -> Bool { text.size > 0 and not is_number(text) and not text.has('/') }
+
+// The segment that's this many zeros.
+pub spec fn zeros(width: Int) -> Int {
+  claim result >= first_number
+
+  if width <= 1 { first_number } else { zeros(width - 1) + Int(10).power(width - 1) }
+}
+
+pub spec fn stand_in(attempt: Int) -> [u8] {
+  if attempt == 1 { "example".bytes } else { "example-".bytes + signed_decimal(attempt) }
+}
+
+pub spec fn Vocabulary.is_named(self, text: [u8]) -> Bool {
+  any word in @words { word.bytes == text }
+}
+
+// Counts the stand-ins before this one that no rule names.
+pub spec fn Vocabulary.free_before(self, attempt: Int) -> Int {
+  if attempt <= 1 { return 0 }
+  @free_before(attempt - 1) + if @is_named(stand_in(attempt - 1)) { 0 } else { 1 }
+}
+
+// True if the text is read as the segment. The words that no rule names are all alike to the rules,
+// so only the stand-ins that examples use are given a number.
+pub spec fn Vocabulary.means(self, text: [u8], segment: Int) -> Bool {
+  if text.size == 0 {
+    segment == after_slash
+  } else if is_number(text) {
+    segment == zeros(text.size) + value_of_digits(text, 10)
+  } else if @is_named(text) {
+    0 <= segment < @words.size and @words[segment].bytes == text
+  } else {
+    segment < 0 and any attempt: Int {
+      attempt >= 1
+        and text == stand_in(attempt)
+        and segment == first_unnamed + @free_before(attempt)
+    }
+  }
+}
+
+// No text is read in two ways, and no two texts are read alike.
+pub proof fn is_one_to_one(
+  vocabulary: Vocabulary,
+  text: [u8],
+  segment: Int,
+  other_text: [u8],
+  other: Int,
+) {
+  require vocabulary.means(text, segment), vocabulary.means(other_text, other)
+  claim (text == other_text) == (segment == other)
+
+  if is_number(text) { number_is_in_its_width(text) }
+  if is_number(other_text) { number_is_in_its_width(other_text) }
+  if is_number(text) and is_number(other_text) { numbers_differ(text, other_text) }
+  free_stand_ins_differ(vocabulary)
+}
 
 pub fn Vocabulary.new() -> Vocabulary { Vocabulary {} }
 
 // Returns the segment for this text, and remembers the text if it's a new word.
 pub fn Vocabulary.learn(edit self, text: Str) -> Segment {
+  proved require not text.has('/')
+  claim result >= 0 and @means(text, result)
+  claim every known: Text {
+    every segment: Segment {
+      if segment >= 0 and (old self).means(known, segment) { @means(known, segment) }
+    }
+  }
+
   if text.is_empty() { return after_slash }
   if number_value(text) is some(value) { return first_of_width(text.size) + value }
   if @segments.get(text) is some(known) { return known }
@@ -33,19 +107,32 @@ pub fn Vocabulary.learn(edit self, text: Str) -> Segment {
 }
 
 pub fn Vocabulary.spell(self, segment: Segment) -> Text {
+  claim @means(result, segment) and not result.has('/')
+
   if segment < 0 { return @unnamed_word(segment - first_unnamed) }
   if segment < first_number { return @words[segment] }
   if segment == after_slash { return "" }
 
   width = width_of(segment)
+  proof padded_number_is_read_back(segment - zeros(width), width)
   (segment - first_of_width(width)).zero_pad(width)
 }
 
 // Counts through "example", "example-2" and so on, leaving out any that a rule names.
 fn Vocabulary.unnamed_word(self, position: Int) -> Text {
+  claim is_word(result) and not @is_named(result)
+  claim any attempt: Int {
+    attempt >= 1 and result == stand_in(attempt) and position == @free_before(attempt)
+  }
+
   var to_skip = position, attempt = 1
   loop {
+    invariant attempt >= 1 and to_skip == position - @free_before(attempt)
+
     word = if attempt == 1 { "example" } else { "example-{attempt}" }
+    prove word == stand_in(attempt)
+    proof stand_in_is_word(attempt)
+    prove @segments.has(word) == @is_named(word)
     if not @segments.has(word) {
       if to_skip == 0 { return word }
       to_skip -= 1
@@ -95,18 +182,41 @@ pub fn number_runs(set: Segments) -> List<(Segment, Segment)> {
 }
 
 fn number_value(text: Str) -> Int? {
+  claim (result is not none) == is_number(text)
+  claim if result is some(value) { value == value_of_digits(text, 10) }
+
+  prove if is_number(text) { value_of_digits(text, 10) < after_slash } by {
+    number_is_in_its_width(text)
+  }
+
   if text.size > max_digits { none } else { text.parse_digits(10) }
 }
 
 // Returns the segment that's this many zeros. It comes after all the shorter runs of digits.
 fn first_of_width(width: Int) -> Segment {
+  claim result == zeros(width)
+
   var segment = first_number
-  for shorter in 1..width { segment += Int(10).pow(shorter) }
+  for shorter in 1..width {
+    invariant segment == zeros(shorter)
+
+    segment += Int(10).pow(shorter)
+  }
+
   segment
 }
 
 fn width_of(number: Segment) -> Int {
+  require first_number <= number < after_slash
+  claim 1 <= result <= max_digits and zeros(result) <= number < zeros(result + 1)
+
+  proof zeros_end_at_slash()
   var width = 1
-  while first_of_width(width + 1) <= number { width += 1 }
+  while first_of_width(width + 1) <= number {
+    invariant 1 <= width <= max_digits and zeros(width) <= number
+
+    width += 1
+  }
+
   width
 }

@@ -40,3 +40,10 @@ expect runs_of("01", "120") is none
 expect runs_of("1", "012") is none
 expect runs_of("1", "") is none
 expect number_runs(all_numbers).size == 18
+
+test "stand-ins differ from each other, from the named words and from the numbers" {
+  var vocabulary = Vocabulary.new()
+  named = ["example", "example-3", "example-4", "7", "07", ""].map(text => vocabulary.learn(text))
+  stand_ins = List.filled_by(4, at => anything.first() + at)
+  expect Set.of((named + stand_ins).map(segment => vocabulary.spell(segment))).size == 10
+}
