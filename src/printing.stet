@@ -5,12 +5,61 @@ import ./routing { Rule }
 import ./segments { Segment, Segments }
 import ./vocabulary { Vocabulary, all_numbers, all_words }
 
+part proofs/printing
+
 // A description may leave out the end of a long list. A rule that's to be read back never does.
 pub type Detail = exact | brief
 
 const brief_list_size = 6
 
+// True if cutting the text at its slashes, and reading each piece, gives the address.
+pub spec fn is_text_of(words: Vocabulary, text: [u8], address: [Int]) -> Bool {
+  pieces = text.parts('/')
+  pieces.size == address.size + 1
+    and pieces[0].size == 0
+    and every at, segment in address { words.means(pieces[at + 1], segment) }
+}
+
+// No text is read as two addresses, and no address is written in two ways.
+pub proof fn texts_match_addresses(
+  words: Vocabulary,
+  text: [u8],
+  address: [Int],
+  other_text: [u8],
+  other: [Int],
+) {
+  require is_text_of(words, text, address), is_text_of(words, other_text, other)
+  claim (text == other_text) == (address == other)
+
+  if address.size == other.size {
+    prove every at in 0..address.size {
+      (text.parts('/')[at + 1] == other_text.parts('/')[at + 1]) == (address[at] == other[at])
+    } by {
+      vocabulary.is_one_to_one(
+        words,
+        text.parts('/')[at + 1],
+        address[at],
+        other_text.parts('/')[at + 1],
+        other[at],
+      )
+    }
+  }
+
+  if address == other {
+    prove every at in 1..=address.size { text.parts('/')[at] == other_text.parts('/')[at] } by {
+      prove address[at - 1] == other[at - 1]
+    }
+
+    prove text.parts('/') == other_text.parts('/')
+    parts_rejoin(text, text.parts('/'), "/")
+    parts_rejoin(other_text, other_text.parts('/'), "/")
+  }
+}
+
+// Every address that a file can name has a segment, since `/` has an empty one.
 pub fn address_text(notation: Notation, address: [Segment]) -> Text {
+  claim if address.size > 0 { is_text_of(notation.vocabulary, result, address) }
+
   path(address.map(segment => notation.vocabulary.spell(segment)))
 }
 
@@ -47,7 +96,18 @@ fn target_text(notation: Notation, family: Family, target: [Term], names: [Text?
   }))
 }
 
-fn path(pieces: [Text]) -> Text { "/" + pieces.join("/") }
+fn path(pieces: [Text]) -> Text {
+  claim if pieces.size > 0 and every piece in pieces { not piece.has('/') } {
+    result.bytes.parts('/').size == pieces.size + 1
+      and result.bytes.parts('/')[0].size == 0
+      and every at, piece in pieces { result.bytes.parts('/')[at + 1] == piece }
+  } by {
+    joined_pieces_come_apart(pieces)
+    parts_join("", '/', pieces.join("/"))
+  }
+
+  "/" + pieces.join("/")
+}
 
 fn capture_name(names: [Text?], at: Size) -> Text {
   names[at] else panic("only a capture has more than one member")

@@ -82,6 +82,16 @@ test "every example follows exactly the chain that's printed beside it" {
   })
 }
 
+test "an example that's given to trace is read as the same address" {
+  set_time_limit(120s)
+  for_each_report((sample, found) => {
+    for route in found.flat_map(finding => finding.routes) {
+      expect printed.trace(sample, route.example)
+        == [printed.Route { ..route, family: route.example, takers: printed.Lines {} }]
+    }
+  })
+}
+
 // Returns an address of each kind in a route's family.
 fn members(sample: Sample, route: printed.Route) -> List<Text> {
   family = sample.router.pattern(route.family)
