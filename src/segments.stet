@@ -132,9 +132,18 @@ fn outside(spans: [Span], gap: Span) -> List<Span> {
 // and differences keep that form, so two sets with the same members are `==`.
 pub fn union(sets: [Segments]) -> Segments {
   require sets.size > 0
+  claim every segment: Segment {
+    result.contains(segment) == any set in sets { set.contains(segment) }
+  }
 
+  sorted = sets.flat_map(set => set.spans).sorted_by(each => each.start)
   var spans = List<Span>()
-  for span in sets.flat_map(set => set.spans).sorted_by(each => each.start) {
+  for at, span in sorted {
+    invariant every segment: Segment { covers(spans, segment) == covers(sorted[..at], segment) }
+    invariant if spans.last() is some(last) {
+      every later in sorted[at..] { last.start <= later.start }
+    }
+
     if edit spans.last() is some(last) and span.start <= last.end {
       last.end = max(last.end, span.end)
     } else {
