@@ -5,8 +5,6 @@ import ./routing { Rule }
 import ./segments { Segment, Segments }
 import ./vocabulary { Vocabulary, all_numbers, all_words }
 
-part proofs/printing
-
 // A description may leave out the end of a long list. A rule that's to be read back never does.
 pub type Detail = exact | brief
 
@@ -46,11 +44,8 @@ pub proof fn texts_match_addresses(
   }
 
   if address == other {
-    prove every at in 1..=address.size { text.parts('/')[at] == other_text.parts('/')[at] } by {
-      prove address[at - 1] == other[at - 1]
-    }
+    prove every at in 1..=address.size { text.parts('/')[at] == other_text.parts('/')[at] }
 
-    prove text.parts('/') == other_text.parts('/')
     parts_rejoin(text, text.parts('/'), "/")
     parts_rejoin(other_text, other_text.parts('/'), "/")
   }
@@ -101,9 +96,6 @@ fn path(pieces: [Text]) -> Text {
     result.bytes.parts('/').size == pieces.size + 1
       and result.bytes.parts('/')[0].size == 0
       and every at, piece in pieces { result.bytes.parts('/')[at + 1] == piece }
-  } by {
-    joined_pieces_come_apart(pieces)
-    parts_join("", '/', pieces.join("/"))
   }
 
   "/" + pieces.join("/")

@@ -82,7 +82,6 @@ pub proof fn is_one_to_one(
   if is_number(text) { number_is_in_its_width(text) }
   if is_number(other_text) { number_is_in_its_width(other_text) }
   if is_number(text) and is_number(other_text) { numbers_differ(text, other_text) }
-  free_stand_ins_differ(vocabulary)
 }
 
 pub fn Vocabulary.new() -> Vocabulary { Vocabulary {} }
@@ -114,7 +113,6 @@ pub fn Vocabulary.spell(self, segment: Segment) -> Text {
   if segment == after_slash { return "" }
 
   width = width_of(segment)
-  proof padded_number_is_read_back(segment - zeros(width), width)
   (segment - first_of_width(width)).zero_pad(width)
 }
 
@@ -130,9 +128,6 @@ fn Vocabulary.unnamed_word(self, position: Int) -> Text {
     invariant attempt >= 1 and to_skip == position - @free_before(attempt)
 
     word = if attempt == 1 { "example" } else { "example-{attempt}" }
-    prove word == stand_in(attempt)
-    proof stand_in_is_word(attempt)
-    prove @segments.has(word) == @is_named(word)
     if not @segments.has(word) {
       if to_skip == 0 { return word }
       to_skip -= 1
@@ -185,10 +180,7 @@ fn number_value(text: Str) -> Int? {
   claim (result is not none) == is_number(text)
   claim if result is some(value) { value == value_of_digits(text, 10) }
 
-  prove if is_number(text) { value_of_digits(text, 10) < after_slash } by {
-    number_is_in_its_width(text)
-  }
-
+  prove if is_number(text) { value_of_digits(text, 10) < after_slash }
   if text.size > max_digits { none } else { text.parse_digits(10) }
 }
 
@@ -197,11 +189,7 @@ fn first_of_width(width: Int) -> Segment {
   claim result == zeros(width)
 
   var segment = first_number
-  for shorter in 1..width {
-    invariant segment == zeros(shorter)
-
-    segment += Int(10).pow(shorter)
-  }
+  for shorter in 1..width { segment += Int(10).pow(shorter) }
 
   segment
 }
@@ -210,13 +198,8 @@ fn width_of(number: Segment) -> Int {
   require first_number <= number < after_slash
   claim 1 <= result <= max_digits and zeros(result) <= number < zeros(result + 1)
 
-  proof zeros_end_at_slash()
   var width = 1
-  while first_of_width(width + 1) <= number {
-    invariant 1 <= width <= max_digits and zeros(width) <= number
-
-    width += 1
-  }
+  while first_of_width(width + 1) <= number { width += 1 }
 
   width
 }

@@ -34,9 +34,6 @@ proof fn merged_is_real(
   require is_real(rules, limits, earlier), is_real(rules, limits, later)
   require earlier.cause == later.cause, is_merger(merged, earlier, later)
   claim is_real(rules, limits, merged)
-
-  prove is_evidence(rules, limits, earlier.rule, earlier.cause, earlier.routes[0])
-  prove is_evidence(rules, limits, later.rule, later.cause, later.routes[0])
 }
 
 proof fn stays_accounted_for(
