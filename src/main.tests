@@ -191,6 +191,37 @@ test "shorten prints the rules with their shortcuts" with scenarios {
   })
 }
 
+test "every command follows 20 redirects, unless --depth says otherwise" with scenarios {
+  rules = List.filled_by(21, at => "/{at} -> /{at + 1}\n").join("") + "/21 serve\n"
+  with_tool(() => {
+    expect run_command("check -", input: rules).stdout
+      .ends_with(": 1 unresolved chain, 19 long chains\n")
+    expect run_command("check - --depth 21", input: rules).stdout.ends_with(": 20 long chains\n")
+    expect run_command("trace - /0", input: rules).stdout.ends_with(" past the depth limit\n")
+    expect run_command("trace - /1", input: rules).stdout.ends_with(" served by line 22\n")
+    expect run_command("shorten -", input: rules).stdout.starts_with("/0 -> /1\n/1 -> /21\n")
+    expect run_command("shorten - --depth 21", input: rules).stdout.starts_with("/0 -> /21\n")
+  })
+}
+
+test "a rule gets three shortcuts, unless --families or --long says otherwise" with scenarios {
+  rule = "/a/\{x} -> /b/\{x}\n"
+  rest = List.filled_by(4, at => "/b/{at} -> /c\n").join("") + "/\{x: any}/\{y} serve\n/c serve\n"
+  shortcuts = List.filled_by(4, at => "/a/{at} -> /c\n")
+  with_tool(() => {
+    expect run_command("check -", input: rule + rest).stdout.contains("""
+        and 1 more family
+        shortcut: just above line 1, add
+          {shortcuts[..3].join("    ")}
+      """)
+    expect run_command("shorten -", input: rule + rest).stdout
+      == shortcuts[..3].join("") + rule + rest
+    expect run_command("shorten - --families 4", input: rule + rest).stdout
+      == shortcuts.join("") + rule + rest
+    expect run_command("shorten - --long 3", input: rule + rest).stdout == rule + rest
+  })
+}
+
 test "bad input is refused, with where it went wrong" with scenarios {
   with_tool(() => {
     expect run_command("trace x /") == refused("\"x\": no such file or folder")
