@@ -8,11 +8,12 @@
 
 ## Rules that must always hold
 1. The first rule that matches an address is the one that handles it.
-2. Every example address follows exactly the chain that's printed beside it.
+2. Every example address follows exactly the chain that's printed beside it, and is at no address twice, except where a loop ends.
 3. A proposed shortcut never changes where any address ends up.
 4. A chain that's cut off by the depth limit is called unresolved, and never a page, a loop or a dead end.
 5. A rule is called unreachable exactly when no address can get to it.
 6. No address that loops or meets a dead end is overlooked.
+7. Every finding is true of its examples, and of some address from each line that it's also reached from.
 
 ## Other rules that a user would notice
 - Segments are compared exactly as they're spelled, so case, leading zeros and `%` escapes all matter.

@@ -55,20 +55,44 @@ Proved for every list of rules and every address, once the rules have been read:
 - **The first matching rule wins.** Each example takes exactly the redirects of its chain, each by
   the first rule that matches, and ends as the chain says. So does every other address of its
   family, apart from those that an earlier rule takes.
-- **No address is missed.** Every address that reaches a rule is in one of the chains found for it,
-  and a rule has no chains exactly when no address reaches it.
-- **A chain is unresolved only at the depth limit,** when it would be redirected again. No chain is
-  followed further, and one that's called a page, a dead end or a loop really is one.
-- **Shortcuts keep every destination.** With them in place, each address ends where it did, however
+- **A chain stops when its example comes round.** An example is never at one address twice, except
+  where a loop ends.
+- **A chain is unresolved only at the depth limit,** when it would be redirected again and its
+  example hasn't come round. No chain is followed further, and one that's called a page, a dead end
+  or a loop really is one.
+- **No problem is missed.** Every unreachable rule has a finding. So does every address that's
+  redirected and doesn't get to a page within the limits: its rule is named in a finding of its dead
+  end, its long chain or its loop, or else of being unresolved. An address that loops counts as
+  unresolved if its family is cut off first. That it doesn't otherwise is only tested.
+- **Every finding is real.** No address gets to a rule that's called unreachable. Any other
+  finding's examples start at its rule and run into its cause, and so does some address from each
+  rule that it's also reached from.
+- **Shortcuts keep every destination.** Each long chain's finding has a shortcut, and no other
+  finding does. With the shortcuts of any findings in place, each address ends where it did, however
   many redirects that takes, an address that looped still loops, and the same addresses have pages.
+- **"Taken by" is exact.** The rules that it's given are just the earlier ones that get some address
+  of the family.
+- **`trace` misses nothing.** Every address of the pattern is in one of the chains found for it.
+- **An address's text means that address.** Each piece between its slashes stands for just the
+  segment that it was written for, so different addresses have different texts. A word that stands
+  for "any other", such as `example`, is never one that the rules name.
 
-These proofs are about runs that finish. Nothing proves that a run can't panic or take very long.
+The proofs stop at the findings, the chains and the text of one address, and are about runs that
+finish. Nothing proves that a run can't panic or take very long.
 
-Checked on every run of `shorten`: its output reads back as the very rules that the proof is about.
+Checked on every run: each shortcut that `check` prints, and all that `shorten` prints, reads back
+as the very rules that the proofs are about.
 
-Only tested: reading the rules, choosing which chains become findings, printing them, and that a
-long chain does get a shortcut. The tests hold the printed reports of 2,000 random files against a
-plain router that works on text, and add each printed shortcut by itself.
+Only tested:
+
+- reading rules and patterns, including that a set treats all the words that no rule names alike
+- writing families, line numbers, counts and the rest of a report, and the options and exit codes
+- that a cause is reported once, at its nearest rule, and that `--families` keeps the widest
+- that a shortcut saves redirects, and that a rule is replaced whenever it could be
+
+The tests hold what `check`, `trace` and `shorten` print for 4,000 random files against a plain
+router that works on text. Half of the files use all of the notation, with varied options. The tests
+carry out the printed shortcuts singly, by finding and all together.
 
 ## Speed
 
