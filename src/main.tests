@@ -235,6 +235,13 @@ test "bad input is refused, with where it went wrong" with scenarios {
   })
 }
 
+test "a file whose lines end with a bare CR isn't passed as one long comment" with scenarios {
+  with_tool(() => {
+    expect run_command("check -", input: "# Routes\r/a -> /b\r/b -> /a\r")
+      == refused("-:1: a line has to end with LF or CR LF, and not with U+000D")
+  })
+}
+
 test "a reader that goes away ends the tool with 141" with scenarios {
   with_tool(() => {
     process = start_command("trace rules /")
