@@ -20,8 +20,9 @@
 - `/a` and `/a/` are different addresses. A capture never matches the nothing after a final slash.
 - A segment can't be `.` or `..`, or hold a space, a control character or any of `" # * < > ? \ { | }`. So there are no queries, fragments or redirects to other sites.
 - A `#` starts a comment only at the start of a line or after white space.
+- A line ends with LF or CR LF. Any other line break inside a line, such as a bare CR, is refused, even in a comment.
 - A rule may use a set that's defined further down. A set may use only those above it, and can't be defined twice.
-- Only one mistake in a file is reported, and sets are read before rules.
+- Only one mistake in a file is reported, and line ends are checked first, then sets and then rules.
 - A loop is an address that comes up twice. Meeting the same rule twice isn't one.
 - A loop or a dead end is reported once, at the rule that's nearest to it, with the other rules that lead there. A rule in a loop's circle is nearer than any outside it. Loops through the same set of rules count as one.
 - A chain stops as soon as its example comes round. If that's sooner than for the rest of its family, the addresses like the example are split off as a family of their own.

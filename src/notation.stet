@@ -150,4 +150,7 @@ fn split_path(text: Str) -> List<Str> {
 
 fn between_braces(piece: Str) -> Str? { (try piece.strip_prefix("\{")).strip_suffix("}") }
 
+// Names a character that can't be shown.
+pub fn code_point(char: Char) -> Text { "U+{Int(char).hex(4).upper_ascii()}" }
+
 pub fn mistake(take message: Text) -> Mistake { Mistake { message } }

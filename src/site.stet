@@ -1,5 +1,5 @@
 // Reads a file of rules.
-import ./notation { Mistake, Notation, mistake }
+import ./notation { Mistake, Notation, code_point, mistake }
 import ./routing { Action, Rule }
 import ./vocabulary { Vocabulary }
 
@@ -15,7 +15,7 @@ pub data BadLine { line: Size, message: Text }
 // segments.
 pub fn read_site(text: Str, take vocabulary: Vocabulary = Vocabulary.new()) -> Site {
   var notation = Notation.new(vocabulary)
-  lines = text.lines().map(line => without_comment(line))
+  lines = split_lines(text).map(line => without_comment(line))
 
   // Sets are read first, so that a shortcut can use any of them wherever it's put.
   for index, line in lines {
@@ -39,6 +39,24 @@ pub fn read_site(text: Str, take vocabulary: Vocabulary = Vocabulary.new()) -> S
 pub fn reads_as(edit notation: Notation, line: Str, rule: Rule) -> Bool {
   (written, _) = read_rule(edit notation, without_comment(line)) catch _ { return false }
   written == rule
+}
+
+// An editor may start a new line at other characters too. They're refused, or a comment would
+// swallow the rules after them.
+fn split_lines(text: Str) -> List<Str> {
+  lines = text.lines()
+  for index, line in lines {
+    for char in line.trim().chars {
+      if char is '\r' | '\u{b}' | '\u{c}' | '\u{85}' | '\u{2028}' | '\u{2029}' {
+        fail bad_line(
+          index,
+          mistake("a line has to end with LF or CR LF, and not with {code_point(char)}"),
+        )
+      }
+    }
+  }
+
+  lines
 }
 
 fn without_comment(line: Str) -> Str { split_comment(line).0.trim() }
