@@ -242,6 +242,13 @@ test "a file whose lines end with a bare CR isn't passed as one long comment" wi
   })
 }
 
+test "a no-break space after a target doesn't hide a loop" with scenarios {
+  with_tool(() => {
+    expect run_command("shorten -", input: "/a -> /b\u{a0}\n/b -> /a\n/\{x} serve\n")
+      == refused("-:1: a segment can't contain U+00A0, which is a space or is invisible")
+  })
+}
+
 test "a reader that goes away ends the tool with 141" with scenarios {
   with_tool(() => {
     process = start_command("trace rules /")
