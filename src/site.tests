@@ -1,3 +1,4 @@
+import unicode
 import ./samples { for_each_sample }
 
 test "rules keep their order and their lines" {
@@ -55,4 +56,39 @@ test "a rule that an editor shows on a line of its own is read, or else the file
 
     expect site.rules == read_site(sample.text).rules
   })
+}
+
+fn chars_with(property: Str) -> List<Char> {
+  ranges = unicode.property_ranges(property) else panic("Unicode has this property")
+  ranges.chunks(2).list().flat_map(range => {
+    List
+      .filled_by(range[1] - range[0] + 1, at => range[0] + at)
+      .filter_map(code => Char.of(u32(code)))
+  })
+}
+
+// Some scripts, and emoji, need the joiners and the variation selectors for their spelling.
+test "a character that can't be seen never changes what a rule means, wherever it's put" {
+  set_time_limit(120s)
+  spelling = Set.of(chars_with("Join_Control") + chars_with("Variation_Selector"))
+  unseen = (chars_with("White_Space") + chars_with("Default_Ignorable_Code_Point")).filter(
+    char => not spelling.has(char)
+  )
+
+  text = "set s=\"a\"\n/b/\{x:s|\"c\"}->/d/\{x}/"
+  plain = read_site(text)
+  for char in unseen {
+    for at in 0..=text.size {
+      site = read_site("{text[..at]}{char}{text[at..]}", plain.notation.vocabulary) catch _ {
+        continue
+      }
+
+      expect site.rules == plain.rules
+    }
+  }
+}
+
+test "a segment may be in any script, with the joiners and selectors that it's spelled with" {
+  word = each("café", "新聞", "کتاب\u{200c}ها", "👩\u{200d}💻", "❤\u{fe0f}", "葛\u{e0100}")
+  expect read_site("/{word} serve").rules.size == 1
 }
