@@ -18,7 +18,7 @@
 ## Other rules that a user would notice
 - Segments are compared exactly as they're spelled, so case, leading zeros and `%` escapes all matter.
 - `/a` and `/a/` are different addresses. A capture never matches the nothing after a final slash.
-- A segment can't be `.` or `..`, or hold a space, a control character or any of `" # * < > ? \ { | }`. So there are no queries, fragments or redirects to other sites.
+- A segment can't be `.` or `..`, or hold any kind of space, a control character, an invisible character or any of `" # * < > ? \ { | }`. So there are no queries, fragments or redirects to other sites. The joiners and variation selectors that some scripts and emoji are spelled with are allowed.
 - A `#` starts a comment only at the start of a line or after white space.
 - A line ends with LF or CR LF. Any other line break inside a line, such as a bare CR, is refused, even in a comment.
 - A rule may use a set that's defined further down. A set may use only those above it, and can't be defined twice.

@@ -1,5 +1,6 @@
 // Reads the notation for sets, patterns and targets.
 import scan
+import unicode
 import ./families { Family, Form, Term }
 import ./segments { Segment, Segments }
 import ./vocabulary { Vocabulary, all_numbers, all_words, anything, number_range }
@@ -128,9 +129,21 @@ fn Notation.read_literal(edit self, text: Str) -> Segment {
 
   for char in text.chars {
     if char.is_unsafe_to_print() { fail mistake("a segment can't contain a control character") }
+    if is_unseen(char) {
+      fail mistake("a segment can't contain {code_point(char)}, which is a space or is invisible")
+    }
   }
 
   @vocabulary.learn(text)
+}
+
+// Such a character would make two different segments look alike. Joiners and variation selectors
+// are let through, since some scripts and emoji are spelled with them.
+fn is_unseen(char: Char) -> Bool {
+  is_joiner = char is '\u{200c}' | '\u{200d}'
+  is_selector = char is '\u{180b}'..='\u{180d}' | '\u{180f}' | '\u{fe00}'..='\u{fe0f}'
+    | '\u{e0100}'..='\u{e01ef}'
+  char.is_space() or (unicode.is_default_ignorable(char) and not is_joiner and not is_selector)
 }
 
 fn read_name(text: Str) -> Text {
