@@ -22,3 +22,22 @@ test "with no rules, nothing is taken" {
   family = family_of([(0, 9)])
   expect split([], family, identity(1)) == [Share { family, rule: none }]
 }
+
+type Small = Int where 0 <= it < 4
+data Corners { first: (Small, Small), second: (Small, Small) }
+
+fn Corners.rule(self) -> Rule {
+  serve([@first, @second].map(((one, other)) => (Int(min(one, other)), Int(max(one, other)))))
+}
+
+// Otherwise each kind of exception would multiply the families of every other.
+test "a rule that the earlier ones take nothing from has one share" (patterns: List<Corners>) {
+  rules = patterns.map(corners => corners.rule())
+  shares = split(rules, family_of([(0, 3), (0, 3)]), identity(2))
+  for index, rule in rules {
+    if rules[..index].all(earlier => earlier.pattern.matching(identity(2), rule.pattern) is none) {
+      expect shares.filter(share => share.rule == index).map(share => share.family)
+        == [rule.pattern]
+    }
+  }
+}
