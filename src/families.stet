@@ -128,6 +128,25 @@ pub fn Family.may_match(self, form: [Term], pattern: Family) -> Bool {
   true
 }
 
+pub fn Family.intersection(self, other: Family) -> Family? {
+  proved require other.slots.size == @slots.size
+  claim if result is some(part) { part.slots.size == @slots.size }
+  claim every address: Address {
+    (result is some(part) and part.contains(address))
+      == (@contains(address) and other.contains(address))
+  }
+
+  // Most families have nothing in common, and this finds that out without allocating.
+  for at, slot in @slots {
+    if not slot.overlaps(other.slots[at]) { return none }
+  }
+
+  var slots = List<Segments>()
+  for at, slot in @slots { slots.push(try slot.intersection(other.slots[at])) }
+
+  Family { slots }
+}
+
 // Returns the members that the other family lacks, as families that don't overlap.
 pub fn Family.without(self, other: Family) -> List<Family> {
   proved require other.slots.size == @slots.size

@@ -4,7 +4,7 @@ import ./chains {
 }
 import ./families { Address, Family, fill, identity, is_in_any }
 import ./limits { Depth }
-import ./routing { Rule, first_match, split }
+import ./routing { Rule, first_match, split, unclaimed }
 import ./segments { Segment }
 
 // A chain, and one address that follows it.
@@ -201,9 +201,7 @@ fn arrivals_at(rules: [Rule], index: Size) -> List<Family> {
   }
 
   pattern = rules[index].pattern
-  split(rules[..=index], pattern, identity(pattern.slots.size))
-    .filter(share => share.rule == index)
-    .map(share => share.family)
+  unclaimed(rules, pattern, identity(pattern.slots.size), index)
 }
 
 // Returns a member of the chain that's also in one of the families, if there is one.

@@ -47,9 +47,7 @@ pub fn split(rules: [Rule], family: Family, form: [Term]) -> List<Share> {
     invariant every share in shares { is_right(share, rules, family, form) }
     invariant every address: Address {
       is_in_any(left, address)
-        == (family.contains(address) and every earlier in 0..index {
-          not rules[earlier].pattern.contains(filled(form, address))
-        })
+        == (family.contains(address) and gets_past(rules, index, filled(form, address)))
     }
 
     invariant every address: Address {
@@ -57,13 +55,60 @@ pub fn split(rules: [Rule], family: Family, form: [Term]) -> List<Share> {
     }
 
     if left.is_empty() { break }
-    if not family.may_match(form, rule.pattern) { continue }
-    (taken, rest) = divide(left, form, rule.pattern, family.slots.size)
-    shares.append(taken.map(piece => Share { family: piece, rule: index }))
+    matched = family.matching(form, rule.pattern) else continue
+    (taken, rest) = divide(left, matched)
+    is_in_shreds = is_worth_cutting_again(rules, matched, form, index, taken.size)
+    pieces = if is_in_shreds { unclaimed(rules, matched, form, index) } else { taken }
+    shares.append(pieces.map(piece => Share { family: piece, rule: index }))
     left = rest
   }
 
   shares + left.map(piece => Share { family: piece, rule: none })
+}
+
+// True if none of the first `count` rules matches the address.
+pub spec fn gets_past(rules: [Rule], count: Int, address: [Int]) -> Bool {
+  every index in 0..min(count, rules.size) { not rules[index].pattern.contains(address) }
+}
+
+// A rule's pieces have been cut by all the rules above it, even those that take nothing from it.
+// Each one that does take something makes about one piece for each segment.
+fn is_worth_cutting_again(
+  rules: [Rule],
+  matched: Family,
+  form: [Term],
+  index: Size,
+  pieces: Size,
+) -> Bool {
+  proved require fits(form, matched.slots.size)
+
+  if pieces <= 1 { return false }
+  rivals = rules[..index].count(earlier => matched.may_match(form, earlier.pattern))
+  rivals * form.size < pieces
+}
+
+// Returns the members that get past the first `count` rules, after the form has rewritten them.
+pub fn unclaimed(rules: [Rule], family: Family, form: [Term], count: Size) -> List<Family> {
+  proved require fits(form, family.slots.size)
+  claim every piece in result { piece.slots.size == family.slots.size }
+  claim every address: Address {
+    is_in_any(result, address)
+      == (family.contains(address) and gets_past(rules, count, filled(form, address)))
+  }
+
+  var left: List<Family> = [family]
+  for index, rule in rules[..count] {
+    invariant every address: Address {
+      is_in_any(left, address)
+        == (family.contains(address) and gets_past(rules, index, filled(form, address)))
+    }
+
+    if left.is_empty() { break }
+    matched = family.matching(form, rule.pattern) else continue
+    left = divide(left, matched).1
+  }
+
+  left
 }
 
 pub spec fn is_right(share: Share, rules: [Rule], family: Family, form: [Term]) -> Bool {
@@ -81,36 +126,30 @@ pub spec fn is_shared_out(shares: [Share], address: [Int]) -> Bool {
   any share in shares { share.family.contains(address) }
 }
 
-// Returns the parts of the pieces that the pattern matches, and the parts that it doesn't.
-fn divide(
-  take pieces: List<Family>,
-  form: [Term],
-  pattern: Family,
-  size: Size,
-) -> (List<Family>, List<Family>) {
-  proved require fits(form, size), every piece in pieces { piece.slots.size == size }
-  claim every piece in result.0 { piece.slots.size == size }
-  claim every piece in result.1 { piece.slots.size == size }
+// Returns the parts of the pieces that are in the family, and the parts that aren't.
+fn divide(take pieces: List<Family>, family: Family) -> (List<Family>, List<Family>) {
+  proved require every piece in pieces { piece.slots.size == family.slots.size }
+  claim every piece in result.0 { piece.slots.size == family.slots.size }
+  claim every piece in result.1 { piece.slots.size == family.slots.size }
   claim every address: Address {
-    is_in_any(result.0, address)
-      == (is_in_any(old pieces, address) and pattern.contains(filled(form, address)))
+    is_in_any(result.0, address) == (is_in_any(old pieces, address) and family.contains(address))
   }
 
   claim every address: Address {
     is_in_any(result.1, address)
-      == (is_in_any(old pieces, address) and not pattern.contains(filled(form, address)))
+      == (is_in_any(old pieces, address) and not family.contains(address))
   }
 
   var taken = List<Family>(), rest = List<Family>()
   for at, piece in take pieces {
-    invariant every each in taken { each.slots.size == size }
-    invariant every each in rest { each.slots.size == size }
+    invariant every each in taken { each.slots.size == family.slots.size }
+    invariant every each in rest { each.slots.size == family.slots.size }
     invariant every address: Address {
       is_in_any(taken, address)
-        == (is_in_any((old pieces)[..at], address) and pattern.contains(filled(form, address)))
+        == (is_in_any((old pieces)[..at], address) and family.contains(address))
     }
 
-    if piece.matching(form, pattern) is some(part) {
+    if piece.intersection(family) is some(part) {
       rest.append(piece.without(part))
       taken.push(part)
     } else {
