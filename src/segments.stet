@@ -9,7 +9,16 @@ pub data Span { start: Segment, end: Segment } where start < end
 
 // A set is never empty, so it always has an example. An operation that could leave nothing returns
 // an optional.
-pub data Segments { spans: List<Span> } where spans.size > 0
+pub type Segments { pub readonly spans: List<Span> } where spans.size > 0
+  claim is_in_order(@spans)
+
+// True if the spans rise and don't touch. So they can be searched, and two sets with the same
+// members are `==`.
+pub spec fn is_in_order(spans: [Span]) -> Bool {
+  every later in 0..spans.size {
+    every earlier in 0..later { spans[earlier].end < spans[later].start }
+  }
+}
 
 pub fn Segments.between(start: Segment, end: Segment) -> Segments {
   require start < end
@@ -24,6 +33,8 @@ pub fn Segments.only(segment: Segment) -> Segments {
 }
 
 fn Segments.of(take spans: List<Span>) -> Segments? {
+  proved require is_in_order(spans)
+
   if spans.is_empty() { none } else { Segments { spans } }
 }
 
@@ -37,7 +48,7 @@ pub spec fn Segments.contains(self, segment: Int) -> Bool { covers(@spans, segme
 pub fn Segments.has(self, segment: Segment) -> Bool {
   claim result == @contains(segment)
 
-  @spans.any(span => span.start <= segment < span.end)
+  @spans.get(count_below(@spans, segment)) is some(span) and span.start <= segment
 }
 
 pub fn Segments.first(self) -> Segment {
@@ -70,7 +81,11 @@ pub fn Segments.overlaps(self, other: Segments) -> Bool {
     every segment: Segment { not (@contains(segment) and other.contains(segment)) }
   }
 
-  @spans.any(ours => other.spans.any(theirs => ours.start < theirs.end and theirs.start < ours.end))
+  if @spans.size <= other.spans.size {
+    @spans.any(span => meets(other.spans, span))
+  } else {
+    other.spans.any(span => meets(@spans, span))
+  }
 }
 
 pub fn Segments.intersection(self, other: Segments) -> Segments? {
@@ -79,57 +94,106 @@ pub fn Segments.intersection(self, other: Segments) -> Segments? {
       == (@contains(segment) and other.contains(segment))
   }
 
-  var spans = List<Span>()
-  for span in @spans { spans.append(inside(other.spans, span)) }
-
-  Segments.of(spans)
+  Segments.of(
+    if @spans.size <= other.spans.size {
+      inside(other.spans, @spans)
+    } else {
+      inside(@spans, other.spans)
+    }
+  )
 }
 
-pub fn Segments.without(self, other: Segments) -> Segments? {
+pub fn Segments.without(take self, other: Segments) -> Segments? {
   claim every segment: Segment {
     (result is some(rest) and rest.contains(segment))
-      == (@contains(segment) and not other.contains(segment))
+      == ((old self).contains(segment) and not other.contains(segment))
   }
 
-  var spans = copy @spans
-  for gap in other.spans { spans = outside(spans, gap) }
+  // The spans below the other set stay where they are.
+  var spans = take @spans
+  affected = spans.split_off(count_below(spans, other.first()))
+  kept = inside(affected, gaps(other.spans))
+  prove every part in kept { covers(kept, part.start) and covers(affected, part.start) }
+  spans.append(kept)
 
   Segments.of(spans)
 }
 
-// Returns the parts of the spans that lie inside the window.
-fn inside(spans: [Span], window: Span) -> List<Span> {
+// Counts the spans that are wholly below the segment.
+fn count_below(spans: [Span], segment: Segment) -> Size {
+  proved require is_in_order(spans)
+  claim result <= spans.size
+  claim every at, span in spans { (at < result) == (span.end <= segment) }
+
+  spans.partition_point(span => span.end <= segment)
+}
+
+fn meets(spans: [Span], window: Span) -> Bool {
+  proved require is_in_order(spans)
+  claim if not result {
+    every span in spans { span.end <= window.start or window.end <= span.start }
+  }
+
+  spans.get(count_below(spans, window.start)) is some(span) and span.start < window.end
+}
+
+// Returns the parts of the spans that lie inside the windows. It searches once for each window.
+fn inside(spans: [Span], windows: [Span]) -> List<Span> {
+  proved require is_in_order(spans), is_in_order(windows)
+  claim is_in_order(result)
+  claim every segment: Segment {
+    covers(result, segment) == (covers(spans, segment) and covers(windows, segment))
+  }
+
+  var parts = List<Span>()
+  for at, window in windows {
+    invariant is_in_order(parts)
+    invariant every part in parts { at > 0 and part.end <= windows[at - 1].end }
+    invariant every segment: Segment {
+      covers(parts, segment) == (covers(spans, segment) and covers(windows[..at], segment))
+    }
+
+    parts.append(clipped(spans, window))
+  }
+
+  parts
+}
+
+fn clipped(spans: [Span], window: Span) -> List<Span> {
+  proved require is_in_order(spans)
+  claim is_in_order(result)
+  claim every part in result { window.start <= part.start and part.end <= window.end }
   claim every segment: Segment {
     covers(result, segment) == (covers(spans, segment) and window.start <= segment < window.end)
   }
 
-  var parts = List<Span>()
-  for span in spans {
-    start = max(span.start, window.start)
-    end = min(span.end, window.end)
-    if start < end { parts.push(Span { start, end }) }
-  }
-
-  parts
+  first = count_below(spans, window.start)
+  last = spans.partition_point(span => span.start < window.end)
+  spans[first..last].map(span => Span {
+    start: max(span.start, window.start),
+    end: min(span.end, window.end),
+  })
 }
 
-// Returns the parts of the spans that lie outside the gap.
-fn outside(spans: [Span], gap: Span) -> List<Span> {
+// Returns all that the spans leave out.
+fn gaps(spans: [Span]) -> List<Span> {
+  proved require is_in_order(spans)
+  claim is_in_order(result)
   claim every segment: Segment {
-    covers(result, segment) == (covers(spans, segment) and not gap.start <= segment < gap.end)
+    covers(result, segment) == (segment < Int.max_value() and not covers(spans, segment))
   }
 
-  var parts = List<Span>()
+  var found = List<Span>(), start = Int.min_value()
   for span in spans {
-    if span.start < gap.start { parts.push(Span { ..span, end: min(span.end, gap.start) }) }
-    if gap.end < span.end { parts.push(Span { ..span, start: max(span.start, gap.end) }) }
+    if start < span.start { found.push(Span { start, end: span.start }) }
+    start = span.end
   }
 
-  parts
+  if start < Int.max_value() { found.push(Span { start, end: Int.max_value() }) }
+  found
 }
 
-// Returns the members of all the sets, as spans that are in order and don't touch. Intersections
-// and differences keep that form, so two sets with the same members are `==`.
+// Returns the members of all the sets.
 pub fn union(sets: [Segments]) -> Segments {
   require sets.size > 0
   claim every segment: Segment {
