@@ -148,29 +148,36 @@ pub fn Family.intersection(self, other: Family) -> Family? {
 }
 
 // Returns the members that the other family lacks, as families that don't overlap.
-pub fn Family.without(self, other: Family) -> List<Family> {
+pub fn Family.without(take self, other: Family) -> List<Family> {
   proved require other.slots.size == @slots.size
-  claim every piece in result { piece.slots.size == @slots.size }
+  claim every piece in result { piece.slots.size == (old self).slots.size }
   claim every address: Address {
-    is_in_any(result, address) == (@contains(address) and not other.contains(address))
+    is_in_any(result, address) == ((old self).contains(address) and not other.contains(address))
   }
 
   // Each piece agrees with the other family up to some slot, and differs there.
-  var pieces = List<Family>(), agreeing = copy self
+  var pieces = List<Family>(), agreeing = take self
   for at, slot in other.slots {
-    invariant agreeing.slots.size == @slots.size
+    invariant agreeing.slots.size == (old self).slots.size
     invariant every address: Address {
       agreeing.contains(address)
-        == (@contains(address)
+        == ((old self).contains(address)
           and every done in 0..at { other.slots[done].contains(address[done]) })
     }
 
     invariant every address: Address {
-      is_in_any(pieces, address) == (@contains(address) and not agreeing.contains(address))
+      is_in_any(pieces, address)
+        == ((old self).contains(address) and not agreeing.contains(address))
     }
 
-    if agreeing.dropping(at, slot) is some(piece) { pieces.push(piece) }
-    agreeing = agreeing.keeping(at, slot) else return pieces
+    shared = agreeing.slots[at].intersection(slot) else return pieces + [agreeing]
+
+    // A slot can have thousands of exceptions, so it's moved into the piece and not copied.
+    if replace(edit agreeing.slots[at], shared).without(slot) is some(rest) {
+      var piece = copy agreeing
+      piece.slots[at] = rest
+      pieces.push(piece)
+    }
   }
 
   pieces
@@ -191,21 +198,6 @@ fn Family.keeping(take self, at: Size, set: Segments) -> Family? {
 
   @slots[at] = try @slots[at].intersection(set)
   self
-}
-
-// Returns the members whose segment at this position isn't in the set.
-fn Family.dropping(self, at: Size, set: Segments) -> Family? {
-  proved require at < @slots.size
-  claim if result is some(part) { part.slots.size == @slots.size }
-  claim every address: Address {
-    (result is some(part) and part.contains(address))
-      == (@contains(address) and not set.contains(address[at]))
-  }
-
-  rest = try @slots[at].without(set)
-  var part = copy self
-  part.slots[at] = rest
-  part
 }
 
 // True if the two forms build the same address from every member.
