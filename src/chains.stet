@@ -2,6 +2,7 @@
 import ./families { Address, Family, Form, Term, compose, filled, fits, identity }
 import ./limits { Depth }
 import ./routing { Rule, Share, first_match, location_after, response, split }
+import ./rulebook { Rulebook }
 
 part proofs/chains
 
@@ -75,10 +76,12 @@ pub spec fn is_well_formed(rules: [Rule], chain: Chain) -> Bool {
 
 // Follows the chain's members for up to `depth` redirects in all. Where they part ways, those that
 // meet the earlier rule come first.
-pub fn follow(rules: [Rule], start: Chain, depth: Depth) -> List<Chain> {
-  proved require is_well_formed(rules, start), start.hops.size <= depth
+pub fn follow(book: Rulebook, start: Chain, depth: Depth) -> List<Chain> {
+  proved require is_well_formed(book.rules, start), start.hops.size <= depth
   claim every chain in result {
-    is_well_formed(rules, chain) and is_finished(chain, depth) and continues(rules, chain, start)
+    is_well_formed(book.rules, chain)
+      and is_finished(chain, depth)
+      and continues(book.rules, chain, start)
   }
 
   claim every address: Address {
@@ -88,7 +91,9 @@ pub fn follow(rules: [Rule], start: Chain, depth: Depth) -> List<Chain> {
   var finished = List<Chain>(), pending: List<Chain> = [start]
   while not pending.is_empty() {
     invariant every chain in pending {
-      is_well_formed(rules, chain) and chain.hops.size <= depth and continues(rules, chain, start)
+      is_well_formed(book.rules, chain)
+        and chain.hops.size <= depth
+        and continues(book.rules, chain, start)
     }
 
     invariant every address: Address {
@@ -99,7 +104,7 @@ pub fn follow(rules: [Rule], start: Chain, depth: Depth) -> List<Chain> {
 
     next = pending.pop() else break
     if next.ending is :unresolved(_) and next.hops.size < depth {
-      pending.append(advance(rules, next).reversed())
+      pending.append(advance(book, next).reversed())
     } else {
       finished.push(next)
     }
@@ -109,12 +114,12 @@ pub fn follow(rules: [Rule], start: Chain, depth: Depth) -> List<Chain> {
 }
 
 // Takes the redirect that an unresolved chain has stopped at.
-fn advance(rules: [Rule], parent: Chain) -> List<Chain> {
-  proved require is_well_formed(rules, parent), parent.ending is :unresolved(_)
+fn advance(book: Rulebook, parent: Chain) -> List<Chain> {
+  proved require is_well_formed(book.rules, parent), parent.ending is :unresolved(_)
   claim every chain in result {
-    is_well_formed(rules, chain)
+    is_well_formed(book.rules, chain)
       and chain.hops.size == parent.hops.size + 1
-      and continues(rules, chain, parent)
+      and continues(book.rules, chain, parent)
   }
 
   claim every address: Address {
@@ -122,12 +127,12 @@ fn advance(rules: [Rule], parent: Chain) -> List<Chain> {
   }
 
   :unresolved(rule) = parent.ending else panic("the chain has ended")
-  :redirect(target) = rules[rule].action else panic("the rule doesn't redirect")
+  :redirect(target) = book.rules[rule].action else panic("the rule doesn't redirect")
   to = compose(parent.form_after(parent.hops.size), target)
   hops = parent.hops + [Hop { rule, to }]
   prove every address: Address {
-    if parent.family.contains(address) and follows(rules, parent, address) {
-      takes_hops(rules, hops, address)
+    if parent.family.contains(address) and follows(book.rules, parent, address) {
+      takes_hops(book.rules, hops, address)
     }
   }
 
@@ -136,10 +141,10 @@ fn advance(rules: [Rule], parent: Chain) -> List<Chain> {
   }
 
   // A share may loop where the whole family doesn't, if a slot has been narrowed to one member.
-  split(rules, parent.family, to).map(share => {
+  split(book, parent.family, to).map(share => {
     ending: Ending = match first_repeat(share.family, hops) {
       some(back_to) => :loop(back_to)
-      none => ending_at(rules, share.rule)
+      none => ending_at(book.rules, share.rule)
     }
 
     Chain { family: share.family, hops, ending }
@@ -177,22 +182,22 @@ pub fn Chain.form_after(self, count: Size) -> Form {
 }
 
 // Returns what happens to every member of the family.
-pub fn trace_family(rules: [Rule], family: Family, depth: Depth) -> List<Chain> {
-  claim every chain in result { is_traced(rules, chain, family, depth) }
+pub fn trace_family(book: Rulebook, family: Family, depth: Depth) -> List<Chain> {
+  claim every chain in result { is_traced(book.rules, chain, family, depth) }
   claim every address: Address {
     if family.contains(address) { is_covered(result, address) }
   }
 
   var chains = List<Chain>()
-  shares = split(rules, family, identity(family.slots.size))
+  shares = split(book, family, identity(family.slots.size))
   for at, share in shares {
-    invariant every chain in chains { is_traced(rules, chain, family, depth) }
+    invariant every chain in chains { is_traced(book.rules, chain, family, depth) }
     invariant every address: Address {
       if routing.is_shared_out(shares[..at], address) { is_covered(chains, address) }
     }
 
-    start = Chain { family: share.family, hops: [], ending: ending_at(rules, share.rule) }
-    chains.append(follow(rules, start, depth))
+    start = Chain { family: share.family, hops: [], ending: ending_at(book.rules, share.rule) }
+    chains.append(follow(book, start, depth))
   }
 
   chains

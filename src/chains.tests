@@ -6,7 +6,7 @@ fn outline(
   ranges: [(Int, Int)],
   depth: Depth,
 ) -> List<(Family, List<Size>, Ending)> {
-  trace_family(rules, family_of(ranges), depth)
+  trace_family(Rulebook(rules), family_of(ranges), depth)
     .sorted_by(chain => chain.hops.size)
     .map(chain => (chain.family, chain.hops.map(hop => hop.rule), chain.ending))
 }

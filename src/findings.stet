@@ -4,6 +4,7 @@ import ./families { Address }
 import ./limits { Depth, FamilyCount, Limits, Long }
 import ./routes { Route, has_route, is_sound, starts_at }
 import ./routing { Rule, first_match }
+import ./rulebook { Rulebook }
 import ./shortcuts { Proposal, is_safe }
 
 part proofs/findings
@@ -85,18 +86,22 @@ pub spec fn is_accounted_for(rules: [Rule], limits: Limits, found: [Finding], in
 }
 
 // Returns the findings in the order of their rules.
-pub fn find_problems(rules: [Rule], limits: Limits) -> List<Finding> {
-  claim every finding in result { is_real(rules, limits, finding) }
-  claim every index in 0..rules.size { is_accounted_for(rules, limits, result, index) }
+pub fn find_problems(book: Rulebook, limits: Limits) -> List<Finding> {
+  claim every finding in result { is_real(book.rules, limits, finding) }
+  claim every index in 0..book.rules.size { is_accounted_for(book.rules, limits, result, index) }
 
   var by_cause = Map<Cause, Finding>()
-  for index in 0..rules.size {
-    invariant every done in 0..index { is_accounted_for(rules, limits, by_cause.values(), done) }
+  for index in 0..book.rules.size {
+    invariant every done in 0..index {
+      is_accounted_for(book.rules, limits, by_cause.values(), done)
+    }
 
     spec before = by_cause.values()
-    gather(rules, limits, edit by_cause, findings_at(rules, index, limits))
-    prove every done in 0..index { is_accounted_for(rules, limits, by_cause.values(), done) } by {
-      stays_accounted_for(rules, limits, before, by_cause.values(), done)
+    gather(book.rules, limits, edit by_cause, findings_at(book, index, limits))
+    prove every done in 0..index {
+      is_accounted_for(book.rules, limits, by_cause.values(), done)
+    } by {
+      stays_accounted_for(book.rules, limits, before, by_cause.values(), done)
     }
   }
 
@@ -146,27 +151,27 @@ fn gather(
   }
 }
 
-fn findings_at(rules: [Rule], index: Size, limits: Limits) -> List<Finding> {
+fn findings_at(book: Rulebook, index: Size, limits: Limits) -> List<Finding> {
   claim every finding in result {
-    is_real(rules, limits, finding) and finding.also_from.is_empty()
+    is_real(book.rules, limits, finding) and finding.also_from.is_empty()
   }
 
-  claim is_accounted_for(rules, limits, result, index)
+  claim is_accounted_for(book.rules, limits, result, index)
 
-  found = routes.routes_from_rule(rules, index, limits.depth)
+  found = routes.routes_from_rule(book, index, limits.depth)
   if found.is_empty() {
-    instead = route_instead(rules, index, limits.depth)
+    instead = route_instead(book, index, limits.depth)
     return [summarize(:unreachable(index), index, [instead], limits.families)]
   }
 
-  proposal = shortcuts.propose(rules, index, found, limits)
+  proposal = shortcuts.propose(book.rules, index, found, limits)
   spec all = found
   by_cause = group_by_cause(found, limits.long)
   spec groups = by_cause
   prove every cause, group in groups {
-    every route in group { is_evidence(rules, limits, index, cause, route) }
+    every route in group { is_evidence(book.rules, limits, index, cause, route) }
   } by {
-    causes.shown_cause_is_met(rules, limits, route.chain, route.example, cause)
+    causes.shown_cause_is_met(book.rules, limits, route.chain, route.example, cause)
   }
 
   prove every cause, _ in groups {
@@ -176,7 +181,7 @@ fn findings_at(rules: [Rule], index: Size, limits: Limits) -> List<Finding> {
   var findings = List<Finding>()
   for cause, group in take by_cause {
     invariant every finding in findings {
-      is_real(rules, limits, finding) and finding.also_from.is_empty()
+      is_real(book.rules, limits, finding) and finding.also_from.is_empty()
     }
 
     invariant every at in 0..findings.size {
@@ -187,7 +192,7 @@ fn findings_at(rules: [Rule], index: Size, limits: Limits) -> List<Finding> {
     findings.push(if cause is :long_chain(_) { Finding { ..finding, proposal } } else { finding })
   }
 
-  proof routes_account_for_rule(rules, limits, index, all, findings)
+  proof routes_account_for_rule(book.rules, limits, index, all, findings)
   findings
 }
 
@@ -210,10 +215,10 @@ fn group_by_cause(take found: List<Route>, long: Long) -> Map<Cause, List<Route>
   by_cause
 }
 
-fn route_instead(rules: [Rule], index: Size, depth: Depth) -> Route {
-  claim is_sound(rules, result, depth) and rules[index].pattern.contains(result.example)
+fn route_instead(book: Rulebook, index: Size, depth: Depth) -> Route {
+  claim is_sound(book.rules, result, depth) and book.rules[index].pattern.contains(result.example)
 
-  elsewhere = routes.routes_of_family(rules, rules[index].pattern, depth)
+  elsewhere = routes.routes_of_family(book, book.rules[index].pattern, depth)
   elsewhere.min_by(route => route.chain.hops.size) else panic("a family has a member")
 }
 

@@ -2,7 +2,7 @@ import ./site { read_site }
 
 // Returns each finding's cause, its rule and the other rules that lead there.
 fn outline(lines: [Str], depth: Depth = 20, long: Long = 2) -> List<(Cause, Size, List<Size>)> {
-  find_problems(read_site(lines.join("\n")).rules, Limits { depth, long, families: 3 })
+  find_problems(read_site(lines.join("\n")).book, Limits { depth, long, families: 3 })
     .map(finding => (finding.cause, finding.rule, finding.also_from))
 }
 

@@ -38,7 +38,7 @@ fn run(options: Options) -> Outcome {
   match options.command {
     :check(file) => {
       site = parse(file, read(file))
-      found = findings.find_problems(site.rules, limits)
+      found = findings.find_problems(site.book, limits)
       Outcome {
         output: report.check_report(file.text(), site, found, limits.depth),
         exit_code: if found.is_empty() { 0 } else { exit_problems },

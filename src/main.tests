@@ -266,7 +266,7 @@ test "a damaged file is refused or analyzed, and never causes a panic" {
       damaged[at] = byte
       text = damaged.into_text() else panic("the file is ASCII")
       site = site.read_site(text) catch _ { continue }
-      _ = report.check_report("f", site, findings.find_problems(site.rules, limits), limits.depth)
+      _ = report.check_report("f", site, findings.find_problems(site.book, limits), limits.depth)
       _ = rewrite.shorten(text, site, limits)
       analyzed += 1
     }

@@ -43,7 +43,7 @@ pub data Report { findings: List<Finding>, summary: Text }
 
 pub fn check(sample: Sample) -> Report {
   site = read_site(sample.text)
-  found = findings.find_problems(site.rules, sample.limits)
+  found = findings.find_problems(site.book, sample.limits)
   text = report.check_report("f", site, found, sample.limits.depth)
   blocks = text.split_text("\n\n").list()
   Report { findings: blocks[..blocks.size - 1].map(read_finding), summary: blocks[blocks.size - 1] }

@@ -3,7 +3,7 @@ import ./site { read_site }
 // Reads a rule and writes it again.
 fn rewritten(line: Str) -> Text {
   site = read_site("set section = \"news\" | \"sport\"\n{line}")
-  rule_text(site.notation, site.rules[0], site.sources[0].names)
+  rule_text(site.notation, site.book.rules[0], site.sources[0].names)
 }
 
 test "a rule that's written plainly comes back as it was" {
@@ -45,12 +45,12 @@ test "any set reads back as itself" (first: Choice, others: List<Choice>, exclud
     return
   }
 
-  written = rule_text(site.notation, site.rules[0], site.sources[0].names)
-  expect read_site(written, site.notation.vocabulary).rules == site.rules
+  written = rule_text(site.notation, site.book.rules[0], site.sources[0].names)
+  expect read_site(written, site.notation.vocabulary).book.rules == site.book.rules
 }
 
 test "a description cuts a long list short" {
   site = read_site(`/{x: any except 1|3|5|7|9|11|13} serve`)
-  expect pattern_text(site.notation, site.rules[0].pattern, site.sources[0].names, :brief)
+  expect pattern_text(site.notation, site.book.rules[0].pattern, site.sources[0].names, :brief)
     == `/{x: any except 1 | 3 | 5 | 7 | 9 | ...2 more}`
 }

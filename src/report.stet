@@ -39,7 +39,7 @@ pub fn check_report(file_name: Str, site: Site, found: [Finding], depth: Depth) 
 fn headline(site: Site, finding: Finding, depth: Depth) -> Text {
   match finding.cause {
     :unreachable(rule) => {
-      takers = routes.earlier_takers(site.rules, rule, site.rules[rule].pattern)
+      takers = routes.earlier_takers(site.book, rule, site.book.rules[rule].pattern)
       "unreachable: all that it matches is taken by {lines_text(site, takers)}"
     }
     :loop(rules) => "loop: the redirects go in a circle through {lines_text(site, rules)}"
@@ -54,7 +54,7 @@ fn headline(site: Site, finding: Finding, depth: Depth) -> Text {
 fn family_text(site: Site, rule: Size, route: Route) -> Text {
   family = route.chain.family
   text = "  family:   {pattern_text(site.notation, family, site.sources[rule].names, :brief)}"
-  takers = routes.earlier_takers(site.rules, rule, family)
+  takers = routes.earlier_takers(site.book, rule, family)
   if takers.is_empty() {
     "{text}\n"
   } else {
@@ -95,7 +95,7 @@ fn summary(site: Site, found: [Finding]) -> Text {
     counts.map((noun, count) => count.with_noun(noun)).join(", ")
   }
 
-  "{site.rules.size.with_noun("rule")} checked: {problems}\n"
+  "{site.book.rules.size.with_noun("rule")} checked: {problems}\n"
 }
 
 table noun_for(cause: Cause) -> Str {
@@ -108,7 +108,7 @@ table noun_for(cause: Cause) -> Str {
 
 // Returns each way that the pattern's addresses go, in the order of the rules that they meet.
 pub fn trace_report(site: Site, pattern: Pattern, depth: Depth) -> Text {
-  routes.routes_of_family(site.rules, pattern.family, depth)
+  routes.routes_of_family(site.book, pattern.family, depth)
     .map(route => {
       family = pattern_text(site.notation, route.chain.family, pattern.names, :brief)
       "{family}\n{example_text(site, route)}"

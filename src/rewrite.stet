@@ -8,11 +8,11 @@ import ./site { Site, read_site, split_comment }
 // `site` is what was read from `text`. Comments, and lines that need no shortcut, stay as they are.
 pub fn shorten(text: Str, site: Site, limits: Limits) -> Text {
   claim read_site(result, site.notation.vocabulary) returns edited
-    and has_same_destinations(site.rules, edited.rules)
+    and has_same_destinations(site.book.rules, edited.book.rules)
 
-  proposals = List.filled_by(site.rules.size, index => {
-    found = routes.routes_from_rule(site.rules, index, limits.depth)
-    shortcuts.propose(site.rules, index, found, limits)
+  proposals = List.filled_by(site.book.rules.size, index => {
+    found = routes.routes_from_rule(site.book, index, limits.depth)
+    shortcuts.propose(site.book.rules, index, found, limits)
   })
 
   output = with_proposals(text, site, proposals)
@@ -22,7 +22,7 @@ pub fn shorten(text: Str, site: Site, limits: Limits) -> Text {
     panic("a shortcut can't be read back: {e.message}")
   }
 
-  if written.rules != shortcuts.apply(site.rules, proposals) {
+  if written.book.rules != shortcuts.apply(site.book.rules, proposals) {
     panic("a shortcut reads back differently")
   }
 

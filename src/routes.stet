@@ -5,6 +5,7 @@ import ./chains {
 import ./families { Address, Family, fill, identity, is_in_any }
 import ./limits { Depth }
 import ./routing { Rule, first_match, split, unclaimed }
+import ./rulebook { Rulebook }
 import ./segments { Segment }
 
 // A chain, and one address that follows it.
@@ -43,16 +44,16 @@ pub spec fn has_route(routes: [Route], address: [Int]) -> Bool {
 }
 
 // Returns the routes that the family's members take, whichever rules they start at.
-pub fn routes_of_family(rules: [Rule], family: Family, depth: Depth) -> List<Route> {
+pub fn routes_of_family(book: Rulebook, family: Family, depth: Depth) -> List<Route> {
   claim every route in result {
-    is_sound(rules, route, depth) and chains.is_traced(rules, route.chain, family, depth)
+    is_sound(book.rules, route, depth) and chains.is_traced(book.rules, route.chain, family, depth)
   }
 
   claim every address: Address {
     if family.contains(address) { has_route(result, address) }
   }
 
-  with_examples(rules, family, [family], chains.trace_family(rules, family, depth), depth)
+  with_examples(book.rules, family, [family], chains.trace_family(book, family, depth), depth)
 }
 
 // True if the route is right for its example, and for all its other members that reach the rule.
@@ -72,20 +73,25 @@ pub spec fn starts_at(rules: [Rule], index: Size, route: Route, depth: Int) -> B
 //
 // The rule's whole pattern is followed, so a route's family may include addresses that earlier
 // rules take. That keeps the families few and short to write, as one would write a new rule.
-pub fn routes_from_rule(rules: [Rule], index: Size, depth: Depth) -> List<Route> {
-  require index < rules.size
-  claim every route in result { starts_at(rules, index, route, depth) }
+pub fn routes_from_rule(book: Rulebook, index: Size, depth: Depth) -> List<Route> {
+  require index < book.rules.size
+  claim every route in result { starts_at(book.rules, index, route, depth) }
   claim every address: Address {
-    if first_match(rules, address) == index { has_route(result, address) }
+    if first_match(book.rules, address) == index { has_route(result, address) }
   }
 
-  claim result.is_empty() == every address: Address { first_match(rules, address) != index }
+  claim result.is_empty() == every address: Address { first_match(book.rules, address) != index }
 
-  arrivals = arrivals_at(rules, index)
+  arrivals = arrivals_at(book, index)
   if arrivals.is_empty() { return [] }
 
-  start = Chain { family: rules[index].pattern, hops: [], ending: chains.ending_at(rules, index) }
-  with_examples(rules, start.family, arrivals, chains.follow(rules, start, depth), depth)
+  start = Chain {
+    family: book.rules[index].pattern,
+    hops: [],
+    ending: chains.ending_at(book.rules, index),
+  }
+
+  with_examples(book.rules, start.family, arrivals, chains.follow(book, start, depth), depth)
 }
 
 // True if the chain is about part of the whole, and is right for its members that are arrivals.
@@ -194,14 +200,14 @@ fn first_return(visits: [Address]) -> (Size, Size)? {
 }
 
 // Returns the parts of a rule's pattern that no earlier rule takes.
-fn arrivals_at(rules: [Rule], index: Size) -> List<Family> {
-  proved require index < rules.size
+fn arrivals_at(book: Rulebook, index: Size) -> List<Family> {
+  proved require index < book.rules.size
   claim every address: Address {
-    is_in_any(result, address) == (first_match(rules, address) == index)
+    is_in_any(result, address) == (first_match(book.rules, address) == index)
   }
 
-  pattern = rules[index].pattern
-  unclaimed(rules, pattern, identity(pattern.slots.size), index)
+  pattern = book.rules[index].pattern
+  unclaimed(book, pattern, identity(pattern.slots.size), index)
 }
 
 // Returns a member of the chain that's also in one of the families, if there is one.
@@ -237,22 +243,22 @@ pub spec fn takes_some(rules: [Rule], index: Int, family: Family) -> Bool {
 }
 
 // Returns the rules before this one that take some of the family, in order.
-pub fn earlier_takers(rules: [Rule], index: Size, family: Family) -> List<Size> {
-  claim every taker in result { taker < index and takes_some(rules, taker, family) }
+pub fn earlier_takers(book: Rulebook, index: Size, family: Family) -> List<Size> {
+  claim every taker in result { taker < index and takes_some(book.rules, taker, family) }
   claim every taker: Size {
-    if taker < index and takes_some(rules, taker, family) { result.has(taker) }
+    if taker < index and takes_some(book.rules, taker, family) { result.has(taker) }
   }
 
   claim every at in 1..result.size { result[at - 1] < result[at] }
 
-  shares = split(rules[..index], family, identity(family.slots.size))
+  shares = split(book, family, identity(family.slots.size))
   prove every share in shares {
-    if share.rule is some(taker) { takes_some(rules, taker, family) }
+    if share.rule is some(taker) { takes_some(book.rules, taker, family) }
   } by {
     families.has_member(share.family)
   }
 
-  var takers = shares.filter_map(share => share.rule).sorted()
+  var takers = shares.filter_map(share => share.rule).filter(taker => taker < index).sorted()
   spec found = takers
   prove every taker in found {
     any share in shares { share.rule == taker }

@@ -1,5 +1,6 @@
 // Ordered routing rules, and how they divide a family among themselves.
 import ./families { Address, Family, Form, Term, filled, fits, is_in_any }
+import ./rulebook { Rulebook }
 
 pub type Action = serve | redirect(Form)
 
@@ -35,19 +36,21 @@ pub spec fn location_after(rules: [Rule], address: [Int], count: Int) -> [Int] {
 pub data Share { family: Family, rule: Size? }
 
 // Splits a family by the rule that handles each member, after the form has rewritten it.
-pub fn split(rules: [Rule], family: Family, form: [Term]) -> List<Share> {
+pub fn split(book: Rulebook, family: Family, form: [Term]) -> List<Share> {
   proved require fits(form, family.slots.size)
-  claim every share in result { is_right(share, rules, family, form) }
+  claim every share in result { is_right(share, book.rules, family, form) }
   claim every address: Address {
     if family.contains(address) { is_shared_out(result, address) }
   }
 
   var shares = List<Share>(), left: List<Family> = [family]
-  for index, rule in rules {
-    invariant every share in shares { is_right(share, rules, family, form) }
+  candidates = book.candidates(family, form)
+  for at, index in candidates {
+    invariant every share in shares { is_right(share, book.rules, family, form) }
     invariant every address: Address {
       is_in_any(left, address)
-        == (family.contains(address) and gets_past(rules, index, filled(form, address)))
+        == (family.contains(address)
+          and misses(book.rules, candidates[..at], filled(form, address)))
     }
 
     invariant every address: Address {
@@ -55,10 +58,10 @@ pub fn split(rules: [Rule], family: Family, form: [Term]) -> List<Share> {
     }
 
     if left.is_empty() { break }
-    matched = family.matching(form, rule.pattern) else continue
+    matched = family.matching(form, book.rules[index].pattern) else continue
     (taken, rest) = divide(left, matched)
-    is_in_shreds = is_worth_cutting_again(rules, matched, form, index, taken.size)
-    pieces = if is_in_shreds { unclaimed(rules, matched, form, index) } else { taken }
+    is_in_shreds = is_worth_cutting_again(book, matched, form, index, taken.size)
+    pieces = if is_in_shreds { unclaimed(book, matched, form, index) } else { taken }
     shares.append(pieces.map(piece => Share { family: piece, rule: index }))
     left = rest
   }
@@ -71,10 +74,16 @@ pub spec fn gets_past(rules: [Rule], count: Int, address: [Int]) -> Bool {
   every index in 0..min(count, rules.size) { not rules[index].pattern.contains(address) }
 }
 
+spec fn misses(rules: [Rule], indexes: [Size], address: [Int]) -> Bool {
+  every index in indexes {
+    not (rules.get(index) is some(rule) and rule.pattern.contains(address))
+  }
+}
+
 // A rule's pieces have been cut by all the rules above it, even those that take nothing from it.
 // Each one that does take something makes about one piece for each segment.
 fn is_worth_cutting_again(
-  rules: [Rule],
+  book: Rulebook,
   matched: Family,
   form: [Term],
   index: Size,
@@ -83,28 +92,31 @@ fn is_worth_cutting_again(
   proved require fits(form, matched.slots.size)
 
   if pieces <= 1 { return false }
-  rivals = rules[..index].count(earlier => matched.may_match(form, earlier.pattern))
+  rivals = book.candidates(matched, form)
+    .count(other => other < index and matched.may_match(form, book.rules[other].pattern))
   rivals * form.size < pieces
 }
 
 // Returns the members that get past the first `count` rules, after the form has rewritten them.
-pub fn unclaimed(rules: [Rule], family: Family, form: [Term], count: Size) -> List<Family> {
+pub fn unclaimed(book: Rulebook, family: Family, form: [Term], count: Size) -> List<Family> {
   proved require fits(form, family.slots.size)
   claim every piece in result { piece.slots.size == family.slots.size }
   claim every address: Address {
     is_in_any(result, address)
-      == (family.contains(address) and gets_past(rules, count, filled(form, address)))
+      == (family.contains(address) and gets_past(book.rules, count, filled(form, address)))
   }
 
   var left: List<Family> = [family]
-  for index, rule in rules[..count] {
+  candidates = book.candidates(family, form).filter(index => index < count)
+  for at, index in candidates {
     invariant every address: Address {
       is_in_any(left, address)
-        == (family.contains(address) and gets_past(rules, index, filled(form, address)))
+        == (family.contains(address)
+          and misses(book.rules, candidates[..at], filled(form, address)))
     }
 
     if left.is_empty() { break }
-    matched = family.matching(form, rule.pattern) else continue
+    matched = family.matching(form, book.rules[index].pattern) else continue
     left = divide(left, matched).1
   }
 

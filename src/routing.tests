@@ -3,7 +3,7 @@ import ./helpers { family_of, serve }
 
 test "an earlier rule takes its part of a family away from a later one" {
   rules = [serve([(3, 4)]), serve([(0, 7)]), serve([(4, 4)])]
-  expect split(rules, family_of([(3, 9)]), identity(1)) == [
+  expect split(Rulebook(rules), family_of([(3, 9)]), identity(1)) == [
     Share { family: family_of([(3, 4)]), rule: 0 },
     Share { family: family_of([(5, 7)]), rule: 1 },
     Share { family: family_of([(8, 9)]), rule: none },
@@ -12,7 +12,7 @@ test "an earlier rule takes its part of a family away from a later one" {
 
 test "a family is split by where the form sends it" {
   rules = [serve([(0, 9)]), serve([(1, 1), (0, 4)])]
-  expect split(rules, family_of([(0, 9)]), [:fixed(1), :slot(0)]) == [
+  expect split(Rulebook(rules), family_of([(0, 9)]), [:fixed(1), :slot(0)]) == [
     Share { family: family_of([(0, 4)]), rule: 1 },
     Share { family: family_of([(5, 9)]), rule: none },
   ]
@@ -20,7 +20,7 @@ test "a family is split by where the form sends it" {
 
 test "with no rules, nothing is taken" {
   family = family_of([(0, 9)])
-  expect split([], family, identity(1)) == [Share { family, rule: none }]
+  expect split(Rulebook([]), family, identity(1)) == [Share { family, rule: none }]
 }
 
 type Small = Int where 0 <= it < 4
@@ -33,7 +33,7 @@ fn Corners.rule(self) -> Rule {
 // Otherwise each kind of exception would multiply the families of every other.
 test "a rule that the earlier ones take nothing from has one share" (patterns: List<Corners>) {
   rules = patterns.map(corners => corners.rule())
-  shares = split(rules, family_of([(0, 3), (0, 3)]), identity(2))
+  shares = split(Rulebook(rules), family_of([(0, 3), (0, 3)]), identity(2))
   for index, rule in rules {
     if rules[..index].all(earlier => earlier.pattern.matching(identity(2), rule.pattern) is none) {
       expect shares.filter(share => share.rule == index).map(share => share.family)

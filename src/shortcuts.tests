@@ -1,7 +1,8 @@
 import ./helpers { redirect, serve }
+import ./rulebook { Rulebook }
 
 fn proposal_for(rules: [Rule], index: Size, depth: Depth = 20, long: Long = 2) -> Proposal {
-  found = routes.routes_from_rule(rules, index, depth)
+  found = routes.routes_from_rule(Rulebook(rules), index, depth)
   propose(rules, index, found, Limits { depth, long, families: 3 })
 }
 

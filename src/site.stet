@@ -1,13 +1,14 @@
 // Reads a file of rules.
 import ./notation { Mistake, Notation, code_point, mistake }
 import ./routing { Action, Rule }
+import ./rulebook { Rulebook }
 import ./vocabulary { Vocabulary }
 
 // Where a rule was written, and what it calls its captures. Lines count from 1.
 pub data Source { line: Size, names: List<Text?> }
 
-pub data Site { notation: Notation, rules: List<Rule>, sources: List<Source> }
-  where sources.size == rules.size
+pub data Site { notation: Notation, book: Rulebook, sources: List<Source> }
+  where sources.size == book.rules.size
 
 pub data BadLine { line: Size, message: Text }
 
@@ -32,7 +33,7 @@ pub fn read_site(text: Str, take vocabulary: Vocabulary = Vocabulary.new()) -> S
     sources.push(Source { line: index + 1, names })
   }
 
-  Site { notation, rules, sources }
+  Site { notation, book: Rulebook(rules), sources }
 }
 
 // True if a file that has this notation would read the line as the rule.

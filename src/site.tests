@@ -3,18 +3,18 @@ import ./samples { for_each_sample }
 
 test "rules keep their order and their lines" {
   site = read_site("# Old pages\r\n/a/\{x} -> /\{x}  # since 2009\r\n\r\n\t/serve\tserve\r\n")
-  expect site.rules.map(rule => rule.action) == [:redirect([:slot(1)]), :serve]
+  expect site.book.rules.map(rule => rule.action) == [:redirect([:slot(1)]), :serve]
   expect site.sources == [Source { line: 2, names: [none, "x"] }, Source { line: 4, names: [none] }]
 }
 
 test "a set can be used above its definition" {
-  expect read_site("/\{s: late} serve\nset late = 1..3").rules
-    == read_site(`/{s: 1..3} serve`).rules
+  expect read_site("/\{s: late} serve\nset late = 1..3").book.rules
+    == read_site(`/{s: 1..3} serve`).book.rules
 }
 
 const no_rule = "expected `PATTERN serve`, `PATTERN -> TARGET` or `set NAME = MEMBERS`"
 
-expect read_site("").rules.is_empty()
+expect read_site("").book.rules.is_empty()
 expect read_site("/a serve\n/serve") fails BadLine { line: 2, message: no_rule }
 expect read_site("/a /b") fails BadLine { line: 1, message: no_rule }
 expect read_site("/a ->") fails BadLine { line: 1, message: "a path has to start with `/`" }
@@ -32,11 +32,11 @@ expect read_site("\nset year = 1") fails BadLine {
 }
 
 test "a line reads as a rule only if it says just the same" {
-  Site { notation, rules, .. } = read_site("set few = 1..3\n/\{x: few} -> /a/\{x}")
+  Site { notation, book, .. } = read_site("set few = 1..3\n/\{x: few} -> /a/\{x}")
   var reader = copy notation
-  expect reads_as(edit reader, `  /{y: 1..3} -> /a/{y}  # why`, rules[0])
+  expect reads_as(edit reader, `  /{y: 1..3} -> /a/{y}  # why`, book.rules[0])
   wrong = each(`/{x: 1..4} -> /a/{x}`, `/{x: few} -> /b/{x}`, `/{x: few} -> /a/{y}`, "# /a", "")
-  expect not reads_as(edit reader, wrong, rules[0])
+  expect not reads_as(edit reader, wrong, book.rules[0])
 }
 
 // These are the characters at which Unicode says that a line has to be broken.
@@ -54,7 +54,7 @@ test "a rule that an editor shows on a line of its own is read, or else the file
       return
     }
 
-    expect site.rules == read_site(sample.text).rules
+    expect site.book.rules == read_site(sample.text).book.rules
   })
 }
 
@@ -83,12 +83,12 @@ test "a character that can't be seen never changes what a rule means, wherever i
         continue
       }
 
-      expect site.rules == plain.rules
+      expect site.book.rules == plain.book.rules
     }
   }
 }
 
 test "a segment may be in any script, with the joiners and selectors that it's spelled with" {
   word = each("café", "新聞", "کتاب\u{200c}ها", "👩\u{200d}💻", "❤\u{fe0f}", "葛\u{e0100}")
-  expect read_site("/{word} serve").rules.size == 1
+  expect read_site("/{word} serve").book.rules.size == 1
 }
