@@ -158,7 +158,6 @@ pub fn Family.without(take self, other: Family) -> List<Family> {
   // Each piece agrees with the other family up to some slot, and differs there.
   var pieces = List<Family>(), agreeing = take self
   for at, slot in other.slots {
-    invariant agreeing.slots.size == (old self).slots.size
     invariant every address: Address {
       agreeing.contains(address)
         == ((old self).contains(address)

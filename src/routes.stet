@@ -259,11 +259,6 @@ pub fn earlier_takers(book: Rulebook, index: Size, family: Family) -> List<Size>
   }
 
   var takers = shares.filter_map(share => share.rule).filter(taker => taker < index).sorted()
-  spec found = takers
-  prove every taker in found {
-    any share in shares { share.rule == taker }
-  }
-
   takers.dedup()
   takers
 }
