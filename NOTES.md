@@ -5,6 +5,8 @@
 - **Is an address that matches no rule a dead end?** Here it's one only if a redirect leads to it. Otherwise every typo would be a finding.
 - **How long is needlessly long?** Two redirects or more, unless `--long` says otherwise.
 - **What is the depth limit?** 20 redirects, as in the common browsers, unless `--depth` says otherwise.
+- **Are `/café` and `/caf%C3%A9` one address?** Here they're two, but a browser sends the first as the second. So with `/a -> /café`, `/caf%C3%A9 -> /a` and `/{x} serve`, a real visitor may loop, while `check` sees a chain to a page and offers `/caf%C3%A9 -> /café`. Escapes could be decoded first, if the site's server does that.
+- **Should an address that loops within the depth limit always be called a loop?** Here it's unresolved if its family is cut off first. A circle of 11 rules that swaps two segments gives 11 unresolved chains, though addresses whose two segments are equal loop after 11 redirects. `--depth 22` shows the loop. To split those off, a family would have to say that two segments are equal.
 
 ## Rules that must always hold
 1. The first rule that matches an address is the one that handles it.
@@ -29,5 +31,5 @@
 - A family whose example is still on the move at the depth limit is unresolved, even if another of its addresses has happened to come round already.
 - A rule that's only partly hidden by earlier ones isn't a finding.
 - Only a chain that ends at a page gets a shortcut. The shortcut replaces its rule if the rule is left with nothing to do, and otherwise goes just above it.
-- A description cuts a list of more than six members or lines short. A shortcut is always written in full.
+- A description cuts a list of more than six members or lines short. A range counts once for each number of digits, so `1..100` is written `1..9 | 10..99 | 100`. A shortcut is always written in full.
 - `shorten` ends every line with CR LF if any line had one, and drops a byte order mark.

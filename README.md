@@ -18,7 +18,8 @@ unreachable rules, loops and dead ends, each with an example, and proposes short
                 dead end: no rule matches
 
 `trace` shows every way that an address or a pattern can go. `shorten` prints the file with the
-shortcuts that `check` proposes in place, and its comments kept. No command changes a file.
+shortcuts that `check` proposes in place, and its comments kept. No command changes a file. If you
+add shortcuts by hand, work from the bottom up, since each one moves the lines below it.
 
 | Option | Default | Meaning |
 |-|-|-|
@@ -50,7 +51,9 @@ one from a set.
 
 ## What's proved, and what's tested
 
-Proved for every list of rules and every address, once the rules have been read:
+Proved for every list of rules and every address, once the rules have been read. Addresses are
+compared as they're spelled, so `/café` and `/caf%C3%A9` count as two, though a browser sends them
+alike.
 
 - **The first matching rule wins.** Each example takes exactly the redirects of its chain, each by
   the first rule that matches, and ends as the chain says. So does every other address of its
@@ -63,7 +66,8 @@ Proved for every list of rules and every address, once the rules have been read:
 - **No problem is missed.** Every unreachable rule has a finding. So does every address that's
   redirected and doesn't get to a page within the limits: its rule is named in a finding of its dead
   end, its long chain or its loop, or else of being unresolved. An address that loops counts as
-  unresolved if its family is cut off first. That it doesn't otherwise is only tested.
+  unresolved if its family is cut off first. That it doesn't otherwise is only tested. The report
+  shows just the first few of a finding's families and lines, and counts the rest.
 - **Every finding is real.** No address gets to a rule that's called unreachable. Any other
   finding's examples start at its rule and run into its cause, and so does some address from each
   rule that it's also reached from.
@@ -85,10 +89,12 @@ as the very rules that the proofs are about.
 
 Only tested:
 
-- reading rules and patterns, including that a set treats all the words that no rule names alike
+- reading rules and patterns, including that a set treats all the words that no rule names alike,
+  and that odd line breaks and invisible characters are refused
 - writing families, line numbers, counts and the rest of a report, and the options and exit codes
 - that a cause is reported once, at its nearest rule, and that `--families` keeps the widest
 - that a shortcut saves redirects, and that a rule is replaced whenever it could be
+- that families don't overlap, and how long a large file takes
 
 The tests hold what `check`, `trace` and `shorten` print for 4,000 random files against a plain
 router that works on text. Half of the files use all of the notation, with varied options. The tests
@@ -96,5 +102,10 @@ carry out the printed shortcuts singly, by finding and all together.
 
 ## Speed
 
-5,000 rules usually take a second or so. The work grows with the number of families, so 500 general
-rules that each lead to the same 4,000 special cases take about 40 seconds.
+5,000 rules usually take a second or so. The work grows with the number of families, and each
+general rule has a family for every special case that it leads to:
+
+- 500 old sections that lead to 4,000 renamed stories take about 7 seconds.
+- Special cases that differ in several segments cost more. Each general rule that leads to 5,000
+  stories, spread over sections and dates, takes about 2 seconds.
+- 1,000 rules that each fix a different two of five segments take about half a minute.
