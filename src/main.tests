@@ -249,6 +249,27 @@ test "a no-break space after a target doesn't hide a loop" with scenarios {
   })
 }
 
+test "an escaped accent doesn't hide a loop" with scenarios {
+  rules = "/a -> /café\n/caf%C3%A9 -> /a\n/\{x} serve\n"
+  with_tool(() => {
+    expect run_command("check -", input: rules) == printed(
+      """
+        -:1: loop: the redirects go in a circle through lines 1, 2
+          family:   /a
+          example:  /a
+                 -> /café  (line 1)
+                 -> /a  (line 2)
+                    loop: it has been here before
+          also reached from line 2
+
+        3 rules checked: 1 loop
+        """,
+      exit_code: 1,
+    )
+    expect run_command("shorten -", input: rules).stdout == rules
+  })
+}
+
 test "a reader that goes away ends the tool with 141" with scenarios {
   with_tool(() => {
     process = start_command("trace rules /")
