@@ -9,7 +9,7 @@ pub data Rule { line: Int, pattern: Pattern, target: Text? }
 pub data Router { sets: Map<Text, Members>, rules: List<Rule> }
 
 pub fn Router.new(text: Str) -> Router {
-  lines = text.lines().map(line => line.cut('#').0.trim())
+  lines = text.lines().map(line => spelled(line.cut('#').0.trim()))
   var router = Router { sets: Map(), rules: [] }
   for line in lines {
     if line.strip_prefix("set ")?.cut_text(" = ") is some((name, some(members))) {
@@ -24,6 +24,41 @@ pub fn Router.new(text: Str) -> Router {
   }
 
   router
+}
+
+// Of the characters that the tests escape, these are the ones that can't be written plainly.
+const unseen = "\u{80}\u{a0}\u{ad}\u{feff}"
+
+// Returns the text with each escape as it's printed.
+pub fn spelled(text: Str) -> Text {
+  (before, some(after)) = text.cut('%') else return text
+  rest = "%{after}"
+  for size in 1..=4 {
+    if rest.bytes.slice(0, 3 * size)?.percent_decode()?.into_text() is some(char)
+        and char.size == size
+        and is_printed_plainly(char) {
+      return before + char + spelled(rest[3 * size..])
+    }
+  }
+
+  before + rest[..3].upper_ascii() + spelled(rest[3..])
+}
+
+fn is_printed_plainly(text: Str) -> Bool {
+  [char] = text.char_list() else return false
+  if text.size == 1 {
+    text[0].is_letter() or text[0].is_digit() or "-._~".contains(text)
+  } else {
+    not unseen.contains("{char}")
+  }
+}
+
+// Returns the segment as it's printed, or none if it's a mistake. It expects only characters that a
+// segment may hold.
+pub fn segment(text: Str) -> Text? {
+  _ = try text.percent_decode()
+  spelling = spelled(text)
+  if spelling == "." or spelling == ".." { none } else { spelling }
 }
 
 // A set whose list has been cut short could hold any segment.
@@ -167,3 +202,6 @@ test "the model reads sets, ranges and comments as README.md describes them" {
   expect router.first_line(each("/0", "/9", "/31")) == 4
   expect router.first_line(each("/12/", "/06/", "/7/", "/32", "/00", "/", "/1a")) is none
 }
+
+expect spelled("/%32004/%41%2fb%c2%a0%2541/caf%c3%A9%e9") == "/2004/A%2Fb%C2%A0%2541/café%E9"
+expect segment(each("%2e%2E", "50%-off")) is none

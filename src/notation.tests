@@ -1,3 +1,5 @@
+import ./model
+
 // True if the address, which is read as a pattern with no captures, is in the pattern's family.
 fn matches(pattern: Str, address: Str) -> Bool {
   var notation = Notation.new()
@@ -53,3 +55,60 @@ expect mistake_in(`/{x: year except number}`) == "`except` leaves nothing"
 
 expect mistake_in(`/{x: 9..1}`)
   == "expected a rising range such as 1..12 or 01..12, of up to 18 digits"
+
+// Returns how a segment is printed, or none if it's refused. That has to be the same wherever it's
+// written, and has to read back as the same segment.
+fn printed_as(edit notation: Notation, text: Str) -> Text? {
+  segment = read_everywhere(edit notation, text) else return none
+  spelling = notation.vocabulary.spell(segment)
+  expect read_everywhere(edit notation, spelling) == segment
+  spelling
+}
+
+fn read_everywhere(edit notation: Notation, text: Str) -> Segment? {
+  literal: Segment? = notation.read_pattern("/{text}").family.slots[0].sole_member() catch _ {
+    none
+  }
+
+  member: Segment? = notation.read_pattern("/\{x: \"{text}\"}").family.slots[0]
+      .sole_member() catch _ {
+    none
+  }
+
+  target: Form? = notation.read_target("/{text}", notation.read_pattern("/")) catch _ { none }
+  expect member == literal and target == literal.map(segment => Form.filled(1, :fixed(segment)))
+  literal
+}
+
+// Joined together, these make whole and broken escapes, and whole, cut off, overlong and stray
+// UTF-8.
+const scraps: List<Text> = [
+  "a", "4", "1", ".", "+", "é", "%", "%4", "%25", "%41", "%31", "%2e", "%2b", "%2F", "%c3", "%C2",
+  "%c0", "%A9", "%a0", "%Ad", "%e9", "%eF%Bb%bF", "%ED%A0", "%F0%9f%93",
+]
+
+test "a segment is refused or printed as the model says, however it's spelled" {
+  var notation = Notation.new()
+  for first in scraps {
+    for second in scraps + [""] {
+      for third in scraps + [""] {
+        text = first + second + third
+        expect printed_as(edit notation, text) == model.segment(text)
+      }
+    }
+  }
+}
+
+test "each character's escape is that character, or else stays apart from it in upper case" {
+  set_time_limit(120s)
+  var notation = Notation.new()
+  for code in 0..=0x10ffff {
+    char = Char.of(u32(code)) else continue
+    plain = "a{char}b"
+    escaped = "a" + "{char}".bytes.map(byte => "%{Int(byte).hex(2)}").join("") + "b"
+    is_same = code > 127 or char is 'a'..='z' | 'A'..='Z' | '0'..='9' | '-' | '.' | '_' | '~'
+    is_plain = is_same and mistake_in("/{plain}") is none
+    expect printed_as(edit notation, escaped)
+      == if is_plain { plain } else { "a{escaped[1..escaped.size - 1].upper_ascii()}b" }
+  }
+}

@@ -1,9 +1,10 @@
 // These tests read the printed report of random rules, and hold it against the model.
+import random
 import ./limits { Limits }
 import ./model { Router, Visit }
 import ./printed
 import ./rewrite
-import ./samples { Sample, for_each_sample }
+import ./samples { Sample, for_each_sample, respelled }
 import ./site { read_site }
 
 fn for_each_report(check: fn(Sample, [printed.Finding])) {
@@ -89,6 +90,19 @@ test "an example that's given to trace is read as the same address" {
       expect printed.trace(sample, route.example)
         == [printed.Route { ..route, family: route.example, takers: printed.Lines {} }]
     }
+  })
+}
+
+test "respelling a file's segments, or a pattern's, changes nothing that check or trace prints" {
+  set_time_limit(120s)
+  var rng = random.new(1)
+  for_each_sample(sample => {
+    tidy = Sample { ..sample, text: model.spelled(sample.text) }
+    other = Sample { ..sample, text: respelled(edit rng, sample.text) }
+    expect printed.check(other) == printed.check(tidy)
+
+    pattern = sample.router.rules[0].pattern.text
+    expect printed.trace(other, respelled(edit rng, pattern)) == printed.trace(tidy, pattern)
   })
 }
 

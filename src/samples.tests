@@ -97,15 +97,16 @@ fn layered_sample(seed: Int) -> Sample {
   rng.shuffle(edit lines)
   for _ in 0..rng.below(3) { add_exceptions(edit rng, edit lines) }
 
-  text = with_trimmings(edit rng, lines)
+  tidy = with_trimmings(edit rng, lines)
   limits = Limits {
     depth: [1, 2, 3, 4, 20, 20][rng.below(6)],
     long: [2, 2, 3, 4][rng.below(4)],
     families: [1, 2, 3, 3, 1000][rng.below(5)],
   }
 
-  router = Router(text)
   segments = shuffled_segments(edit rng)
+  text = respelled(edit rng, tidy)
+  router = Router(text)
   Sample {
     text,
     limits,
@@ -116,7 +117,7 @@ fn layered_sample(seed: Int) -> Sample {
 }
 
 // The program's own examples are called "example", "example-2" and so on.
-const words: List<Text> = ["a", "b", "example", "example-2", "serve", "1", "07", "12", "2004"]
+const words: List<Text> = ["a", "é%2F", "example", "example-2", "serve", "1", "07", "12", "2004"]
 const definitions: List<Text> = [`set few = "a" | "example" | 12`, "set most = any except few | 1"]
 
 const wide_sets: List<Text> = [
@@ -130,7 +131,7 @@ const wide_sets: List<Text> = [
   "0..120",
   "9..10",
   "year except 2004",
-  `"a" | "b"`,
+  `"a" | "é%2F"`,
   `"example-2" | 07 | 1`,
   `word except "example"`,
   `few | number except 01..09`,
@@ -211,6 +212,37 @@ fn with_trimmings(edit rng: random.Rng, take lines: List<Text>) -> Text {
   }
 
   text
+}
+
+// Writes the segments of a file or a pattern in other ways that count as the same. It escapes some
+// of their characters, and draws the case of every hex digit.
+pub fn respelled(edit rng: random.Rng, text: Str) -> Text {
+  var output = "", is_in_segment = false, hex_digits_left = 0
+  for char in text.chars {
+    plain = "{char}"
+    if hex_digits_left > 0 {
+      output.add(in_any_case(edit rng, plain))
+      hex_digits_left -= 1
+    } else if char == '%' {
+      output.add(plain)
+      hex_digits_left = 2
+    } else if char is '/' | '"' | '{' | '}' or char.is_space() {
+      output.add(plain)
+      is_in_segment = char is '/' | '"'
+    } else if is_in_segment and rng.chance(0.25) {
+      for byte in plain.bytes { output.add(in_any_case(edit rng, "%{Int(byte).hex(2)}")) }
+    } else {
+      output.add(plain)
+    }
+  }
+
+  output
+}
+
+fn in_any_case(edit rng: random.Rng, text: Str) -> Text {
+  text.char_list()
+    .map(char => if rng.chance(0.5) { "{char}".lower_ascii() } else { "{char}".upper_ascii() })
+    .join("")
 }
 
 fn pick(edit rng: random.Rng, choices: [Text]) -> Text { choices[rng.below(choices.size)] }
