@@ -5,7 +5,6 @@
 - **Is an address that matches no rule a dead end?** Here it's one only if a redirect leads to it. Otherwise every typo would be a finding.
 - **How long is needlessly long?** Two redirects or more, unless `--long` says otherwise.
 - **What is the depth limit?** 20 redirects, as in the common browsers, unless `--depth` says otherwise.
-- **Are `/café` and `/caf%C3%A9` one address?** Here they're two, but a browser sends the first as the second. So with `/a -> /café`, `/caf%C3%A9 -> /a` and `/{x} serve`, a real visitor may loop, while `check` sees a chain to a page and offers `/caf%C3%A9 -> /café`. Escapes could be decoded first, if the site's server does that.
 - **Should an address that loops within the depth limit always be called a loop?** Here it's unresolved if its family is cut off first. A circle of 11 rules that swaps two segments gives 11 unresolved chains, though addresses whose two segments are equal loop after 11 redirects. `--depth 22` shows the loop. To split those off, a family would have to say that two segments are equal.
 
 ## Rules that must always hold
@@ -16,11 +15,12 @@
 5. A rule is called unreachable exactly when no address can get to it.
 6. No address that loops or meets a dead end is overlooked.
 7. Every finding is true of its examples, and of some address from each line that it's also reached from.
+8. Respelling a valid file's segments in ways that count as the same changes nothing that `check` or `trace` prints.
 
 ## Other rules that a user would notice
-- Segments are compared exactly as they're spelled, so case, leading zeros and `%` escapes all matter.
+- Leading zeros matter, so `/7` and `/07` are different addresses.
 - `/a` and `/a/` are different addresses. A capture never matches the nothing after a final slash.
-- A segment can't be `.` or `..`, or hold any kind of space, a control character, an invisible character or any of `" # * < > ? \ { | }`. So there are no queries, fragments or redirects to other sites. The joiners and variation selectors that some scripts and emoji are spelled with are allowed.
+- A segment can't be `.` or `..`, even escaped. It can hold any kind of space, a control character, an invisible character or any of `" # * < > ? \ { | }` only as an escape. So there are no queries, fragments or redirects to other sites. The joiners and variation selectors that some scripts and emoji are spelled with are allowed plainly.
 - A `#` starts a comment only at the start of a line or after white space.
 - A line ends with LF or CR LF. Any other line break inside a line, such as a bare CR, is refused, even in a comment.
 - A rule may use a set that's defined further down. A set may use only those above it, and can't be defined twice.

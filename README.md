@@ -49,11 +49,27 @@ one from a set.
 | `section \| 2004` | the members of either |
 | `any except "a" \| "b"` | the members of the left side that aren't on the right |
 
+### Escapes
+
+A segment may have `%` escapes, in a pattern, a target, a set's quoted member or the pattern that's
+given to `trace`. The case of their hex digits never matters.
+
+- An escape of an ASCII letter, a digit, one of `- . _ ~`, or (in UTF-8) a character beyond ASCII,
+  is that character. So `/caf%C3%A9` is `/café`, and `%32004` is the year 2004.
+- Any other escape differs from the plain character: `%2F` is no slash, `%2B` isn't `+`, and `%2541`
+  is neither `%41` nor `A`. Bytes that aren't UTF-8 are allowed, and `%E9` isn't `é`.
+- A `%` without two hex digits after it is a mistake. Write a percent sign as `%25`.
+- Addresses, families and shortcuts are printed in one spelling. A character is plain if it's the
+  same as its escape and a segment may hold it plainly. Every other escape stays, in upper case, as
+  `%20` and `%C2%A0` do. Lines that `shorten` doesn't replace stay as they were written.
+
+Nothing else counts as the same. The case of letters matters, so `/News` isn't `/news`, and `e` with
+a combining accent isn't `é`. If your server treats those alike, a loop through them can be missed.
+
 ## What's proved, and what's tested
 
-Proved for every list of rules and every address, once the rules have been read. Addresses are
-compared as they're spelled, so `/café` and `/caf%C3%A9` count as two, though a browser sends them
-alike.
+Proved for every list of rules and every address, once the rules have been read. Reading gives each
+segment its one spelling, and that's only tested.
 
 - **The first matching rule wins.** Each example takes exactly the redirects of its chain, each by
   the first rule that matches, and ends as the chain says. So does every other address of its
@@ -91,14 +107,15 @@ Only tested:
 
 - reading rules and patterns, including that a set treats all the words that no rule names alike,
   and that odd line breaks and invisible characters are refused
+- which spellings of a segment count as the same, and that respelling a file changes no report
 - writing families, line numbers, counts and the rest of a report, and the options and exit codes
 - that a cause is reported once, at its nearest rule, and that `--families` keeps the widest
 - that a shortcut saves redirects, and that a rule is replaced whenever it could be
 - that families don't overlap, and how long a large file takes
 
 The tests hold what `check`, `trace` and `shorten` print for 4,000 random files against a plain
-router that works on text. Half of the files use all of the notation, with varied options. The tests
-carry out the printed shortcuts singly, by finding and all together.
+router that works on text. Half of the files use all of the notation, with varied options and
+escapes. The tests carry out the printed shortcuts singly, by finding and all together.
 
 ## Speed
 

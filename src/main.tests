@@ -270,6 +270,66 @@ test "an escaped accent doesn't hide a loop" with scenarios {
   })
 }
 
+test "check compares and prints each segment in one spelling" with scenarios {
+  rules = """
+    set desk = "caf%c3%a9" | "%7Eann"
+    /\{d: desk} serve
+    /old -> /café
+    /~ann -> /old
+    /latin -> /caf%e9
+    /a+b serve
+    /a%2bb serve
+    /a:b/$5-off/%3Aslug serve
+    """
+
+  with_tool(() => {
+    expect run_command("check -", input: rules) == printed(
+      """
+        -:4: unreachable: all that it matches is taken by line 2
+          example:  /~ann
+                    served by line 2
+
+        -:5: dead end: it redirects to where no rule matches
+          family:   /latin
+          example:  /latin
+                 -> /caf%E9  (line 5)
+                    dead end: no rule matches
+
+        7 rules checked: 1 unreachable rule, 1 dead end
+        """,
+      exit_code: 1,
+    )
+  })
+}
+
+test "trace reads the escapes in its pattern" with scenarios {
+  rules = "/\{y: year}/\{slug} -> /news/\{y}/\{slug}\n/news/\{y}/\{slug} serve\n"
+  with_tool(() => {
+    expect run_command("trace - /%32004/%41%2fb%c2%a0%2541", input: rules) == printed("""
+      /2004/A%2Fb%C2%A0%2541
+        example:  /2004/A%2Fb%C2%A0%2541
+               -> /news/2004/A%2Fb%C2%A0%2541  (line 1)
+                  served by line 2
+      """)
+  })
+}
+
+test "shorten respells only the lines that it replaces" with scenarios {
+  rest = "/food -> /caf%c3%a9/hot%20drinks  # from the log\n/café/\{page} serve"
+  with_tool(() => {
+    expect run_command("shorten -", input: "/men%c3%bc -> /food\n{rest}\n")
+      == printed("/menü -> /café/hot%20drinks\n{rest}")
+  })
+}
+
+test "a percent sign that starts no escape is refused" with scenarios {
+  with_tool(() => {
+    expect run_command("check -", input: "/offers serve\n/50%-off -> /offers\n") == refused(
+      "-:2: a `%` needs two hex digits after it, so write a percent sign in `50%-off` as `%25`"
+    )
+  })
+}
+
 test "a reader that goes away ends the tool with 141" with scenarios {
   with_tool(() => {
     process = start_command("trace rules /")

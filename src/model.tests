@@ -56,7 +56,7 @@ fn is_printed_plainly(text: Str) -> Bool {
 // Returns the segment as it's printed, or none if it's a mistake. It expects only characters that a
 // segment may hold.
 pub fn segment(text: Str) -> Text? {
-  _ = try text.percent_decode()
+  _ = try text.bytes.percent_decode()
   spelling = spelled(text)
   if spelling == "." or spelling == ".." { none } else { spelling }
 }

@@ -122,7 +122,6 @@ fn Notation.read_choice(edit self, edit input: scan.Scanner) -> Segments {
 }
 
 fn Notation.read_literal(edit self, text: Str) -> Segment {
-  if text == "." or text == ".." { fail mistake("a browser never sends `{text}` as a segment") }
   if text.find_in(reserved) is some(at) {
     fail mistake("a segment can't contain `{Char(text[at])}`, as `{text}` does")
   }
@@ -134,7 +133,64 @@ fn Notation.read_literal(edit self, text: Str) -> Segment {
     }
   }
 
-  @vocabulary.learn(text)
+  spelling = one_spelling(text) else fail mistake(
+    "a `%` needs two hex digits after it, so write a percent sign in `{text}` as `%25`"
+  )
+
+  if spelling == "." or spelling == ".." {
+    fail mistake("a browser never sends `{spelling}` as a segment")
+  }
+
+  @vocabulary.learn(spelling)
+}
+
+// Returns the spelling by which a segment is compared and printed, or none if an escape is broken.
+fn one_spelling(text: Str) -> Text? {
+  claim if result is some(spelling) and not text.has('/') { not spelling.has('/') }
+
+  var spelling = "", rest = text
+  while rest.find('%') is some(at) {
+    invariant if not text.has('/') { not spelling.has('/') and not rest.has('/') }
+
+    spelling.add(rest[..at])
+    rest = rest[at..]
+
+    // One character can take several escapes.
+    var escaped = List<u8>()
+    while rest.starts_with("%") {
+      invariant if not text.has('/') { not rest.has('/') }
+
+      escaped.push(u8(try (try rest.slice(1, 3)).parse_digits(16)))
+      rest = rest[3..]
+    }
+
+    spelling.add(spell_escaped(escaped))
+  }
+
+  spelling + rest
+}
+
+fn spell_escaped(bytes: [u8]) -> Text {
+  claim not result.has('/')
+
+  var spelling = "", at = 0
+  while at < bytes.size {
+    if bytes.decode_char(at) is some((char, size)) and needs_no_escape(char) {
+      spelling.push_char(char)
+      at += size
+    } else {
+      spelling.add("%{Int(bytes[at]).hex(2).upper_ascii()}")
+      at += 1
+    }
+  }
+
+  spelling
+}
+
+// True if the character is the same as its escape, and a segment may hold it plainly.
+fn needs_no_escape(char: Char) -> Bool {
+  char is 'a'..='z' | 'A'..='Z' | '0'..='9' | '-' | '.' | '_' | '~'
+    or (char.utf8_size() > 1 and not char.is_unsafe_to_print() and not is_unseen(char))
 }
 
 // Such a character would make two different segments look alike. Joiners and variation selectors

@@ -9,10 +9,17 @@ fn matches(pattern: Str, address: Str) -> Bool {
   wanted.matching(families.identity(wanted.slots.size), family) is not none
 }
 
-test "a pattern matches whole segments, exactly as they're spelled" {
+test "a pattern matches whole segments, and the case of letters matters" {
   expect matches("/", "/") and not matches(`/{page}`, "/")
   expect matches(`/news/{slug}`, "/news/café") and not matches(`/news/{slug}`, "/News/a")
   expect not matches(`/news/{slug}`, "/news/a/b") and not matches("/news", "/news/")
+}
+
+test "an escape is its character only if that's a letter, a digit, `-._~` or beyond ASCII" {
+  expect matches("/café", "/caf%c3%A9") and matches(`/{y: year}`, "/%32004")
+  expect matches("/a%2fb", "/a%2Fb") and not matches("/a/b", "/a%2Fb")
+  expect not matches("/a+b", "/a%2Bb") and not matches("/é", each("/%E9", "/e\u{301}", "/É"))
+  expect not matches("/%2541", each("/%41", "/A"))
 }
 
 test "a capture matches the members of its set" {
@@ -43,6 +50,7 @@ expect mistake_in("/a//b") == "a path can't contain `//`"
 expect mistake_in("/old/*") == "a segment can't contain `*`, as `*` does"
 expect mistake_in(`/{id}.html`) == "a segment can't contain `\{`, as `\{id}.html` does"
 expect mistake_in("/a/../b") == "a browser never sends `..` as a segment"
+expect mistake_in("/a/%2e%2E/b") == "a browser never sends `..` as a segment"
 expect mistake_in("/a\u{1b}") == "a segment can't contain a control character"
 expect mistake_in(`/{x}/{x}`) == "`x` is captured twice"
 expect mistake_in(`/{}`) == "`` can't be a name"
