@@ -330,6 +330,18 @@ test "a percent sign that starts no escape is refused" with scenarios {
   })
 }
 
+test "another server's placeholder doesn't pass for a plain word" with scenarios {
+  hiding = "/old/:slug -> /new/:slug\n/new/\{slug} serve\n/old/budget -> /new/budget-2004\n"
+  advice = "looks like another server's placeholder, and here a capture is written as `\{name}`"
+  with_tool(() => {
+    expect run_command("check -", input: hiding) == refused("-:1: `:slug` {advice}")
+    expect run_command("check -", input: "/new/\{slug} serve\n/old/\{slug} -> /new/$1\n")
+      == refused("-:2: `$1` {advice}")
+    expect run_command("trace rules /comment/:%73lug")
+      == refused("in the pattern: `:%73lug` {advice}")
+  })
+}
+
 test "a reader that goes away ends the tool with 141" with scenarios {
   with_tool(() => {
     process = start_command("trace rules /")
