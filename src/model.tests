@@ -58,7 +58,11 @@ fn is_printed_plainly(text: Str) -> Bool {
 pub fn segment(text: Str) -> Text? {
   _ = try text.bytes.percent_decode()
   spelling = spelled(text)
-  if spelling == "." or spelling == ".." { none } else { spelling }
+  match spelling.char_list() {
+    ['.'] | ['.', '.'] | [':', 'a'..='z' | 'A'..='Z', ..] => none
+    ['$', _, ..] if spelling[1..].bytes.all(byte => byte.is_digit()) => none
+    else => spelling
+  }
 }
 
 // A set whose list has been cut short could hold any segment.
@@ -204,4 +208,5 @@ test "the model reads sets, ranges and comments as README.md describes them" {
 }
 
 expect spelled("/%32004/%41%2fb%c2%a0%2541/caf%c3%A9%e9") == "/2004/A%2Fb%C2%A0%2541/café%E9"
-expect segment(each("%2e%2E", "50%-off")) is none
+expect segment(each("%2e%2E", "50%-off", ":slug", "$%31")) is none
+expect segment(each("a:b", "$5-off", "%3Aslug", "$", ":")) is not none

@@ -1,5 +1,6 @@
+import random
 import unicode
-import ./samples { for_each_sample }
+import ./samples { for_each_sample, respelled }
 
 test "rules keep their order and their lines" {
   site = read_site("# Old pages\r\n/a/\{x} -> /\{x}  # since 2009\r\n\r\n\t/serve\tserve\r\n")
@@ -56,6 +57,27 @@ test "a rule that an editor shows on a line of its own is read, or else the file
 
     expect site.book.rules == read_site(sample.text).book.rules
   })
+}
+
+test "a capture that's written as on another server is refused, with how to write it here" {
+  set_time_limit(120s)
+  starts = [":", "$"]
+  var rng = random.new(1), tried = 0
+  for_each_sample(sample => {
+    // A file's first capture is in a pattern, and its last is often in a target.
+    text = sample.text
+    open = (if rng.chance(0.5) { text.find('{') } else { text.find_last('{') }) else return
+    (_, some(after)) = text[open..].cut('}') else panic("a brace isn't closed")
+    start = starts[rng.below(2)]
+    ends = if start == "$" { ["0", "1", "12"] } else { ["x", "Slug", "id.html"] }
+    placeholder = start + respelled(edit rng, "/{ends[rng.below(3)]}")[1..]
+    expect read_site(text[..open] + placeholder + after) fails BadLine { line, message }
+      and line == text[..open].count("\n") + 1
+      and message.contains("\{name}")
+    tried += 1
+  })
+
+  expect tried > 3000
 }
 
 fn chars_with(property: Str) -> List<Char> {
