@@ -38,7 +38,9 @@ Each line has one rule, and the first rule that matches wins.
     /old/{y: 1998..2004}/{slug} -> /news/{y}/{slug}
 
 A pattern matches a fixed number of whole segments. `{slug}` captures any segment, and `{slug: SET}`
-one from a set.
+one from a set. Other servers' placeholders, such as `:slug` and `$1`, are mistakes: no segment may
+start with `:` and an ASCII letter, or be `$` and digits alone, once its escapes are read. `a:b`,
+`$5-off` and `%3Aslug` are plain words.
 
 | Set | Members |
 |-|-|
@@ -106,7 +108,7 @@ as the very rules that the proofs are about.
 Only tested:
 
 - reading rules and patterns, including that a set treats all the words that no rule names alike,
-  and that odd line breaks and invisible characters are refused
+  and that odd line breaks, invisible characters and other servers' placeholders are refused
 - which spellings of a segment count as the same, and that respelling a file changes no report
 - writing families, line numbers, counts and the rest of a report, and the options and exit codes
 - that a cause is reported once, at its nearest rule, and that `--families` keeps the widest

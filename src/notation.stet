@@ -122,6 +122,21 @@ fn Notation.read_choice(edit self, edit input: scan.Scanner) -> Segments {
 }
 
 fn Notation.read_literal(edit self, text: Str) -> Segment {
+  spelling = one_spelling(text) else fail mistake(
+    "a `%` needs two hex digits after it, so write a percent sign in `{text}` as `%25`"
+  )
+
+  if spelling == "." or spelling == ".." {
+    fail mistake("a browser never sends `{spelling}` as a segment")
+  }
+
+  // This comes before the check of its characters, so that `:path*` gets the advice too.
+  if is_placeholder(spelling) {
+    fail mistake(
+      "`{text}` looks like another server's placeholder, and here a capture is written as `\{name}`"
+    )
+  }
+
   if text.find_in(reserved) is some(at) {
     fail mistake("a segment can't contain `{Char(text[at])}`, as `{text}` does")
   }
@@ -133,15 +148,13 @@ fn Notation.read_literal(edit self, text: Str) -> Segment {
     }
   }
 
-  spelling = one_spelling(text) else fail mistake(
-    "a `%` needs two hex digits after it, so write a percent sign in `{text}` as `%25`"
-  )
-
-  if spelling == "." or spelling == ".." {
-    fail mistake("a browser never sends `{spelling}` as a segment")
-  }
-
   @vocabulary.learn(spelling)
+}
+
+// True of `:slug` and `$1`, which are how other servers write a capture.
+fn is_placeholder(spelling: Str) -> Bool {
+  if spelling.strip_prefix(":")?.get(0) is some(first) { return first.is_letter() }
+  spelling.starts_with("$") and spelling.size > 1 and spelling.skip(1, digits) == spelling.size
 }
 
 // Returns the spelling by which a segment is compared and printed, or none if an escape is broken.

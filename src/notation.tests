@@ -51,6 +51,8 @@ expect mistake_in("/old/*") == "a segment can't contain `*`, as `*` does"
 expect mistake_in(`/{id}.html`) == "a segment can't contain `\{`, as `\{id}.html` does"
 expect mistake_in("/a/../b") == "a browser never sends `..` as a segment"
 expect mistake_in("/a/%2e%2E/b") == "a browser never sends `..` as a segment"
+expect mistake_in(each("/:path*", "/:id?", "/$" + "1".repeat(30)))?.contains(`{name}`) == true
+expect mistake_in("/a:b/$5-off/%3Aslug/%241/:1/:é/$") is none
 expect mistake_in("/a\u{1b}") == "a segment can't contain a control character"
 expect mistake_in(`/{x}/{x}`) == "`x` is captured twice"
 expect mistake_in(`/{}`) == "`` can't be a name"
