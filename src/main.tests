@@ -342,6 +342,54 @@ test "another server's placeholder doesn't pass for a plain word" with scenarios
   })
 }
 
+test "a wide range is printed with both of its ends" with scenarios {
+  rules = """
+    /story/\{id: 1..2500000} -> /article/\{id}
+    /article/\{id: 1..1999999} -> /a/\{id}
+    /a/\{id} serve
+    /p/\{n: 1..20 | 05} -> /gone
+    /q/\{n: 01..99 | 100..200} -> /lost
+    """
+
+  with_tool(() => {
+    expect run_command("check -", input: rules.lines()[0]).stdout
+      .contains("  family:   /story/\{id: 1..2500000}\n")
+    expect run_command("check -", input: rules) == printed(
+      """
+        -:1: long chain: it takes up to 2 redirects to get to a page
+          family:   /story/\{id: 1..1999999}
+          example:  /story/1
+                 -> /article/1  (line 1)
+                 -> /a/1  (line 2)
+                    served by line 3
+          shortcut: just above line 1, add
+            /story/\{id: 1..1999999} -> /a/\{id}
+
+        -:1: dead end: it redirects to where no rule matches
+          family:   /story/\{id: 2000000..2500000}
+          example:  /story/2000000
+                 -> /article/2000000  (line 1)
+                    dead end: no rule matches
+
+        -:4: dead end: it redirects to where no rule matches
+          family:   /p/\{n: 1..20 | 05}
+          example:  /p/1
+                 -> /gone  (line 4)
+                    dead end: no rule matches
+
+        -:5: dead end: it redirects to where no rule matches
+          family:   /q/\{n: 01..99 | 100..200}
+          example:  /q/01
+                 -> /lost  (line 5)
+                    dead end: no rule matches
+
+        5 rules checked: 1 long chain, 3 dead ends
+        """,
+      exit_code: 1,
+    )
+  })
+}
+
 test "a reader that goes away ends the tool with 141" with scenarios {
   with_tool(() => {
     process = start_command("trace rules /")
