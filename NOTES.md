@@ -16,6 +16,7 @@
 6. No address that loops or meets a dead end is overlooked.
 7. Every finding is true of its examples, and of some address from each line that it's also reached from.
 8. Respelling a valid file's segments in ways that count as the same changes nothing that `check` or `trace` prints.
+9. Every address, shortcut and uncut family that's printed reads back as just what it stood for.
 
 ## Other rules that a user would notice
 - Leading zeros matter, so `/7` and `/07` are different addresses.
@@ -32,5 +33,7 @@
 - A family whose example is still on the move at the depth limit is unresolved, even if another of its addresses has happened to come round already.
 - A rule that's only partly hidden by earlier ones isn't a finding.
 - Only a chain that ends at a page gets a shortcut. The shortcut replaces its rule if the rule is left with nothing to do, and otherwise goes just above it.
-- A description cuts a list of more than six members or lines short. A range counts once for each number of digits, so `1..100` is written `1..9 | 10..99 | 100`. A shortcut is always written in full.
+- A description cuts a list of more than six members or lines short. A shortcut is always written in full.
+- A set's numbers are listed by their count of digits, and then by value. On either side of `except`, a range or a number that ends at 9, 99, 999 and so on is joined to one that begins at the next number, unless the first begins with a leading zero (`0` alone isn't one). A joined range stands where its first part did, and counts as one member. So `1..9 | 05 | 10..20` is written `1..20 | 05`, and `01..99 | 100..200` stays.
+- A set that has the largest number, of 18 nines, is written as `number except` the numbers that it lacks.
 - `shorten` ends every line with CR LF if any line had one, and drops a byte order mark.

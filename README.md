@@ -110,6 +110,7 @@ Only tested:
 - reading rules and patterns, including that a set treats all the words that no rule names alike,
   and that odd line breaks, invisible characters and other servers' placeholders are refused
 - which spellings of a segment count as the same, and that respelling a file changes no report
+- that a family that isn't cut short reads back as itself, and that its ranges are joined
 - writing families, line numbers, counts and the rest of a report, and the options and exit codes
 - that a cause is reported once, at its nearest rule, and that `--families` keeps the widest
 - that a shortcut saves redirects, and that a rule is replaced whenever it could be

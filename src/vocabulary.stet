@@ -161,15 +161,24 @@ pub fn number_range(low: Str, high: Str) -> Segments? {
   segments.union(parts)
 }
 
-// Returns the first and last of each run of numbers in the set that have one width.
+// Returns the first and last of each run of numbers in the set, as `number_range` would read them.
+// A run goes on from 9 to 10, from 99 to 100 and so on, unless it begins with a leading zero.
 pub fn number_runs(set: Segments) -> List<(Segment, Segment)> {
   numbers = set.intersection(all_numbers) else return []
   var runs = List<(Segment, Segment)>()
+  var last_unpadded: Size? = none  // Runs such as 05 can come between it and the rest of it.
   for span in numbers.spans {
     for width in width_of(span.start)..=width_of(span.end - 1) {
-      runs.push(
-        (max(span.start, first_of_width(width)), min(span.end, first_of_width(width + 1)) - 1)
-      )
+      zero = first_of_width(width)
+      first = max(span.start, zero)
+      last = min(span.end, first_of_width(width + 1)) - 1
+      first_unpadded = if width == 1 { zero } else { zero + Int(10).pow(width - 1) }
+      if first == first_unpadded and last_unpadded is some(at) and runs[at].1 == zero - 1 {
+        runs[at].1 = last
+      } else {
+        if first >= first_unpadded { last_unpadded = runs.size }
+        runs.push((first, last))
+      }
     }
   }
 

@@ -33,7 +33,7 @@ fn runs_of(low: Str, high: Str) -> Text? {
 }
 
 expect runs_of("01", "12") == "01-12"
-expect runs_of("0", "120") == "0-9 10-99 100-120"
+expect runs_of("0", "120") == "0-120"
 expect runs_of("2004", "2004") == "2004-2004"
 expect runs_of("12", "1") is none
 expect runs_of("01", "120") is none
