@@ -1,11 +1,7 @@
 # Notes
 
 ## Open questions about the spec
-- **Does a pattern ever match "the rest of the path"?** The spec speaks of matching segments, so a pattern matches a fixed number of them, and `*` is refused. A site's `/old/*` is written as one rule for each length.
-- **Is an address that matches no rule a dead end?** Here it's one only if a redirect leads to it. Otherwise every typo would be a finding.
-- **How long is needlessly long?** Two redirects or more, unless `--long` says otherwise.
-- **What is the depth limit?** 20 redirects, as in the common browsers, unless `--depth` says otherwise.
-- **Should an address that loops within the depth limit always be called a loop?** Here it's unresolved if its family is cut off first. A circle of 11 rules that swaps two segments gives 11 unresolved chains, though addresses whose two segments are equal loop after 11 redirects. `--depth 22` shows the loop. To split those off, a family would have to say that two segments are equal.
+- **Should a range that ends at the largest number be written as a range?** A set that has 999999999999999999 is written as `number except` the numbers that it lacks. So `1..999999999999999999` is described as `number except 0 | 00..09 | 000..099 | 0000..0999 | 00000..09999 | ...13 more`. The alternative is to write whichever list is shorter.
 
 ## Rules that must always hold
 1. The first rule that matches an address is the one that handles it.
@@ -27,6 +23,7 @@
 - A line ends with LF or CR LF. Any other line break inside a line, such as a bare CR, is refused, even in a comment.
 - A rule may use a set that's defined further down. A set may use only those above it, and can't be defined twice.
 - Only one mistake in a file is reported, and line ends are checked first, then sets and then rules.
+- An address that matches no rule is a dead end only if a redirect leads to it.
 - A loop is an address that comes up twice. Meeting the same rule twice isn't one.
 - A loop or a dead end is reported once, at the rule that's nearest to it, with the other rules that lead there. A rule in a loop's circle is nearer than any outside it. Loops through the same set of rules count as one.
 - A chain stops as soon as its example comes round. If that's sooner than for the rest of its family, the addresses like the example are split off as a family of their own.
@@ -35,5 +32,4 @@
 - Only a chain that ends at a page gets a shortcut. The shortcut replaces its rule if the rule is left with nothing to do, and otherwise goes just above it.
 - A description cuts a list of more than six members or lines short. A shortcut is always written in full.
 - A set's numbers are listed by their count of digits, and then by value. On either side of `except`, a range or a number that ends at 9, 99, 999 and so on is joined to one that begins at the next number, unless the first begins with a leading zero (`0` alone isn't one). A joined range stands where its first part did, and counts as one member. So `1..9 | 05 | 10..20` is written `1..20 | 05`, and `01..99 | 100..200` stays.
-- A set that has the largest number, of 18 nines, is written as `number except` the numbers that it lacks.
 - `shorten` ends every line with CR LF if any line had one, and drops a byte order mark.
