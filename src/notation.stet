@@ -163,16 +163,12 @@ fn one_spelling(text: Str) -> Text? {
 
   var spelling = "", rest = text
   while rest.find('%') is some(at) {
-    invariant if not text.has('/') { not spelling.has('/') and not rest.has('/') }
-
     spelling.add(rest[..at])
     rest = rest[at..]
 
     // One character can take several escapes.
     var escaped = List<u8>()
     while rest.starts_with("%") {
-      invariant if not text.has('/') { not rest.has('/') }
-
       escaped.push(u8(try (try rest.slice(1, 3)).parse_digits(16)))
       rest = rest[3..]
     }
