@@ -1,7 +1,7 @@
 # Notes
 
 ## Open questions about the spec
-- **Should a range that ends at the largest number be written as a range?** A set that has 999999999999999999 is written as `number except` the numbers that it lacks. So `1..999999999999999999` is described as `number except 0 | 00..09 | 000..099 | 0000..0999 | 00000..09999 | ...13 more`. The alternative is to write whichever list is shorter.
+- **Should `compare` show the old page's chain when that's the one that's cut off?** Such an address is unresolved, but a finding has just the address's own two chains, and neither of them says why. `trace` on the page's address in NEW does. The alternative is to print a third chain.
 
 ## Rules that must always hold
 1. The first rule that matches an address is the one that handles it.
@@ -11,8 +11,10 @@
 5. A rule is called unreachable exactly when no address can get to it.
 6. No address that loops or meets a dead end is overlooked.
 7. Every finding is true of its examples, and of some address from each line that it's also reached from.
-8. Respelling a valid file's segments in ways that count as the same changes nothing that `check` or `trace` prints.
+8. Respelling a valid file's segments in ways that count as the same changes nothing that `check`, `trace` or `compare` prints.
 9. Every address, shortcut and uncut family that's printed reads back as just what it stood for.
+10. `compare` overlooks no change: every lost, diverted, moved, gained or unresolved address has a finding with its two lines, of its own kind or unresolved.
+11. Every finding of `compare` is true of its examples, which follow exactly the two chains printed, and each line that it's also reached from has an address that follows one of its pages.
 
 ## Other rules that a user would notice
 - Leading zeros matter, so `/7` and `/07` are different addresses.
@@ -32,4 +34,12 @@
 - Only a chain that ends at a page gets a shortcut. The shortcut replaces its rule if the rule is left with nothing to do, and otherwise goes just above it.
 - A description cuts a list of more than six members or lines short. A shortcut is always written in full.
 - A set's numbers are listed by their count of digits, and then by value. On either side of `except`, a range or a number that ends at 9, 99, 999 and so on is joined to one that begins at the next number, unless the first begins with a leading zero (`0` alone isn't one). A joined range stands where its first part did, and counts as one member. So `1..9 | 05 | 10..20` is written `1..20 | 05`, and `01..99 | 100..200` stays.
+- A set that has the largest number, 18 nines, is written as `number except` the numbers that it lacks, even if a range would be shorter.
 - `shorten` ends every line with CR LF if any line had one, and drops a byte order mark.
+- `compare` has one finding for each kind and pair of first lines. They're sorted by kind (lost, diverted, unresolved, moved, gained), then old line, then new line, with "no rule" last.
+- `compare` reports a mistake in OLD before one in NEW.
+- A family of `compare` is split wherever its addresses part ways in either file, but not for addresses that rules above its old line take. With no old line, it holds just the addresses that the finding is about.
+- Where the old pages go in NEW splits a family only if its addresses wouldn't all have the same kind of change.
+- A diverted family may hold addresses whose ends only happen to coincide, but its example is never one. Those addresses follow their pages, so their line is among those that a moved page is also reached from.
+- `compare` names captures as the old line does, or the new if there's none. It prints a set's name only if both files define it, with the same members.
+- The counts in a report's last line have commas, as in `compared: 2,500 lost`.
