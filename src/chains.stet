@@ -3,6 +3,7 @@ import ./families { Address, Family, Form, Term, compose, filled, fits, identity
 import ./limits { Depth }
 import ./routing { Rule, Share, first_match, location_after, response, split }
 import ./rulebook { Rulebook }
+import ./scopes { Scope }
 
 part proofs/chains
 
@@ -53,12 +54,14 @@ pub spec fn is_finished(chain: Chain, depth: Int) -> Bool {
   chain.hops.size <= depth and (chain.ending is not :unresolved(_) or chain.hops.size == depth)
 }
 
-// True if the chain is about some of its parent's members, and is right wherever its parent is.
-pub spec fn continues(rules: [Rule], chain: Chain, parent: Chain) -> Bool {
+// True if the chain is about some of its parent's members, and within the scope is right wherever
+// its parent is.
+pub spec fn continues(rules: [Rule], chain: Chain, parent: Chain, scope: Scope) -> Bool {
   chain.family.slots.size == parent.family.slots.size and every address: Address {
     if chain.family.contains(address) {
       parent.family.contains(address)
-        and (not follows(rules, parent, address) or follows(rules, chain, address))
+        and (not (scope.has(address) and follows(rules, parent, address))
+          or follows(rules, chain, address))
     }
   }
 }
@@ -76,16 +79,21 @@ pub spec fn is_well_formed(rules: [Rule], chain: Chain) -> Bool {
 
 // Follows the chain's members for up to `depth` redirects in all. Where they part ways, those that
 // meet the earlier rule come first.
-pub fn follow(book: Rulebook, start: Chain, depth: Depth) -> List<Chain> {
+pub fn follow(
+  book: Rulebook,
+  start: Chain,
+  depth: Depth,
+  scope: Scope = :everything,
+) -> List<Chain> {
   proved require is_well_formed(book.rules, start), start.hops.size <= depth
   claim every chain in result {
     is_well_formed(book.rules, chain)
       and is_finished(chain, depth)
-      and continues(book.rules, chain, start)
+      and continues(book.rules, chain, start, scope)
   }
 
   claim every address: Address {
-    if start.family.contains(address) { is_covered(result, address) }
+    if start.family.contains(address) and scope.has(address) { is_covered(result, address) }
   }
 
   var finished = List<Chain>(), pending: List<Chain> = [start]
@@ -93,18 +101,18 @@ pub fn follow(book: Rulebook, start: Chain, depth: Depth) -> List<Chain> {
     invariant every chain in pending {
       is_well_formed(book.rules, chain)
         and chain.hops.size <= depth
-        and continues(book.rules, chain, start)
+        and continues(book.rules, chain, start, scope)
     }
 
     invariant every address: Address {
-      if start.family.contains(address) {
+      if start.family.contains(address) and scope.has(address) {
         is_covered(finished, address) or is_covered(pending, address)
       }
     }
 
     next = pending.pop() else break
     if next.ending is :unresolved(_) and next.hops.size < depth {
-      pending.append(advance(book, next).reversed())
+      pending.append(advance(book, next, scope).reversed())
     } else {
       finished.push(next)
     }
@@ -114,16 +122,16 @@ pub fn follow(book: Rulebook, start: Chain, depth: Depth) -> List<Chain> {
 }
 
 // Takes the redirect that an unresolved chain has stopped at.
-fn advance(book: Rulebook, parent: Chain) -> List<Chain> {
+fn advance(book: Rulebook, parent: Chain, scope: Scope) -> List<Chain> {
   proved require is_well_formed(book.rules, parent), parent.ending is :unresolved(_)
   claim every chain in result {
     is_well_formed(book.rules, chain)
       and chain.hops.size == parent.hops.size + 1
-      and continues(book.rules, chain, parent)
+      and continues(book.rules, chain, parent, scope)
   }
 
   claim every address: Address {
-    if parent.family.contains(address) { is_covered(result, address) }
+    if parent.family.contains(address) and scope.has(address) { is_covered(result, address) }
   }
 
   :unresolved(rule) = parent.ending else panic("the chain has ended")
@@ -141,7 +149,7 @@ fn advance(book: Rulebook, parent: Chain) -> List<Chain> {
   }
 
   // A share may loop where the whole family doesn't, if a slot has been narrowed to one member.
-  split(book, parent.family, to).map(share => {
+  split(book, parent.family, to, scope).map(share => {
     ending: Ending = match first_repeat(share.family, hops) {
       some(back_to) => :loop(back_to)
       none => ending_at(book.rules, share.rule)
@@ -181,32 +189,45 @@ pub fn Chain.form_after(self, count: Size) -> Form {
   if count == 0 { identity(@family.slots.size) } else { @hops[count - 1].to }
 }
 
-// Returns what happens to every member of the family.
-pub fn trace_family(book: Rulebook, family: Family, depth: Depth) -> List<Chain> {
-  claim every chain in result { is_traced(book.rules, chain, family, depth) }
+// Returns what happens to every member of the family that's in scope.
+pub fn trace_family(
+  book: Rulebook,
+  family: Family,
+  depth: Depth,
+  scope: Scope = :everything,
+) -> List<Chain> {
+  claim every chain in result { is_traced(book.rules, chain, family, depth, scope) }
   claim every address: Address {
-    if family.contains(address) { is_covered(result, address) }
+    if family.contains(address) and scope.has(address) { is_covered(result, address) }
   }
 
   var chains = List<Chain>()
-  shares = split(book, family, identity(family.slots.size))
+  shares = split(book, family, identity(family.slots.size), scope)
   for at, share in shares {
-    invariant every chain in chains { is_traced(book.rules, chain, family, depth) }
+    invariant every chain in chains { is_traced(book.rules, chain, family, depth, scope) }
     invariant every address: Address {
-      if routing.is_shared_out(shares[..at], address) { is_covered(chains, address) }
+      if routing.is_shared_out(shares[..at], address) and scope.has(address) {
+        is_covered(chains, address)
+      }
     }
 
     start = Chain { family: share.family, hops: [], ending: ending_at(book.rules, share.rule) }
-    chains.append(follow(book, start, depth))
+    chains.append(follow(book, start, depth, scope))
   }
 
   chains
 }
 
-pub spec fn is_traced(rules: [Rule], chain: Chain, family: Family, depth: Int) -> Bool {
+pub spec fn is_traced(
+  rules: [Rule],
+  chain: Chain,
+  family: Family,
+  depth: Int,
+  scope: Scope,
+) -> Bool {
   is_well_formed(rules, chain) and is_finished(chain, depth) and every address: Address {
     if chain.family.contains(address) {
-      family.contains(address) and follows(rules, chain, address)
+      family.contains(address) and (not scope.has(address) or follows(rules, chain, address))
     }
   }
 }

@@ -46,7 +46,8 @@ pub spec fn has_route(routes: [Route], address: [Int]) -> Bool {
 // Returns the routes that the family's members take, whichever rules they start at.
 pub fn routes_of_family(book: Rulebook, family: Family, depth: Depth) -> List<Route> {
   claim every route in result {
-    is_sound(book.rules, route, depth) and chains.is_traced(book.rules, route.chain, family, depth)
+    is_sound(book.rules, route, depth)
+      and chains.is_traced(book.rules, route.chain, family, depth, :everything)
   }
 
   claim every address: Address {
@@ -171,7 +172,7 @@ fn early_loop(rules: [Rule], route: Route) -> Route? {
       and looping.chain.hops.size <= route.chain.hops.size
       and looping.chain.ending is :loop(_)
       and is_well_formed(rules, looping.chain)
-      and continues(rules, looping.chain, route.chain)
+      and continues(rules, looping.chain, route.chain, :everything)
       and stops_on_coming_round(looping)
   }
 

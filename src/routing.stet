@@ -1,6 +1,7 @@
 // Ordered routing rules, and how they divide a family among themselves.
 import ./families { Address, Family, Form, Term, filled, fits, is_in_any }
 import ./rulebook { Rulebook }
+import ./scopes { Scope }
 
 pub type Action = serve | redirect(Form)
 
@@ -35,33 +36,51 @@ pub spec fn location_after(rules: [Rule], address: [Int], count: Int) -> [Int] {
 // The part of a family that one rule takes, or that no rule does.
 pub data Share { family: Family, rule: Size? }
 
-// Splits a family by the rule that handles each member, after the form has rewritten it.
-pub fn split(book: Rulebook, family: Family, form: [Term]) -> List<Share> {
+// Splits a family by the rule that handles each member, after the form has rewritten it. A member
+// that's out of scope may be left in any share.
+pub fn split(
+  book: Rulebook,
+  family: Family,
+  form: [Term],
+  scope: Scope = :everything,
+) -> List<Share> {
   proved require fits(form, family.slots.size)
-  claim every share in result { is_right(share, book.rules, family, form) }
+  claim every share in result { is_right(share, book.rules, family, form, scope) }
   claim every address: Address {
-    if family.contains(address) { is_shared_out(result, address) }
+    if family.contains(address) and scope.has(address) { is_shared_out(result, address) }
   }
 
   var shares = List<Share>(), left: List<Family> = [family]
   candidates = book.candidates(family, form)
   for at, index in candidates {
-    invariant every share in shares { is_right(share, book.rules, family, form) }
+    invariant every share in shares { is_right(share, book.rules, family, form, scope) }
     invariant every address: Address {
-      is_in_any(left, address)
-        == (family.contains(address)
-          and misses(book.rules, candidates[..at], filled(form, address)))
+      if is_in_any(left, address) { family.contains(address) }
     }
 
     invariant every address: Address {
-      if family.contains(address) { is_shared_out(shares, address) or is_in_any(left, address) }
+      if scope.has(address) {
+        is_in_any(left, address)
+          == (family.contains(address)
+            and misses(book.rules, candidates[..at], filled(form, address)))
+      }
+    }
+
+    invariant every address: Address {
+      if family.contains(address) and scope.has(address) {
+        is_shared_out(shares, address) or is_in_any(left, address)
+      }
     }
 
     if left.is_empty() { break }
     matched = family.matching(form, book.rules[index].pattern) else continue
-    (taken, rest) = divide(left, matched)
-    is_in_shreds = is_worth_cutting_again(book, matched, form, index, taken.size)
-    pieces = if is_in_shreds { unclaimed(book, matched, form, index) } else { taken }
+    (taken, rest) = divide(left, matched, scope)
+
+    // An earlier rule that had to be cut out may have none of this rule's members that are in
+    // scope.
+    is_in_shreds = (scope is :only(_) and not taken.is_empty())
+      or is_worth_cutting_again(book, matched, form, index, taken.size)
+    pieces = if is_in_shreds { unclaimed(book, matched, form, index, scope) } else { taken }
     shares.append(pieces.map(piece => Share { family: piece, rule: index }))
     left = rest
   }
@@ -98,38 +117,64 @@ fn is_worth_cutting_again(
 }
 
 // Returns the members that get past the first `count` rules, after the form has rewritten them.
-pub fn unclaimed(book: Rulebook, family: Family, form: [Term], count: Size) -> List<Family> {
+// Members that are out of scope may be among them.
+pub fn unclaimed(
+  book: Rulebook,
+  family: Family,
+  form: [Term],
+  count: Size,
+  scope: Scope = :everything,
+) -> List<Family> {
   proved require fits(form, family.slots.size)
   claim every piece in result { piece.slots.size == family.slots.size }
   claim every address: Address {
-    is_in_any(result, address)
-      == (family.contains(address) and gets_past(book.rules, count, filled(form, address)))
+    if is_in_any(result, address) { family.contains(address) }
+  }
+
+  claim every address: Address {
+    if scope.has(address) {
+      is_in_any(result, address)
+        == (family.contains(address) and gets_past(book.rules, count, filled(form, address)))
+    }
   }
 
   var left: List<Family> = [family]
   candidates = book.candidates(family, form).filter(index => index < count)
   for at, index in candidates {
     invariant every address: Address {
-      is_in_any(left, address)
-        == (family.contains(address)
-          and misses(book.rules, candidates[..at], filled(form, address)))
+      if is_in_any(left, address) { family.contains(address) }
+    }
+
+    invariant every address: Address {
+      if scope.has(address) {
+        is_in_any(left, address)
+          == (family.contains(address)
+            and misses(book.rules, candidates[..at], filled(form, address)))
+      }
     }
 
     if left.is_empty() { break }
     matched = family.matching(form, book.rules[index].pattern) else continue
-    left = divide(left, matched).1
+    left = divide(left, matched, scope).1
   }
 
   left
 }
 
-pub spec fn is_right(share: Share, rules: [Rule], family: Family, form: [Term]) -> Bool {
+pub spec fn is_right(
+  share: Share,
+  rules: [Rule],
+  family: Family,
+  form: [Term],
+  scope: Scope,
+) -> Bool {
   share.family.slots.size == family.slots.size
     and (share.rule is not some(index)
       or (index < rules.size and rules[index].pattern.slots.size == form.size))
     and every address: Address {
       if share.family.contains(address) {
-        family.contains(address) and first_match(rules, filled(form, address)) == share.rule
+        family.contains(address)
+          and (not scope.has(address) or first_match(rules, filled(form, address)) == share.rule)
       }
     }
 }
@@ -138,18 +183,22 @@ pub spec fn is_shared_out(shares: [Share], address: [Int]) -> Bool {
   any share in shares { share.family.contains(address) }
 }
 
-// Returns the parts of the pieces that are in the family, and the parts that aren't.
-fn divide(take pieces: List<Family>, family: Family) -> (List<Family>, List<Family>) {
+// Returns the parts of the pieces that are in the family, and the parts that aren't. A piece stays
+// whole, among the latter, if its part in the family is out of scope.
+fn divide(take pieces: List<Family>, family: Family, scope: Scope) -> (List<Family>, List<Family>) {
   proved require every piece in pieces { piece.slots.size == family.slots.size }
   claim every piece in result.0 { piece.slots.size == family.slots.size }
   claim every piece in result.1 { piece.slots.size == family.slots.size }
   claim every address: Address {
-    is_in_any(result.0, address) == (is_in_any(old pieces, address) and family.contains(address))
+    (is_in_any(result.0, address) or is_in_any(result.1, address)) == is_in_any(old pieces, address)
   }
 
   claim every address: Address {
-    is_in_any(result.1, address)
-      == (is_in_any(old pieces, address) and not family.contains(address))
+    if is_in_any(result.0, address) { family.contains(address) }
+  }
+
+  claim every address: Address {
+    if is_in_any(result.1, address) and scope.has(address) { not family.contains(address) }
   }
 
   var taken = List<Family>(), rest = List<Family>()
@@ -157,11 +206,11 @@ fn divide(take pieces: List<Family>, family: Family) -> (List<Family>, List<Fami
     invariant every each in taken { each.slots.size == family.slots.size }
     invariant every each in rest { each.slots.size == family.slots.size }
     invariant every address: Address {
-      is_in_any(taken, address)
-        == (is_in_any((old pieces)[..at], address) and family.contains(address))
+      (is_in_any(taken, address) or is_in_any(rest, address))
+        == is_in_any((old pieces)[..at], address)
     }
 
-    if piece.intersection(family) is some(part) {
+    if piece.intersection(family) is some(part) and scope.meets(part) {
       rest.append(piece.without(part))
       taken.push(part)
     } else {
