@@ -189,6 +189,15 @@ pub fn Chain.form_after(self, count: Size) -> Form {
   if count == 0 { identity(@family.slots.size) } else { @hops[count - 1].to }
 }
 
+// Returns the rule that handles the chain's members themselves.
+pub fn Chain.first_rule(self) -> Size? {
+  if @hops.first() is some(hop) { return hop.rule }
+  match @ending {
+    :page(rule) | :unresolved(rule) => rule
+    :not_found | :loop(_) => none
+  }
+}
+
 // Returns what happens to every member of the family that's in scope.
 pub fn trace_family(
   book: Rulebook,

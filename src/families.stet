@@ -104,6 +104,17 @@ pub fn Family.matching(self, form: [Term], pattern: Family) -> Family? {
   part
 }
 
+// Returns a family that has all that the form builds from the members. It has more if the form uses
+// a slot twice.
+pub fn Family.image(self, form: [Term]) -> Family {
+  slots = form.map(term => match term {
+    :fixed(segment) => Segments.only(segment)
+    :slot(at) => @slots[at]
+  })
+
+  Family { slots }
+}
+
 // A quick test that allocates nothing, since most rules have nothing to do with most families. It
 // can wrongly say yes when the form uses a slot twice.
 pub fn Family.may_match(self, form: [Term], pattern: Family) -> Bool {

@@ -148,7 +148,7 @@ fn with_examples(
     }
 
     chain = pending.pop() else break
-    example = example_among(arrivals, chain) else continue
+    example = example_among(arrivals, chain.family, fixed_segments(chain)) else continue
     route = Route { chain, example }
     if early_loop(rules, route) is some(looping) {
       others = route.chain.family.without(looping.chain.family)
@@ -184,7 +184,7 @@ fn early_loop(rules: [Rule], route: Route) -> Route? {
 }
 
 // Returns both positions of the first address to come up for a second time.
-fn first_return(visits: [Address]) -> (Size, Size)? {
+pub fn first_return(visits: [Address]) -> (Size, Size)? {
   claim if result is some((first, second)) {
     first < second < visits.size and visits[first] == visits[second]
   }
@@ -211,20 +211,18 @@ fn arrivals_at(book: Rulebook, index: Size) -> List<Family> {
   unclaimed(book, pattern, identity(pattern.slots.size), index)
 }
 
-// Returns a member of the chain that's also in one of the families, if there is one.
-fn example_among(arrivals: [Family], chain: Chain) -> Address? {
+// Returns a member of the family that's also an arrival, if there is one.
+pub fn example_among(arrivals: [Family], family: Family, avoid: [Segment]) -> Address? {
   claim match result {
-    some(example) => chain.family.contains(example) and is_in_any(arrivals, example)
+    some(example) => family.contains(example) and is_in_any(arrivals, example)
     none => every address: Address {
-      not (chain.family.contains(address) and is_in_any(arrivals, address))
+      not (family.contains(address) and is_in_any(arrivals, address))
     }
   }
 
-  unchanged = identity(chain.family.slots.size)
+  unchanged = identity(family.slots.size)
   for arrival in arrivals {
-    if chain.family.matching(unchanged, arrival) is some(common) {
-      return common.example(fixed_segments(chain))
-    }
+    if family.matching(unchanged, arrival) is some(common) { return common.example(avoid) }
   }
 
   none
