@@ -158,6 +158,12 @@ pub fn Family.intersection(self, other: Family) -> Family? {
   Family { slots }
 }
 
+// Returns the members that are in any of the others, as one family for each of those.
+pub fn Family.parts_in(self, others: [Family]) -> List<Family> {
+  unchanged = identity(@slots.size)
+  others.filter_map(other => @matching(unchanged, other))
+}
+
 // Returns the members that the other family lacks, as families that don't overlap.
 pub fn Family.without(take self, other: Family) -> List<Family> {
   proved require other.slots.size == @slots.size
@@ -244,6 +250,20 @@ fn is_used_differently(slot: Size, left: [Term], right: [Term]) -> Bool {
   any at in 0..left.size {
     left[at] != right[at] and (left[at] == :slot(slot) or right[at] == :slot(slot))
   }
+}
+
+// Returns an example from which the two forms build different addresses, if there is one.
+pub fn Family.differing_member(self, left: [Term], right: [Term], avoid: [Segment]) -> Address? {
+  var pending: List<Family> = [self]
+  while not pending.is_empty() {
+    family = pending.pop() else break
+    if family.agrees_on(left, right) { continue }
+    member = family.example(avoid)
+    if fill(left, member) != fill(right, member) { return member }
+    pending.append(family.without(family.agreeing_like(member, left, right)))
+  }
+
+  none
 }
 
 // Replaces a slot that has only one member with that member.

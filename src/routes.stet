@@ -2,7 +2,7 @@
 import ./chains {
   Chain, address_after, continues, follows, is_covered, is_finished, is_well_formed,
 }
-import ./families { Address, Family, fill, identity, is_in_any }
+import ./families { Address, Family, Term, fill, identity, is_in_any }
 import ./limits { Depth }
 import ./routing { Rule, first_match, split, unclaimed }
 import ./rulebook { Rulebook }
@@ -148,7 +148,8 @@ fn with_examples(
     }
 
     chain = pending.pop() else break
-    example = example_among(arrivals, chain.family, fixed_segments(chain)) else continue
+    avoid = fixed_segments(chain.hops.flat_map(hop => hop.to))
+    example = example_among(arrivals, chain.family, avoid) else continue
     route = Route { chain, example }
     if early_loop(rules, route) is some(looping) {
       others = route.chain.family.without(looping.chain.family)
@@ -201,7 +202,7 @@ pub fn first_return(visits: [Address]) -> (Size, Size)? {
 }
 
 // Returns the parts of a rule's pattern that no earlier rule takes.
-fn arrivals_at(book: Rulebook, index: Size) -> List<Family> {
+pub fn arrivals_at(book: Rulebook, index: Size) -> List<Family> {
   proved require index < book.rules.size
   claim every address: Address {
     is_in_any(result, address) == (first_match(book.rules, address) == index)
@@ -229,10 +230,8 @@ pub fn example_among(arrivals: [Family], family: Family, avoid: [Segment]) -> Ad
 }
 
 // An example avoids these, or it might seem to loop sooner than the rest of its family does.
-fn fixed_segments(chain: Chain) -> List<Segment> {
-  chain.hops.flat_map(hop => hop.to).filter_map(term => {
-    if term is :fixed(segment) { segment } else { none }
-  })
+pub fn fixed_segments(targets: [Term]) -> List<Segment> {
+  targets.filter_map(term => if term is :fixed(segment) { segment } else { none })
 }
 
 pub spec fn takes_some(rules: [Rule], index: Int, family: Family) -> Bool {

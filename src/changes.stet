@@ -1,0 +1,137 @@
+// Works out which families of addresses fare differently under two versions of the rules.
+import ./chains { Chain }
+import ./families { Address, Family, identity }
+import ./limits { Depth }
+import ./routes { arrivals_at, example_among, fixed_segments }
+import ./routing { unclaimed }
+import ./rulebook { Rulebook }
+import ./scopes { scope_of }
+import ./segments { Segment }
+import ./trails { Bundle, Trail, bundles, trails_from }
+
+// The two files have to be read with one vocabulary.
+pub data Versions { was: Rulebook, now: Rulebook }
+
+// In the order of the report.
+pub table Kind | is_harmful: Bool {
+  lost         | true
+  diverted     | true
+  unresolved   | true
+  moved        | false
+  gained       | false
+}
+
+// A kind of change, and the rule that first matches in each version.
+pub data Heading { kind: Kind, was: Size?, now: Size? }
+
+// The example has the change. So does the rest of the family, apart from what earlier old rules
+// take, and from members that happen to come round or whose ends happen to coincide.
+pub data Change { heading: Heading, family: Family, example: Address }
+
+type Standing = served | redirected | no_page | cut_off
+
+fn standing(trail: Trail) -> Standing {
+  match trail.ending {
+    :page(_) => if trail.stops.size == 1 { :served } else { :redirected }
+    :not_found | :loop(_) => :no_page
+    :unresolved(_) => :cut_off
+  }
+}
+
+// The change to an address that doesn't follow its old page.
+table kind_of(was: Standing, now: Standing) -> Kind? {
+  :cut_off    | _           => :unresolved
+  _           | :cut_off    => :unresolved
+  :no_page    | :no_page    => none
+  :no_page    | _           => :gained
+  _           | :no_page    => :lost
+  :redirected | _           => :diverted
+  :served     | :redirected => :moved
+  :served     | :served     => none
+}
+
+// Returns the changes to the addresses that start at a rule of the old version.
+pub fn changes_at(versions: Versions, index: Size, depth: Depth) -> List<Change> {
+  pattern = versions.was.rules[index].pattern
+  arrivals = arrivals_at(versions.was, index)
+  start = Chain { family: pattern, hops: [], ending: chains.ending_at(versions.was.rules, index) }
+  chains.follow(versions.was, start, depth, scope_of(pattern, arrivals))
+    .flat_map(chain => changes_along(versions.now, chain, arrivals, depth))
+}
+
+// Returns the changes to the addresses that matched no rule, and now start at this one.
+pub fn changes_from_nothing(versions: Versions, index: Size, depth: Depth) -> List<Change> {
+  pattern = versions.now.rules[index].pattern
+  unchanged = identity(pattern.slots.size)
+  unclaimed(versions.was, pattern, unchanged, versions.was.rules.size)
+    .flat_map(unmatched => unclaimed(versions.now, unmatched, unchanged, index))
+    .flat_map(family => {
+      changes_along(versions.now, Chain { family, hops: [], ending: :not_found }, [family], depth)
+    })
+}
+
+// Returns the changes to those of the arrivals that took this chain in the old version.
+fn changes_along(book: Rulebook, chain: Chain, arrivals: [Family], depth: Depth) -> List<Change> {
+  var changes = List<Change>()
+  was = Trail.of(chain)
+  members = chain.family.parts_in(arrivals)
+  unchanged = identity(chain.family.slots.size)
+  for (family, now) in trails_from(book, chain.family, members, unchanged, depth) {
+    avoid = fixed_segments((was.stops + now.stops).flat_map(stop => stop))
+    for pair in bundles(family, [was, now], members, avoid) {
+      changes.append(changes_in(book, pair, members, avoid, depth))
+    }
+  }
+
+  changes
+}
+
+// The pair has the trails that its family takes in the old version and in the new.
+fn changes_in(
+  book: Rulebook,
+  pair: Bundle,
+  arrivals: [Family],
+  avoid: [Segment],
+  depth: Depth,
+) -> List<Change> {
+  (was, now) = (pair.trails[0], pair.trails[1])
+  if standing(was) is not :redirected or standing(now) is :cut_off {
+    kind = kind_of(standing(was), standing(now)) else return []
+    return [change(kind, pair, pair.example)]
+  }
+
+  var changes = List<Change>()
+  members = pair.family.parts_in(arrivals)
+  for (family, page) in trails_from(book, pair.family, members, was.end(), depth) {
+    for triple in bundles(family, [was, now, page], members, avoid) {
+      if redirected_change(triple, members, avoid) is some(found) { changes.push(found) }
+    }
+  }
+
+  changes
+}
+
+// The triple's third trail is that of its old page in the new version.
+fn redirected_change(triple: Bundle, arrivals: [Family], avoid: [Segment]) -> Change? {
+  (now, page) = (triple.trails[1], triple.trails[2])
+  match (standing(now), standing(page)) {
+    (_, :cut_off) => change(:unresolved, triple, triple.example)
+    (:no_page, :no_page) => none
+    (:no_page, _) => change(:lost, triple, triple.example)
+    (_, :no_page) => change(:diverted, triple, triple.example)
+    else => {
+      for part in triple.family.parts_in(arrivals) {
+        if part.differing_member(now.end(), page.end(), avoid) is some(example) {
+          return change(:diverted, triple, example)
+        }
+      }
+
+      none
+    }
+  }
+}
+
+fn change(kind: Kind, bundle: Bundle, example: Address) -> Change {
+  heading = Heading { kind, was: bundle.trails[0].first_rule, now: bundle.trails[1].first_rule }
+  Change { heading, family: bundle.family, example }
+}
