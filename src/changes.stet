@@ -77,8 +77,8 @@ fn changes_along(book: Rulebook, chain: Chain, arrivals: [Family], depth: Depth)
   members = chain.family.parts_in(arrivals)
   unchanged = identity(chain.family.slots.size)
   for (family, now) in trails_from(book, chain.family, members, unchanged, depth) {
-    avoid = fixed_segments((was.stops + now.stops).flat_map(stop => stop))
-    for pair in bundles(family, [was, now], members, avoid) {
+    avoid = fixed_segments(was.terms() + now.terms())
+    for pair in bundles(family, [copy was, now], members, avoid) {
       changes.append(changes_in(book, pair, members, avoid, depth))
     }
   }
@@ -103,7 +103,7 @@ fn changes_in(
   var changes = List<Change>()
   members = pair.family.parts_in(arrivals)
   for (family, page) in trails_from(book, pair.family, members, was.end(), depth) {
-    for triple in bundles(family, [was, now, page], members, avoid) {
+    for triple in bundles(family, [copy was, copy now, page], members, avoid) {
       if redirected_change(triple, members, avoid) is some(found) { changes.push(found) }
     }
   }

@@ -2,11 +2,14 @@
 import cli
 import io
 import system
+import ./changes { Versions }
+import ./comparison
 import ./findings
 import ./limits { Depth, FamilyCount, Limits, Long }
 import ./report
 import ./rewrite
 import ./site { Site }
+import ./vocabulary { Vocabulary }
 
 // Finds the redirects that go nowhere in a file of routing rules.
 data Options {
@@ -21,6 +24,8 @@ type Command =
   // show where an address or a pattern's addresses go
   | trace(rules: cli.FileOrDash, pattern: Text)
   | shorten(rules: cli.FileOrDash)  // print the rules with the proposed shortcuts in place
+  // report the addresses that lose, change or gain a page between two versions of the rules
+  | compare(old: cli.FileOrDash, new: cli.FileOrDash)
 
 Options is cli.Cli {
   depth as "--depth N", long as "--long N", families as "--families N", command as "COMMAND"
@@ -56,6 +61,19 @@ fn run(options: Options) -> Outcome {
       text = read(file)
       Outcome { output: rewrite.shorten(text, parse(file, text), limits) }
     }
+    :compare(old_file, new_file) => {
+      if old_file.path() is none and new_file.path() is none {
+        fail BadInput { message: "only one of the two files can be `-`" }
+      }
+
+      was = parse(old_file, read(old_file))
+      now = parse(new_file, read(new_file), was.notation.vocabulary)
+      found = comparison.compare(Versions { was: was.book, now: now.book }, limits)
+      Outcome {
+        output: report.compare_report(was, now, found),
+        exit_code: if comparison.is_harmful(found) { exit_problems } else { 0 },
+      }
+    }
   }
 }
 
@@ -64,8 +82,8 @@ fn read(file: cli.FileOrDash) -> Text {
   bytes.into_text() else fail BadInput { message: "{file.text()}: it isn't UTF-8 text" }
 }
 
-fn parse(file: cli.FileOrDash, text: Str) -> Site {
-  site.read_site(text) catch e {
+fn parse(file: cli.FileOrDash, text: Str, take words: Vocabulary = Vocabulary.new()) -> Site {
+  site.read_site(text, words) catch e {
     fail BadInput { message: "{file.text()}:{e.line}: {e.message}" }
   }
 }

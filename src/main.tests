@@ -415,3 +415,174 @@ test "a damaged file is refused or analyzed, and never causes a panic" {
 
   expect analyzed > 1000
 }
+
+fn with_versions(was: Str, now: Str, scene: fn()) {
+  files = [("old.rules", was.bytes), ("new.rules", now.bytes)]
+  scenarios.run(main, autostart: false, files: files, scene)
+}
+
+test "compare finds the links that a deleted redirect kept alive" with scenarios {
+  was = """
+    /news/\{slug} serve
+    /comment/\{slug} -> /news/\{slug}
+    """
+  now = """
+    /news/\{slug} serve
+    """
+
+  with_versions(was, now, () => {
+    expect run_command("compare old.rules new.rules") == printed(
+      """
+        lost: was line 2, now no rule
+          family:   /comment/\{slug}
+          old:      /comment/example
+                 -> /news/example  (line 2)
+                    served by line 1
+          new:      /comment/example
+                    no rule matches
+
+        compared: 1 lost
+        """,
+      exit_code: 1,
+    )
+  })
+}
+
+test "compare finds swapped captures, and its example isn't one that coincides" with scenarios {
+  was = """
+    set month = 01..12
+    set day = 01..31
+    /\{m: month}/\{d: day} -> /diary/\{m}/\{d}
+    /diary/\{a}/\{b} serve
+    """
+  now = """
+    set month = 01..12
+    set day = 01..31 | "today"
+    /\{m: month}/\{d: day} -> /diary/\{d}/\{m}
+    /diary/\{a}/\{b} serve
+    """
+
+  with_versions(was, now, () => {
+    expect run_command("compare old.rules new.rules") == printed(
+      """
+        diverted: was line 3, now line 3
+          family:   /\{m: month}/\{d: 01..31}
+          old:      /01/02
+                 -> /diary/01/02  (line 3)
+                    served by line 4
+          new:      /01/02
+                 -> /diary/02/01  (line 3)
+                    served by line 4
+
+        gained: was no rule, now line 3
+          family:   /\{m: month}/today
+          old:      /01/today
+                    no rule matches
+          new:      /01/today
+                 -> /diary/today/01  (line 3)
+                    served by line 4
+
+        compared: 1 diverted, 1 gained
+        """,
+      exit_code: 1,
+    )
+  })
+}
+
+test "compare doesn't mind which lines serve a page, or how many redirects it takes"
+    with scenarios {
+  was = """
+    /a/\{x} -> /b/\{x}
+    /b/\{x} -> /caf%C3%A9/\{x}
+    /caf%c3%a9/\{x} serve
+    /gone -> /nowhere
+    """
+  now = """
+    /café/\{n: number} serve
+    /café/\{w: word} serve
+    /b/\{y} -> /café/\{y}
+    /a/\{y} -> /café/\{y}
+    /gone -> /gone
+    """
+
+  with_versions(was, now, () => {
+    expect run_command("compare old.rules -", input: now) == printed("compared: no changes")
+  })
+}
+
+test "compare calls a loop lost, and a chain that's cut off unresolved" with scenarios {
+  was = """
+    /a -> /home
+    /b -> /home
+    /home serve
+    """
+  now = """
+    /a -> /x
+    /b -> /b
+    /home serve
+    /x -> /y
+    /y -> /home
+    """
+
+  with_versions(was, now, () => {
+    expect run_command("compare old.rules new.rules --depth 2") == printed(
+      """
+        lost: was line 2, now line 2
+          family:   /b
+          old:      /b
+                 -> /home  (line 2)
+                    served by line 3
+          new:      /b
+                 -> /b  (line 2)
+                    loop: it has been here before
+
+        unresolved: was line 1, now line 1
+          family:   /a
+          old:      /a
+                 -> /home  (line 1)
+                    served by line 3
+          new:      /a
+                 -> /x  (line 1)
+                 -> /y  (line 4)
+                    unresolved: line 5 redirects it again, past the depth limit
+
+        gained: was no rule, now line 4
+          family:   /x
+          old:      /x
+                    no rule matches
+          new:      /x
+                 -> /y  (line 4)
+                 -> /home  (line 5)
+                    served by line 3
+
+        gained: was no rule, now line 5
+          family:   /y
+          old:      /y
+                    no rule matches
+          new:      /y
+                 -> /home  (line 5)
+                    served by line 3
+
+        compared: 1 lost, 1 unresolved, 2 gained
+        """,
+      exit_code: 1,
+    )
+  })
+}
+
+test "compare names the file that has a mistake, and takes `-` for either but not both"
+    with scenarios {
+  good = "/news/\{slug} serve\n"
+  mistake =
+    "2: `:slug` looks like another server's placeholder, and here a capture is written as `\{name}`"
+  with_versions(good, good + "/old/:slug -> /news/:slug\n", () => {
+    expect run_command(each("compare old.rules new.rules", "compare new.rules old.rules"))
+      == refused("new.rules:{mistake}")
+    expect run_command("compare - new.rules", input: "a serve")
+      == refused("-:1: a path has to start with `/`")
+    expect run_command("compare old.rules x") == refused("\"x\": no such file or folder")
+    expect run_command("compare - old.rules", input: good) == printed("compared: no changes")
+    expect run_command("compare - -", input: good)
+      == refused("only one of the two files can be `-`")
+  })
+}

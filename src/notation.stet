@@ -32,6 +32,14 @@ pub fn Notation.new(take vocabulary: Vocabulary = Vocabulary.new()) -> Notation 
   Notation { vocabulary, sets }
 }
 
+// Returns the notation that means the same in this file and in one that was read with its
+// vocabulary.
+pub fn Notation.shared_with(self, later: Notation) -> Notation {
+  var sets = copy @sets
+  sets.retain((name, members) => later.sets.get(name) == members)
+  Notation { vocabulary: later.vocabulary, sets }
+}
+
 // Reads a definition such as `section = "news" | "sport"`.
 pub fn Notation.define_set(edit self, text: Str) {
   (before, some(members)) = text.cut('=') else fail mistake("expected `set NAME = MEMBERS`")

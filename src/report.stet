@@ -1,12 +1,15 @@
 // Writes what the analysis found, for people to read.
 import ./causes { Cause }
+import ./changes { Kind }
+import ./comparison { Difference }
+import ./families { Family }
 import ./findings { Finding }
 import ./limits { Depth }
 import ./notation { Notation, Pattern }
 import ./printing { address_text, list_text, pattern_text, rule_text }
 import ./routes { Route }
 import ./shortcuts { Proposal }
-import ./site { Site, reads_as }
+import ./site { Site, Source, reads_as }
 
 // Returns each finding under the name of its file and line, and then how many there are.
 pub fn check_report(file_name: Str, site: Site, found: [Finding], depth: Depth) -> Text {
@@ -14,14 +17,15 @@ pub fn check_report(file_name: Str, site: Site, found: [Finding], depth: Depth) 
   for finding in found {
     text.add("{file_name}:{site.sources[finding.rule].line}: {headline(site, finding, depth)}\n")
     for route in finding.routes {
-      if finding.cause is not :unreachable(_) { text.add(family_text(site, finding.rule, route)) }
-      text.add(example_text(site, route))
+      if finding.cause is not :unreachable(_) {
+        takers = takers_text(site, finding.rule, route.chain.family)
+        text.add(family_text(site.notation, site.sources[finding.rule], route.chain.family, takers))
+      }
+
+      text.add(example_text(site.notation, site, route))
     }
 
-    if finding.routes_left_out > 0 {
-      text.add("  and {finding.routes_left_out.with_noun("more family", "more families")}\n")
-    }
-
+    text.add(left_out_text(finding.routes_left_out))
     if not finding.also_from.is_empty() {
       text.add("  also reached from {lines_text(site, finding.also_from)}\n")
     }
@@ -50,16 +54,18 @@ fn headline(site: Site, finding: Finding, depth: Depth) -> Text {
   }
 }
 
-// A route's family can include addresses that never reach its rule, so this says who takes those.
-fn family_text(site: Site, rule: Size, route: Route) -> Text {
-  family = route.chain.family
-  text = "  family:   {pattern_text(site.notation, family, site.sources[rule].names, :brief)}"
+fn family_text(notation: Notation, source: Source, family: Family, takers: Str) -> Text {
+  "  family:   {pattern_text(notation, family, source.names, :brief)}{takers}\n"
+}
+
+// A family can include addresses that never reach its rule, so this says who takes those.
+fn takers_text(site: Site, rule: Size, family: Family, version: Str = "") -> Text {
   takers = routes.earlier_takers(site.book, rule, family)
-  if takers.is_empty() {
-    "{text}\n"
-  } else {
-    "{text}  (unless taken by {lines_text(site, takers)})\n"
-  }
+  if takers.is_empty() { "" } else { "  (unless taken by {version}{lines_text(site, takers)})" }
+}
+
+fn left_out_text(count: Size) -> Text {
+  if count == 0 { "" } else { "  and {count.with_noun("more family", "more families")}\n" }
 }
 
 // The proof is about rules and not their text, so `reader` checks that each line says the same.
@@ -111,15 +117,56 @@ pub fn trace_report(site: Site, pattern: Pattern, depth: Depth) -> Text {
   routes.routes_of_family(site.book, pattern.family, depth)
     .map(route => {
       family = pattern_text(site.notation, route.chain.family, pattern.names, :brief)
-      "{family}\n{example_text(site, route)}"
+      "{family}\n{example_text(site.notation, site, route)}"
     })
     .join("\n")
 }
 
+// Returns each difference, and then how many there are of each kind. `now` has to have been read
+// with the vocabulary of `was`.
+pub fn compare_report(was: Site, now: Site, found: [Difference]) -> Text {
+  notation = was.notation.shared_with(now.notation)
+  var text = ""
+  for difference in found {
+    heading = difference.heading
+    text.add("{heading.kind.name}: was {first_line_text(was, heading.was)}, ")
+    text.add("now {first_line_text(now, heading.now)}\n")
+    for evidence in difference.evidence {
+      family = evidence.family
+      text.add(match (heading.was, heading.now) {
+        (some(rule), _) =>
+          family_text(notation, was.sources[rule], family, takers_text(was, rule, family, "old "))
+        (none, some(rule)) => family_text(notation, now.sources[rule], family, "")
+        (none, none) => panic("an address that no rule ever matches has no change")
+      })
+
+      text.add(example_text(notation, was, evidence.was, "old:"))
+      text.add(example_text(notation, now, evidence.now, "new:"))
+    }
+
+    text.add(left_out_text(difference.families_left_out))
+    text.add("\n")
+  }
+
+  text + comparison_summary(found)
+}
+
+fn first_line_text(site: Site, rule: Size?) -> Text {
+  if rule is some(index) { lines_text(site, [index]) } else { "no rule" }
+}
+
+fn comparison_summary(found: [Difference]) -> Text {
+  if found.is_empty() { return "compared: no changes\n" }
+  var counts = Map<Kind, Int>()
+  for difference in found { counts.increment(difference.heading.kind) }
+
+  "compared: {counts.map((kind, count) => "{count.with_commas()} {kind.name}").join(", ")}\n"
+}
+
 // Returns the example, each address that it's sent to, and how that ends.
-fn example_text(site: Site, route: Route) -> Text {
-  visits = route.visits().map(address => address_text(site.notation, address))
-  var text = "  example:  {visits[0]}\n"
+fn example_text(notation: Notation, site: Site, route: Route, label: Str = "example:") -> Text {
+  visits = route.visits().map(address => address_text(notation, address))
+  var text = "  {label.pad_end(10)}{visits[0]}\n"
   for at, hop in route.chain.hops {
     text.add("         -> {visits[at + 1]}  (line {site.sources[hop.rule].line})\n")
   }

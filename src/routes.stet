@@ -6,7 +6,7 @@ import ./families { Address, Family, Term, fill, identity, is_in_any }
 import ./limits { Depth }
 import ./routing { Rule, first_match, split, unclaimed }
 import ./rulebook { Rulebook }
-import ./segments { Segment }
+import ./segments { Segment, Segments }
 
 // A chain, and one address that follows it.
 pub data Route { chain: Chain, example: Address } where example.size == chain.family.slots.size
@@ -55,6 +55,11 @@ pub fn routes_of_family(book: Rulebook, family: Family, depth: Depth) -> List<Ro
   }
 
   with_examples(book.rules, family, [family], chains.trace_family(book, family, depth), depth)
+}
+
+pub fn route_of(book: Rulebook, address: [Segment], depth: Depth) -> Route {
+  alone = Family { slots: address.map(segment => Segments.only(segment)) }
+  routes_of_family(book, alone, depth)[0]
 }
 
 // True if the route is right for its example, and for all its other members that reach the rule.

@@ -21,6 +21,8 @@ pub fn Trail.of(chain: Chain) -> Trail { Trail(chain, identity(chain.family.slot
 
 pub fn Trail.end(self) -> read Form { @stops[@stops.size - 1] }
 
+pub fn Trail.terms(self) -> List<Term> { @stops.flat_map(stop => stop) }
+
 // Splits the family by the trails that begin where `start` sends its members. Only the arrivals,
 // which are parts of the family, matter.
 pub fn trails_from(
