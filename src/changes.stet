@@ -28,6 +28,10 @@ pub data Heading { kind: Kind, was: Size?, now: Size? }
 // take, and from members that happen to come round or whose ends happen to coincide.
 pub data Change { heading: Heading, family: Family, example: Address }
 
+pub type Observation =
+  | change(Change)
+  | follower(page: Heading)  // an address follows a page that has this change
+
 type Standing = served | redirected | no_page | cut_off
 
 fn standing(trail: Trail) -> Standing {
@@ -50,8 +54,9 @@ table kind_of(was: Standing, now: Standing) -> Kind? {
   :served     | :served     => none
 }
 
-// Returns the changes to the addresses that start at a rule of the old version.
-pub fn changes_at(versions: Versions, index: Size, depth: Depth) -> List<Change> {
+// Returns the changes to the addresses that start at a rule of the old version, and those that they
+// follow.
+pub fn changes_at(versions: Versions, index: Size, depth: Depth) -> List<Observation> {
   pattern = versions.was.rules[index].pattern
   arrivals = arrivals_at(versions.was, index)
   start = Chain { family: pattern, hops: [], ending: chains.ending_at(versions.was.rules, index) }
@@ -60,7 +65,7 @@ pub fn changes_at(versions: Versions, index: Size, depth: Depth) -> List<Change>
 }
 
 // Returns the changes to the addresses that matched no rule, and now start at this one.
-pub fn changes_from_nothing(versions: Versions, index: Size, depth: Depth) -> List<Change> {
+pub fn changes_from_nothing(versions: Versions, index: Size, depth: Depth) -> List<Observation> {
   pattern = versions.now.rules[index].pattern
   unchanged = identity(pattern.slots.size)
   unclaimed(versions.was, pattern, unchanged, versions.was.rules.size)
@@ -71,8 +76,13 @@ pub fn changes_from_nothing(versions: Versions, index: Size, depth: Depth) -> Li
 }
 
 // Returns the changes to those of the arrivals that took this chain in the old version.
-fn changes_along(book: Rulebook, chain: Chain, arrivals: [Family], depth: Depth) -> List<Change> {
-  var changes = List<Change>()
+fn changes_along(
+  book: Rulebook,
+  chain: Chain,
+  arrivals: [Family],
+  depth: Depth,
+) -> List<Observation> {
+  var changes = List<Observation>()
   was = Trail.of(chain)
   members = chain.family.parts_in(arrivals)
   unchanged = identity(chain.family.slots.size)
@@ -93,18 +103,19 @@ fn changes_in(
   arrivals: [Family],
   avoid: [Segment],
   depth: Depth,
-) -> List<Change> {
+) -> List<Observation> {
   (was, now) = (pair.trails[0], pair.trails[1])
   if standing(was) is not :redirected or standing(now) is :cut_off {
     kind = kind_of(standing(was), standing(now)) else return []
-    return [change(kind, pair, pair.example)]
+    return [:change(change(kind, pair, pair.example))]
   }
 
-  var changes = List<Change>()
+  var changes = List<Observation>()
   members = pair.family.parts_in(arrivals)
   for (family, page) in trails_from(book, pair.family, members, was.end(), depth) {
     for triple in bundles(family, [copy was, copy now, page], members, avoid) {
-      if redirected_change(triple, members, avoid) is some(found) { changes.push(found) }
+      if redirected_change(triple, members, avoid) is some(found) { changes.push(:change(found)) }
+      if followed_change(triple, members) is some(heading) { changes.push(:follower(heading)) }
     }
   }
 
@@ -129,6 +140,23 @@ fn redirected_change(triple: Bundle, arrivals: [Family], avoid: [Segment]) -> Ch
       none
     }
   }
+}
+
+// Returns the change to the triple's old page, if it has one and some arrival follows it.
+fn followed_change(triple: Bundle, arrivals: [Family]) -> Heading? {
+  (was, now, page) = (triple.trails[0], triple.trails[1], triple.trails[2])
+  :page(rule) = was.ending else panic("the triple had a page")
+  kind: Kind = match (standing(now), standing(page)) {
+    (:no_page, :no_page) => :lost
+    (:served | :redirected, :redirected) => {
+      parts = triple.family.parts_in(arrivals)
+      if parts.all(part => part.agreeing_member(now.end(), page.end()) is none) { return none }
+      :moved
+    }
+    else => return none
+  }
+
+  Heading { kind, was: rule, now: page.first_rule }
 }
 
 fn change(kind: Kind, bundle: Bundle, example: Address) -> Change {

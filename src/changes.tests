@@ -8,6 +8,7 @@ fn versions(was: [Rule], now: [Rule]) -> Versions {
 // Returns the kind, the family and the example of each change at the old version's first rule.
 fn outline(was: [Rule], now: [Rule], depth: Depth = 20) -> List<(Kind, Family, Address)> {
   changes_at(versions(was, now), 0, depth)
+    .filter_map(seen => if seen is :change(each) { each } else { none })
     .map(each => (each.heading.kind, each.family, each.example))
 }
 
@@ -58,5 +59,24 @@ test "an address that matched no rule belongs to the new rule that first matches
   both = versions([page(0)], [page(9), serve([(0, 9)])])
   heading = Heading { kind: :gained, was: none, now: 1 }
   expect changes_from_nothing(both, 1, 20)
-    == [Change { heading, family: family_of([(1, 8)]), example: [1] }]
+    == [:change(Change { heading, family: family_of([(1, 8)]), example: [1] })]
+}
+
+fn followed(was: [Rule], now: [Rule]) -> List<Heading> {
+  changes_at(versions(was, now), 0, 20)
+    .filter_map(seen => if seen is :follower(page) { page } else { none })
+}
+
+test "an address is noted as a follower if its page is lost or moved, and it goes the same way" {
+  was = [sends(0, 1), page(1)]
+  expect followed(was, []) == [Heading { kind: :lost, was: 1, now: none }]
+  expect followed(was, [sends(1, 0), page(0)]) == [Heading { kind: :moved, was: 1, now: 0 }]
+  expect followed(was, each<List<Rule>>(was, [page(0)], [sends(1, 2), page(2), page(0)])).is_empty()
+}
+
+test "an address whose ends only happen to coincide follows its page" {
+  was = [redirect([(0, 4)], [:fixed(1), :slot(0)]), serve([(1, 1), (0, 9)])]
+  rest: List<Rule> = [redirect([(1, 1), (0, 9)], [:fixed(2), :slot(1)]), serve([(2, 2), (0, 9)])]
+  expect followed(was, rest + [redirect([(0, 4)], [:fixed(2), :fixed(4)])]).size == 1
+  expect followed(was, rest + [redirect([(0, 4)], [:fixed(2), :fixed(5)])]).is_empty()
 }

@@ -1,5 +1,5 @@
 // Gathers the changes between two versions into findings, one for each kind and pair of rules.
-import ./changes { Change, Heading, Versions, changes_at, changes_from_nothing }
+import ./changes { Change, Heading, Observation, Versions, changes_at, changes_from_nothing }
 import ./families { Family }
 import ./limits { Depth, Limits }
 import ./routes { Route, route_of }
@@ -11,17 +11,26 @@ pub data Difference {
   heading: Heading,
   evidence: List<Evidence>,  // the widest families
   families_left_out: Size,
+  also_from: List<Size> = [],  // the old rules of the addresses that follow its pages
 }
 
 // Returns the differences by kind, then by old rule and then by new rule.
 pub fn compare(versions: Versions, limits: Limits) -> List<Difference> {
-  var found = List<Difference>()
+  var found = List<Difference>(), followers = Map<Heading, Set<Size>>()
   for index in 0..versions.was.rules.size {
-    found.append(gather(versions, changes_at(versions, index, limits.depth), limits))
+    seen = changes_at(versions, index, limits.depth)
+    found.append(gather(versions, seen, limits))
+    for each in seen {
+      if each is :follower(page) { followers.get_or_insert(page, Set()).add(index) }
+    }
   }
 
   for index in 0..versions.now.rules.size {
     found.append(gather(versions, changes_from_nothing(versions, index, limits.depth), limits))
+  }
+
+  for edit difference in found {
+    if followers.get(difference.heading) is some(rules) { difference.also_from = rules.keys() }
   }
 
   found.sort_by(each => (Int(each.heading.kind), rank(each.heading.was), rank(each.heading.now)))
@@ -34,7 +43,8 @@ fn rank(rule: Size?) -> Int { rule else Int.max_value() }
 // True if a release shouldn't go ahead without a look at the differences.
 pub fn is_harmful(found: [Difference]) -> Bool { found.any(each => each.heading.kind.is_harmful) }
 
-fn gather(versions: Versions, changes: [Change], limits: Limits) -> List<Difference> {
+fn gather(versions: Versions, seen: [Observation], limits: Limits) -> List<Difference> {
+  changes = seen.filter_map(each => if each is :change(change) { change } else { none })
   changes.group_by(change => change.heading).map((heading, group) => {
     widest = group.sorted_by(change => change.family.narrowness())
     Difference {

@@ -266,6 +266,25 @@ pub fn Family.differing_member(self, left: [Term], right: [Term], avoid: [Segmen
   none
 }
 
+// Returns a member from which the two forms build the same address, if there is one.
+pub fn Family.agreeing_member(self, left: [Term], right: [Term]) -> Address? {
+  if left.size != right.size { return none }
+
+  // Wherever the first member's two addresses differ, both terms are narrowed to what they share.
+  var part = copy self
+  loop {
+    member = first_member(part)
+    (one, other) = (fill(left, member), fill(right, member))
+    if one == other { return member }
+    for at in 0..left.size {
+      if one[at] == other[at] { continue }
+      both = part.image([left[at], right[at]])
+      shared = try both.slots[0].intersection(both.slots[1])
+      part = try part.matching([left[at], right[at]], Family { slots: [copy shared, shared] })
+    }
+  }
+}
+
 // Replaces a slot that has only one member with that member.
 pub fn Family.resolve(self, term: Term) -> Term {
   claim every address: Address {

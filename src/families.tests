@@ -31,3 +31,35 @@ test "composing forms is the same as filling one after the other" {
   expect fill(compose(first, second), [4, 5]) == [4, 7, 8]
   expect fill(second, fill(first, [4, 5])) == [4, 7, 8]
 }
+
+type Small = Int where 0 <= it < 3
+type Choice = fixed(Small) | slot(Small)
+
+fn term_of(choice: Choice) -> Term {
+  match choice {
+    :fixed(segment) => :fixed(segment)
+    :slot(at) => :slot(at)
+  }
+}
+
+test "a member on which two forms agree, or differ, is found if there is one" (
+  ends: [(Small, Small); 3],
+  pairs: [(Choice, Choice); 3],
+  avoid: Small,
+) {
+  family = family_of(ends.map(((one, other)) => (Int(min(one, other)), Int(max(one, other)))))
+  (left, right) = (pairs.map(pair => term_of(pair.0)), pairs.map(pair => term_of(pair.1)))
+  members = List
+    .filled_by(27, at => List<Int>.filled_by(3, place => at / Int(3).pow(place) % 3))
+    .filter(address => every at, slot in family.slots { slot.has(address[at]) })
+  agreeing = members.filter(member => fill(left, member) == fill(right, member))
+  expect match family.agreeing_member(left, right) {
+    some(member) => agreeing.has(member)
+    none => agreeing.is_empty()
+  }
+
+  expect match family.differing_member(left, right, [avoid]) {
+    some(member) => members.has(member) and not agreeing.has(member)
+    none => agreeing == members
+  }
+}

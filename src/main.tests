@@ -586,3 +586,130 @@ test "compare names the file that has a mistake, and takes `-` for either but no
       == refused("only one of the two files can be `-`")
   })
 }
+
+test "a clean redesign passes, and its old links follow their pages" with scenarios {
+  was = """
+    /news/budget -> /news/budget-2004
+    /news/\{slug} serve
+    /n/\{slug} -> /news/\{slug}
+    """
+  now = """
+    /news/budget -> /news/budget-2004
+    /news/\{name} -> /story/\{name}
+    /n/\{slug} -> /news/\{slug}
+    /story/\{id} serve
+    """
+
+  with_versions(was, now, () => {
+    expect run_command("compare old.rules new.rules") == printed("""
+      moved: was line 2, now line 2
+        family:   /news/\{slug}  (unless taken by old line 1)
+        old:      /news/example
+                  served by line 2
+        new:      /news/example
+               -> /story/example  (line 2)
+                  served by line 4
+        also reached from old lines 1, 3
+
+      gained: was no rule, now line 4
+        family:   /story/\{id}
+        old:      /story/example
+                  no rule matches
+        new:      /story/example
+                  served by line 4
+
+      compared: 1 moved, 1 gained
+      """)
+  })
+}
+
+test "compare writes a set out if its members have changed" with scenarios {
+  was = """
+    set section = "news" | "sport" | "food" | "travel"
+    /\{s: section}/\{y: year}/\{slug} serve
+    /stories/\{s: section}/\{y: year}/\{slug} -> /\{s}/\{y}/\{slug}
+    """
+  now = """
+    set section = "news" | "sport"
+    /\{s: section}/\{y: year}/\{slug} serve
+    /stories/\{s: section}/\{y: year}/\{slug} -> /\{s}/\{y}/\{slug}
+    """
+
+  with_versions(was, now, () => {
+    expect run_command("compare old.rules new.rules") == printed(
+      """
+        lost: was line 2, now no rule
+          family:   /\{s: "food" | "travel"}/\{y: year}/\{slug}
+          old:      /food/1900/example
+                    served by line 2
+          new:      /food/1900/example
+                    no rule matches
+          also reached from old line 3
+
+        compared: 1 lost
+        """,
+      exit_code: 1,
+    )
+  })
+}
+
+test "compare tells a link that follows its page from one that's diverted" with scenarios {
+  was = """
+    /about serve
+    /contact serve
+    /info -> /about
+    /team -> /about
+    /help -> /faq
+    """
+  now = """
+    /company serve
+    /about -> /company
+    /contact serve
+    /info -> /company
+    /team -> /contact
+    /help -> /contact
+    """
+
+  with_versions(was, now, () => {
+    expect run_command("compare old.rules new.rules") == printed(
+      """
+        diverted: was line 4, now line 5
+          family:   /team
+          old:      /team
+                 -> /about  (line 4)
+                    served by line 1
+          new:      /team
+                 -> /contact  (line 5)
+                    served by line 3
+
+        moved: was line 1, now line 2
+          family:   /about
+          old:      /about
+                    served by line 1
+          new:      /about
+                 -> /company  (line 2)
+                    served by line 1
+          also reached from old line 3
+
+        gained: was line 5, now line 6
+          family:   /help
+          old:      /help
+                 -> /faq  (line 5)
+                    dead end: no rule matches
+          new:      /help
+                 -> /contact  (line 6)
+                    served by line 3
+
+        gained: was no rule, now line 1
+          family:   /company
+          old:      /company
+                    no rule matches
+          new:      /company
+                    served by line 1
+
+        compared: 1 diverted, 1 moved, 2 gained
+        """,
+      exit_code: 1,
+    )
+  })
+}

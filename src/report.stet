@@ -145,6 +145,10 @@ pub fn compare_report(was: Site, now: Site, found: [Difference]) -> Text {
     }
 
     text.add(left_out_text(difference.families_left_out))
+    if not difference.also_from.is_empty() {
+      text.add("  also reached from old {lines_text(was, difference.also_from)}\n")
+    }
+
     text.add("\n")
   }
 
