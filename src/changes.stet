@@ -110,16 +110,24 @@ fn changes_in(
     return [:change(change(kind, pair, pair.example))]
   }
 
-  var changes = List<Observation>()
   members = pair.family.parts_in(arrivals)
-  for (family, page) in trails_from(book, pair.family, members, was.end(), depth) {
-    for triple in bundles(family, [copy was, copy now, page], members, avoid) {
-      if redirected_change(triple, members, avoid) is some(found) { changes.push(:change(found)) }
-      if followed_change(triple, members) is some(heading) { changes.push(:follower(heading)) }
-    }
-  }
+  triples = trails_from(book, pair.family, members, was.end(), depth)
+    .flat_map(((family, page)) => bundles(family, [copy was, copy now, copy page], members, avoid))
+  var changes = triples.filter_map(triple => redirected_change(triple, members, avoid))
+  if changes.size == triples.size { changes = rejoined(changes, pair) }
 
-  changes
+  changes.map(each => Observation.change(each))
+    + triples
+      .filter_map(triple => followed_change(triple, members))
+      .map(page => Observation.follower(page))
+}
+
+// The old page's trail isn't printed, so it doesn't split a family that changes in one way
+// throughout.
+fn rejoined(take parts: List<Change>, pair: Bundle) -> List<Change> {
+  first = parts.first_where(part => part.example == pair.example) else parts.first() else return []
+  if parts.any(part => part.heading != first.heading) { return parts }
+  [Change { ..first, family: pair.family }]
 }
 
 // The triple's third trail is that of its old page in the new version.

@@ -80,3 +80,13 @@ test "an address whose ends only happen to coincide follows its page" {
   expect followed(was, rest + [redirect([(0, 4)], [:fixed(2), :fixed(4)])]).size == 1
   expect followed(was, rest + [redirect([(0, 4)], [:fixed(2), :fixed(5)])]).is_empty()
 }
+
+test "where the old pages go splits a family only if its parts change differently" {
+  pages = serve([(1, 1), (0, 9)])
+  was = [redirect([(0, 9)], [:fixed(1), :slot(0)]), pages]
+  renamed = redirect([(1, 1), (5, 5)], [:fixed(1), :fixed(6)])
+  dropped = redirect([(1, 1), (5, 5)], [:fixed(20)])
+  expect outline(was, [renamed, pages]) == [(:lost, family_of([(0, 9)]), [0])]
+  expect outline(was, [dropped, pages]).map(each => each.1)
+    == family_of([(0, 9)]).without(family_of([(5, 5)]))
+}
