@@ -191,6 +191,27 @@ pub fn Router.visit(self, start: Str) -> Visit {
   Visit { lines, last, fate: :loop, circle }
 }
 
+// What has become of an address, in the words of `compare`. `page` is the address of its old page.
+pub type Verdict = same | follows(page: Text) | changed(kind: Text)
+
+pub fn verdict(was: Router, now: Router, depth: Int, address: Str) -> Verdict {
+  (before, after) = (was.visit(address), now.visit(address))
+  if before.lines.size > depth or after.lines.size > depth { return :changed("unresolved") }
+  page = before.page() else return if after.page() is none { :same } else { :changed("gained") }
+
+  onward = now.visit(page)
+  is_redirected = not before.lines.is_empty()
+  if onward.lines.size > depth { return :changed("unresolved") }
+  if is_redirected and after.page() == onward.page() { return :follows(page) }
+  if after.page() is none { return :changed("lost") }
+  if is_redirected { return :changed("diverted") }
+  if after.lines.is_empty() { :same } else { :changed("moved") }
+}
+
+fn Visit.page(self) -> Text? {
+  if @fate is :page { @last } else { none }
+}
+
 test "the model reads sets, ranges and comments as README.md describes them" {
   router = Router("""
     # Months, and then days

@@ -1,7 +1,10 @@
 // Takes a printed report apart, so that tests can hold what a user reads against the model.
+import ./changes { Versions }
+import ./comparison
 import ./findings
+import ./model { Router }
 import ./report
-import ./samples { Sample }
+import ./samples { Edit, Sample }
 import ./site { read_site }
 
 // A list of lines, such as "lines 1, 2, 3, 4, 5, ...2 more".
@@ -81,12 +84,59 @@ fn read_finding(block: Str) -> Finding {
 }
 
 // `lines` starts with the example.
-fn read_route(heading: Str, lines: [Str]) -> Route {
+fn read_route(heading: Str, lines: [Str], label: Str = "example:  ") -> Route {
   (family, takers) = heading.cut_text("  (unless taken by ")
-  example = lines[0].strip_prefix("  example:  ") else panic("there's no example")
+  example = lines[0].strip_prefix("  {label}") else panic("there's no example")
   hops = lines[1..].find_where(line => not line.contains("-> ")) else panic("there's no ending")
   steps = lines[1..hops + 2].map(line => Text(line.trim()))
   Route { family, takers: Lines(takers else ""), example, steps }
+}
+
+// A finding of `compare`. Each family has a route in the old file, and one in the new.
+pub data Difference {
+  kind: Text,
+  was: Int?,
+  now: Int?,
+  routes: List<(Route, Route)> = [],
+  left_out: Int = 0,
+  also_from: Lines = Lines {},
+}
+
+pub data Comparison { differences: List<Difference>, summary: Text, is_harmful: Bool }
+
+pub fn compare(files: Edit) -> Comparison {
+  was = read_site(files.was.text)
+  now = read_site(files.now.text, was.notation.vocabulary)
+  found = comparison.compare(Versions { was: was.book, now: now.book }, files.was.limits)
+  text = report.compare_report(was, now, found)
+  blocks = text.split_text("\n\n").list()
+  Comparison {
+    differences: blocks[..blocks.size - 1].map(read_difference),
+    summary: blocks[blocks.size - 1],
+    is_harmful: comparison.is_harmful(found),
+  }
+}
+
+fn read_difference(block: Str) -> Difference {
+  lines = block.lines()
+  (kind, some(places)) = lines[0].cut_text(": was ") else panic("there's no headline")
+  [was, now] = places.split_text(", now ").map(place => Lines(place).shown.first())
+    else panic("expected two lines")
+  var difference = Difference { kind, was, now }
+  for at in 1..lines.size {
+    match lines[at].trim().cut(' ') {
+      ("family:", some(family)) => {
+        before = read_route(family.trim(), lines[at + 1..], "old:      ")
+        after = read_route(family.trim(), lines[at + 2 + before.steps.size..], "new:      ")
+        difference.routes.push((before, after))
+      }
+      ("and", some(rest)) => difference.left_out = rest.cut(' ').0.to_int() else panic("no count")
+      ("also", some(rest)) => difference.also_from = Lines(rest)
+      else => {}
+    }
+  }
+
+  difference
 }
 
 // Edits the file as the findings' shortcuts say, from the bottom up so that no line number changes.
@@ -103,4 +153,47 @@ pub fn carry_out(text: Str, found: [Finding]) -> Text {
   }
 
   lines.join("\n")
+}
+
+// Checks the lines that follow an example, up to the one that says how it ends.
+pub fn expect_chain(sample: Sample, route: Route) {
+  var seen = List<Text>(), address = copy route.example
+  for step in route.steps[..route.steps.size - 1] {
+    :moved(line, to) = sample.router.ask(address) else panic("{address} isn't redirected")
+    expect step == "-> {to}  (line {line})" and not seen.has(address)
+    seen.push(replace(edit address, to))
+  }
+
+  expect seen.size <= sample.limits.depth
+  ending = route.steps[seen.size]
+  match sample.router.ask(address) {
+    :page(line) => expect ending == "served by line {line}"
+    :missing if seen.is_empty() => expect ending == "no rule matches"
+    :missing => expect ending == "dead end: no rule matches"
+    :moved(_, _) if ending == "loop: it has been here before" => expect seen.has(address)
+    :moved(line, _) => {
+      expect ending == "unresolved: line {line} redirects it again, past the depth limit"
+      expect seen.size == sample.limits.depth and not seen.has(address)
+    }
+  }
+}
+
+// Checks that the address meets the same rules as the example, and loops if the example does.
+pub fn expect_alike(router: Router, route: Route, member: Str) {
+  var seen = List<Text>(), ours = Text(member), theirs = copy route.example
+  for _ in 1..route.steps.size {
+    (:moved(line, to), :moved(same, next)) = (router.ask(ours), router.ask(theirs)) else {
+      panic("{ours} isn't redirected")
+    }
+
+    expect line == same
+    seen.push(replace(edit ours, to))
+    theirs = next
+  }
+
+  if route.steps.last() == "loop: it has been here before" {
+    expect seen.has(ours)
+  } else {
+    expect router.first_line(ours) == router.first_line(theirs)
+  }
 }

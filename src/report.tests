@@ -2,7 +2,7 @@
 import random
 import ./limits { Limits }
 import ./model { Router, Visit }
-import ./printed
+import ./printed { expect_alike, expect_chain }
 import ./rewrite
 import ./samples { Sample, for_each_sample, respelled }
 import ./site { read_site }
@@ -43,29 +43,6 @@ fn is_called_unresolved(router: Router, found: [printed.Finding], address: Str) 
       and (finding.left_out > 0
         or finding.routes.any(route => router.pattern(route.family).matches(address)))
   })
-}
-
-// Checks the lines that follow an example, up to the one that says how it ends.
-fn expect_chain(sample: Sample, route: printed.Route) {
-  var seen = List<Text>(), address = copy route.example
-  for step in route.steps[..route.steps.size - 1] {
-    :moved(line, to) = sample.router.ask(address) else panic("{address} isn't redirected")
-    expect step == "-> {to}  (line {line})" and not seen.has(address)
-    seen.push(replace(edit address, to))
-  }
-
-  expect seen.size <= sample.limits.depth
-  ending = route.steps[seen.size]
-  match sample.router.ask(address) {
-    :page(line) => expect ending == "served by line {line}"
-    :missing if seen.is_empty() => expect ending == "no rule matches"
-    :missing => expect ending == "dead end: no rule matches"
-    :moved(_, _) if ending == "loop: it has been here before" => expect seen.has(address)
-    :moved(line, _) => {
-      expect ending == "unresolved: line {line} redirects it again, past the depth limit"
-      expect seen.size == sample.limits.depth and not seen.has(address)
-    }
-  }
 }
 
 test "every example follows exactly the chain that's printed beside it" {
@@ -111,26 +88,6 @@ fn members(sample: Sample, route: printed.Route) -> List<Text> {
   family = sample.router.pattern(route.family)
   segments = sample.segments + route.example.split('/').map(segment => Text(segment))
   sample.router.addresses([family], segments).filter(address => family.matches(address))
-}
-
-// Checks that the address meets the same rules as the example, and loops if the example does.
-fn expect_alike(router: Router, route: printed.Route, member: Str) {
-  var seen = List<Text>(), ours = Text(member), theirs = copy route.example
-  for _ in 1..route.steps.size {
-    (:moved(line, to), :moved(same, next)) = (router.ask(ours), router.ask(theirs)) else {
-      panic("{ours} isn't redirected")
-    }
-
-    expect line == same
-    seen.push(replace(edit ours, to))
-    theirs = next
-  }
-
-  if route.steps.last() == "loop: it has been here before" {
-    expect seen.has(ours)
-  } else {
-    expect router.first_line(ours) == router.first_line(theirs)
-  }
 }
 
 test "a family goes as its example does, apart from what the lines beside it take" {

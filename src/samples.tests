@@ -18,6 +18,70 @@ pub fn for_each_sample(check: fn(Sample)) {
   }
 }
 
+// A file, and the same file after a few edits. Both have the addresses that matter to either.
+pub data Edit { was: Sample, now: Sample }
+
+pub fn for_each_edit(check: fn(Edit)) {
+  for seed in 0..1500 {
+    check(edit_of(crowded_sample(seed), crowded_sample(seed + 2000), seed))
+    if seed < 500 {
+      check(edit_of(layered_sample(seed), layered_sample(seed + 2000), seed))
+    }
+  }
+}
+
+// Deletes, moves and retargets rules, brings in the donor's, moves pages and changes a set.
+fn edit_of(sample: Sample, donor: Sample, seed: Int) -> Edit {
+  var rng = random.new(seed), lines = model.spelled(sample.text).lines().map(line => Text(line))
+  patterns = (sample.router.patterns() + donor.router.patterns()).map(pattern => pattern.text)
+  for _ in 0..rng.between(1, 4) {
+    at = rng.below(lines.size)
+    line = Text(lines[at].cut('#').0.trim())
+    if not line.starts_with("/") {
+      lines[at] = line.replace(`"example" | 12`, `"serve" | 12`)
+      continue
+    }
+
+    pattern = line.trim_suffix(" serve").cut_text(" -> ").0
+    aim = pick(edit rng, patterns)
+    match rng.below(6) {
+      0 => lines[at] = ""
+      1 => lines.insert(rng.below(lines.size), replace(edit lines[at], ""))
+      2 => lines[at] = "{pattern} -> {random_target(edit rng, pattern, aim)}"
+      3 => lines.insert(at, "{aim} -> {random_target(edit rng, aim, pick(edit rng, patterns))}")
+      4 => lines.insert(at, "{aim} serve")
+      else => {
+        pieces = pattern.split('/').map(piece => {
+          if piece.starts_with("\{") { piece[..2] + "}" } else { Text(piece) }
+        })
+
+        lines[at] = "{pattern} -> /new{pieces.join("/")}"
+        lines.push("/new{pattern} serve")
+      }
+    }
+  }
+
+  text = respelled(edit rng, lines.join("\n"))
+  router = Router(text)
+  both = Router {
+    ..router,
+    rules: router.rules + sample.router.rules + literal_rules(sample.text + "\n" + text),
+  }
+
+  segments = Set.of(sample.segments + words + ["new", "other", "01", "0", "4"]).keys()
+  addresses = both.addresses(router.patterns() + sample.router.patterns(), segments)
+  was = Sample { ..sample, segments, addresses }
+  Edit { was, now: Sample { ..was, text, router } }
+}
+
+// An address can coincide with a target, so a target's literals are kinds of their own.
+fn literal_rules(text: Str) -> List<model.Rule> {
+  targets = text.lines().filter_map(line => line.cut('#').0.trim().cut_text(" -> ").1)
+  pieces =
+    targets.flat_map(target => target.split('/').filter(piece => not piece.starts_with("\{")))
+  Router(pieces.map(piece => "/{piece} serve\n").join("")).rules
+}
+
 // Short rules over a few segments, which often hide each other or go in circles.
 fn crowded_sample(seed: Int) -> Sample {
   text = random_rules(seed).join("\n") + "\n"
