@@ -1,7 +1,11 @@
 // These tests read what `compare` prints for random edits, and hold it against the model.
+import random
+import ./limits { Limits }
 import ./model { Verdict }
 import ./printed { Lines, expect_alike, expect_chain }
-import ./samples { Edit, for_each_edit }
+import ./rewrite
+import ./samples { Edit, Sample, for_each_edit, respelled }
+import ./site { read_site }
 
 fn for_each_comparison(check: fn(Edit, [printed.Difference])) {
   for_each_edit(files => check(files, printed.compare(files).differences))
@@ -124,6 +128,108 @@ test "a family goes as its example does, apart from what the old lines beside it
         expect before.takers == Lines.of(takers)
         expect takers.all(taker => difference.was is some(line) and taker < line)
       }
+    }
+  })
+}
+
+// The lines that an address meets in each file, up to those that serve it.
+fn lines_met(files: Edit, address: Str) -> List<(List<Int>, Int?)> {
+  [files.was.router, files.now.router].map(router => {
+    visit = router.visit(address)
+    (visit.lines, router.first_line(visit.last))
+  })
+}
+
+test "an old line whose addresses all change alike has one family, whatever the lines above take" {
+  set_time_limit(120s)
+  var with_takers = 0
+  for_each_comparison((files, found) => {
+    for difference in found.filter(each => each.was is not none) {
+      example = difference.routes[0].0.example
+      is_uniform = files.was.addresses.all(address => {
+        files.was.router.first_line(address) != difference.was
+          or (lines_met(files, address) == lines_met(files, example)
+            and verdict(files, address) == :changed(difference.kind)
+            and not meets_loop(files, address))
+      })
+
+      if is_uniform {
+        expect difference.routes.size + difference.left_out == 1
+        if difference.routes[0].0.takers != Lines {} { with_takers += 1 }
+      }
+    }
+  })
+
+  expect with_takers > 100
+}
+
+const kinds: List<Text> = ["lost", "diverted", "unresolved", "moved", "gained"]
+
+test "findings come once each and in order, and the last line and the exit code sum them up" {
+  set_time_limit(120s)
+  for_each_edit(files => {
+    printed.Comparison { differences, summary, is_harmful } = printed.compare(files)
+    keys =
+      differences.map(each => (kinds.find(each.kind) else -1, each.was else 99, each.now else 99))
+    expect every at in 1..keys.size { keys[at - 1] < keys[at] }
+    expect is_harmful == differences.any(each => kinds[..3].has(each.kind))
+
+    counts = kinds.filter_map(kind => {
+      count = differences.count(each => each.kind == kind)
+      if count == 0 { none } else { "{count} {kind}" }
+    })
+
+    expect summary
+      == "compared: {if counts.is_empty() { "no changes" } else { counts.join(", ") }}\n"
+  })
+}
+
+fn with_limits(files: Edit, limits: Limits) -> Edit {
+  Edit { ..files, was: Sample { ..files.was, limits } }
+}
+
+test "--families keeps the widest families, and counts the rest" {
+  set_time_limit(120s)
+  for_each_edit(files => {
+    all = printed.compare(with_limits(files, Limits {
+      ..files.was.limits,
+      families: 1000,
+    })).differences
+
+    for difference in all {
+      expect difference.routes.map(((route, _)) => -route.family.count("\{")).is_sorted()
+    }
+
+    expect printed.compare(with_limits(files, Limits {
+      ..files.was.limits,
+      families: 1,
+    })).differences
+      == all.map(each => printed.Difference {
+        ..each,
+        routes: each.routes[..1],
+        left_out: each.routes.size - 1,
+      })
+  })
+}
+
+test "respelling either file changes nothing that compare prints" {
+  set_time_limit(120s)
+  var rng = random.new(1)
+  for_each_edit(files => {
+    was = Sample { ..files.was, text: respelled(edit rng, files.was.text) }
+    now = Sample { ..files.now, text: respelled(edit rng, files.now.text) }
+    expect printed.compare(Edit { was, now }) == printed.compare(files)
+  })
+}
+
+test "a file's shortcuts change nothing, and only what was cut off is reported" {
+  set_time_limit(120s)
+  for_each_edit(files => {
+    was = files.was
+    now = Sample { ..was, text: rewrite.shorten(was.text, read_site(was.text), was.limits) }
+    for difference in printed.compare(Edit { was, now }).differences {
+      expect difference.kind == "unresolved"
+      expect difference.routes.all(((before, _)) => before.steps.size > was.limits.depth)
     }
   })
 }

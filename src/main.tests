@@ -713,3 +713,34 @@ test "compare tells a link that follows its page from one that's diverted" with 
     )
   })
 }
+
+test "compare names captures as the old line does, and only the sets that both files share"
+    with scenarios {
+  was = "set desk = \"a\" | \"b\"\nset only = 1..5\n/\{d: desk}/\{n: only} serve"
+  now = "set desk = \"b\" | \"a\"\nset fresh = 6..9\n/\{x: desk}/\{y: fresh} serve"
+  with_versions(was, now, () => {
+    expect run_command("compare old.rules new.rules").stdout
+        .lines()
+        .filter(line => line.contains("family:"))
+      == [`  family:   /{d: desk}/{n: 1..5}`, `  family:   /{x: desk}/{y: 6..9}`]
+  })
+}
+
+test "compare leaves a family whole where only what an earlier old line takes would part"
+    with scenarios {
+  was = "/news/a -> /gone\n/news/b -> /gone\n/news/\{slug} serve"
+  now = "/news/a -> /gone\n/news/\{slug} -> /story/\{slug}\n/story/b -> /gone\n/story/\{id} serve"
+  with_versions(was, now, () => {
+    expect run_command("compare old.rules new.rules").stdout.starts_with("""
+      moved: was line 3, now line 2
+        family:   /news/\{slug}  (unless taken by old lines 1, 2)
+        old:      /news/example
+                  served by line 3
+        new:      /news/example
+               -> /story/example  (line 2)
+                  served by line 4
+
+      gained:
+      """)
+  })
+}
