@@ -2,7 +2,7 @@
 import ./chains { Chain }
 import ./families { Address, Family, identity }
 import ./limits { Depth }
-import ./routes { arrivals_at, example_among, fixed_segments }
+import ./routes { arrivals_at, fixed_segments }
 import ./routing { unclaimed }
 import ./rulebook { Rulebook }
 import ./scopes { scope_of }
@@ -85,15 +85,25 @@ fn changes_along(
   var changes = List<Observation>()
   was = Trail.of(chain)
   members = chain.family.parts_in(arrivals)
-  unchanged = identity(chain.family.slots.size)
-  for (family, now) in trails_from(book, chain.family, members, unchanged, depth) {
+  for part in chains.trace_family(book, chain.family, depth, scope_of(chain.family, members)) {
+    now = Trail.of(part)
+    if ends_alike(part.family, was, now) { continue }
     avoid = fixed_segments(was.terms() + now.terms())
-    for pair in bundles(family, [copy was, now], members, avoid) {
+    for pair in bundles(part.family, [copy was, now], members, avoid) {
       changes.append(changes_in(book, pair, members, avoid, depth))
     }
   }
 
   changes
+}
+
+// A quick test for most families of most edits, which have no change and follow none.
+fn ends_alike(family: Family, was: Trail, now: Trail) -> Bool {
+  match (standing(was), standing(now)) {
+    (:no_page, :no_page) => true
+    (:served | :redirected, :served | :redirected) => family.agrees_on(was.end(), now.end())
+    else => false
+  }
 }
 
 // The pair has the trails that its family takes in the old version and in the new.

@@ -1,6 +1,6 @@
 // Follows one family along several chains at once, such as its chains in two files.
 import ./chains { Chain, Ending }
-import ./families { Address, Family, Form, Term, compose, fill, identity }
+import ./families { Address, Family, Form, Term, compose, fill }
 import ./limits { Depth }
 import ./routes { example_among, first_return }
 import ./rulebook { Rulebook }
@@ -11,13 +11,15 @@ import ./segments { Segment }
 // member itself.
 pub data Trail { stops: List<Form>, first_rule: Size?, ending: Ending } where stops.size > 0
 
-// `start` builds a member of the chain's family from a member of the trail's.
-fn Trail.new(chain: Chain, start: Form) -> Trail {
-  stops = List.filled_by(chain.hops.size + 1, at => compose(start, chain.form_after(at)))
+pub fn Trail.of(chain: Chain) -> Trail {
+  stops = List.filled_by(chain.hops.size + 1, at => chain.form_after(at))
   Trail { stops, first_rule: chain.first_rule(), ending: chain.ending }
 }
 
-pub fn Trail.of(chain: Chain) -> Trail { Trail(chain, identity(chain.family.slots.size)) }
+// Returns the same trail for another family, from whose members `start` builds this one's.
+fn Trail.after(self, start: [Term]) -> Trail {
+  Trail { ..self, stops: @stops.map(stop => compose(start, stop)) }
+}
 
 pub fn Trail.end(self) -> read Form { @stops[@stops.size - 1] }
 
@@ -35,7 +37,7 @@ pub fn trails_from(
   image = family.image(start)
   scope = scope_of(image, arrivals.map(arrival => arrival.image(start)))
   chains.trace_family(book, image, depth, scope).filter_map(chain => {
-    (try family.matching(start, chain.family), Trail(chain, start))
+    (try family.matching(start, chain.family), Trail.of(chain).after(start))
   })
 }
 

@@ -1,3 +1,4 @@
+import ./families { identity }
 import ./helpers { family_of, redirect, serve }
 
 const swap_rule = redirect([(0, 9), (0, 9)], [:slot(1), :slot(0)])
