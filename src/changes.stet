@@ -1,36 +1,51 @@
 // Works out which families of addresses fare differently under two versions of the rules.
-import ./chains { Chain }
-import ./families { Address, Family, identity }
+import ./chains { Chain, follows, is_covered, is_finished, is_well_formed }
+import ./families { Address, Family, Term, filled, fits, identity, is_in_any }
 import ./limits { Depth }
 import ./routes { arrivals_at, fixed_segments }
-import ./routing { unclaimed }
-import ./rulebook { Rulebook }
+import ./routing { first_match, gets_past, location_after, unclaimed }
 import ./scopes { scope_of }
 import ./segments { Segment }
-import ./trails { Bundle, Trail, bundles, trails_from }
-
-// The two files have to be read with one vocabulary.
-pub data Versions { was: Rulebook, now: Rulebook }
-
-// In the order of the report.
-pub table Kind | is_harmful: Bool {
-  lost         | true
-  diverted     | true
-  unresolved   | true
-  moved        | false
-  gained       | false
+import ./trails {
+  Bundle, Trail, bundles, has_example, is_bundled, is_part, is_taken, never_comes_round,
+  trails_from,
 }
+import ./verdicts { Heading, Kind, Versions, accounts_for, change_to, is_follower, is_true_of }
 
-// A kind of change, and the rule that first matches in each version.
-pub data Heading { kind: Kind, was: Size?, now: Size? }
+part proofs/changes
 
 // The example has the change. So does the rest of the family, apart from what earlier old rules
 // take, and from members that happen to come round or whose ends happen to coincide.
 pub data Change { heading: Heading, family: Family, example: Address }
 
-pub type Observation =
-  | change(Change)
-  | follower(page: Heading)  // an address follows a page that has this change
+// An address that starts at the old rule, and follows a page that has this change.
+pub data Follower { rule: Size?, example: Address, page: Heading }
+
+pub type Observation = change(Change) | follower(Follower)
+
+pub spec fn is_real_change(versions: Versions, depth: Int, change: Change) -> Bool {
+  change.family.contains(change.example)
+    and is_true_of(versions, depth, change.example, change.heading)
+}
+
+pub spec fn is_real(versions: Versions, depth: Int, seen: Observation) -> Bool {
+  match seen {
+    :change(change) => is_real_change(versions, depth, change)
+    :follower(each) => is_follower(versions, depth, each.example, each.rule, each.page)
+  }
+}
+
+// True if the address has no change, or one that's among the observations.
+pub spec fn is_observed(
+  versions: Versions,
+  depth: Int,
+  seen: [Observation],
+  address: [Int],
+) -> Bool {
+  change_to(versions, depth, address) is none or any each in seen {
+    each is :change(change) and accounts_for(versions, depth, address, change.heading)
+  }
+}
 
 type Standing = served | redirected | no_page | cut_off
 
@@ -57,48 +72,184 @@ table kind_of(was: Standing, now: Standing) -> Kind? {
 // Returns the changes to the addresses that start at a rule of the old version, and those that they
 // follow.
 pub fn changes_at(versions: Versions, index: Size, depth: Depth) -> List<Observation> {
+  claim every each in result { is_real(versions, depth, each) }
+  claim every address: Address {
+    if first_match(versions.was.rules, address) == index {
+      is_observed(versions, depth, result, address)
+    }
+  }
+
   pattern = versions.was.rules[index].pattern
   arrivals = arrivals_at(versions.was, index)
   start = Chain { family: pattern, hops: [], ending: chains.ending_at(versions.was.rules, index) }
-  chains.follow(versions.was, start, depth, scope_of(pattern, arrivals))
-    .flat_map(chain => changes_along(versions.now, chain, arrivals, depth))
+  followed = chains.follow(versions.was, start, depth, scope_of(pattern, arrivals))
+  var seen = List<Observation>()
+  for at, chain in followed {
+    invariant every each in seen { is_real(versions, depth, each) }
+    invariant every address: Address {
+      if is_covered(followed[..at], address) and is_in_any(arrivals, address) {
+        is_observed(versions, depth, seen, address)
+      }
+    }
+
+    seen.append(changes_along(versions, chain, arrivals, depth))
+  }
+
+  seen
 }
 
 // Returns the changes to the addresses that matched no rule, and now start at this one.
 pub fn changes_from_nothing(versions: Versions, index: Size, depth: Depth) -> List<Observation> {
+  claim every each in result { is_real(versions, depth, each) }
+  claim every address: Address {
+    if first_match(versions.was.rules, address) is none
+        and first_match(versions.now.rules, address) == index {
+      is_observed(versions, depth, result, address)
+    }
+  }
+
+  fresh = newly_matched(versions, index)
+  var seen = List<Observation>()
+  for at, family in fresh {
+    invariant every each in seen { is_real(versions, depth, each) }
+    invariant every address: Address {
+      if is_in_any(fresh[..at], address) { is_observed(versions, depth, seen, address) }
+    }
+
+    unmatched = Chain { family, hops: [], ending: :not_found }
+    seen.append(changes_along(versions, unmatched, [family], depth))
+  }
+
+  seen
+}
+
+fn newly_matched(versions: Versions, index: Size) -> List<Family> {
+  claim every address: Address {
+    is_in_any(result, address)
+      == (first_match(versions.was.rules, address) is none
+        and first_match(versions.now.rules, address) == index)
+  }
+
   pattern = versions.now.rules[index].pattern
   unchanged = identity(pattern.slots.size)
-  unclaimed(versions.was, pattern, unchanged, versions.was.rules.size)
-    .flat_map(unmatched => unclaimed(versions.now, unmatched, unchanged, index))
-    .flat_map(family => {
-      changes_along(versions.now, Chain { family, hops: [], ending: :not_found }, [family], depth)
-    })
+  unmatched = unclaimed(versions.was, pattern, unchanged, versions.was.rules.size)
+  var found = List<Family>()
+  for at, family in unmatched {
+    invariant every address: Address {
+      is_in_any(found, address)
+        == (is_in_any(unmatched[..at], address) and gets_past(versions.now.rules, index, address))
+    }
+
+    found.append(unclaimed(versions.now, family, unchanged, index))
+  }
+
+  found
 }
 
 // Returns the changes to those of the arrivals that took this chain in the old version.
 fn changes_along(
-  book: Rulebook,
+  versions: Versions,
   chain: Chain,
   arrivals: [Family],
   depth: Depth,
 ) -> List<Observation> {
-  var changes = List<Observation>()
-  was = Trail.of(chain)
-  members = chain.family.parts_in(arrivals)
-  for part in chains.trace_family(book, chain.family, depth, scope_of(chain.family, members)) {
-    now = Trail.of(part)
-    if ends_alike(part.family, was, now) { continue }
-    avoid = fixed_segments(was.terms() + now.terms())
-    for pair in bundles(part.family, [copy was, now], members, avoid) {
-      changes.append(changes_in(book, pair, members, avoid, depth))
+  proved require is_well_formed(versions.was.rules, chain), is_finished(chain, depth)
+  proved require every address: Address {
+    if chain.family.contains(address) and is_in_any(arrivals, address) {
+      follows(versions.was.rules, chain, address)
     }
   }
 
-  changes
+  claim every each in result { is_real(versions, depth, each) }
+  claim every address: Address {
+    if chain.family.contains(address) and is_in_any(arrivals, address) {
+      is_observed(versions, depth, result, address)
+    }
+  }
+
+  was = Trail.of(chain)
+  members = chain.family.parts_in(arrivals)
+  parts = chains.trace_family(versions.now, chain.family, depth, scope_of(chain.family, members))
+  var seen = List<Observation>()
+  for at, part in parts {
+    invariant every each in seen { is_real(versions, depth, each) }
+    invariant every address: Address {
+      if is_covered(parts[..at], address) and is_in_any(members, address) {
+        is_observed(versions, depth, seen, address)
+      }
+    }
+
+    now = Trail.of(part)
+    prove every address: Address {
+      if part.family.contains(address) and is_in_any(members, address) {
+        takes_both(versions, depth, was, now, address)
+      }
+    } by {
+      trails.chain_is_trail(versions.was.rules, depth, chain, was, address)
+      trails.chain_is_trail(versions.now.rules, depth, part, now, address)
+    }
+
+    proof families.has_member(part.family)
+    seen.append(changes_between(versions, part.family, was, now, members, depth))
+  }
+
+  seen
+}
+
+// Returns the changes to those of the arrivals that are in the family, given their two trails.
+fn changes_between(
+  versions: Versions,
+  family: Family,
+  was: Trail,
+  now: Trail,
+  arrivals: [Family],
+  depth: Depth,
+) -> List<Observation> {
+  proved require are_taken(versions, depth, family, was, now, arrivals)
+  claim every each in result { is_real(versions, depth, each) }
+  claim every address: Address {
+    if family.contains(address) and is_in_any(arrivals, address) {
+      is_observed(versions, depth, result, address)
+    }
+  }
+
+  if ends_alike(family, was, now) {
+    prove every address: Address {
+      if family.contains(address) and is_in_any(arrivals, address) {
+        change_to(versions, depth, address) is none
+      }
+    } by {
+      two_trails_judge(versions, depth, was, now, address)
+    }
+
+    return []
+  }
+
+  avoid = fixed_segments(was.terms() + now.terms())
+  pairs = bundles(family, [was, now], arrivals, avoid)
+  prove every pair in pairs { is_pair(versions, depth, pair, arrivals) } by {
+    part_is_pair(versions, depth, pair, family, [was, now], arrivals)
+  }
+
+  var seen = List<Observation>()
+  for at, pair in pairs {
+    invariant every each in seen { is_real(versions, depth, each) }
+    invariant every address: Address {
+      if is_bundled(pairs[..at], address) and is_in_any(arrivals, address) {
+        is_observed(versions, depth, seen, address)
+      }
+    }
+
+    seen.append(changes_in(versions, pair, arrivals, avoid, depth))
+  }
+
+  seen
 }
 
 // A quick test for most families of most edits, which have no change and follow none.
 fn ends_alike(family: Family, was: Trail, now: Trail) -> Bool {
+  proved require was.is_for(family.slots.size), now.is_for(family.slots.size)
+
   match (standing(was), standing(now)) {
     (:no_page, :no_page) => true
     (:served | :redirected, :served | :redirected) => family.agrees_on(was.end(), now.end())
@@ -108,73 +259,217 @@ fn ends_alike(family: Family, was: Trail, now: Trail) -> Bool {
 
 // The pair has the trails that its family takes in the old version and in the new.
 fn changes_in(
-  book: Rulebook,
+  versions: Versions,
   pair: Bundle,
   arrivals: [Family],
   avoid: [Segment],
   depth: Depth,
 ) -> List<Observation> {
+  proved require is_pair(versions, depth, pair, arrivals)
+  claim every each in result { is_real(versions, depth, each) }
+  claim every address: Address {
+    if pair.family.contains(address) and is_in_any(arrivals, address) {
+      is_observed(versions, depth, result, address)
+    }
+  }
+
   (was, now) = (pair.trails[0], pair.trails[1])
   if standing(was) is not :redirected or standing(now) is :cut_off {
+    prove every address: Address {
+      if pair.family.contains(address) and is_in_any(arrivals, address) {
+        is_judged_by_two(versions, depth, was, now, address)
+      }
+    } by {
+      two_trails_judge(versions, depth, was, now, address)
+    }
+
     kind = kind_of(standing(was), standing(now)) else return []
     return [:change(change(kind, pair, pair.example))]
   }
 
   members = pair.family.parts_in(arrivals)
-  triples = trails_from(book, pair.family, members, was.end(), depth)
-    .flat_map(((family, page)) => bundles(family, [copy was, copy now, copy page], members, avoid))
-  var changes = triples.filter_map(triple => redirected_change(triple, members, avoid))
-  if changes.size == triples.size { changes = rejoined(changes, pair) }
+  triples = with_page_trails(versions, pair, members, avoid, depth)
+  var changes = List<Change>(), followers = List<Observation>()
+  for at, triple in triples {
+    invariant every each in changes {
+      is_real_change(versions, depth, each) and pair.family.contains(each.example)
+    }
 
-  changes.map(each => Observation.change(each))
-    + triples
-      .filter_map(triple => followed_change(triple, members))
-      .map(page => Observation.follower(page))
+    invariant every each in followers { is_real(versions, depth, each) }
+    invariant every address: Address {
+      if is_bundled(triples[..at], address) and is_in_any(members, address) {
+        is_among(versions, depth, changes, address)
+      }
+    }
+
+    if redirected_change(versions, depth, triple, members, avoid) is some(found) {
+      changes.push(found)
+    }
+
+    if follower_in(versions, depth, triple, members) is some(found) {
+      followers.push(:follower(found))
+    }
+  }
+
+  if changes.size == triples.size { changes = rejoined(changes, pair) }
+  prove every each in changes { is_real_change(versions, depth, each) }
+  prove every address: Address {
+    if pair.family.contains(address) and is_in_any(arrivals, address) {
+      is_among(versions, depth, changes, address)
+    }
+  }
+
+  changes.map(each => Observation.change(each)) + followers
+}
+
+// Splits a pair by where its old pages go in the new version, which is each triple's third trail.
+fn with_page_trails(
+  versions: Versions,
+  pair: Bundle,
+  arrivals: [Family],
+  avoid: [Segment],
+  depth: Depth,
+) -> List<Bundle> {
+  proved require is_pair(versions, depth, pair, arrivals),
+    needs_page(pair.trails[0], pair.trails[1])
+  claim every triple in result {
+    is_triple(versions, depth, triple, arrivals) and every address: Address {
+      if triple.family.contains(address) { pair.family.contains(address) }
+    }
+  }
+
+  claim every address: Address {
+    if pair.family.contains(address) and is_in_any(arrivals, address) {
+      is_bundled(result, address)
+    }
+  }
+
+  (was, now) = (pair.trails[0], pair.trails[1])
+  parts = trails_from(versions.now, pair.family, arrivals, was.end(), depth)
+  var found = List<Bundle>()
+  for at, (family, page) in parts {
+    invariant every triple in found {
+      is_triple(versions, depth, triple, arrivals) and every address: Address {
+        if triple.family.contains(address) { pair.family.contains(address) }
+      }
+    }
+
+    invariant every address: Address {
+      if is_in_any(arrivals, address) and any (part, _) in parts[..at] { part.contains(address) } {
+        is_bundled(found, address)
+      }
+    }
+
+    triples = bundles(family, [copy was, copy now, copy page], arrivals, avoid)
+    prove every triple in triples { is_triple(versions, depth, triple, arrivals) } by {
+      part_is_triple(versions, depth, triple, family, [was, now, page], arrivals)
+    }
+
+    found.append(triples)
+  }
+
+  found
 }
 
 // The old page's trail isn't printed, so it doesn't split a family that changes in one way
 // throughout.
 fn rejoined(take parts: List<Change>, pair: Bundle) -> List<Change> {
+  claim every part in old parts {
+    any each in result { each.heading == part.heading }
+  }
+
+  claim every each in result {
+    any part in old parts {
+      each.heading == part.heading
+        and each.example == part.example
+        and (each.family == part.family or each.family == pair.family)
+    }
+  }
+
   first = parts.first_where(part => part.example == pair.example) else parts.first() else return []
   if parts.any(part => part.heading != first.heading) { return parts }
   [Change { ..first, family: pair.family }]
 }
 
-// The triple's third trail is that of its old page in the new version.
-fn redirected_change(triple: Bundle, arrivals: [Family], avoid: [Segment]) -> Change? {
-  (now, page) = (triple.trails[1], triple.trails[2])
+// Here and in `follower_in`, the versions and the depth are only for the claims.
+fn redirected_change(
+  versions: Versions,
+  depth: Depth,
+  triple: Bundle,
+  arrivals: [Family],
+  avoid: [Segment],
+) -> Change? {
+  proved require is_triple(versions, depth, triple, arrivals)
+  claim if result is some(found) {
+    found.family == triple.family and is_real_change(versions, depth, found)
+  }
+
+  claim every address: Address {
+    if triple.family.contains(address) and is_in_any(arrivals, address) {
+      change_to(versions, depth, address) is none
+        or (result is some(found) and accounts_for(versions, depth, address, found.heading))
+    }
+  }
+
+  (was, now, page) = (triple.trails[0], triple.trails[1], triple.trails[2])
+  prove every address: Address {
+    if triple.family.contains(address) and is_in_any(arrivals, address) {
+      is_judged_by_three(versions, depth, was, now, page, address)
+    }
+  } by {
+    three_trails_judge(versions, depth, was, now, page, address)
+  }
+
   match (standing(now), standing(page)) {
     (_, :cut_off) => change(:unresolved, triple, triple.example)
     (:no_page, :no_page) => none
     (:no_page, _) => change(:lost, triple, triple.example)
     (_, :no_page) => change(:diverted, triple, triple.example)
     else => {
-      for part in triple.family.parts_in(arrivals) {
-        if part.differing_member(now.end(), page.end(), avoid) is some(example) {
-          return change(:diverted, triple, example)
-        }
-      }
-
-      none
+      example = try triple.family.differing_member(now.end(), page.end(), arrivals, avoid)
+      change(:diverted, triple, example)
     }
   }
 }
 
-// Returns the change to the triple's old page, if it has one and some arrival follows it.
-fn followed_change(triple: Bundle, arrivals: [Family]) -> Heading? {
+// Returns an arrival that follows its old page, if there is one and that page is lost or moved.
+fn follower_in(versions: Versions, depth: Depth, triple: Bundle, arrivals: [Family]) -> Follower? {
+  proved require is_triple(versions, depth, triple, arrivals)
+  claim if result is some(each) {
+    is_follower(versions, depth, each.example, each.rule, each.page)
+  }
+
   (was, now, page) = (triple.trails[0], triple.trails[1], triple.trails[2])
   :page(rule) = was.ending else panic("the triple had a page")
-  kind: Kind = match (standing(now), standing(page)) {
-    (:no_page, :no_page) => :lost
-    (:served | :redirected, :redirected) => {
-      parts = triple.family.parts_in(arrivals)
-      if parts.all(part => part.agreeing_member(now.end(), page.end()) is none) { return none }
-      :moved
-    }
+  (kind, example): (Kind, Address) = match (standing(now), standing(page)) {
+    (:no_page, :no_page) => (:lost, triple.example)
+    (:served | :redirected, :redirected) =>
+      (:moved, try agreeing_arrival(triple.family, now.end(), page.end(), arrivals))
     else => return none
   }
 
-  Heading { kind, was: rule, now: page.first_rule }
+  prove ends_with_page(now, page, example) and kind_of(:served, standing(page)) == kind
+  proof three_trails_judge(versions, depth, was, now, page, example)
+  Follower {
+    rule: was.first_rule,
+    example,
+    page: Heading { kind, was: rule, now: page.first_rule },
+  }
+}
+
+fn agreeing_arrival(family: Family, left: [Term], right: [Term], arrivals: [Family]) -> Address? {
+  proved require fits(left, family.slots.size), fits(right, family.slots.size)
+  claim if result is some(member) {
+    family.contains(member)
+      and is_in_any(arrivals, member)
+      and filled(left, member) == filled(right, member)
+  }
+
+  for part in family.parts_in(arrivals) {
+    if part.agreeing_member(left, right) is some(member) { return member }
+  }
+
+  none
 }
 
 fn change(kind: Kind, bundle: Bundle, example: Address) -> Change {

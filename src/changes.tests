@@ -1,5 +1,6 @@
 import ./helpers { family_of, redirect, serve }
 import ./routing { Rule }
+import ./rulebook { Rulebook }
 
 fn versions(was: [Rule], now: [Rule]) -> Versions {
   Versions { was: Rulebook(was), now: Rulebook(now) }
@@ -64,7 +65,7 @@ test "an address that matched no rule belongs to the new rule that first matches
 
 fn followed(was: [Rule], now: [Rule]) -> List<Heading> {
   changes_at(versions(was, now), 0, 20)
-    .filter_map(seen => if seen is :follower(page) { page } else { none })
+    .filter_map(seen => if seen is :follower(each) { each.page } else { none })
 }
 
 test "an address is noted as a follower if its page is lost or moved, and it goes the same way" {

@@ -1,8 +1,14 @@
 // Gathers the changes between two versions into findings, one for each kind and pair of rules.
-import ./changes { Change, Heading, Observation, Versions, changes_at, changes_from_nothing }
-import ./families { Family }
+import ./changes {
+  Change, Observation, changes_at, changes_from_nothing, is_observed, is_real_change,
+}
+import ./families { Address, Family }
 import ./limits { Depth, Limits }
-import ./routes { Route, route_of }
+import ./routes { Route, is_sound, route_of }
+import ./routing { first_match, location_after }
+import ./verdicts { Heading, Versions, accounts_for, change_to, has_page, is_follower, is_true_of }
+
+part proofs/comparison
 
 // A family, and where its example goes in each version.
 pub data Evidence { family: Family, was: Route, now: Route }
@@ -14,27 +20,97 @@ pub data Difference {
   also_from: List<Size> = [],  // the old rules of the addresses that follow its pages
 }
 
+// True if the example is in its family, has the change, and follows exactly the two chains.
+pub spec fn is_evidence(versions: Versions, depth: Int, heading: Heading, each: Evidence) -> Bool {
+  example = each.was.example
+  each.now.example == example
+    and each.family.contains(example)
+    and is_true_of(versions, depth, example, heading)
+    and is_sound(versions.was.rules, each.was, depth)
+    and is_sound(versions.now.rules, each.now, depth)
+}
+
+pub spec fn has_follower(versions: Versions, depth: Int, rule: Size, page: Heading) -> Bool {
+  any address: Address { is_follower(versions, depth, address, rule, page) }
+}
+
+// True if all that the difference says is so.
+pub spec fn is_real(versions: Versions, limits: Limits, difference: Difference) -> Bool {
+  1 <= difference.evidence.size <= limits.families
+    and (every each in difference.evidence {
+      is_evidence(versions, limits.depth, difference.heading, each)
+    })
+    and every rule in difference.also_from {
+      has_follower(versions, limits.depth, rule, difference.heading)
+    }
+}
+
+// True if the address has no change, or a difference with its two rules, of its kind or unresolved.
+pub spec fn is_reported(
+  versions: Versions,
+  depth: Int,
+  found: [Difference],
+  address: [Int],
+) -> Bool {
+  change_to(versions, depth, address) is none
+    or any difference in found { accounts_for(versions, depth, address, difference.heading) }
+}
+
 // Returns the differences by kind, then by old rule and then by new rule.
 pub fn compare(versions: Versions, limits: Limits) -> List<Difference> {
-  var found = List<Difference>(), followers = Map<Heading, Set<Size>>()
-  for index in 0..versions.was.rules.size {
-    seen = changes_at(versions, index, limits.depth)
-    found.append(gather(versions, seen, limits))
-    for each in seen {
-      if each is :follower(page) { followers.get_or_insert(page, Set()).add(index) }
+  claim every difference in result { is_real(versions, limits, difference) }
+  claim every address: Address { is_reported(versions, limits.depth, result, address) }
+
+  // No link that worked is broken by a version that passes.
+  claim every address: Address {
+    if not is_harmful(result) and has_page(versions.was.rules, limits.depth, address) {
+      has_page(versions.now.rules, limits.depth, address)
     }
   }
 
+  depth = limits.depth
+  var found = List<Difference>(), followers = Map<Heading, List<Size>>()
+  for index in 0..versions.was.rules.size {
+    invariant every difference in found { is_real(versions, limits, difference) }
+    invariant are_followers(versions, depth, followers)
+    invariant every address: Address {
+      if first_match(versions.was.rules, address) is some(rule) and rule < index {
+        is_reported(versions, depth, found, address)
+      }
+    }
+
+    seen = changes_at(versions, index, depth)
+    found.append(gather(versions, seen, limits))
+    note_followers(versions, depth, edit followers, seen)
+  }
+
   for index in 0..versions.now.rules.size {
-    found.append(gather(versions, changes_from_nothing(versions, index, limits.depth), limits))
+    invariant every difference in found { is_real(versions, limits, difference) }
+    invariant every address: Address {
+      if first_match(versions.was.rules, address) is not none
+          or (first_match(versions.now.rules, address) is some(rule) and rule < index) {
+        is_reported(versions, depth, found, address)
+      }
+    }
+
+    found.append(gather(versions, changes_from_nothing(versions, index, depth), limits))
   }
 
-  for edit difference in found {
-    if followers.get(difference.heading) is some(rules) { difference.also_from = rules.keys() }
+  prove every address: Address { is_reported(versions, depth, found, address) } by {
+    if first_match(versions.was.rules, address) is none
+        and first_match(versions.now.rules, address) is none {
+      verdicts.unmatched_is_unchanged(versions, depth, address)
+    }
   }
 
-  found.sort_by(each => (Int(each.heading.kind), rank(each.heading.was), rank(each.heading.now)))
-  found
+  var complete =
+    found.map(each => Difference { ..each, also_from: followers.get(each.heading) else [] })
+  prove every difference in complete { is_real(versions, limits, difference) }
+  prove every address: Address { is_reported(versions, depth, complete, address) }
+  complete.sort_by(each => (Int(each.heading.kind), rank(each.heading.was), rank(each.heading.now)))
+  prove every address: Address { is_reported(versions, depth, complete, address) }
+  proof passing_keeps_pages(versions, depth, complete)
+  complete
 }
 
 // Having no rule comes after every rule.
@@ -43,23 +119,63 @@ fn rank(rule: Size?) -> Int { rule else Int.max_value() }
 // True if a release shouldn't go ahead without a look at the differences.
 pub fn is_harmful(found: [Difference]) -> Bool { found.any(each => each.heading.kind.is_harmful) }
 
-fn gather(versions: Versions, seen: [Observation], limits: Limits) -> List<Difference> {
-  changes = seen.filter_map(each => if each is :change(change) { change } else { none })
-  changes.group_by(change => change.heading).map((heading, group) => {
-    widest = group.sorted_by(change => change.family.narrowness())
-    Difference {
-      heading,
-      evidence: widest.first_items(limits.families)
-        .map(each => evidence_of(versions, each, limits.depth)),
-      families_left_out: max(group.size - limits.families, 0),
+// The rules have to come in order. The versions and the depth are only for the claims.
+fn note_followers(
+  versions: Versions,
+  depth: Depth,
+  edit followers: Map<Heading, List<Size>>,
+  seen: [Observation],
+) {
+  proved require are_followers(versions, depth, followers)
+  proved require every each in seen { changes.is_real(versions, depth, each) }
+  claim are_followers(versions, depth, followers)
+
+  for each in seen {
+    invariant are_followers(versions, depth, followers)
+
+    if each is :follower(follower) and follower.rule is some(rule) {
+      prove has_follower(versions, depth, rule, follower.page)
+      edit rules = followers.get_or_insert(follower.page, [])
+      if rules.last() != rule { rules.push(rule) }
     }
-  })
+  }
 }
 
-fn evidence_of(versions: Versions, change: Change, depth: Depth) -> Evidence {
-  Evidence {
-    family: change.family,
-    was: route_of(versions.was, change.example, depth),
-    now: route_of(versions.now, change.example, depth),
+fn gather(versions: Versions, seen: [Observation], limits: Limits) -> List<Difference> {
+  proved require every each in seen { changes.is_real(versions, limits.depth, each) }
+  claim every difference in result { is_real(versions, limits, difference) }
+  claim every address: Address {
+    if is_observed(versions, limits.depth, seen, address) {
+      is_reported(versions, limits.depth, result, address)
+    }
   }
+
+  var groups = Map<Heading, List<Change>>()
+  for at, each in seen {
+    invariant every heading, group in groups { is_group(versions, limits.depth, heading, group) }
+    invariant every done in seen[..at] { done is not :change(change) or groups.has(change.heading) }
+
+    if each is :change(change) { groups.get_or_insert(change.heading, []).push(change) }
+  }
+
+  found = groups.map((heading, group) => summarize(versions, heading, group, limits))
+  prove every heading, _ in groups {
+    any difference in found { difference.heading == heading }
+  }
+
+  found
+}
+
+fn summarize(versions: Versions, heading: Heading, group: [Change], limits: Limits) -> Difference {
+  proved require is_group(versions, limits.depth, heading, group)
+  claim result.heading == heading and is_real(versions, limits, result)
+
+  widest = group.sorted_by(change => change.family.narrowness())
+  evidence = widest.first_items(limits.families).map(change => Evidence {
+    family: change.family,
+    was: route_of(versions.was, change.example, limits.depth),
+    now: route_of(versions.now, change.example, limits.depth),
+  })
+
+  Difference { heading, evidence, families_left_out: max(group.size - limits.families, 0) }
 }

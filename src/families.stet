@@ -107,6 +107,11 @@ pub fn Family.matching(self, form: [Term], pattern: Family) -> Family? {
 // Returns a family that has all that the form builds from the members. It has more if the form uses
 // a slot twice.
 pub fn Family.image(self, form: [Term]) -> Family {
+  claim result.slots.size == form.size
+  claim every address: Address {
+    if @contains(address) { result.contains(filled(form, address)) }
+  }
+
   slots = form.map(term => match term {
     :fixed(segment) => Segments.only(segment)
     :slot(at) => @slots[at]
@@ -160,6 +165,11 @@ pub fn Family.intersection(self, other: Family) -> Family? {
 
 // Returns the members that are in any of the others, as one family for each of those.
 pub fn Family.parts_in(self, others: [Family]) -> List<Family> {
+  claim every part in result { part.slots.size == @slots.size }
+  claim every address: Address {
+    is_in_any(result, address) == (@contains(address) and is_in_any(others, address))
+  }
+
   unchanged = identity(@slots.size)
   others.filter_map(other => @matching(unchanged, other))
 }
@@ -252,10 +262,43 @@ fn is_used_differently(slot: Size, left: [Term], right: [Term]) -> Bool {
   }
 }
 
-// Returns an example from which the two forms build different addresses, if there is one.
-pub fn Family.differing_member(self, left: [Term], right: [Term], avoid: [Segment]) -> Address? {
-  var pending: List<Family> = [self]
+// Returns an example from which the two forms build different addresses, if any of the others has
+// one.
+pub fn Family.differing_member(
+  self,
+  left: [Term],
+  right: [Term],
+  others: [Family],
+  avoid: [Segment],
+) -> Address? {
+  proved require fits(left, @slots.size), fits(right, @slots.size)
+  claim match result {
+    some(member) => @contains(member)
+      and is_in_any(others, member)
+      and filled(left, member) != filled(right, member)
+    none => every address: Address {
+      if @contains(address) and is_in_any(others, address) {
+        filled(left, address) == filled(right, address)
+      }
+    }
+  }
+
+  var pending = @parts_in(others)
+  pending.reverse()
   while not pending.is_empty() {
+    invariant every family in pending { family.slots.size == @slots.size }
+    invariant every address: Address {
+      if is_in_any(pending, address) { @contains(address) and is_in_any(others, address) }
+    }
+
+    invariant every address: Address {
+      if @contains(address)
+          and is_in_any(others, address)
+          and filled(left, address) != filled(right, address) {
+        is_in_any(pending, address)
+      }
+    }
+
     family = pending.pop() else break
     if family.agrees_on(left, right) { continue }
     member = family.example(avoid)
@@ -268,15 +311,30 @@ pub fn Family.differing_member(self, left: [Term], right: [Term], avoid: [Segmen
 
 // Returns a member from which the two forms build the same address, if there is one.
 pub fn Family.agreeing_member(self, left: [Term], right: [Term]) -> Address? {
+  proved require fits(left, @slots.size), fits(right, @slots.size)
+  claim if result is some(member) {
+    @contains(member) and filled(left, member) == filled(right, member)
+  }
+
   if left.size != right.size { return none }
 
   // Wherever the first member's two addresses differ, both terms are narrowed to what they share.
   var part = copy self
   loop {
+    invariant part.slots.size == @slots.size
+    invariant every address: Address {
+      if part.contains(address) { @contains(address) }
+    }
+
     member = first_member(part)
     (one, other) = (fill(left, member), fill(right, member))
     if one == other { return member }
     for at in 0..left.size {
+      invariant part.slots.size == @slots.size
+      invariant every address: Address {
+        if part.contains(address) { @contains(address) }
+      }
+
       if one[at] == other[at] { continue }
       both = part.image([left[at], right[at]])
       shared = try both.slots[0].intersection(both.slots[1])

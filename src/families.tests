@@ -58,7 +58,7 @@ test "a member on which two forms agree, or differ, is found if there is one" (
     none => agreeing.is_empty()
   }
 
-  expect match family.differing_member(left, right, [avoid]) {
+  expect match family.differing_member(left, right, [family], [avoid]) {
     some(member) => members.has(member) and not agreeing.has(member)
     none => agreeing == members
   }

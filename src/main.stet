@@ -2,13 +2,13 @@
 import cli
 import io
 import system
-import ./changes { Versions }
 import ./comparison
 import ./findings
 import ./limits { Depth, FamilyCount, Limits, Long }
 import ./report
 import ./rewrite
 import ./site { Site }
+import ./verdicts { Versions }
 import ./vocabulary { Vocabulary }
 
 // Finds the redirects that go nowhere in a file of routing rules.

@@ -1,11 +1,11 @@
 // Takes a printed report apart, so that tests can hold what a user reads against the model.
-import ./changes { Versions }
 import ./comparison
 import ./findings
 import ./model { Router }
 import ./report
 import ./samples { Edit, Sample }
 import ./site { read_site }
+import ./verdicts { Versions }
 
 // A list of lines, such as "lines 1, 2, 3, 4, 5, ...2 more".
 pub data Lines { shown: List<Int> = [], more: Int = 0 }

@@ -1,6 +1,5 @@
 // Writes what the analysis found, for people to read.
 import ./causes { Cause }
-import ./changes { Kind }
 import ./comparison { Difference }
 import ./families { Family }
 import ./findings { Finding }
@@ -10,6 +9,7 @@ import ./printing { address_text, list_text, pattern_text, rule_text }
 import ./routes { Route }
 import ./shortcuts { Proposal }
 import ./site { Site, Source, reads_as }
+import ./verdicts { Kind }
 
 // Returns each finding under the name of its file and line, and then how many there are.
 pub fn check_report(file_name: Str, site: Site, found: [Finding], depth: Depth) -> Text {

@@ -58,6 +58,8 @@ pub fn routes_of_family(book: Rulebook, family: Family, depth: Depth) -> List<Ro
 }
 
 pub fn route_of(book: Rulebook, address: [Segment], depth: Depth) -> Route {
+  claim is_sound(book.rules, result, depth) and result.example == address
+
   alone = Family { slots: address.map(segment => Segments.only(segment)) }
   routes_of_family(book, alone, depth)[0]
 }

@@ -35,7 +35,7 @@ pub proof fn visitor_follows(rules: [Rule], chain: Chain, address: [Int], depth:
   }
 }
 
-proof fn stays_there(rules: [Rule], address: [Int], count: Int, later: Int) {
+pub proof fn stays_there(rules: [Rule], address: [Int], count: Int, later: Int) {
   require 0 <= count <= later,
     response(rules, location_after(rules, address, count)) is not :moved(_)
   claim location_after(rules, address, later) == location_after(rules, address, count)
