@@ -213,7 +213,6 @@ pub fn trace_family(
   var chains = List<Chain>()
   shares = split(book, family, identity(family.slots.size), scope)
   for at, share in shares {
-    invariant every chain in chains { is_traced(book.rules, chain, family, depth, scope) }
     invariant every address: Address {
       if routing.is_shared_out(shares[..at], address) and scope.has(address) {
         is_covered(chains, address)

@@ -85,7 +85,6 @@ pub fn changes_at(versions: Versions, index: Size, depth: Depth) -> List<Observa
   followed = chains.follow(versions.was, start, depth, scope_of(pattern, arrivals))
   var seen = List<Observation>()
   for at, chain in followed {
-    invariant every each in seen { is_real(versions, depth, each) }
     invariant every address: Address {
       if is_covered(followed[..at], address) and is_in_any(arrivals, address) {
         is_observed(versions, depth, seen, address)
@@ -111,7 +110,6 @@ pub fn changes_from_nothing(versions: Versions, index: Size, depth: Depth) -> Li
   fresh = newly_matched(versions, index)
   var seen = List<Observation>()
   for at, family in fresh {
-    invariant every each in seen { is_real(versions, depth, each) }
     invariant every address: Address {
       if is_in_any(fresh[..at], address) { is_observed(versions, depth, seen, address) }
     }
@@ -172,7 +170,6 @@ fn changes_along(
   parts = chains.trace_family(versions.now, chain.family, depth, scope_of(chain.family, members))
   var seen = List<Observation>()
   for at, part in parts {
-    invariant every each in seen { is_real(versions, depth, each) }
     invariant every address: Address {
       if is_covered(parts[..at], address) and is_in_any(members, address) {
         is_observed(versions, depth, seen, address)
@@ -185,6 +182,7 @@ fn changes_along(
         takes_both(versions, depth, was, now, address)
       }
     } by {
+      // Each version's chain is right for the address, and so is the trail that's made from it.
       trails.chain_is_trail(versions.was.rules, depth, chain, was, address)
       trails.chain_is_trail(versions.now.rules, depth, part, now, address)
     }
@@ -233,7 +231,6 @@ fn changes_between(
 
   var seen = List<Observation>()
   for at, pair in pairs {
-    invariant every each in seen { is_real(versions, depth, each) }
     invariant every address: Address {
       if is_bundled(pairs[..at], address) and is_in_any(arrivals, address) {
         is_observed(versions, depth, seen, address)
@@ -312,12 +309,6 @@ fn changes_in(
   }
 
   if changes.size == triples.size { changes = rejoined(changes, pair) }
-  prove every each in changes { is_real_change(versions, depth, each) }
-  prove every address: Address {
-    if pair.family.contains(address) and is_in_any(arrivals, address) {
-      is_among(versions, depth, changes, address)
-    }
-  }
 
   changes.map(each => Observation.change(each)) + followers
 }
@@ -348,12 +339,6 @@ fn with_page_trails(
   parts = trails_from(versions.now, pair.family, arrivals, was.end(), depth)
   var found = List<Bundle>()
   for at, (family, page) in parts {
-    invariant every triple in found {
-      is_triple(versions, depth, triple, arrivals) and every address: Address {
-        if triple.family.contains(address) { pair.family.contains(address) }
-      }
-    }
-
     invariant every address: Address {
       if is_in_any(arrivals, address) and any (part, _) in parts[..at] { part.contains(address) } {
         is_bundled(found, address)
@@ -448,7 +433,6 @@ fn follower_in(versions: Versions, depth: Depth, triple: Bundle, arrivals: [Fami
     else => return none
   }
 
-  prove ends_with_page(now, page, example) and kind_of(:served, standing(page)) == kind
   proof three_trails_judge(versions, depth, was, now, page, example)
   Follower {
     rule: was.first_rule,

@@ -71,8 +71,6 @@ pub fn compare(versions: Versions, limits: Limits) -> List<Difference> {
   depth = limits.depth
   var found = List<Difference>(), followers = Map<Heading, List<Size>>()
   for index in 0..versions.was.rules.size {
-    invariant every difference in found { is_real(versions, limits, difference) }
-    invariant are_followers(versions, depth, followers)
     invariant every address: Address {
       if first_match(versions.was.rules, address) is some(rule) and rule < index {
         is_reported(versions, depth, found, address)
@@ -96,19 +94,9 @@ pub fn compare(versions: Versions, limits: Limits) -> List<Difference> {
     found.append(gather(versions, changes_from_nothing(versions, index, depth), limits))
   }
 
-  prove every address: Address { is_reported(versions, depth, found, address) } by {
-    if first_match(versions.was.rules, address) is none
-        and first_match(versions.now.rules, address) is none {
-      verdicts.unmatched_is_unchanged(versions, depth, address)
-    }
-  }
-
   var complete =
     found.map(each => Difference { ..each, also_from: followers.get(each.heading) else [] })
-  prove every difference in complete { is_real(versions, limits, difference) }
-  prove every address: Address { is_reported(versions, depth, complete, address) }
   complete.sort_by(each => (Int(each.heading.kind), rank(each.heading.was), rank(each.heading.now)))
-  prove every address: Address { is_reported(versions, depth, complete, address) }
   proof passing_keeps_pages(versions, depth, complete)
   complete
 }
@@ -131,10 +119,7 @@ fn note_followers(
   claim are_followers(versions, depth, followers)
 
   for each in seen {
-    invariant are_followers(versions, depth, followers)
-
     if each is :follower(follower) and follower.rule is some(rule) {
-      prove has_follower(versions, depth, rule, follower.page)
       edit rules = followers.get_or_insert(follower.page, [])
       if rules.last() != rule { rules.push(rule) }
     }

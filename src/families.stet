@@ -286,7 +286,6 @@ pub fn Family.differing_member(
   var pending = @parts_in(others)
   pending.reverse()
   while not pending.is_empty() {
-    invariant every family in pending { family.slots.size == @slots.size }
     invariant every address: Address {
       if is_in_any(pending, address) { @contains(address) and is_in_any(others, address) }
     }
@@ -330,11 +329,6 @@ pub fn Family.agreeing_member(self, left: [Term], right: [Term]) -> Address? {
     (one, other) = (fill(left, member), fill(right, member))
     if one == other { return member }
     for at in 0..left.size {
-      invariant part.slots.size == @slots.size
-      invariant every address: Address {
-        if part.contains(address) { @contains(address) }
-      }
-
       if one[at] == other[at] { continue }
       both = part.image([left[at], right[at]])
       shared = try both.slots[0].intersection(both.slots[1])

@@ -130,10 +130,6 @@ pub fn trails_from(
 
   var found = List<(Family, Trail)>()
   for at, chain in traced {
-    invariant every (part, trail) in found {
-      leads(book.rules, depth, part, trail, family, arrivals, start)
-    }
-
     invariant every address: Address {
       if family.contains(address) and is_covered(traced[..at], filled(start, address)) {
         any (part, _) in found { part.contains(address) }

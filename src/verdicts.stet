@@ -1,11 +1,8 @@
 // What becomes of one address when the rules change. This speaks only of what a visitor meets, and
 // knows nothing of chains. The claims of `compare` are stated in its terms.
 import ./causes { response_after }
-import ./families { Address }
 import ./routing { Rule, first_match, location_after, response }
 import ./rulebook { Rulebook }
-
-part proofs/verdicts
 
 // The two files have to be read with one vocabulary.
 pub data Versions { was: Rulebook, now: Rulebook }

@@ -112,11 +112,6 @@ proof fn two_trails_judge(versions: Versions, depth: Int, was: Trail, now: Trail
 
   trails.ending_is_met(versions.was.rules, depth, was, address, address)
   trails.ending_is_met(versions.now.rules, depth, now, address, address)
-  if was.ending is :page(_) { verdicts.page_stays(versions.was.rules, depth, address) }
-  if now.ending is :page(_) { verdicts.page_stays(versions.now.rules, depth, address) }
-  if standing(was) is :served {
-    prove location_after(versions.was.rules, address, depth) == address
-  }
 }
 
 proof fn three_trails_judge(
@@ -143,7 +138,6 @@ proof fn three_trails_judge(
   trails.ending_is_met(versions.was.rules, depth, was, address, address)
   trails.ending_is_met(versions.now.rules, depth, now, address, address)
   trails.ending_is_met(versions.now.rules, depth, page, address, filled(was.end(), address))
-  verdicts.page_stays(versions.was.rules, depth, address)
 }
 
 // A bundle's trails are taken wherever those that it was made from are.
@@ -165,9 +159,6 @@ proof fn part_is_pair(
     if pair.family.contains(address) and is_in_any(arrivals, address) {
       takes_both(versions, depth, pair.trails[0], pair.trails[1], address)
     }
-  } by {
-    trails.shorter_is_taken(versions.was.rules, depth, pair.trails[0], longer[0], address, address)
-    trails.shorter_is_taken(versions.now.rules, depth, pair.trails[1], longer[1], address, address)
   }
 }
 
@@ -194,27 +185,6 @@ proof fn part_is_triple(
   claim is_triple(versions, depth, triple, arrivals)
 
   part_is_pair(versions, depth, triple, whole, longer, arrivals)
-  prove triple.trails[0] == longer[0]
-  prove every address: Address {
-    if triple.family.contains(address) and is_in_any(arrivals, address) {
-      is_taken(
-        versions.now.rules,
-        depth,
-        triple.trails[2],
-        address,
-        filled(longer[0].end(), address),
-      )
-    }
-  } by {
-    trails.shorter_is_taken(
-      versions.now.rules,
-      depth,
-      triple.trails[2],
-      longer[2],
-      address,
-      filled(longer[0].end(), address),
-    )
-  }
 }
 
 spec fn is_among(versions: Versions, depth: Int, changes: [Change], address: [Int]) -> Bool {

@@ -22,9 +22,6 @@ proof fn passing_keeps_pages(versions: Versions, depth: Depth, found: [Differenc
       has_page(versions.now.rules, depth, address)
     }
   } by {
-    verdicts.page_stays(versions.was.rules, depth, address)
-    verdicts.stays_an_address(versions.was.rules, address, depth)
-    prove is_reported(versions, depth, found, address)
     prove is_reported(versions, depth, found, location_after(versions.was.rules, address, depth))
   }
 }

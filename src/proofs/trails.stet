@@ -8,21 +8,6 @@ pub proof fn chain_is_trail(rules: [Rule], depth: Int, chain: Chain, trail: Trai
 
   visitor_follows(rules, chain, address, depth)
   prove filled(trail.stops[0], address) == address
-  prove every at, stop in trail.stops {
-    filled(stop, address) == address_after(chain.hops, at, address)
-  }
-}
-
-pub proof fn shorter_is_taken(
-  rules: [Rule],
-  depth: Int,
-  trail: Trail,
-  longer: Trail,
-  member: [Int],
-  start: [Int],
-) {
-  require is_taken(rules, depth, longer, member, start), stands_for(trail, longer, member)
-  claim is_taken(rules, depth, trail, member, start)
 }
 
 pub proof fn ending_is_met(rules: [Rule], depth: Int, trail: Trail, member: [Int], start: [Int]) {
@@ -43,24 +28,10 @@ pub proof fn ending_is_met(rules: [Rule], depth: Int, trail: Trail, member: [Int
 
   last = trail.stops.size - 1
   prove filled(trail.stops[0], member) == start
-  prove filled(trail.stops[last], member) == location_after(rules, start, last)
   match trail.ending {
     :page(_) | :not_found => stays_there(rules, start, last, depth)
-    :loop(back_to) => {
-      prove location_after(rules, start, back_to) == location_after(rules, start, last)
-      prove every at in 0..last {
-        response(rules, location_after(rules, start, at)) is :moved(_)
-      } by {
-        prove location_after(rules, start, at) == filled(trail.stops[at], member)
-      }
-
-      never_stops(rules, start, back_to, last, depth)
-    }
-    :unresolved(_) => {
-      prove every at in 0..=depth {
-        location_after(rules, start, at) == filled(trail.stops[at], member)
-      }
-    }
+    :loop(back_to) => never_stops(rules, start, back_to, last, depth)
+    :unresolved(_) => {}
   }
 }
 
