@@ -3,11 +3,13 @@
 Finds the redirects that go nowhere in a file of ordered routing rules. It pushes whole families of
 addresses through the rules, splitting them wherever an earlier rule takes some away. It reports
 unreachable rules, loops and dead ends, each with an example, and proposes shortcuts for long chains.
+It also compares two versions of the rules, to show what an edit breaks.
 
     stet release -o out/redirects
     out/redirects check examples/newspaper.rules
     out/redirects trace examples/newspaper.rules '/comment/{slug}'
     out/redirects shorten examples/newspaper.rules | out/redirects check -
+    git show HEAD:site.rules | out/redirects compare - site.rules
 
 `check` prints findings like this one:
 
@@ -27,7 +29,38 @@ add shortcuts by hand, work from the bottom up, since each one moves the lines b
 | `--long N` | 2 | A chain of N redirects or more to a page is long. |
 | `--families N` | 3 | A finding lists its N widest families, and a rule gets up to N shortcuts. |
 
-The exit code is 1 if `check` finds anything, 2 for bad input and 3 if output was lost.
+The exit code is 1 if `check` finds anything or `compare` finds harm, 2 for bad input and 3 if output
+was lost.
+
+## Comparing two versions
+
+`compare OLD NEW` covers every address. One of the files may be `-`.
+
+    lost: was line 2, now no rule
+      family:   /comment/{slug}
+      old:      /comment/example
+             -> /news/example  (line 2)
+                served by line 1
+      new:      /comment/example
+                no rule matches
+
+    compared: 1 lost
+
+An address has a page if it ends at an address that's served, and two pages are the same if those
+addresses are. An address that OLD redirects to a page *follows* that page if, in NEW, it and the
+page's address end at the same page, or both have none. It gets no finding, but a lost or moved
+page's finding lists its old line after `also reached from`. Any other address is:
+
+| Kind | If it | Exit code |
+|-|-|-|
+| lost | had a page, and now has none | 1 |
+| diverted | was redirected to a page, and has a page now | 1 |
+| moved | was served, and is now redirected to a page | 0 |
+| gained | had no page, and now has one | 0 |
+
+Whatever else holds, an address is *unresolved*, with exit code 1, if `--depth` cuts off its chain in
+either file, or its old page's chain in NEW. So a file with such a chain doesn't pass even against
+itself. If both printed chains look complete, `trace` the old page in NEW.
 
 ## Writing rules
 
@@ -95,6 +128,14 @@ segment its one spelling, and that's only tested.
 - **"Taken by" is exact.** The rules that it's given are just the earlier ones that get some address
   of the family.
 - **`trace` misses nothing.** Every address of the pattern is in one of the chains found for it.
+- **`compare` overlooks no change.** Every lost, diverted, moved, gained or unresolved address has a
+  finding with its two first rules, of its own kind or unresolved. That it gets its own kind,
+  unless it meets a loop and its family is cut off first, is only tested.
+- **Every finding of `compare` is real.** Each example is in its family, has that kind of change and
+  those first rules, and follows exactly its two chains. Each rule that a finding is also reached
+  from has an address that follows one of its pages.
+- **A comparison that passes breaks no link.** If nothing is reported as lost, diverted or
+  unresolved, every address that had a page within the depth limit still has one.
 - **An address's text means that address.** Each piece between its slashes stands for just the
   segment that it was written for, so different addresses have different texts. A word that stands
   for "any other", such as `example`, is never one that the rules name.
@@ -114,11 +155,16 @@ Only tested:
 - writing families, line numbers, counts and the rest of a report, and the options and exit codes
 - that a cause is reported once, at its nearest rule, and that `--families` keeps the widest
 - that a shortcut saves redirects, and that a rule is replaced whenever it could be
+- that `compare` reads the two files' words alike, has one finding for each kind and pair of lines,
+  sorts them, and leaves no line out of `also reached from`
+- that its families hold the addresses that changed, go as their examples do, and aren't cut up for
+  what earlier old lines take
 - that families don't overlap, and how long a large file takes
 
 The tests hold what `check`, `trace` and `shorten` print for 4,000 random files against a plain
 router that works on text. Half of the files use all of the notation, with varied options and
-escapes. The tests carry out the printed shortcuts singly, by finding and all together.
+escapes. The tests carry out the printed shortcuts singly, by finding and all together. What
+`compare` prints for 2,000 random edits is held against the same router.
 
 ## Speed
 
@@ -129,3 +175,10 @@ general rule has a family for every special case that it leads to:
 - Special cases that differ in several segments cost more. Each general rule that leads to 5,000
   stories, spread over sections and dates, takes about 2 seconds.
 - 1,000 rules that each fix a different two of five segments take about half a minute.
+
+`compare` takes a few seconds at most for two ordinary files of 5,000 rules. Its work grows with the
+families too, in both files at once:
+
+- The 500 old sections above take about 12 seconds, or 30 if all their pages move.
+- Special cases that cross are the worst. 50 general rules that each lead to 1,000 deleted stories,
+  in any of 700 sections, take over a minute and 500 MB.
