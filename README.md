@@ -2,8 +2,8 @@
 
 Finds the redirects that go nowhere in a file of ordered routing rules. It pushes whole families of
 addresses through the rules, splitting them wherever an earlier rule takes some away. It reports
-unreachable rules, loops and dead ends, each with an example, and proposes shortcuts for long chains.
-It also compares two versions of the rules, to show what an edit breaks.
+unreachable rules, loops and dead ends, each with an example, and proposes shortcuts for long
+chains. It also compares two versions of the rules, to show what an edit breaks.
 
     stet release -o out/redirects
     out/redirects check examples/newspaper.rules
@@ -29,8 +29,8 @@ add shortcuts by hand, work from the bottom up, since each one moves the lines b
 | `--long N` | 2 | A chain of N redirects or more to a page is long. |
 | `--families N` | 3 | A finding lists its N widest families, and a rule gets up to N shortcuts. |
 
-The exit code is 1 if `check` finds anything or `compare` finds harm, 2 for bad input and 3 if output
-was lost.
+The exit code is 1 if `check` finds anything or `compare` finds harm, 2 for bad input and 3 if
+output was lost.
 
 ## Comparing two versions
 
@@ -58,9 +58,9 @@ page's finding lists its old line after `also reached from`. Any other address i
 | moved | was served, and is now redirected to a page | 0 |
 | gained | had no page, and now has one | 0 |
 
-Whatever else holds, an address is *unresolved*, with exit code 1, if `--depth` cuts off its chain in
-either file, or its old page's chain in NEW. So a file with such a chain doesn't pass even against
-itself. If both printed chains look complete, `trace` the old page in NEW.
+Whatever else holds, an address is *unresolved*, with exit code 1, if `--depth` cuts off its chain
+in either file, or its old page's chain in NEW. So a file with such a chain doesn't pass even
+against itself. If both printed chains look complete, `trace` the old page in NEW.
 
 ## Writing rules
 
