@@ -744,3 +744,142 @@ test "compare leaves a family whole where only what an earlier old line takes wo
       """)
   })
 }
+
+const archive = """
+  /old/\{y: 1998..2024}/\{slug} -> /mid/\{y}/\{slug}
+  /mid/\{y: 1998..1999}/\{slug} -> /a/\{y}/\{slug}
+  /mid/\{y: 2000..2001}/\{slug} -> /b/\{y}/\{slug}
+  /mid/\{y: 2002..2003}/\{slug} -> /c/\{y}/\{slug}
+  /mid/\{y: 2004..2024}/\{slug} -> /news/\{y}/\{slug}
+  /\{s: "a" | "b" | "c" | "news"}/\{y: year}/\{slug} serve
+  """
+
+test "check lists 21 years of an archive before any two" with scenarios {
+  with_tool(() => {
+    expect run_command("check -", input: archive) == printed(
+      """
+        -:1: long chain: it takes up to 2 redirects to get to a page
+          family:   /old/\{y: 2004..2024}/\{slug}
+          example:  /old/2004/example
+                 -> /mid/2004/example  (line 1)
+                 -> /news/2004/example  (line 5)
+                    served by line 6
+          family:   /old/\{y: 1998..1999}/\{slug}
+          example:  /old/1998/example
+                 -> /mid/1998/example  (line 1)
+                 -> /a/1998/example  (line 2)
+                    served by line 6
+          family:   /old/\{y: 2000..2001}/\{slug}
+          example:  /old/2000/example
+                 -> /mid/2000/example  (line 1)
+                 -> /b/2000/example  (line 3)
+                    served by line 6
+          and 1 more family
+          shortcut: just above line 1, add
+            /old/\{y: 2004..2024}/\{slug} -> /news/\{y}/\{slug}
+            /old/\{y: 1998..1999}/\{slug} -> /a/\{y}/\{slug}
+            /old/\{y: 2000..2001}/\{slug} -> /b/\{y}/\{slug}
+
+        6 rules checked: 1 long chain
+        """,
+      exit_code: 1,
+    )
+  })
+}
+
+test "shorten speeds up as much of an archive as three shortcuts can" with scenarios {
+  with_tool(() => {
+    expect run_command("shorten -", input: archive) == printed("""
+      /old/\{y: 2004..2024}/\{slug} -> /news/\{y}/\{slug}
+      /old/\{y: 1998..1999}/\{slug} -> /a/\{y}/\{slug}
+      /old/\{y: 2000..2001}/\{slug} -> /b/\{y}/\{slug}
+      {archive}
+      """)
+  })
+}
+
+test "compare shows the biggest loss" with scenarios {
+  with_versions(archive, archive.lines()[1..].join("\n"), () => {
+    expect run_command("compare old.rules new.rules --families 1") == printed(
+      """
+        lost: was line 1, now no rule
+          family:   /old/\{y: 2004..2024}/\{slug}
+          old:      /old/2004/example
+                 -> /mid/2004/example  (line 1)
+                 -> /news/2004/example  (line 5)
+                    served by line 6
+          new:      /old/2004/example
+                    no rule matches
+          and 3 more families
+
+        compared: 1 lost
+        """,
+      exit_code: 1,
+    )
+  })
+}
+
+test "a family with fewer captures can be the wider one" with scenarios {
+  rules = """
+    /old/\{y: 2000..2019}/\{s: "a" | "b"} -> /mid/\{y}/\{s}
+    /mid/\{y: 2002..2019}/a serve
+    """
+
+  with_tool(() => {
+    expect run_command("check -", input: rules) == printed(
+      """
+        -:1: dead end: it redirects to where no rule matches
+          family:   /old/\{y: 2002..2019}/b
+          example:  /old/2002/b
+                 -> /mid/2002/b  (line 1)
+                    dead end: no rule matches
+          family:   /old/\{y: 2000..2001}/\{s: "a" | "b"}
+          example:  /old/2000/a
+                 -> /mid/2000/a  (line 1)
+                    dead end: no rule matches
+
+        2 rules checked: 1 dead end
+        """,
+      exit_code: 1,
+    )
+  })
+}
+
+test "a segment counts for a million at most" with scenarios {
+  rules = """
+    /old/\{y: 2000..2024}/\{id} -> /mid/\{y}/\{id}
+    /mid/\{y: 2000..2001}/\{id: word} -> /live/\{id}
+    /mid/\{y: 2002..2004}/\{id: 1..2000000} -> /story/\{id}
+    /mid/\{y: 2005..2024}/\{id: 1..9999} -> /brief/\{id}
+    /\{s: "live" | "story" | "brief"}/\{id} serve
+    """
+
+  with_tool(() => {
+    expect run_command("shorten -", input: rules) == printed("""
+      /old/\{y: 2002..2004}/\{id: 1..2000000} -> /story/\{id}
+      /old/\{y: 2000..2001}/\{id: word} -> /live/\{id}
+      /old/\{y: 2005..2024}/\{id: 1..9999} -> /brief/\{id}
+      {rules}
+      """)
+  })
+}
+
+test "widths are told apart beyond 64 bits" with scenarios {
+  rest = `{a}/{b}/{c}/{d}`
+  rules = """
+    /old/{rest}/\{n: 1..7} -> /mid/\{n}/{rest}
+    /mid/\{n: 1..2}/{rest} -> /x/{rest}
+    /mid/\{n: 3..4}/{rest} -> /y/{rest}
+    /mid/\{n: 5..7}/{rest} -> /z/{rest}
+    /\{s: "x" | "y" | "z"}/{rest} serve
+    """
+
+  with_tool(() => {
+    expect run_command("shorten -", input: rules) == printed("""
+      /old/{rest}/\{n: 5..7} -> /z/{rest}
+      /old/{rest}/\{n: 1..2} -> /x/{rest}
+      /old/{rest}/\{n: 3..4} -> /y/{rest}
+      {rules.lines()[1..].join("\n")}
+      """)
+  })
+}
