@@ -191,13 +191,11 @@ fn with_limits(files: Edit, limits: Limits) -> Edit {
 test "--families keeps the widest families, and counts the rest" {
   set_time_limit(120s)
   for_each_edit(files => {
-    all = printed.compare(with_limits(files, Limits {
-      ..files.was.limits,
-      families: 1000,
-    })).differences
-
-    for difference in all {
-      expect difference.routes.map(((route, _)) => -route.family.count("\{")).is_sorted()
+    unlimited = with_limits(files, Limits { ..files.was.limits, families: 1000 })
+    (all, families) = (printed.compare(unlimited).differences, printed.whole_changes(unlimited))
+    for at, difference in all {
+      expect files.was.router.is_widest_first(families[at])
+      expect printed.are_families_of(families[at], difference.routes.map(((route, _)) => route))
     }
 
     expect printed.compare(with_limits(files, Limits {

@@ -118,6 +118,41 @@ fn Choice.has(self, segment: Str) -> Bool {
   }
 }
 
+// It expects a set with `any`, `word` or `number` to have just a few exceptions.
+fn Members.size(self) -> Int {
+  listed = @listed() else return 1_000_000
+  min(Set.of(listed.filter(segment => @has(segment))).size, 1_000_000)
+}
+
+// Returns the segments to the left of `except`, or none if there are too many to list.
+fn Members.listed(self) -> List<Text>? {
+  var listed = List<Text>()
+  for choice in @included {
+    match choice {
+      :anything | :word | :number => return none
+      :exactly(text) => listed.push(text)
+      :range(low, high) => for number in (try low.to_int())..=(try high.to_int()) {
+        listed.push(number.zero_pad(low.size))
+      }
+      :named(members) => listed.append(try members.listed())
+    }
+  }
+
+  listed
+}
+
+pub fn Pattern.width(self) -> Int {
+  var width = 1
+  for piece in @pieces { width *= piece.members.size() }
+
+  width
+}
+
+// True if the widest family is first, and of two that tie, the one with more captures.
+pub fn Router.is_widest_first(self, families: [Text]) -> Bool {
+  families.map(family => (@pattern(family).width(), family.count("\{"))).reversed().is_sorted()
+}
+
 pub fn Pattern.matches(self, address: Str) -> Bool { @takes(address[1..].split('/').list()) }
 
 fn Pattern.takes(self, segments: [Str]) -> Bool {
@@ -226,6 +261,14 @@ test "the model reads sets, ranges and comments as README.md describes them" {
   expect router.visit("/07/") == Visit { lines: [2], last: "/07", fate: :missing }
   expect router.first_line(each("/0", "/9", "/31")) == 4
   expect router.first_line(each("/12/", "/06/", "/7/", "/32", "/00", "/", "/1a")) is none
+}
+
+test "the model measures families as README.md describes them" {
+  router = Router("set month = 01..12")
+  expect router.pattern("/news/").width() == 1
+  expect router.pattern(`/{y: year}/{m: month except 02 | 2}`).width() == 200 * 11
+  expect router.pattern(`/{x: 8..11 | 09 | 9 | "a"}`).width() == 6
+  expect router.pattern(`/{x}/{y: word except "a"}/{z: number}`).width() == Int(10).pow(18)
 }
 
 expect spelled("/%32004/%41%2fb%c2%a0%2541/caf%c3%A9%e9") == "/2004/A%2Fb%C2%A0%2541/café%E9"

@@ -2,6 +2,7 @@
 import ./comparison
 import ./findings
 import ./model { Router }
+import ./printing { pattern_text }
 import ./report
 import ./samples { Edit, Sample }
 import ./site { read_site }
@@ -31,6 +32,14 @@ pub data Route { family: Text, takers: Lines, example: Text, steps: List<Text> }
 
 pub fn Route.is_cut_short(self) -> Bool { @family.contains("...") }
 
+// True if these are the routes' families, as far as the report shows them.
+pub fn are_families_of(families: [Text], routes: [Route]) -> Bool {
+  families.size == routes.size and every at, route in routes {
+    families[at].starts_with(route.family.cut_text("...").0)
+      and (route.is_cut_short() or families[at] == route.family)
+  }
+}
+
 pub data Finding {
   line: Int,
   kind: Text,
@@ -50,6 +59,16 @@ pub fn check(sample: Sample) -> Report {
   text = report.check_report("f", site, found, sample.limits.depth)
   blocks = text.split_text("\n\n").list()
   Report { findings: blocks[..blocks.size - 1].map(read_finding), summary: blocks[blocks.size - 1] }
+}
+
+// Returns the families of each of `check`'s findings, with no list cut short.
+pub fn whole_families(sample: Sample) -> List<List<Text>> {
+  site = read_site(sample.text)
+  findings.find_problems(site.book, sample.limits).map(finding => {
+    if finding.cause is :unreachable(_) { return [] }
+    names = site.sources[finding.rule].names
+    finding.routes.map(route => pattern_text(site.notation, route.chain.family, names, :exact))
+  })
 }
 
 pub fn trace(sample: Sample, pattern: Str) -> List<Route> {
@@ -115,6 +134,21 @@ pub fn compare(files: Edit) -> Comparison {
     summary: blocks[blocks.size - 1],
     is_harmful: comparison.is_harmful(found),
   }
+}
+
+// Returns the families of each of `compare`'s findings, with no list cut short.
+pub fn whole_changes(files: Edit) -> List<List<Text>> {
+  was = read_site(files.was.text)
+  now = read_site(files.now.text, was.notation.vocabulary)
+  notation = was.notation.shared_with(now.notation)
+  comparison.compare(Versions { was: was.book, now: now.book }, files.was.limits).map(found => {
+    names = match (found.heading.was, found.heading.now) {
+      (some(rule), _) => was.sources[rule].names
+      (none, rule) => now.sources[rule else panic("there's no rule")].names
+    }
+
+    found.evidence.map(each => pattern_text(notation, each.family, names, :exact))
+  })
 }
 
 fn read_difference(block: Str) -> Difference {

@@ -258,14 +258,14 @@ test "--families keeps the widest of a finding's families and shortcuts, and cou
   set_time_limit(120s)
   for_each_report((sample, found) => {
     limit = sample.limits.families
-    uncut =
-      printed.check(Sample { ..sample, limits: Limits { ..sample.limits, families: 1_000_000 } })
+    unlimited = Sample { ..sample, limits: Limits { ..sample.limits, families: 1_000_000 } }
+    (uncut, families) = (printed.check(unlimited), printed.whole_families(unlimited))
     expect found.size == uncut.findings.size
     for at, whole in uncut.findings {
-      captures = whole.routes.map(route => route.family.count("\{"))
-      expect whole.left_out == 0 and captures.reversed().is_sorted()
+      expect whole.left_out == 0 and sample.router.is_widest_first(families[at])
+      expect whole.kind == "unreachable" or printed.are_families_of(families[at], whole.routes)
       if whole.kind == "long chain" {
-        expect whole.shortcuts.map(rule => rule.cut_text(" -> ").0.count("\{")) == captures
+        expect whole.shortcuts.map(rule => Text(rule.cut_text(" -> ").0)) == families[at]
       }
 
       is_cut = whole.routes.size > limit
