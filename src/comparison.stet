@@ -7,6 +7,7 @@ import ./limits { Depth, Limits }
 import ./routes { Route, is_sound, route_of }
 import ./routing { first_match, location_after }
 import ./verdicts { Heading, Versions, accounts_for, change_to, has_page, is_follower, is_true_of }
+import ./widths { is_kept_or_narrow, is_widest_first }
 
 part proofs/comparison
 
@@ -151,9 +152,15 @@ fn gather(versions: Versions, seen: [Observation], limits: Limits) -> List<Diffe
   found
 }
 
+spec fn families_of(evidence: [Evidence]) -> [Family] { evidence.map(each => each.family) }
+
 fn summarize(versions: Versions, heading: Heading, group: [Change], limits: Limits) -> Difference {
   proved require is_group(versions, limits.depth, heading, group)
   claim result.heading == heading and is_real(versions, limits, result)
+  claim is_widest_first(families_of(result.evidence))
+  claim every change in group {
+    is_kept_or_narrow(change.family, families_of(result.evidence))
+  }
 
   widest = group.sorted_by(change => change.family.narrowness())
   evidence = widest.first_items(limits.families).map(change => Evidence {

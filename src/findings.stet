@@ -1,11 +1,12 @@
 // Picks out the routes that are problems, and gathers those with one cause into one finding.
 import ./causes { Cause, cause_of, goes_wrong, is_harmless, runs_into, shows }
-import ./families { Address }
+import ./families { Address, Family }
 import ./limits { Depth, FamilyCount, Limits, Long }
 import ./routes { Route, has_route, is_sound, starts_at }
 import ./routing { Rule, first_match }
 import ./rulebook { Rulebook }
 import ./shortcuts { Proposal, is_safe }
+import ./widths { is_kept_or_narrow, is_widest_first }
 
 part proofs/findings
 
@@ -222,7 +223,14 @@ fn route_instead(book: Rulebook, index: Size, depth: Depth) -> Route {
   elsewhere.min_by(route => route.chain.hops.size) else panic("a family has a member")
 }
 
+spec fn families_of(found: [Route]) -> [Family] { found.map(route => route.chain.family) }
+
 fn summarize(cause: Cause, rule: Size, take found: List<Route>, shown: FamilyCount) -> Finding {
+  claim is_widest_first(families_of(result.routes))
+  claim every route in old found {
+    is_kept_or_narrow(route.chain.family, families_of(result.routes))
+  }
+
   lengths = found.map(route => route.chain.hops.size).sorted()
   found.sort_by(route => route.chain.family.narrowness())
   Finding {

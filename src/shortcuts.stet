@@ -4,6 +4,7 @@ import ./families { Address, Family, filled }
 import ./limits { Depth, Limits, Long }
 import ./routes { Route, has_route, starts_at }
 import ./routing { Rule, first_match, location_after, response }
+import ./widths { is_kept_or_narrow, is_widest_first }
 
 part proofs/shortcuts
 
@@ -58,6 +59,8 @@ pub spec fn is_long(chain: Chain, long: Int) -> Bool {
   chain.ending is :page(_) and chain.hops.size >= long
 }
 
+spec fn patterns_of(rules: [Rule]) -> [Family] { rules.map(rule => rule.pattern) }
+
 // Returns a rule that skips the route's redirects, if it takes `long` or more to get to a page.
 fn shortcut_for(route: Route, long: Long) -> Rule? {
   chain = route.chain
@@ -76,6 +79,12 @@ pub fn propose(rules: [Rule], index: Size, found: [Route], limits: Limits) -> Pr
 
   claim is_safe(rules, index, result)
   claim (result.shortcuts.size > 0) == any route in found { is_long(route.chain, limits.long) }
+  claim is_widest_first(patterns_of(result.shortcuts))
+  claim every route in found {
+    if is_long(route.chain, limits.long) {
+      is_kept_or_narrow(route.chain.family, patterns_of(result.shortcuts))
+    }
+  }
 
   var shortcuts = List<Rule>(), replaces_rule = not found.is_empty()
   for at, route in found {
@@ -83,6 +92,12 @@ pub fn propose(rules: [Rule], index: Size, found: [Route], limits: Limits) -> Pr
     invariant every address: Address {
       if replaces_rule and has_route(found[..at], address) {
         any shortcut in shortcuts { shortcut.pattern.contains(address) }
+      }
+    }
+
+    invariant every done in found[..at] {
+      if is_long(done.chain, limits.long) {
+        any shortcut in shortcuts { shortcut.pattern == done.chain.family }
       }
     }
 
