@@ -7,7 +7,7 @@ import ./limits { Depth, Limits }
 import ./routes { Route, is_sound, route_of }
 import ./routing { first_match, location_after }
 import ./verdicts { Heading, Versions, accounts_for, change_to, has_page, is_follower, is_true_of }
-import ./widths { is_kept_or_narrow, is_widest_first }
+import ./widths { is_kept_or_narrow, is_widest_first, widest }
 
 part proofs/comparison
 
@@ -162,8 +162,7 @@ fn summarize(versions: Versions, heading: Heading, group: [Change], limits: Limi
     is_kept_or_narrow(change.family, families_of(result.evidence))
   }
 
-  widest = group.sorted_by(change => change.family.narrowness())
-  evidence = widest.first_items(limits.families).map(change => Evidence {
+  evidence = widest(group, limits.families, change => change.family).map(change => Evidence {
     family: change.family,
     was: route_of(versions.was, change.example, limits.depth),
     now: route_of(versions.now, change.example, limits.depth),

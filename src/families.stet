@@ -346,9 +346,6 @@ pub fn Family.resolve(self, term: Term) -> Term {
   if term is :slot(at) and @slots[at].sole_member() is some(member) { :fixed(member) } else { term }
 }
 
-// Counts the slots that have just one member. A general case has fewer than its exceptions do.
-pub fn Family.narrowness(self) -> Size { @slots.count(slot => slot.sole_member() is not none) }
-
 // Returns a member. Where there's a choice, its segments differ from each other and from those to
 // avoid, so that a reader can tell where each one goes.
 pub fn Family.example(self, avoid: [Segment]) -> Address {

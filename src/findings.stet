@@ -6,7 +6,7 @@ import ./routes { Route, has_route, is_sound, starts_at }
 import ./routing { Rule, first_match }
 import ./rulebook { Rulebook }
 import ./shortcuts { Proposal, is_safe }
-import ./widths { is_kept_or_narrow, is_widest_first }
+import ./widths { is_kept_or_narrow, is_widest_first, widest }
 
 part proofs/findings
 
@@ -225,18 +225,17 @@ fn route_instead(book: Rulebook, index: Size, depth: Depth) -> Route {
 
 spec fn families_of(found: [Route]) -> [Family] { found.map(route => route.chain.family) }
 
-fn summarize(cause: Cause, rule: Size, take found: List<Route>, shown: FamilyCount) -> Finding {
+fn summarize(cause: Cause, rule: Size, found: [Route], shown: FamilyCount) -> Finding {
   claim is_widest_first(families_of(result.routes))
-  claim every route in old found {
+  claim every route in found {
     is_kept_or_narrow(route.chain.family, families_of(result.routes))
   }
 
   lengths = found.map(route => route.chain.hops.size).sorted()
-  found.sort_by(route => route.chain.family.narrowness())
   Finding {
     cause,
     rule,
-    routes: found.first_items(shown),
+    routes: widest(found, shown, route => route.chain.family),
     routes_left_out: max(found.size - shown, 0),
     fewest_redirects: lengths[0],
     most_redirects: lengths[lengths.size - 1],

@@ -883,3 +883,22 @@ test "widths are told apart beyond 64 bits" with scenarios {
       """)
   })
 }
+
+test "a family is measured whole, though it's printed cut short or earlier lines take most of it"
+    with scenarios {
+  rules = """
+    /old/\{n: 12 | 14 | 16 | 18 | 20 | 22} serve
+    /old/\{n: 1..7 | 10 | 12 | 14 | 16 | 18 | 20 | 22 | 24} -> /mid/\{n}
+    /mid/\{n: 1..7} -> /a
+    /mid/\{n} -> /b
+    /\{s: "a" | "b"} serve
+    """
+
+  with_versions(rules, rules.replace(rules.lines()[1], ""), () => {
+    family = `family:   /old/{n: 10 | 12 | 14 | 16 | 18 | ...3 more}`
+    expect run_command("check old.rules --families 1").stdout.contains(family)
+    expect run_command("compare old.rules new.rules --families 1").stdout.contains(family)
+    expect run_command("shorten old.rules --families 1").stdout.lines()[1]
+      == `/old/{n: 10 | 12 | 14 | 16 | 18 | 20 | 22 | 24} -> /b`
+  })
+}

@@ -4,7 +4,7 @@ import ./families { Address, Family, filled }
 import ./limits { Depth, Limits, Long }
 import ./routes { Route, has_route, starts_at }
 import ./routing { Rule, first_match, location_after, response }
-import ./widths { is_kept_or_narrow, is_widest_first }
+import ./widths { is_kept_or_narrow, is_widest_first, widest }
 
 part proofs/shortcuts
 
@@ -109,13 +109,10 @@ pub fn propose(rules: [Rule], index: Size, found: [Route], limits: Limits) -> Pr
     }
   }
 
-  shortcuts.sort_by(shortcut => shortcut.pattern.narrowness())
-  if shortcuts.size > limits.families {
-    shortcuts.truncate(limits.families)
-    replaces_rule = false
+  Proposal {
+    shortcuts: widest(shortcuts, limits.families, shortcut => shortcut.pattern),
+    replaces_rule: replaces_rule and shortcuts.size <= limits.families,
   }
-
-  Proposal { shortcuts, replaces_rule }
 }
 
 // Returns the rules with a proposal applied to each.
