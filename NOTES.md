@@ -1,7 +1,7 @@
 # Notes
 
 ## Open questions about the spec
-- **Should `compare` show the old page's chain when that's the one that's cut off?** Such an address is unresolved, but a finding has just the address's own two chains, and neither of them says why. `trace` on the page's address in NEW does. The alternative is to print a third chain.
+None.
 
 ## Rules that must always hold
 1. The first rule that matches an address is the one that handles it.
@@ -15,6 +15,7 @@
 9. Every address, shortcut and uncut family that's printed reads back as just what it stood for.
 10. `compare` overlooks no change: every lost, diverted, moved, gained or unresolved address has a finding with its two lines, of its own kind or unresolved.
 11. Every finding of `compare` is true of its examples, which follow exactly the two chains printed, and each line that it's also reached from has an address that follows one of its pages.
+12. Nothing that `--families` leaves out is wider than a family or shortcut that's kept beside it.
 
 ## Other rules that a user would notice
 - Leading zeros matter, so `/7` and `/07` are different addresses.
@@ -37,6 +38,7 @@
 - A set that has the largest number, 18 nines, is written as `number except` the numbers that it lacks, even if a range would be shorter.
 - `shorten` ends every line with CR LF if any line had one, and drops a byte order mark.
 - `compare` has one finding for each kind and pair of first lines. They're sorted by kind (lost, diverted, unresolved, moved, gained), then old line, then new line, with "no rule" last.
+- A finding of `compare` prints just its two chains, even if it's the old page's chain that's cut off.
 - `compare` reports a mistake in OLD before one in NEW.
 - A family of `compare` is split wherever its addresses part ways in either file, but not for addresses that rules above its old line take. With no old line, it holds just the addresses that the finding is about.
 - Where the old pages go in NEW splits a family only if its addresses wouldn't all have the same kind of change.

@@ -32,6 +32,18 @@ add shortcuts by hand, work from the bottom up, since each one moves the lines b
 The exit code is 1 if `check` finds anything or `compare` finds harm, 2 for bad input and 3 if
 output was lost.
 
+### The widest families
+
+In `check`, `shorten` and `compare`, families and shortcuts come widest first, whether or not any
+are left out.
+
+- A family's width is the product of its segments' sizes.
+- A segment's size is how many members it has, but at most 1,000,000. So a fixed segment is 1 and
+  `year` is 200, while `any`, `word` and `number` are all 1,000,000, even with a few exceptions.
+- A family is measured whole, also where it's printed cut short or earlier lines take some of it.
+- Of two with the same width, the one with fewer fixed segments comes first. Otherwise they stay in
+  the order that they were found in.
+
 ## Comparing two versions
 
 `compare OLD NEW` covers every address. One of the files may be `-`.
@@ -125,6 +137,9 @@ segment its one spelling, and that's only tested.
 - **Shortcuts keep every destination.** Each long chain's finding has a shortcut, and no other
   finding does. With the shortcuts of any findings in place, each address ends where it did, however
   many redirects that takes, an address that looped still loops, and the same addresses have pages.
+- **`--families` keeps the widest.** When a finding's families or a rule's shortcuts are cut to that
+  many, none that's left out is wider than one that's kept, and those that are kept come widest
+  first. Gathering the families beforehand, and printing them in that order, are only tested.
 - **"Taken by" is exact.** The rules that it's given are just the earlier ones that get some address
   of the family.
 - **`trace` misses nothing.** Every address of the pattern is in one of the chains found for it.
@@ -153,7 +168,7 @@ Only tested:
 - which spellings of a segment count as the same, and that respelling a file changes no report
 - that a family that isn't cut short reads back as itself, and that its ranges are joined
 - writing families, line numbers, counts and the rest of a report, and the options and exit codes
-- that a cause is reported once, at its nearest rule, and that `--families` keeps the widest
+- that a cause is reported once, at its nearest rule, and the order of families of equal width
 - that a shortcut saves redirects, and that a rule is replaced whenever it could be
 - that `compare` reads the two files' words alike, has one finding for each kind and pair of lines,
   sorts them, and leaves no line out of `also reached from`
