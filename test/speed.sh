@@ -56,3 +56,15 @@ awk 'BEGIN {
   for (i = 0; i < 2; i++) printf "/old-%d/{s}/{y}/{m}/{d}/{slug} -> /{s}/{y}/{m}/{d}/{slug}\n", i
 }' > rules
 expect_summary 'dated stories above renames for any date' '1,503 rules checked: 2 long chains'
+
+# Each old section has 4,000 long chains to rank, all too wide for 64 bits. The last is the widest.
+awk 'BEGIN {
+  path = "{s}/{y}/{m}/{d}"
+  for (i = 0; i < 100; i++) printf "/old-%d/%s/{id} -> /mid/%s/{id}\n", i, path, path
+  for (i = 1; i <= 4000; i++) {
+    printf "/mid/%s/{id: %d..%d} -> /news/%s/{id}\n", path, 5000 * i, 5000 * i + i, path
+  }
+  printf "/news/%s/{id} serve\n", path
+}' > rules
+expect_summary 'ranges of every width' '4,101 rules checked: 100 long chains, 100 dead ends'
+test "$(sed -n 2p report)" = '  family:   /old-0/{s}/{y}/{m}/{d}/{id: 20000000..20004000}'
