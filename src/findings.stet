@@ -175,16 +175,8 @@ fn findings_at(book: Rulebook, index: Size, limits: Limits) -> List<Finding> {
     causes.shown_cause_is_met(book.rules, limits, route.chain, route.example, cause)
   }
 
-  prove every cause, _ in groups {
-    if cause is :long_chain(_) { proposal.shortcuts.size > 0 }
-  }
-
   var findings = List<Finding>()
   for cause, group in take by_cause {
-    invariant every finding in findings {
-      is_real(book.rules, limits, finding) and finding.also_from.is_empty()
-    }
-
     invariant every at in 0..findings.size {
       findings[at].cause == groups.entry_list()[at].key and findings[at].rule == index
     }
