@@ -902,3 +902,11 @@ test "a family is measured whole, though it's printed cut short or earlier lines
       == `/old/{n: 10 | 12 | 14 | 16 | 18 | 20 | 22 | 24} -> /b`
   })
 }
+
+test "--families may be as large as any number" with scenarios {
+  with_versions(archive, archive.lines()[1..].join("\n"), () => {
+    command = each("check old.rules", "shorten old.rules", "compare old.rules new.rules")
+    count = each(92337203685477580, Int.max_value())
+    expect run_command("{command} --families {count}") == run_command("{command} --families 4")
+  })
+}
