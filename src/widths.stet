@@ -1,6 +1,7 @@
 // Measures families, so that the widest are listed first and are the last to be left out.
 import big
 import ./families { Family }
+import ./limits { FamilyCount }
 import ./segments { Segments }
 
 pub spec fn size_of(set: Segments) -> Int {
@@ -54,7 +55,7 @@ fn Rank.is_before(self, other: Rank) -> Bool {
 
 // Returns up to `count` items, with the widest families first. Of two that are as wide, the one
 // with fewer fixed segments comes first, and otherwise they keep their order.
-pub fn widest<T: Copy>(items: [T], count: Size, family_of: fn(T) -> read Family) -> List<T> {
+pub fn widest<T: Copy>(items: [T], count: FamilyCount, family_of: fn(T) -> read Family) -> List<T> {
   claim result.size == min(count, items.size)
   claim every kept in result {
     any item in items { identical(kept, item) }
