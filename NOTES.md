@@ -6,16 +6,18 @@ None.
 ## Rules that must always hold
 1. The first rule that matches an address is the one that handles it.
 2. Every example address follows exactly the chain that's printed beside it, and is at no address twice, except where a loop ends.
-3. A proposed shortcut never changes where any address ends up.
+3. A proposed shortcut never changes where any address ends up, whether it's in the site's file or at a CDN that's asked first.
 4. A chain that's cut off by the depth limit is called unresolved, and never a page, a loop or a dead end.
 5. A rule is called unreachable exactly when no address can get to it.
 6. No address that loops or meets a dead end is overlooked.
 7. Every finding is true of its examples, and of some address from each line that it's also reached from.
-8. Respelling a valid file's segments in ways that count as the same changes nothing that `check`, `trace` or `compare` prints.
+8. Respelling a valid file's segments in ways that count as the same changes nothing that `check`, `trace`, `shortcuts` or `compare` prints.
 9. Every address, shortcut and uncut family that's printed reads back as just what it stood for.
 10. `compare` overlooks no change: every lost, diverted, moved, gained or unresolved address has a finding with its two lines, of its own kind or unresolved.
 11. Every finding of `compare` is true of its examples, which follow exactly the two chains printed, and each line that it's also reached from has an address that follows one of its pages.
-12. Nothing that `--families` leaves out is wider than a family or shortcut that's kept beside it.
+12. Nothing that `--families` leaves out is wider than a family or shortcut that's kept beside it. Each is measured whole, before `shortcuts` cuts anything out of it.
+13. Every address that gets a shortcut from `shorten` gets one from `shortcuts` too.
+14. What `shortcuts` prints is a valid file of rules by itself.
 
 ## Other rules that a user would notice
 - Leading zeros matter, so `/7` and `/07` are different addresses.
@@ -37,6 +39,8 @@ None.
 - A set's numbers are listed by their count of digits, and then by value. On either side of `except`, a range or a number that ends at 9, 99, 999 and so on is joined to one that begins at the next number, unless the first begins with a leading zero (`0` alone isn't one). A joined range stands where its first part did, and counts as one member. So `1..9 | 05 | 10..20` is written `1..20 | 05`, and `01..99 | 100..200` stays.
 - A set that has the largest number, 18 nines, is written as `number except` the numbers that it lacks, even if a range would be shorter.
 - `shorten` ends every line with CR LF if any line had one, and drops a byte order mark.
+- `shortcuts` cuts out of each shortcut all that the site's earlier lines take, even what has a shortcut of its own further up. So no two of its lines match one address.
+- The lines that `shortcuts` prints for one rule are ranked as they're printed, after that cut. So the pieces of one shortcut needn't be next to each other.
 - `compare` has one finding for each kind and pair of first lines. They're sorted by kind (lost, diverted, unresolved, moved, gained), then old line, then new line, with "no rule" last.
 - A finding of `compare` prints just its two chains, even if it's the old page's chain that's cut off.
 - `compare` reports a mistake in OLD before one in NEW.
