@@ -1,7 +1,6 @@
 // Writes a file of rules again with its shortcuts in place.
 import ./limits { Limits }
 import ./printing { rule_text }
-import ./routes
 import ./shortcuts { Proposal, has_same_destinations }
 import ./site { Site, read_site, split_comment }
 
@@ -10,11 +9,7 @@ pub fn shorten(text: Str, site: Site, limits: Limits) -> Text {
   claim read_site(result, site.notation.vocabulary) returns edited
     and has_same_destinations(site.book.rules, edited.book.rules)
 
-  proposals = List.filled_by(site.book.rules.size, index => {
-    found = routes.routes_from_rule(site.book, index, limits.depth)
-    shortcuts.propose(site.book.rules, index, found, limits)
-  })
-
+  proposals = shortcuts.propose_all(site.book, limits)
   output = with_proposals(text, site, proposals)
 
   // The proof is about rules and not their text, so check that the text says the same.

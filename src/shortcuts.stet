@@ -1,9 +1,10 @@
 // Proposes rules that send a long chain's addresses straight to their page.
 import ./chains { Chain, address_after, follows, hops_are_redirects }
-import ./families { Address, Family, filled }
+import ./families { Address, Family, Term, filled, identity }
 import ./limits { Depth, Limits, Long }
 import ./routes { Route, has_route, starts_at }
-import ./routing { Rule, first_match, location_after, response }
+import ./routing { Rule, first_match, location_after, response, unclaimed }
+import ./rulebook { Rulebook }
 import ./widths { is_kept_or_narrow, is_widest_first, widest }
 
 part proofs/shortcuts
@@ -66,7 +67,12 @@ fn shortcut_for(route: Route, long: Long) -> Rule? {
   chain = route.chain
   last = try chain.hops.last()
   if chain.ending is not :page(_) or chain.hops.size < long { return none }
-  Rule { pattern: chain.family, action: :redirect(last.to.map(term => chain.family.resolve(term))) }
+  redirect_to(chain.family, last.to)
+}
+
+// A slot that has just one member is written as that member, so the target can't name it.
+fn redirect_to(pattern: Family, target: [Term]) -> Rule {
+  Rule { pattern, action: :redirect(target.map(term => pattern.resolve(term))) }
 }
 
 // Returns the widest shortcuts for a rule, given its routes. If they leave it nothing to do, they
@@ -113,6 +119,26 @@ pub fn propose(rules: [Rule], index: Size, found: [Route], limits: Limits) -> Pr
     shortcuts: widest(shortcuts, limits.families, shortcut => shortcut.pattern),
     replaces_rule: replaces_rule and shortcuts.size <= limits.families,
   }
+}
+
+// Returns a proposal for each rule.
+pub fn propose_all(book: Rulebook, limits: Limits) -> List<Proposal> {
+  List.filled_by(book.rules.size, index => {
+    propose(book.rules, index, routes.routes_from_rule(book, index, limits.depth), limits)
+  })
+}
+
+// Returns a rule's shortcuts without the addresses that earlier rules take, so that they can be
+// tried before all of the rules. One shortcut can fall into many pieces, and the widest come first.
+pub fn standing_alone(book: Rulebook, index: Size, proposal: Proposal) -> List<Rule> {
+  pieces = proposal.shortcuts.flat_map(shortcut => unclaimed_pieces(book, index, shortcut))
+  widest(pieces, Int.max_value(), piece => piece.pattern)
+}
+
+fn unclaimed_pieces(book: Rulebook, index: Size, shortcut: Rule) -> List<Rule> {
+  :redirect(target) = shortcut.action else panic("a shortcut redirects")
+  unclaimed(book, shortcut.pattern, identity(shortcut.pattern.slots.size), index)
+    .map(piece => redirect_to(piece, target))
 }
 
 // Returns the rules with a proposal applied to each.

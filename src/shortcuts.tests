@@ -1,5 +1,4 @@
 import ./helpers { redirect, serve }
-import ./rulebook { Rulebook }
 
 fn proposal_for(rules: [Rule], index: Size, depth: Depth = 20, long: Long = 2) -> Proposal {
   found = routes.routes_from_rule(Rulebook(rules), index, depth)
@@ -37,4 +36,30 @@ test "shortcuts go just above their rule" {
   rules = two_moves((0, 4))
   proposals = List.filled_by(rules.size, index => proposal_for(rules, index))
   expect apply(rules, proposals) == [redirect([(0, 4)], [:fixed(2), :slot(0)])] + rules
+}
+
+fn alone(rules: [Rule], index: Size) -> List<Rule> {
+  standing_alone(Rulebook(rules), index, proposal_for(rules, index))
+}
+
+test "a shortcut that stands alone leaves out what earlier rules take, and not what later ones do" {
+  rules = [serve([(0, 2)])] + two_moves((0, 9)) + [serve([(9, 9)])]
+  expect alone(rules, 1) == [redirect([(3, 9)], [:fixed(2), :slot(0)])]
+}
+
+test "a slot that's cut down to one member is fixed in the target too" {
+  expect alone([serve([(0, 8)])] + two_moves((0, 9)), 1)
+    == [redirect([(9, 9)], [:fixed(2), :fixed(9)])]
+}
+
+test "the pieces of a shortcut come widest first" {
+  rules = [
+    serve([(1, 9), (0, 1)]),
+    redirect([(0, 9), (0, 9)], [:slot(1)]),
+    redirect([(0, 9)], [:fixed(10)]),
+    serve([(10, 10)]),
+  ]
+
+  expect alone(rules, 1)
+    == [redirect([(1, 9), (2, 9)], [:fixed(10)]), redirect([(0, 0), (0, 9)], [:fixed(10)])]
 }
