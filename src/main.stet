@@ -2,6 +2,7 @@
 import cli
 import io
 import system
+import ./cdn
 import ./comparison
 import ./findings
 import ./limits { Depth, FamilyCount, Limits, Long }
@@ -23,7 +24,8 @@ type Command =
   | check(rules: cli.FileOrDash)  // report unreachable rules, loops, dead ends and long chains
   // show where an address or a pattern's addresses go
   | trace(rules: cli.FileOrDash, pattern: Text)
-  | shorten(rules: cli.FileOrDash)  // print the rules with the proposed shortcuts in place
+  | shorten(rules: cli.FileOrDash)    // print the rules with the proposed shortcuts in place
+  | shortcuts(rules: cli.FileOrDash)  // print just the shortcuts, as a file of rules for a CDN
   // report the addresses that lose, change or gain a page between two versions of the rules
   | compare(old: cli.FileOrDash, new: cli.FileOrDash)
 
@@ -61,6 +63,7 @@ fn run(options: Options) -> Outcome {
       text = read(file)
       Outcome { output: rewrite.shorten(text, parse(file, text), limits) }
     }
+    :shortcuts(file) => Outcome { output: cdn.shortcuts_file(parse(file, read(file)), limits) }
     :compare(old_file, new_file) => {
       if old_file.path() is none and new_file.path() is none {
         fail BadInput { message: "only one of the two files can be `-`" }
