@@ -33,3 +33,21 @@ code=0
 "$PROGRAM" check shortened > report || code=$?
 test "$code" = 1
 tail -n 1 report | grep -q ' rules checked: 1 dead end, 1 unreachable rule, 1 loop$'
+
+# With the CDN's file in front, no chain is long either, and 2,495 of the site's lines are left idle.
+"$PROGRAM" shortcuts rules --families 10000 > cdn
+grep -qxF '/article/7 -> /news/2007/title-7  # line 2507' cdn
+code=0
+cat cdn rules | "$PROGRAM" check - > report || code=$?
+test "$code" = 1
+tail -n 1 report | grep -q ' rules checked: 2,496 unreachable rules, 1 dead end, 1 loop$'
+
+# One shortcut has to be cut around thousands of stories that are still served.
+awk 'BEGIN {
+  for (i = 0; i < 4997; i++) printf "/section-%d/%d/%02d/story-%d serve\n", i % 29, 2000 + i % 23, 1 + i % 11, i
+  print "/{s}/{y}/{m}/{slug} -> /mid/{slug}\n/mid/{slug} -> /news/{slug}\n/news/{slug} serve"
+}' > dated
+(ulimit -t 60; exec "$PROGRAM" shortcuts dated) > cdn
+cat cdn dated > both
+test "$("$PROGRAM" compare dated both)" = 'compared: no changes'
+"$PROGRAM" check both | tail -n 1 | grep -q ' rules checked: 1 unreachable rule$'
