@@ -56,6 +56,26 @@ pub spec fn is_safe(rules: [Rule], index: Size, proposal: Proposal) -> Bool {
     })
 }
 
+// True if the shortcut is safe wherever it's put, since it doesn't count on any rule to come first.
+pub spec fn stands_alone(rules: [Rule], shortcut: Rule) -> Bool {
+  shortcut.action is :redirect(target) and every address: Address {
+    if shortcut.pattern.contains(address) {
+      response(rules, address) is :moved(_) and ends_at(rules, address, filled(target, address))
+    }
+  }
+}
+
+pub spec fn any_matches(rules: [Rule], address: [Int]) -> Bool {
+  any rule in rules { rule.pattern.contains(address) }
+}
+
+// True if the address meets a shortcut, once these proposals for the first few rules are applied.
+pub spec fn gets_shortcut(rules: [Rule], proposals: [Proposal], address: [Int]) -> Bool {
+  first_match(rules, address) is some(index)
+    and proposals.get(index) is some(proposal)
+    and any_matches(proposal.shortcuts, address)
+}
+
 pub spec fn is_long(chain: Chain, long: Int) -> Bool {
   chain.ending is :page(_) and chain.hops.size >= long
 }
@@ -123,6 +143,9 @@ pub fn propose(rules: [Rule], index: Size, found: [Route], limits: Limits) -> Pr
 
 // Returns a proposal for each rule.
 pub fn propose_all(book: Rulebook, limits: Limits) -> List<Proposal> {
+  claim result.size == book.rules.size
+  claim every index, proposal in result { is_safe(book.rules, index, proposal) }
+
   List.filled_by(book.rules.size, index => {
     propose(book.rules, index, routes.routes_from_rule(book, index, limits.depth), limits)
   })
@@ -131,11 +154,27 @@ pub fn propose_all(book: Rulebook, limits: Limits) -> List<Proposal> {
 // Returns a rule's shortcuts without the addresses that earlier rules take, so that they can be
 // tried before all of the rules. One shortcut can fall into many pieces, and the widest come first.
 pub fn standing_alone(book: Rulebook, index: Size, proposal: Proposal) -> List<Rule> {
+  proved require is_safe(book.rules, index, proposal)
+  claim every piece in result { stands_alone(book.rules, piece) }
+  claim every address: Address {
+    any_matches(result, address)
+      == (first_match(book.rules, address) == index and any_matches(proposal.shortcuts, address))
+  }
+
+  claim is_widest_first(patterns_of(result))
+
   pieces = proposal.shortcuts.flat_map(shortcut => unclaimed_pieces(book, index, shortcut))
   widest(pieces, Int.max_value(), piece => piece.pattern)
 }
 
 fn unclaimed_pieces(book: Rulebook, index: Size, shortcut: Rule) -> List<Rule> {
+  proved require is_shortcut(book.rules, index, shortcut)
+  claim every piece in result { stands_alone(book.rules, piece) }
+  claim every address: Address {
+    any_matches(result, address)
+      == (first_match(book.rules, address) == index and shortcut.pattern.contains(address))
+  }
+
   :redirect(target) = shortcut.action else panic("a shortcut redirects")
   unclaimed(book, shortcut.pattern, identity(shortcut.pattern.slots.size), index)
     .map(piece => redirect_to(piece, target))

@@ -127,3 +127,11 @@ proof fn skipping_keeps_destinations(rules: [Rule], edited: [Rule]) {
     new_end_was_reached(rules, edited, address, redirects.count)
   }
 }
+
+// Rules that are tried before the site is asked act as if they were at the top of its list.
+pub proof fn can_go_in_front(rules: [Rule], front: [Rule]) {
+  require every shortcut in front { stands_alone(rules, shortcut) }
+  claim has_same_destinations(rules, front + rules)
+
+  skipping_keeps_destinations(rules, front + rules)
+}
