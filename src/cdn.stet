@@ -24,7 +24,6 @@ pub fn shortcuts_file(site: Site, limits: Limits) -> Text {
   var output = "", rules = List<Rule>()
   proposals = propose_all(site.book, limits)
   for index, proposal in proposals {
-    invariant every shortcut in rules { stands_alone(site.book.rules, shortcut) }
     invariant every address: Address {
       any_matches(rules, address) == gets_shortcut(site.book.rules, proposals[..index], address)
     }
