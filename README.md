@@ -9,6 +9,7 @@ chains. It also compares two versions of the rules, to show what an edit breaks.
     out/redirects check examples/newspaper.rules
     out/redirects trace examples/newspaper.rules '/comment/{slug}'
     out/redirects shorten examples/newspaper.rules | out/redirects check -
+    out/redirects shortcuts examples/newspaper.rules > cdn.rules
     git show HEAD:site.rules | out/redirects compare - site.rules
 
 `check` prints findings like this one:
@@ -34,8 +35,8 @@ output was lost.
 
 ### The widest families
 
-In `check`, `shorten` and `compare`, families and shortcuts come widest first, whether or not any
-are left out.
+In `check`, `shorten`, `shortcuts` and `compare`, families and shortcuts come widest first, whether
+or not any are left out.
 
 - A family's width is the product of its segments' sizes.
 - A segment's size is how many members it has, but at most 1,000,000. So a fixed segment is 1 and
@@ -43,6 +44,30 @@ are left out.
 - A family is measured whole, also where it's printed cut short or earlier lines take some of it.
 - Of two with the same width, the one with fewer fixed segments comes first. Otherwise they stay in
   the order that they were found in.
+
+## Shortcuts for a CDN
+
+`shortcuts RULES` prints just the shortcuts, as a file of rules for a CDN that tries them first and
+passes any other address on to the site. For these rules:
+
+    /old/kept serve
+    /old/{slug} -> /mid/{slug}
+    /mid/{slug} -> /new/{slug}
+    /new/{slug} serve
+
+it prints:
+
+    /old/{slug: any except "kept"} -> /new/{slug}  # line 2
+
+- Each line names the line that it speeds up. They come in the order of those lines, and for one
+  line widest first. With no long chain nothing is printed, and the exit code is 0 either way.
+- The site's own sets are written out in full. Built-in names such as `year` stay.
+- The same addresses get a shortcut as with `shorten` and the same options. But the CDN doesn't have
+  the site's earlier lines, so what they take is cut out, as `/old/kept` is above. That can leave a
+  shortcut in pieces, and so give a rule more lines than `--families`.
+
+Don't pick the lines out of `shorten`'s output instead, since those count on the lines above them.
+The file is only right for the rules that it was made from, so make it again when they change.
 
 ## Comparing two versions
 
@@ -137,6 +162,10 @@ segment its one spelling, and that's only tested.
 - **Shortcuts keep every destination.** Each long chain's finding has a shortcut, and no other
   finding does. With the shortcuts of any findings in place, each address ends where it did, however
   many redirects that takes, an address that looped still loops, and the same addresses have pages.
+- **The CDN's file keeps every destination too.** With the file that `shortcuts` prints in front of
+  the site's rules, each address ends where it did, an address that looped still loops, and the same
+  addresses have pages. The file matches an address exactly when one of the shortcuts that `shorten`
+  gives the address's first rule does.
 - **`--families` keeps the widest.** When a finding's families or a rule's shortcuts are cut to that
   many, none that's left out is wider than one that's kept, and those that are kept come widest
   first. Gathering the families beforehand, and printing them in that order, are only tested.
@@ -158,8 +187,9 @@ segment its one spelling, and that's only tested.
 The proofs stop at the findings, the chains and the text of one address, and are about runs that
 finish. Nothing proves that a run can't panic or take very long.
 
-Checked on every run: each shortcut that `check` prints, and all that `shorten` prints, reads back
-as the very rules that the proofs are about.
+Checked on every run: each shortcut that `check` prints, and all that `shorten` and `shortcuts`
+print, reads back as the very rules that the proofs are about. The CDN's file is read without the
+site's sets, so it's valid by itself.
 
 Only tested:
 
@@ -170,15 +200,16 @@ Only tested:
 - writing families, line numbers, counts and the rest of a report, and the options and exit codes
 - that a cause is reported once, at its nearest rule, and the order of families of equal width
 - that a shortcut saves redirects, and that a rule is replaced whenever it could be
+- the order of the lines that `shortcuts` prints, their `# line N`, and that no two of them overlap
 - that `compare` reads the two files' words alike, has one finding for each kind and pair of lines,
   sorts them, and leaves no line out of `also reached from`
 - that its families hold the addresses that changed, go as their examples do, and aren't cut up for
   what earlier old lines take
 - that families don't overlap, and how long a large file takes
 
-The tests hold what `check`, `trace` and `shorten` print for 4,000 random files against a plain
-router that works on text. Half of the files use all of the notation, with varied options and
-escapes. The tests carry out the printed shortcuts singly, by finding and all together. What
+The tests hold what `check`, `trace`, `shorten` and `shortcuts` print for 4,000 random files against
+a plain router that works on text. Half of the files use all of the notation, with varied options
+and escapes. The tests carry out the printed shortcuts singly, by finding and all together. What
 `compare` prints for 2,000 random edits is held against the same router.
 
 ## Speed
@@ -190,6 +221,10 @@ general rule has a family for every special case that it leads to:
 - Special cases that differ in several segments cost more. Each general rule that leads to 5,000
   stories, spread over sections and dates, takes about 2 seconds.
 - 1,000 rules that each fix a different two of five segments take about half a minute.
+
+`shortcuts` usually takes about as long as `shorten`, but its file grows with the special cases that
+a shortcut has to be cut around. One general rule below 5,000 dated stories gets about 5,700 lines.
+Below 300 rules that each fix two of five segments, it gets 230,000, in about 10 seconds and 340 MB.
 
 `compare` takes a few seconds at most for two ordinary files of 5,000 rules. Its work grows with the
 families too, in both files at once:
