@@ -5,7 +5,7 @@ import ./notation { Notation }
 import ./printing { rule_text }
 import ./routing { Rule }
 import ./shortcuts {
-  any_matches, gets_shortcut, has_same_destinations, propose_all, standing_alone, stands_alone,
+  any_matches, gets_shortcut, has_same_destinations, propose_all, standing_alone,
 }
 import ./site { Site, read_site }
 
