@@ -141,55 +141,60 @@ a combining accent isn't `é`. If your server treats those alike, a loop through
 ## What's proved, and what's tested
 
 Proved for every list of rules and every address, once the rules have been read. Reading gives each
-segment its one spelling, and that's only tested.
+segment its one spelling, and that's only tested. The proofs take it that your server and your CDN
+match addresses as "Writing rules" says.
 
 - **The first matching rule wins.** Each example takes exactly the redirects of its chain, each by
-  the first rule that matches, and ends as the chain says. So does every other address of its
-  family, apart from those that an earlier rule takes.
+  the first rule that matches, and ends as the chain says. In `check` and `trace`, so does every
+  other address of its family, apart from those that an earlier rule takes.
 - **A chain stops when its example comes round.** An example is never at one address twice, except
   where a loop ends.
 - **A chain is unresolved only at the depth limit,** when it would be redirected again and its
   example hasn't come round. No chain is followed further, and one that's called a page, a dead end
   or a loop really is one.
-- **No problem is missed.** Every unreachable rule has a finding. So does every address that's
-  redirected and doesn't get to a page within the limits: its rule is named in a finding of its dead
-  end, its long chain or its loop, or else of being unresolved. An address that loops counts as
-  unresolved if its family is cut off first. That it doesn't otherwise is only tested. The report
-  shows just the first few of a finding's families and lines, and counts the rest.
+- **No problem is missed.** Every unreachable rule has a finding. If an address's redirects meet a
+  dead end, loop, make a long chain or pass the depth limit, a finding of that problem names the
+  address's first rule. The report shows just the first few of a finding's families and lines, and
+  counts the rest.
 - **Every finding is real.** No address gets to a rule that's called unreachable. Any other
   finding's examples start at its rule and run into its cause, and so does some address from each
   rule that it's also reached from.
 - **Shortcuts keep every destination.** Each long chain's finding has a shortcut, and no other
-  finding does. With the shortcuts of any findings in place, each address ends where it did, however
-  many redirects that takes, an address that looped still loops, and the same addresses have pages.
-- **The CDN's file keeps every destination too.** With the file that `shortcuts` prints in front of
-  the site's rules, each address ends where it did, an address that looped still loops, and the same
-  addresses have pages. The file matches an address exactly when one of the shortcuts that `shorten`
-  gives the address's first rule does.
+  finding does. Put any findings' shortcuts where `check` says, or use the file that `shorten`
+  prints. Then each address ends where it did, however many redirects that takes, an address that
+  looped still loops, and the same addresses have pages.
+- **The CDN's file keeps every destination too,** when it's put in front of the rules that it was
+  made from. It matches an address exactly when the address's first rule has a shortcut for it.
 - **`--families` keeps the widest.** When a finding's families or a rule's shortcuts are cut to that
   many, none that's left out is wider than one that's kept, and those that are kept come widest
   first. Gathering the families beforehand, and printing them in that order, are only tested.
-- **"Taken by" is exact.** The rules that it's given are just the earlier ones that get some address
-  of the family.
+- **"Taken by" is exact.** The lines after those words are all the earlier rules that get some
+  address of the family, and no others.
 - **`trace` misses nothing.** Every address of the pattern is in one of the chains found for it.
 - **`compare` overlooks no change.** Every lost, diverted, moved, gained or unresolved address has a
-  finding with its two first rules, of its own kind or unresolved. That it gets its own kind,
-  unless it meets a loop and its family is cut off first, is only tested.
+  finding, which names the first rule that matches it in each file.
 - **Every finding of `compare` is real.** Each example is in its family, has that kind of change and
   those first rules, and follows exactly its two chains. Each rule that a finding is also reached
   from has an address that follows one of its pages.
-- **A comparison that passes breaks no link.** If nothing is reported as lost, diverted or
-  unresolved, every address that had a page within the depth limit still has one.
+- **A comparison that passes leaves every link with a page.** If nothing is reported as lost,
+  diverted or unresolved, every address that had a page within the depth limit still has one. It
+  needn't be the same page: stories that now all go to the front page are only *moved*, and pass.
 - **An address's text means that address.** Each piece between its slashes stands for just the
   segment that it was written for, so different addresses have different texts. A word that stands
   for "any other", such as `example`, is never one that the rules name.
 
-The proofs stop at the findings, the chains and the text of one address, and are about runs that
-finish. Nothing proves that a run can't panic or take very long.
+The proofs leave these gaps:
+
+- An address that loops is counted as unresolved if the depth limit cuts its family off first. It's
+  only tested that no other loop, and no other change in `compare`, is counted that way.
+- They say that what `shorten` and `shortcuts` print is safe, but not that it's complete. It's only
+  tested that both speed up every address that `check` proposes a shortcut for.
+- They stop at the findings, the chains and the text of one address, and are about runs that finish.
+  Nothing proves that a run can't panic or take very long.
 
 Checked on every run: each shortcut that `check` prints, and all that `shorten` and `shortcuts`
 print, reads back as the very rules that the proofs are about. The CDN's file is read without the
-site's sets, so it's valid by itself.
+site's sets, so it's valid by itself. A run that failed this check would panic and print nothing.
 
 Only tested:
 
