@@ -69,3 +69,68 @@ These are as documented, or look deliberate. I tried each, and each could hurt a
   `also reached from lines 1, 2, 3, 4, 5, ...5 more`, even with `--families 100`.
 - **Nothing checks that the CDN's file is up to date.** If `/a` becomes a page after the file was
   made, its old `/a -> /c` hides that page. README.md says to make the file again.
+
+## 2027-01-07, a second review, at c29110f
+
+I found no wrong answer and no panic either. I found two files of under 100 rules that take minutes.
+
+### What I tried
+- About 25,000 random files of short patterns, nearly all with an edit too. They had ranges at the
+  edges of a count of digits, padded and 18- and 19-digit numbers, and nested sets. Edits changed a
+  set or added, replaced or shuffled rules. A separate plain router judged dead ends, the lengths of
+  long chains, and the findings of `compare` with their order and `also reached from`.
+- For the 1,900 of those with a long chain, the CDN's file, and `shorten` on its own output until
+  nothing changed. It always settled, kept every destination and added no unreachable rule.
+- The example file cut short at every byte, the same rules twice, a report read as rules, rules
+  inside comments, a merge marker, mistyped arrows, UTF-16 and odd file names.
+- Large sites with a mistake in a general rule, rules that lead back into themselves, 5,000 sets,
+  and `--depth` and `--families` of a million. Apart from the two below, none took over 40 s.
+
+### Bugs
+Times are for a release build on four cores, with two runs at once. README.md warns that work grows
+with the families, but all its slow cases have hundreds or thousands of rules.
+
+**1. One forgotten `: year` makes `check` need 5.8 GB and two minutes for 47 rules.** The site has
+45 renamed sections, and a last rule that moves the section in front of the date.
+
+    awk 'BEGIN { p = "{y}/{m}/{d}"
+      for (i = 0; i < 45; i++) printf "/old-%d/%s/{slug} -> /sec-%d/%s/{slug}\n", i, p, i, p
+      print "/{s: word}/{y: year}/{m}/{d}/{slug} serve"
+      printf "/%s/{s}/{slug} -> /{s}/%s/{slug}\n", p, p }' > reordered.rules
+    redirects check reordered.rules
+
+- Right: the loop through line 47, in seconds. It's just the mistake that the tool is there to find.
+- Seen: `46 long chains, 1 loop` after 126 s and 5.8 GB. With 20 sections it took 5 s, and with 30,
+  26 s. `compare` with line 1 deleted took 139 s. With `{y: year}` in line 47, `check` took 0.1 s.
+
+**2. `check` takes 92 s, and `compare` over three minutes, on 96 rules that drop old prefixes.** The
+site has 15 retired editions and formats. Each needs a rule for each length of address, up to six.
+
+    awk 'BEGIN {
+      n = split("amp mobile print wap text beta uk us au ca in nz asia europe africa", old)
+      for (k = 1; k <= 6; k++) { p = p "/{p" k "}"
+        for (i = 1; i <= n; i++) print "/" old[i] p " -> " p
+        print p " serve" } }' > prefixes.rules
+    redirects check prefixes.rules
+    sed 1d prefixes.rules | redirects compare prefixes.rules -
+
+- Right: both answers in seconds. The file has no loop, dead end or unreachable rule, and README.md
+  gives `compare` "a few seconds at most for two ordinary files of 5,000 rules".
+- Seen: `75 long chains` after 92 s and 1.1 GB, and `76 diverted` after 215 s and 660 MB.
+
+### Gaps for the owner to decide
+These too are as documented, or look deliberate, and I tried each.
+
+- **An edit that adds a loop or a dead end passes `compare`,** if those addresses had no page
+  before. Adding `/sale -> /nwes/sale`, `/a -> /b` and `/b -> /a` below `/news/{slug} serve` gives
+  `no changes` and exit code 0. `check` finds them, but on an old site its exit code is 1 already.
+- **Turning a redirect round passes `compare`.** From `/a -> /b` and `/b serve` to `/b -> /a` and
+  `/a serve` is `1 moved`, with exit code 0. A cache that has kept the old redirect would loop.
+- **A slip at the edge of a path becomes part of a word, and can hide a loop.** Above `/{x} serve`,
+  `/a -> /b;` and `/b -> /a;` give `no problems`. So do `/a-->/b` and `/b-->/a`, whose patterns are
+  read as `/a-` and `/b-`.
+- **A shortcut can lead to another spelling of its own address.** For `/it's -> /b`, `/b -> /it%27s`
+  and `/{x} serve`, `check` sees no loop, and `shortcuts` prints `/it's -> /it%27s`. Both files
+  would loop on a server or CDN that reads escapes before it matches.
+- **An id of 19 digits is a `word`.** `/s/{id: number}` doesn't match `/s/1234567890123456789`,
+  though 64-bit ids are often that long, and a server's pattern for digits would take it.
