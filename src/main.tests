@@ -746,6 +746,141 @@ test "compare leaves a family whole where only what an earlier old line takes wo
   })
 }
 
+test "compare finds new redirects that loop or meet a dead end" with scenarios {
+  was = """
+    /news/\{slug} serve
+    """
+  now = """
+    /news/\{slug} serve
+    /sale -> /nwes/sale
+    /a -> /b
+    /b -> /a
+    """
+
+  with_versions(was, now, () => {
+    expect run_command("compare old.rules new.rules") == printed(
+      """
+        broken: was no rule, now line 2
+          family:   /sale
+          old:      /sale
+                    no rule matches
+          new:      /sale
+                 -> /nwes/sale  (line 2)
+                    dead end: no rule matches
+
+        broken: was no rule, now line 3
+          family:   /a
+          old:      /a
+                    no rule matches
+          new:      /a
+                 -> /b  (line 3)
+                 -> /a  (line 4)
+                    loop: it has been here before
+
+        broken: was no rule, now line 4
+          family:   /b
+          old:      /b
+                    no rule matches
+          new:      /b
+                 -> /a  (line 4)
+                 -> /b  (line 3)
+                    loop: it has been here before
+
+        compared: 3 broken
+        """,
+      exit_code: 1,
+    )
+  })
+}
+
+test "compare tells the broken part of a widened rule from the gained part" with scenarios {
+  was = """
+    /news/\{y: 2005..2030}/\{slug} serve
+    /old/\{y: 2003..2024}/\{slug} -> /news/\{y}/\{slug}
+    """
+  now = """
+    /news/\{y: 2005..2030}/\{slug} serve
+    /old/\{y: 1998..2026}/\{name} -> /news/\{y}/\{name}
+    """
+
+  with_versions(was, now, () => {
+    expect run_command("compare old.rules new.rules") == printed(
+      """
+        broken: was no rule, now line 2
+          family:   /old/\{y: 1998..2002}/\{name}
+          old:      /old/1998/example
+                    no rule matches
+          new:      /old/1998/example
+                 -> /news/1998/example  (line 2)
+                    dead end: no rule matches
+
+        gained: was no rule, now line 2
+          family:   /old/\{y: 2025..2026}/\{name}
+          old:      /old/2025/example
+                    no rule matches
+          new:      /old/2025/example
+                 -> /news/2025/example  (line 2)
+                    served by line 1
+
+        compared: 1 broken, 1 gained
+        """,
+      exit_code: 1,
+    )
+  })
+}
+
+test "broken comes between diverted and unresolved, and an old dead end isn't broken"
+    with scenarios {
+  was = """
+    /about serve
+    /staff serve
+    /team -> /about
+    /gone -> /y
+    """
+  now = """
+    /x -> /y
+    /y -> /z
+    /about serve
+    /staff serve
+    /team -> /staff
+    /gone -> /nowhere
+    """
+
+  with_versions(was, now, () => {
+    expect run_command("compare old.rules new.rules --depth 1") == printed(
+      """
+        diverted: was line 3, now line 5
+          family:   /team
+          old:      /team
+                 -> /about  (line 3)
+                    served by line 1
+          new:      /team
+                 -> /staff  (line 5)
+                    served by line 4
+
+        broken: was no rule, now line 2
+          family:   /y
+          old:      /y
+                    no rule matches
+          new:      /y
+                 -> /z  (line 2)
+                    dead end: no rule matches
+
+        unresolved: was no rule, now line 1
+          family:   /x
+          old:      /x
+                    no rule matches
+          new:      /x
+                 -> /y  (line 1)
+                    unresolved: line 2 redirects it again, past the depth limit
+
+        compared: 1 diverted, 1 broken, 1 unresolved
+        """,
+      exit_code: 1,
+    )
+  })
+}
+
 const archive = """
   /old/\{y: 1998..2024}/\{slug} -> /mid/\{y}/\{slug}
   /mid/\{y: 1998..1999}/\{slug} -> /a/\{y}/\{slug}
