@@ -6,7 +6,9 @@ import ./families { Address, Family }
 import ./limits { Depth, Limits }
 import ./routes { Route, is_sound, route_of }
 import ./routing { first_match, location_after }
-import ./verdicts { Heading, Versions, accounts_for, change_to, has_page, is_follower, is_true_of }
+import ./verdicts {
+  Heading, Versions, accounts_for, change_to, has_page, is_follower, is_led_astray, is_true_of,
+}
 import ./widths { is_kept_or_narrow, is_widest_first, widest }
 
 part proofs/comparison
@@ -66,6 +68,13 @@ pub fn compare(versions: Versions, limits: Limits) -> List<Difference> {
   claim every address: Address {
     if not is_harmful(result) and has_page(versions.was.rules, limits.depth, address) {
       has_page(versions.now.rules, limits.depth, address)
+    }
+  }
+
+  // Nor does it redirect anyone to nowhere, unless the old version did too.
+  claim every address: Address {
+    if not is_harmful(result) and is_led_astray(versions.now.rules, limits.depth, address) {
+      is_led_astray(versions.was.rules, limits.depth, address)
     }
   }
 

@@ -53,7 +53,7 @@ test "no change is overlooked" {
     for difference in found { counts.increment(difference.kind) }
   })
 
-  expect counts.size == 5 and counts.all((_, count) => count > 100)
+  expect counts.size == 6 and counts.all((_, count) => count > 100)
 }
 
 test "every finding is true of its examples, which follow exactly the two chains printed" {
@@ -163,7 +163,7 @@ test "an old line whose addresses all change alike has one family, whatever the 
   expect with_takers > 100
 }
 
-const kinds: List<Text> = ["lost", "diverted", "unresolved", "moved", "gained"]
+const kinds: List<Text> = ["lost", "diverted", "broken", "unresolved", "moved", "gained"]
 
 test "findings come once each and in order, and the last line and the exit code sum them up" {
   set_time_limit(120s)
@@ -172,7 +172,7 @@ test "findings come once each and in order, and the last line and the exit code 
     keys =
       differences.map(each => (kinds.find(each.kind) else -1, each.was else 99, each.now else 99))
     expect every at in 1..keys.size { keys[at - 1] < keys[at] }
-    expect is_harmful == differences.any(each => kinds[..3].has(each.kind))
+    expect is_harmful == differences.any(each => kinds[..4].has(each.kind))
 
     counts = kinds.filter_map(kind => {
       count = differences.count(each => each.kind == kind)

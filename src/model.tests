@@ -232,6 +232,10 @@ pub type Verdict = same | follows(page: Text) | changed(kind: Text)
 pub fn verdict(was: Router, now: Router, depth: Int, address: Str) -> Verdict {
   (before, after) = (was.visit(address), now.visit(address))
   if before.lines.size > depth or after.lines.size > depth { return :changed("unresolved") }
+  if was.first_line(address) is none and not after.lines.is_empty() and after.fate is not :page {
+    return :changed("broken")
+  }
+
   page = before.page() else return if after.page() is none { :same } else { :changed("gained") }
 
   onward = now.visit(page)

@@ -11,6 +11,7 @@ pub data Versions { was: Rulebook, now: Rulebook }
 pub table Kind | is_harmful: Bool {
   lost         | true
   diverted     | true
+  broken       | true
   unresolved   | true
   moved        | false
   gained       | false
@@ -21,6 +22,11 @@ pub data Heading { kind: Kind, was: Size?, now: Size? }
 
 pub spec fn has_page(rules: [Rule], depth: Int, address: [Int]) -> Bool {
   response_after(rules, address, depth) is :page
+}
+
+// True if a visitor is redirected, and has no page to show for it at the depth limit.
+pub spec fn is_led_astray(rules: [Rule], depth: Int, address: [Int]) -> Bool {
+  response(rules, address) is :moved(_) and not has_page(rules, depth, address)
 }
 
 // True if the address is still being redirected at the depth limit, and hasn't come round.
@@ -56,7 +62,9 @@ pub spec fn change_to(versions: Versions, depth: Int, address: [Int]) -> Kind? {
   if is_unresolved(versions, depth, address) { return :unresolved }
   if follows_its_page(versions, depth, address) { return none }
   if not has_page(was, depth, address) {
-    return if has_page(now, depth, address) { :gained } else { none }
+    if has_page(now, depth, address) { return :gained }
+    is_new = first_match(was, address) is none and response(now, address) is :moved(_)
+    return if is_new { :broken } else { none }
   }
 
   if not has_page(now, depth, address) { return :lost }
