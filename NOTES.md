@@ -13,7 +13,7 @@ None.
 7. Every finding is true of its examples, and of some address from each line that it's also reached from.
 8. Respelling a valid file's segments in ways that count as the same changes nothing that `check`, `trace`, `shortcuts` or `compare` prints.
 9. Every address, shortcut and uncut family that's printed reads back as just what it stood for.
-10. `compare` overlooks no change: every lost, diverted, moved, gained or unresolved address has a finding with its two lines, of its own kind or unresolved.
+10. `compare` overlooks no change: every lost, diverted, broken, moved, gained or unresolved address has a finding with its two lines, of its own kind or unresolved.
 11. Every finding of `compare` is true of its examples, which follow exactly the two chains printed, and each line that it's also reached from has an address that follows one of its pages.
 12. Nothing that `--families` leaves out is wider than a family or shortcut that's kept beside it. Each is measured whole, before `shortcuts` cuts anything out of it.
 13. Every address that gets a shortcut from `shorten` gets one from `shortcuts` too.
@@ -41,7 +41,7 @@ None.
 - `shorten` ends every line with CR LF if any line had one, and drops a byte order mark.
 - `shortcuts` cuts out of each shortcut all that the site's earlier lines take, even what has a shortcut of its own further up. So no two of its lines match one address.
 - The lines that `shortcuts` prints for one rule are ranked as they're printed, after that cut. So the pieces of one shortcut needn't be next to each other.
-- `compare` has one finding for each kind and pair of first lines. They're sorted by kind (lost, diverted, unresolved, moved, gained), then old line, then new line, with "no rule" last.
+- `compare` has one finding for each kind and pair of first lines. They're sorted by kind (lost, diverted, broken, unresolved, moved, gained), then old line, then new line, with "no rule" last.
 - A finding of `compare` prints just its two chains, even if it's the old page's chain that's cut off.
 - `compare` reports a mistake in OLD before one in NEW.
 - A family of `compare` is split wherever its addresses part ways in either file, but not for addresses that rules above its old line take. With no old line, it holds just the addresses that the finding is about.

@@ -92,12 +92,17 @@ page's finding lists its old line after `also reached from`. Any other address i
 |-|-|-|
 | lost | had a page, and now has none | 1 |
 | diverted | was redirected to a page, and has a page now | 1 |
+| broken | matched no rule, and is now redirected into a loop or a dead end | 1 |
 | moved | was served, and is now redirected to a page | 0 |
 | gained | had no page, and now has one | 0 |
 
+An address that already looped or met a dead end in OLD isn't broken, even if it now does so in
+another way. `check` finds those.
+
 Whatever else holds, an address is *unresolved*, with exit code 1, if `--depth` cuts off its chain
-in either file, or its old page's chain in NEW. So a file with such a chain doesn't pass even
-against itself. If both printed chains look complete, `trace` the old page in NEW.
+in either file, or its old page's chain in NEW. So a new loop or dead end that's past the limit is
+unresolved and not broken, and a file with such a chain doesn't pass even against itself. If both
+printed chains look complete, `trace` the old page in NEW.
 
 ## Writing rules
 
@@ -171,14 +176,17 @@ match addresses as "Writing rules" says.
 - **"Taken by" is exact.** The lines after those words are all the earlier rules that get some
   address of the family, and no others.
 - **`trace` misses nothing.** Every address of the pattern is in one of the chains found for it.
-- **`compare` overlooks no change.** Every lost, diverted, moved, gained or unresolved address has a
-  finding, which names the first rule that matches it in each file.
+- **`compare` overlooks no change.** Every lost, diverted, broken, moved, gained or unresolved
+  address has a finding, which names the first rule that matches it in each file.
 - **Every finding of `compare` is real.** Each example is in its family, has that kind of change and
   those first rules, and follows exactly its two chains. Each rule that a finding is also reached
   from has an address that follows one of its pages.
 - **A comparison that passes leaves every link with a page.** If nothing is reported as lost,
-  diverted or unresolved, every address that had a page within the depth limit still has one. It
-  needn't be the same page: stories that now all go to the front page are only *moved*, and pass.
+  diverted, broken or unresolved, every address that had a page within the depth limit still has
+  one. It needn't be the same page: stories that now all go to the front page are only *moved*, and
+  pass.
+- **Nor does it add a redirect to nowhere.** After such a comparison, any address that NEW redirects
+  without getting to a page was redirected without getting to one in OLD too.
 - **An address's text means that address.** Each piece between its slashes stands for just the
   segment that it was written for, so different addresses have different texts. A word that stands
   for "any other", such as `example`, is never one that the rules name.

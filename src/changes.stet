@@ -47,26 +47,28 @@ pub spec fn is_observed(
   }
 }
 
-type Standing = served | redirected | no_page | cut_off
+// An address is stranded if it's redirected into a loop or a dead end.
+type Standing = served | redirected | unmatched | stranded | cut_off
 
 fn standing(trail: Trail) -> Standing {
   match trail.ending {
     :page(_) => if trail.stops.size == 1 { :served } else { :redirected }
-    :not_found | :loop(_) => :no_page
+    :not_found | :loop(_) => if trail.stops.size == 1 { :unmatched } else { :stranded }
     :unresolved(_) => :cut_off
   }
 }
 
 // The change to an address that doesn't follow its old page.
 table kind_of(was: Standing, now: Standing) -> Kind? {
-  :cut_off    | _           => :unresolved
-  _           | :cut_off    => :unresolved
-  :no_page    | :no_page    => none
-  :no_page    | _           => :gained
-  _           | :no_page    => :lost
-  :redirected | _           => :diverted
-  :served     | :redirected => :moved
-  :served     | :served     => none
+  :cut_off                | _                       => :unresolved
+  _                       | :cut_off                => :unresolved
+  :unmatched              | :stranded               => :broken
+  :unmatched or :stranded | :unmatched or :stranded => none
+  :unmatched or :stranded | _                       => :gained
+  _                       | :unmatched or :stranded => :lost
+  :redirected             | _                       => :diverted
+  :served                 | :redirected             => :moved
+  :served                 | :served                 => none
 }
 
 // Returns the changes to the addresses that start at a rule of the old version, and those that they
@@ -248,7 +250,7 @@ fn ends_alike(family: Family, was: Trail, now: Trail) -> Bool {
   proved require was.is_for(family.slots.size), now.is_for(family.slots.size)
 
   match (standing(was), standing(now)) {
-    (:no_page, :no_page) => true
+    (:unmatched, :unmatched) | (:stranded, :unmatched | :stranded) => true
     (:served | :redirected, :served | :redirected) => family.agrees_on(was.end(), now.end())
     else => false
   }
@@ -407,9 +409,9 @@ fn redirected_change(
 
   match (standing(now), standing(page)) {
     (_, :cut_off) => change(:unresolved, triple, triple.example)
-    (:no_page, :no_page) => none
-    (:no_page, _) => change(:lost, triple, triple.example)
-    (_, :no_page) => change(:diverted, triple, triple.example)
+    (:unmatched | :stranded, :unmatched | :stranded) => none
+    (:unmatched | :stranded, _) => change(:lost, triple, triple.example)
+    (_, :unmatched | :stranded) => change(:diverted, triple, triple.example)
     else => {
       example = try triple.family.differing_member(now.end(), page.end(), arrivals, avoid)
       change(:diverted, triple, example)
@@ -427,7 +429,7 @@ fn follower_in(versions: Versions, depth: Depth, triple: Bundle, arrivals: [Fami
   (was, now, page) = (triple.trails[0], triple.trails[1], triple.trails[2])
   :page(rule) = was.ending else panic("the triple had a page")
   (kind, example): (Kind, Address) = match (standing(now), standing(page)) {
-    (:no_page, :no_page) => (:lost, triple.example)
+    (:unmatched | :stranded, :unmatched | :stranded) => (:lost, triple.example)
     (:served | :redirected, :redirected) =>
       (:moved, try agreeing_arrival(triple.family, now.end(), page.end(), arrivals))
     else => return none

@@ -26,7 +26,7 @@ test "a page is kept, moved or lost" {
   expect kinds([page(0)], each<List<Rule>>([], [sends(0, 1)], [sends(0, 0)])) == [:lost]
 }
 
-test "an address with no page changes only if it gains one" {
+test "an address that looped or met a dead end changes only if it gains a page" {
   expect kinds([sends(0, 1)], each<List<Rule>>([], [sends(0, 0)])).is_empty()
   expect kinds([sends(0, each(0, 1))], [page(0)]) == [:gained]
 }
@@ -61,6 +61,14 @@ test "an address that matched no rule belongs to the new rule that first matches
   heading = Heading { kind: :gained, was: none, now: 1 }
   expect changes_from_nothing(both, 1, 20)
     == [:change(Change { heading, family: family_of([(1, 8)]), example: [1] })]
+}
+
+test "an address that matched no rule is broken by a loop or a dead end, unless it's cut off" {
+  both = versions([page(9)], [sends(0, 1), sends(1, each(0, 2))])
+  (depth, kind) = each<(Depth, Kind)>((2, :broken), (1, :unresolved))
+  heading = Heading { kind, was: none, now: 0 }
+  expect changes_from_nothing(both, 0, depth)
+    == [:change(Change { heading, family: family_of([(0, 0)]), example: [0] })]
 }
 
 fn followed(was: [Rule], now: [Rule]) -> List<Heading> {

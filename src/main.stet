@@ -26,7 +26,7 @@ type Command =
   | trace(rules: cli.FileOrDash, pattern: Text)
   | shorten(rules: cli.FileOrDash)    // print the rules with the proposed shortcuts in place
   | shortcuts(rules: cli.FileOrDash)  // print just the shortcuts, as a file of rules for a CDN
-  // report the addresses that lose, change or gain a page between two versions of the rules
+  // report the addresses that break, or lose, change or gain a page, between two versions
   | compare(old: cli.FileOrDash, new: cli.FileOrDash)
 
 Options is cli.Cli {

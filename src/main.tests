@@ -733,6 +733,14 @@ test "compare leaves a family whole where only what an earlier old line takes wo
   now = "/news/a -> /gone\n/news/\{slug} -> /story/\{slug}\n/story/b -> /gone\n/story/\{id} serve"
   with_versions(was, now, () => {
     expect run_command("compare old.rules new.rules").stdout.starts_with("""
+      broken: was no rule, now line 3
+        family:   /story/b
+        old:      /story/b
+                  no rule matches
+        new:      /story/b
+               -> /gone  (line 3)
+                  dead end: no rule matches
+
       moved: was line 3, now line 2
         family:   /news/\{slug}  (unless taken by old lines 1, 2)
         old:      /news/example

@@ -13,11 +13,14 @@ pub proof fn chain_is_trail(rules: [Rule], depth: Int, chain: Chain, trail: Trai
 pub proof fn ending_is_met(rules: [Rule], depth: Int, trail: Trail, member: [Int], start: [Int]) {
   require is_taken(rules, depth, trail, member, start)
   claim first_match(rules, start) == trail.first_rule
+  claim if trail.ending is not :unresolved(_) {
+    (response(rules, start) is :moved(_)) == (trail.stops.size > 1)
+  }
+
   claim if trail.ending is :page(rule) {
     has_page(rules, depth, start)
       and location_after(rules, start, depth) == filled(trail.end(), member)
       and first_match(rules, location_after(rules, start, depth)) == rule
-      and (response(rules, start) is :moved(_)) == (trail.stops.size > 1)
   }
 
   claim if trail.ending is not :page(_) { not has_page(rules, depth, start) }
