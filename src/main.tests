@@ -588,6 +588,14 @@ test "compare names the file that has a mistake, and takes `-` for either but no
   })
 }
 
+const no_rules = "it has no rules, so there's nothing to compare with"
+
+test "compare refuses an empty OLD, as when `git show` has failed" with scenarios {
+  with_tool(() => {
+    expect run_command("compare - rules", input: "") == refused("-: {no_rules}")
+  })
+}
+
 test "a clean redesign passes, and its old links follow their pages" with scenarios {
   was = """
     /news/budget -> /news/budget-2004
