@@ -41,6 +41,9 @@ data Outcome { output: Text, exit_code: u8 = 0 }
 data BadInput { message: Text }
 
 fn run(options: Options) -> Outcome {
+  // Against no rules at all, no page could be lost.
+  claim before comparison.compare(versions, _) { versions.was.rules.size > 0 }
+
   limits = Limits { depth: options.depth, long: options.long, families: options.families }
   match options.command {
     :check(file) => {

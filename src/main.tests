@@ -596,6 +596,25 @@ test "compare refuses an empty OLD, as when `git show` has failed" with scenario
   })
 }
 
+test "an OLD with no rules is refused whatever else it holds, and whatever is wrong with NEW"
+    with scenarios {
+  was = each("", "\u{feff}") + each("", " \r\n", "# /a serve\n") + each("", "set few = 1..3")
+  with_versions(was, each("/a serve", "", "a serve"), () => {
+    expect run_command("compare old.rules new.rules") == refused("old.rules: {no_rules}")
+    expect run_command("compare old.rules missing") == refused("old.rules: {no_rules}")
+  })
+}
+
+test "an empty file is valid as NEW, and for the other commands" with scenarios {
+  with_versions("/a serve", "", () => {
+    expect run_command("compare old.rules new.rules").stdout.ends_with("compared: 1 lost\n")
+    expect run_command("check new.rules") == printed("0 rules checked: no problems")
+    expect run_command("trace new.rules /a").exit_code == 0
+    expect run_command("shorten new.rules") == CommandResult {}
+    expect run_command("shortcuts new.rules") == CommandResult {}
+  })
+}
+
 test "a clean redesign passes, and its old links follow their pages" with scenarios {
   was = """
     /news/budget -> /news/budget-2004
