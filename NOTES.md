@@ -43,7 +43,7 @@ None.
 - The lines that `shortcuts` prints for one rule are ranked as they're printed, after that cut. So the pieces of one shortcut needn't be next to each other.
 - `compare` has one finding for each kind and pair of first lines. They're sorted by kind (lost, diverted, broken, unresolved, moved, gained), then old line, then new line, with "no rule" last.
 - A finding of `compare` prints just its two chains, even if it's the old page's chain that's cut off.
-- `compare` reports a mistake in OLD before one in NEW.
+- `compare` reports a mistake in OLD, or that it has no rules, before a mistake in NEW.
 - A family of `compare` is split wherever its addresses part ways in either file, but not for addresses that rules above its old line take. With no old line, it holds just the addresses that the finding is about.
 - Where the old pages go in NEW splits a family only if its addresses wouldn't all have the same kind of change.
 - A diverted family may hold addresses whose ends only happen to coincide, but its example is never one. Those addresses follow their pages, so their line is among those that a moved page is also reached from.

@@ -71,7 +71,9 @@ The file is only right for the rules that it was made from, so make it again whe
 
 ## Comparing two versions
 
-`compare OLD NEW` covers every address. One of the files may be `-`.
+`compare OLD NEW` covers every address. One of the files may be `-`. An OLD with no rules is refused
+as bad input, even if it has sets or comments, so a `git show` that fails can't let an edit pass. An
+empty file is valid as NEW, and for the other commands.
 
     lost: was line 2, now no rule
       family:   /comment/{slug}

@@ -73,6 +73,12 @@ fn run(options: Options) -> Outcome {
       }
 
       was = parse(old_file, read(old_file))
+      if was.book.rules.is_empty() {
+        fail BadInput {
+          message: "{old_file.text()}: it has no rules, so there's nothing to compare with",
+        }
+      }
+
       now = parse(new_file, read(new_file), was.notation.vocabulary)
       found = comparison.compare(Versions { was: was.book, now: now.book }, limits)
       Outcome {
