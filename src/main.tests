@@ -342,6 +342,22 @@ test "another server's placeholder doesn't pass for a plain word" with scenarios
   })
 }
 
+test "a slip at the end of a path doesn't hide a loop" with scenarios {
+  with_tool(() => {
+    expect run_command("check -", input: "/a -> /b\n/b -> /a;\n/\{x} serve\n")
+      == refused("-:2: a segment can't end with `;`, so remove it from `a;` or write it as `%3B`")
+    expect run_command("check -", input: "/a->/b\n/b-->/a\n/\{x} serve\n")
+      == refused("-:2: the arrow is `->`, and needs a space before it if the pattern ends with `-`")
+  })
+}
+
+test "what only looks like such a slip is read as it's written" with scenarios {
+  rules = "/a- -> /b;v=1  # was --> /b;\n/b;v=1->/c%3b\n/\{x} serve\n"
+  with_tool(() => {
+    expect run_command("shortcuts -", input: rules) == printed("/a- -> /c%3B  # line 1")
+  })
+}
+
 test "a wide range is printed with both of its ends" with scenarios {
   rules = """
     /story/\{id: 1..2500000} -> /article/\{id}
