@@ -58,6 +58,7 @@ fn is_printed_plainly(text: Str) -> Bool {
 pub fn segment(text: Str) -> Text? {
   _ = try text.bytes.percent_decode()
   spelling = spelled(text)
+  if text.ends_with(";") { return none }
   match spelling.char_list() {
     ['.'] | ['.', '.'] | [':', 'a'..='z' | 'A'..='Z', ..] => none
     ['$', _, ..] if spelling[1..].bytes.all(byte => byte.is_digit()) => none
@@ -276,5 +277,5 @@ test "the model measures families as README.md describes them" {
 }
 
 expect spelled("/%32004/%41%2fb%c2%a0%2541/caf%c3%A9%e9") == "/2004/A%2Fb%C2%A0%2541/café%E9"
-expect segment(each("%2e%2E", "50%-off", ":slug", "$%31")) is none
-expect segment(each("a:b", "$5-off", "%3Aslug", "$", ":")) is not none
+expect segment(each("%2e%2E", "50%-off", ":slug", "$%31", "a;")) is none
+expect segment(each("a:b", "$5-off", "%3Aslug", "$", ":", "a;b", "a%3B")) is not none

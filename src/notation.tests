@@ -90,11 +90,12 @@ fn read_everywhere(edit notation: Notation, text: Str) -> Segment? {
   literal
 }
 
-// Joined together, these make whole and broken escapes, placeholders and their near misses, and
-// whole, cut off, overlong and stray UTF-8.
+// Joined together, these make whole and broken escapes, placeholders, slips and their near misses,
+// and whole, cut off, overlong and stray UTF-8.
 const scraps: List<Text> = [
   "a", "4", "1", ".", "+", "é", ":", "$", "%", "%4", "%25", "%41", "%31", "%2e", "%2b", "%2F",
   "%3a", "%24", "%c3", "%C2", "%c0", "%A9", "%a0", "%Ad", "%e9", "%eF%Bb%bF", "%ED%A0", "%F0%9f%93",
+  ";", "%3b",
 ]
 
 test "a segment is refused or printed as the model says, however it's spelled" {

@@ -80,6 +80,48 @@ test "a capture that's written as on another server is refused, with how to writ
   expect tried > 3000
 }
 
+test "a `;` after any segment, or a `-` before any arrow, is refused unless it's in a comment" {
+  set_time_limit(120s)
+  var rng = random.new(1), refused = Map<Text, Int>()
+  for_each_sample(sample => {
+    lines = sample.text.lines()
+    index = rng.below(lines.size)
+    line = lines[index]
+    for (at, slip) in slips_in(line) {
+      var edited = lines.map(each => Text(each))
+      edited[index].insert(at, slip)
+      if line[..at].has('#') {
+        expect read_site(edited.join("\n")).book.rules == read_site(sample.text).book.rules
+      } else {
+        expect read_site(edited.join("\n")) fails BadLine { line: number, .. }
+          and number == index + 1
+        refused.increment(slip)
+      }
+    }
+  })
+
+  expect refused[";"] > 3000 and refused["-"] > 1000
+}
+
+// Returns each place where a segment ends or an arrow starts, with the slip that could be there.
+fn slips_in(line: Str) -> List<(Size, Text)> {
+  var slips = List<(Size, Text)>()
+  for at in 1..=line.size {
+    (before, after) = (line.bytes[..at], line.bytes[at..])
+    if after.starts_with("->") { slips.push((at, "-")) }
+    ends_piece =
+      after.is_empty() or ["/", " ->", " serve", "  #"].any(end => after.starts_with(end))
+    ends_member = after.starts_with("\"") and before.count(byte => byte == '"') % 2 == 1
+    if (before.has('/') and ends_piece) or ends_member { slips.push((at, ";")) }
+  }
+
+  slips
+}
+
+test "a pattern may end with a `-` that's apart from the arrow" {
+  expect read_site(each("/a-\t->/a-", "/a%2D->/a-")).book.rules == read_site("/a->/a").book.rules
+}
+
 fn chars_with(property: Str) -> List<Char> {
   ranges = unicode.property_ranges(property) else panic("Unicode has this property")
   ranges.chunks(2).list().flat_map(range => {
