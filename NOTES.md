@@ -24,6 +24,7 @@ None.
 - `/a` and `/a/` are different addresses. A capture never matches the nothing after a final slash.
 - A segment can't be `.` or `..`, even escaped. It can hold any kind of space, a control character, an invisible character or any of `" # * < > ? \ { | }` only as an escape. So there are no queries, fragments or redirects to other sites. The joiners and variation selectors that some scripts and emoji are spelled with are allowed plainly.
 - A `$` with no digit after it is a plain word, and so is a `:` with no letter.
+- A segment that ends with `;` is refused anywhere in a pattern or a target, as a set's quoted member, and in the pattern that's given to `trace`.
 - A `#` starts a comment only at the start of a line or after white space.
 - A line ends with LF or CR LF. Any other line break inside a line, such as a bare CR, is refused, even in a comment.
 - A rule may use a set that's defined further down. A set may use only those above it, and can't be defined twice.

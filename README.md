@@ -119,6 +119,14 @@ one from a set. Other servers' placeholders, such as `:slug` and `$1`, are mista
 start with `:` and an ASCII letter, or be `$` and digits alone, once its escapes are read. `a:b`,
 `$5-off` and `%3Aslug` are plain words.
 
+Two slips at the end of a path are mistakes too, though a comment may hold either:
+
+- No segment may end with a plain `;`, as in `/a -> /b;`. `a;b` and `a%3B` are plain words.
+- An arrow may not have a `-` directly before it, as in `/a-->/b`. `/a->/b` and `/a- -> /b` are
+  valid.
+
+Other stray text, such as `[slug]` or `$1.html`, is read as a plain word.
+
 | Set | Members |
 |-|-|
 | `"news"` | that segment |
@@ -209,7 +217,8 @@ site's sets, so it's valid by itself. A run that failed this check would panic a
 Only tested:
 
 - reading rules and patterns, including that a set treats all the words that no rule names alike,
-  and that odd line breaks, invisible characters and other servers' placeholders are refused
+  and that odd line breaks, invisible characters, other servers' placeholders and the two slips are
+  refused
 - which spellings of a segment count as the same, and that respelling a file changes no report
 - that a family that isn't cut short reads back as itself, and that its ranges are joined
 - writing families, line numbers, counts and the rest of a report, and the options and exit codes

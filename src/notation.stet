@@ -156,6 +156,10 @@ fn Notation.read_literal(edit self, text: Str) -> Segment {
     }
   }
 
+  if spelling.ends_with(";") {
+    fail mistake("a segment can't end with `;`, so remove it from `{text}` or write it as `%3B`")
+  }
+
   @vocabulary.learn(spelling)
 }
 

@@ -90,7 +90,14 @@ fn read_rule(edit notation: Notation, line: Str) -> (Rule, List<Text?>) {
 
 // Returns a rule's pattern, and its target if it redirects.
 fn split_rule(line: Str) -> (Str, Str?) {
-  if line.cut_text("->") is (pattern, some(target)) { return (pattern, target) }
+  if line.cut_text("->") is (pattern, some(target)) {
+    if pattern.ends_with("-") {
+      fail mistake("the arrow is `->`, and needs a space before it if the pattern ends with `-`")
+    }
+
+    return (pattern, target)
+  }
+
   if line.words().last() == "serve" { return (line.trim_suffix("serve"), none) }
   fail mistake("expected `PATTERN serve`, `PATTERN -> TARGET` or `set NAME = MEMBERS`")
 }
