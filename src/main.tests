@@ -235,6 +235,33 @@ test "bad input is refused, with where it went wrong" with scenarios {
   })
 }
 
+test "check writes a file's name just as an error message does" with scenarios {
+  (name, shown) = each<(Str, Str)>(
+    ("café\u{1b}[31m\ny.rules", `café\x1b[31m\x0ay.rules`),
+    ("café.rules", "café.rules"),
+    (`"old \ new"`, `"old \ new"`),
+  )
+
+  scenarios.run(main, autostart: false, () => {
+    scenarios.write_file(name, "/a -> /b\n")
+    expect run_command("check '{name}'") == printed(
+      """
+        {shown}:1: dead end: it redirects to where no rule matches
+          family:   /a
+          example:  /a
+                 -> /b  (line 1)
+                    dead end: no rule matches
+
+        1 rule checked: 1 dead end
+        """,
+      exit_code: 1,
+    )
+
+    scenarios.write_file(name, "a serve")
+    expect run_command("check '{name}'") == refused("{shown}:1: a path has to start with `/`")
+  })
+}
+
 test "a file whose lines end with a bare CR isn't passed as one long comment" with scenarios {
   with_tool(() => {
     expect run_command("check -", input: "# Routes\r/a -> /b\r/b -> /a\r")
