@@ -49,4 +49,5 @@ None.
 - Where the old pages go in NEW splits a family only if its addresses wouldn't all have the same kind of change.
 - A diverted family may hold addresses whose ends only happen to coincide, but its example is never one. Those addresses follow their pages, so their line is among those that a moved page is also reached from.
 - `compare` names captures as the old line does, or the new if there's none. It prints a set's name only if both files define it, with the same members.
+- `check` writes the file's name as error messages do, with control characters escaped, as in `x\x1b[31m\x0ay.rules`.
 - The counts in a report's last line have commas, as in `compared: 2,500 lost`.

@@ -49,8 +49,9 @@ fn run(options: Options) -> Outcome {
     :check(file) => {
       site = parse(file, read(file))
       found = findings.find_problems(site.book, limits)
+      name = "{system.unquoted_line(file.text())}"
       Outcome {
-        output: report.check_report(file.text(), site, found, limits.depth),
+        output: report.check_report(name, site, found, limits.depth),
         exit_code: if found.is_empty() { 0 } else { exit_problems },
       }
     }
