@@ -2,13 +2,14 @@
 # Checks that the built program, $PROGRAM, takes seconds on a site whose special cases cross.
 set -eu
 
-# Runs a command within 10 seconds of processor time, saves its output in `out`, and checks its exit
+# Runs a command within $seconds of processor time, saves its output in `out`, and checks its exit
 # code.
+seconds=10
 run() {
   expected_code=$1
   shift
   code=0
-  (ulimit -t 10; exec "$PROGRAM" "$@") > out || code=$?
+  (ulimit -t "$seconds"; exec "$PROGRAM" "$@") > out || code=$?
   if [ "$code" != "$expected_code" ]; then
     echo "$*: ran out of time or failed, with exit code $code"
     exit 1
@@ -44,3 +45,26 @@ run 0 shorten mixed.rules
 expect_same "$(cksum < out)" '1661477150 769604'
 run 0 shortcuts mixed.rules
 expect_same "$(cksum < out)" '4001778023 562630'
+
+# It doesn't matter much which kind of rule is edited, though there may be far more to report.
+seconds=20
+expect_edit() {
+  sed "$1" mixed.rules > edited
+  run 1 compare mixed.rules edited
+  expect_same "$(tail -n 1 out)" "compared: $2"
+}
+
+expect_edit 3001,3002d '202 diverted'
+expect_edit 4951d '2,401 diverted'
+expect_edit '$s/{y}/{y: year}/' '1 lost'
+
+# Nor does the order of the redirects. Each stride deals them out in another way.
+for stride in 4999 1237 2503; do
+  awk -v stride="$stride" '{ line[NR - 1] = $0 }
+    END { for (i = 0; i < 5000; i++) print line[i * stride % 5000]; print line[5000] }' mixed.rules > dealt
+  run 1 check dealt
+  tail -n 1 out | grep -qx '5,001 rules checked: [0-9,]* long chains'
+  sed 1d dealt > edited
+  run 1 compare dealt edited
+  expect_same "$(tail -n 1 out)" 'compared: 5 diverted'
+done
