@@ -137,7 +137,7 @@ fn set_text(notation: Notation, set: Segments, detail: Detail) -> Text {
 fn word_texts(words: Vocabulary, set: Segments?) -> List<Text> {
   members = set else return []
   var texts = List<Text>()
-  for span in members.spans {
+  for span in members.spans() {
     for segment in span.start..span.end { texts.push("\"{words.spell(segment)}\"") }
   }
 

@@ -9,8 +9,19 @@ pub data Span { start: Segment, end: Segment } where start < end
 
 // A set is never empty, so it always has an example. An operation that could leave nothing returns
 // an optional.
-pub type Segments { pub readonly spans: List<Span> } where spans.size > 0
-  claim is_in_order(@spans)
+pub type Segments { store: Store }
+  claim is_in_order(@spans())
+  claim if @store is :many(spans) { spans.size > 1 }
+
+// Families are copied far more often than they're changed, so copying a set never allocates.
+type Store = one([Span; 1]) | many(Frozen<List<Span>>)
+
+pub fn Segments.spans(self) -> [Span] {
+  match @store {
+    :one(spans) => spans[..]
+    :many(spans) => spans[..]
+  }
+}
 
 // True if the spans rise and don't touch. So they can be searched, and two sets with the same
 // members are `==`.
@@ -23,7 +34,7 @@ pub spec fn is_in_order(spans: [Span]) -> Bool {
 pub fn Segments.between(start: Segment, end: Segment) -> Segments {
   require start < end
 
-  Segments { spans: [Span { start, end }] }
+  Segments { store: :one([Span { start, end }]) }
 }
 
 pub fn Segments.only(segment: Segment) -> Segments {
@@ -34,8 +45,16 @@ pub fn Segments.only(segment: Segment) -> Segments {
 
 fn Segments.of(take spans: List<Span>) -> Segments? {
   proved require is_in_order(spans)
+  claim match result {
+    some(set) => set.spans() == old spans
+    none => (old spans).is_empty()
+  }
 
-  if spans.is_empty() { none } else { Segments { spans } }
+  match spans {
+    [] => none
+    [span] => Segments { store: :one([span]) }
+    else => Segments { store: :many(Frozen.of(spans)) }
+  }
 }
 
 spec fn covers(spans: [Span], segment: Int) -> Bool {
@@ -43,18 +62,18 @@ spec fn covers(spans: [Span], segment: Int) -> Bool {
 }
 
 // The claims' version of `has`, since a claim's numbers can be of any size.
-pub spec fn Segments.contains(self, segment: Int) -> Bool { covers(@spans, segment) }
+pub spec fn Segments.contains(self, segment: Int) -> Bool { covers(@spans(), segment) }
 
 pub fn Segments.has(self, segment: Segment) -> Bool {
   claim result == @contains(segment)
 
-  @spans.get(count_below(@spans, segment)) is some(span) and span.start <= segment
+  @spans().get(count_below(@spans(), segment)) is some(span) and span.start <= segment
 }
 
 pub fn Segments.first(self) -> Segment {
   claim @contains(result)
 
-  @spans[0].start
+  @spans()[0].start
 }
 
 // Returns the first member that isn't to be avoided, or just the first if they all are.
@@ -72,7 +91,7 @@ pub fn Segments.sole_member(self) -> Segment? {
     every other: Segment { @contains(other) == (other == member) }
   }
 
-  [span] = @spans else return none
+  [span] = @spans() else return none
   if span.end - 1 == span.start { span.start } else { none }
 }
 
@@ -81,11 +100,32 @@ pub fn Segments.overlaps(self, other: Segments) -> Bool {
     every segment: Segment { not (@contains(segment) and other.contains(segment)) }
   }
 
-  if @spans.size <= other.spans.size {
-    @spans.any(span => meets(other.spans, span))
+  if @store is :one([ours]) and other.store is :one([theirs]) {
+    ours.start < theirs.end and theirs.start < ours.end
+  } else if @spans().size <= other.spans().size {
+    @spans().any(span => meets(other.spans(), span))
   } else {
-    other.spans.any(span => meets(@spans, span))
+    other.spans().any(span => meets(@spans(), span))
   }
+}
+
+// A quick test, which only says yes if the sets are the same, or one span has all the members.
+pub fn Segments.is_plainly_in(self, other: Segments) -> Bool {
+  claim if result {
+    every segment: Segment {
+      if @contains(segment) { other.contains(segment) }
+    }
+  }
+
+  if @store is :one([span]) and other.store is :one([around]) {
+    return around.start <= span.start and span.end <= around.end
+  }
+
+  (ours, theirs) = (@spans(), other.spans())
+  if ours == theirs { return true }
+  theirs.get(count_below(theirs, ours[0].start)) is some(span)
+    and span.start <= ours[0].start
+    and ours[ours.size - 1].end <= span.end
 }
 
 pub fn Segments.intersection(self, other: Segments) -> Segments? {
@@ -94,13 +134,9 @@ pub fn Segments.intersection(self, other: Segments) -> Segments? {
       == (@contains(segment) and other.contains(segment))
   }
 
-  Segments.of(
-    if @spans.size <= other.spans.size {
-      inside(other.spans, @spans)
-    } else {
-      inside(@spans, other.spans)
-    }
-  )
+  if @is_plainly_in(other) { return self }
+  if other.is_plainly_in(self) { return other }
+  Segments.of(inside(@spans(), other.spans()))
 }
 
 pub fn Segments.without(take self, other: Segments) -> Segments? {
@@ -110,9 +146,13 @@ pub fn Segments.without(take self, other: Segments) -> Segments? {
   }
 
   // The spans below the other set stay where they are.
-  var spans = take @spans
+  var spans: List<Span> = match take @store {
+    :one([span]) => [span]
+    :many(shared) => shared.into_owned()
+  }
+
   affected = spans.split_off(count_below(spans, other.first()))
-  kept = inside(affected, gaps(other.spans))
+  kept = inside(affected, gaps(other.spans()))
   prove every part in kept { covers(kept, part.start) and covers(affected, part.start) }
   spans.append(kept)
 
@@ -137,7 +177,7 @@ fn meets(spans: [Span], window: Span) -> Bool {
   spans.get(count_below(spans, window.start)) is some(span) and span.start < window.end
 }
 
-// Returns the parts of the spans that lie inside the windows. It searches once for each window.
+// Returns the parts of the spans that lie inside the windows. It goes through both lists together.
 fn inside(spans: [Span], windows: [Span]) -> List<Span> {
   proved require is_in_order(spans), is_in_order(windows)
   claim is_in_order(result)
@@ -145,31 +185,41 @@ fn inside(spans: [Span], windows: [Span]) -> List<Span> {
     covers(result, segment) == (covers(spans, segment) and covers(windows, segment))
   }
 
-  var parts = List<Span>()
-  for at, window in windows {
-    // The windows don't touch, so the next one's parts don't touch those so far.
-    invariant every part in parts { at > 0 and part.end <= windows[at - 1].end }
+  var parts = List<Span>(), at = 0, next = 0
+  while at < spans.size and next < windows.size {
+    invariant at <= spans.size and next <= windows.size and is_in_order(parts)
+    invariant every part in parts {
+      (at > 0 and part.end <= spans[at - 1].end) or (next > 0 and part.end <= windows[next - 1].end)
+    }
 
-    parts.append(clipped(spans, window))
+    invariant every segment: Segment {
+      (covers(spans, segment) and covers(windows, segment))
+        == (covers(parts, segment)
+          or (covers(spans[at..], segment) and covers(windows[next..], segment)))
+    }
+
+    (span, window) = (spans[at], windows[next])
+    if span.end <= window.start {
+      at = skip_below(spans, at, window.start)
+    } else if window.end <= span.start {
+      next = skip_below(windows, next, span.start)
+    } else {
+      parts.push(Span { start: max(span.start, window.start), end: min(span.end, window.end) })
+      if span.end <= window.end { at += 1 } else { next += 1 }
+    }
   }
 
   parts
 }
 
-fn clipped(spans: [Span], window: Span) -> List<Span> {
-  proved require is_in_order(spans)
-  claim is_in_order(result)
-  claim every part in result { window.start <= part.start and part.end <= window.end }
-  claim every segment: Segment {
-    covers(result, segment) == (covers(spans, segment) and window.start <= segment < window.end)
-  }
+// Counts the spans below the segment, given one of them. That's often the last, which saves a
+// search.
+inline fn skip_below(spans: [Span], at: Size, segment: Segment) -> Size {
+  proved require is_in_order(spans), at < spans.size, spans[at].end <= segment
+  claim at < result <= spans.size and every span in spans[..result] { span.end <= segment }
 
-  first = count_below(spans, window.start)
-  last = spans.partition_point(span => span.start < window.end)
-  spans[first..last].map(span => Span {
-    start: max(span.start, window.start),
-    end: min(span.end, window.end),
-  })
+  is_last = spans.get(at + 1) is not some(span) or segment < span.end
+  if is_last { at + 1 } else { count_below(spans, segment) }
 }
 
 // Returns all that the spans leave out.
@@ -197,7 +247,7 @@ pub fn union(sets: [Segments]) -> Segments {
     result.contains(segment) == any set in sets { set.contains(segment) }
   }
 
-  sorted = sets.flat_map(set => set.spans).sorted_by(each => each.start)
+  sorted = sets.flat_map(set => set.spans()).sorted_by(each => each.start)
   var spans = List<Span>()
   for at, span in sorted {
     invariant every segment: Segment { covers(spans, segment) == covers(sorted[..at], segment) }
@@ -212,5 +262,5 @@ pub fn union(sets: [Segments]) -> Segments {
     }
   }
 
-  Segments { spans }
+  Segments.of(spans) else panic("a set is never empty")
 }

@@ -19,6 +19,7 @@ test "the operations agree with bit masks, and equal sets have equal spans" {
       expect ours.without(theirs) == set_of(members_of(left & ~right))
       expect union([theirs, ours]) == set_of(members_of(left | right))
       expect ours.overlaps(theirs) == ((left & right) != 0)
+      if ours.is_plainly_in(theirs) { expect (left & ~right) == 0 }
     }
   }
 }

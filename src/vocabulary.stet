@@ -167,7 +167,7 @@ pub fn number_runs(set: Segments) -> List<(Segment, Segment)> {
   numbers = set.intersection(all_numbers) else return []
   var runs = List<(Segment, Segment)>()
   var last_unpadded: Size? = none  // Runs such as 05 can come between it and the rest of it.
-  for span in numbers.spans {
+  for span in numbers.spans() {
     for width in width_of(span.start)..=width_of(span.end - 1) {
       zero = first_of_width(width)
       first = max(span.start, zero)

@@ -5,7 +5,7 @@ import ./limits { FamilyCount }
 import ./segments { Segments }
 
 pub spec fn size_of(set: Segments) -> Int {
-  min(set.spans.sum(span => span.end - span.start), 1_000_000)
+  min(set.spans().sum(span => span.end - span.start), 1_000_000)
 }
 
 // The width of a family that has these slots.
@@ -38,7 +38,7 @@ fn measure(family: Family) -> big.Integer {
   for at, slot in family.slots {
     invariant product.value() == width(family.slots[..at])
 
-    size = min(slot.spans.sum(span => span.end - span.start), max_size)
+    size = min(slot.spans().sum(span => span.end - span.start), max_size)
     if size != 1 { product = product.mul_int(size) }  // Each product allocates.
   }
 
