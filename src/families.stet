@@ -80,7 +80,10 @@ pub fn compose(first: [Term], second: [Term]) -> Form {
 // Returns the members that the form turns into addresses of the pattern.
 pub fn Family.matching(self, form: [Term], pattern: Family) -> Family? {
   proved require fits(form, @slots.size)
-  claim if result is some(part) { part.slots.size == @slots.size }
+  claim if result is some(part) {
+    part.slots.size == @slots.size and form.size == pattern.slots.size
+  }
+
   claim every address: Address {
     (result is some(part) and part.contains(address))
       == (@contains(address) and pattern.contains(filled(form, address)))
@@ -152,15 +155,43 @@ pub fn Family.intersection(self, other: Family) -> Family? {
       == (@contains(address) and other.contains(address))
   }
 
-  // Most families have nothing in common, and this finds that out without allocating.
-  for at, slot in @slots {
-    if not slot.overlaps(other.slots[at]) { return none }
+  if not @overlaps(other) { return none }
+  var slots = copy @slots
+  for at, slot in other.slots {
+    invariant slots.size == @slots.size
+    invariant every index, each in slots {
+      every segment: Segment {
+        each.contains(segment)
+          == (@slots[index].contains(segment)
+            and (index >= at or other.slots[index].contains(segment)))
+      }
+    }
+
+    if not slots[at].is_plainly_in(slot) { slots[at] = try slots[at].intersection(slot) }
   }
 
-  var slots = List<Segments>()
-  for at, slot in @slots { slots.push(try slot.intersection(other.slots[at])) }
-
   Family { slots }
+}
+
+// Most families have nothing in common, and this finds that out without allocating.
+pub fn Family.overlaps(self, other: Family) -> Bool {
+  claim if not result {
+    every address: Address { not (@contains(address) and other.contains(address)) }
+  }
+
+  @slots.size == other.slots.size and every at, slot in @slots { slot.overlaps(other.slots[at]) }
+}
+
+// A quick test, which can wrongly say no.
+pub fn Family.is_plainly_in(self, other: Family) -> Bool {
+  claim if result {
+    every address: Address {
+      if @contains(address) { other.contains(address) }
+    }
+  }
+
+  @slots.size == other.slots.size
+    and every at, slot in @slots { slot.is_plainly_in(other.slots[at]) }
 }
 
 // Returns the members that are in any of the others, as one family for each of those.
@@ -207,6 +238,48 @@ pub fn Family.without(take self, other: Family) -> List<Family> {
   }
 
   pieces
+}
+
+// Returns the one slot that has segments which the other family lacks, if that's plain to see.
+pub fn Family.sole_slot_outside(self, other: Family) -> Size? {
+  proved require other.slots.size == @slots.size
+  claim if result is some(outside) {
+    outside < @slots.size and every address: Address {
+      if @contains(address) {
+        other.contains(address) == other.slots[outside].contains(address[outside])
+      }
+    }
+  }
+
+  var outside: Size? = none
+  for at, slot in @slots {
+    invariant every done in 0..at {
+      outside == done or every segment: Segment {
+        if @slots[done].contains(segment) { other.slots[done].contains(segment) }
+      }
+    }
+
+    if slot.is_plainly_in(other.slots[at]) { continue }
+    if outside is not none { return none }
+    outside = at
+  }
+
+  outside
+}
+
+// Returns the members whose segment at this position isn't in the set.
+pub fn Family.dropping(take self, at: Size, set: Segments) -> Family? {
+  proved require at < @slots.size
+  claim if result is some(part) { part.slots.size == (old self).slots.size }
+  claim every address: Address {
+    (result is some(part) and part.contains(address))
+      == ((old self).contains(address) and not set.contains(address[at]))
+  }
+
+  // The slot is moved out, so that its exceptions aren't copied.
+  rest = try replace(edit @slots[at], set).without(set)
+  @slots[at] = rest
+  self
 }
 
 pub spec fn is_in_any(families: [Family], address: [Int]) -> Bool {

@@ -1,5 +1,6 @@
 // Ordered routing rules, and how they divide a family among themselves.
 import ./families { Address, Family, Form, Term, filled, fits, is_in_any }
+import ./remainders { Remainder }
 import ./rulebook { Rulebook }
 import ./scopes { Scope }
 
@@ -50,17 +51,18 @@ pub fn split(
     if family.contains(address) and scope.has(address) { is_shared_out(result, address) }
   }
 
-  var shares = List<Share>(), left: List<Family> = [family]
+  var shares = List<Share>(), left = Remainder(family)
   candidates = book.candidates(family, form)
   for at, index in candidates {
+    invariant left.slot_count() == family.slots.size
     invariant every share in shares { is_right(share, book.rules, family, form, scope) }
     invariant every address: Address {
-      if is_in_any(left, address) { family.contains(address) }
+      if left.contains(address) { family.contains(address) }
     }
 
     invariant every address: Address {
       if scope.has(address) {
-        is_in_any(left, address)
+        left.contains(address)
           == (family.contains(address)
             and misses(book.rules, candidates[..at], filled(form, address)))
       }
@@ -68,24 +70,23 @@ pub fn split(
 
     invariant every address: Address {
       if family.contains(address) and scope.has(address) {
-        is_shared_out(shares, address) or is_in_any(left, address)
+        is_shared_out(shares, address) or left.contains(address)
       }
     }
 
-    if left.is_empty() { break }
+    if left.is_used_up() { break }
     matched = family.matching(form, book.rules[index].pattern) else continue
-    (taken, rest) = divide(left, matched, scope)
+    if not scope.meets(matched) { continue }
 
-    // An earlier rule that had to be cut out may have none of this rule's members that are in
-    // scope.
-    is_in_shreds = (scope is :only(_) and not taken.is_empty())
-      or is_worth_cutting_again(book, matched, form, index, taken.size)
-    pieces = if is_in_shreds { unclaimed(book, matched, form, index, scope) } else { taken }
+    // Most families go to one rule whole.
+    if shares.is_empty() and matched == family { return [Share { family: matched, rule: index }] }
+
+    pieces = pieces_taken(book, left, matched, form, index, scope)
     shares.append(pieces.map(piece => Share { family: piece, rule: index }))
-    left = rest
+    left = left.without(matched, scope)
   }
 
-  shares + left.map(piece => Share { family: piece, rule: none })
+  shares + left.families().map(piece => Share { family: piece, rule: none })
 }
 
 // True if none of the first `count` rules matches the address.
@@ -99,21 +100,54 @@ spec fn misses(rules: [Rule], indexes: [Size], address: [Int]) -> Bool {
   }
 }
 
-// A rule's pieces have been cut by all the rules above it, even those that take nothing from it.
-// Each one that does take something makes about one piece for each segment.
-fn is_worth_cutting_again(
+// Returns what's left of the members that a rule matches. That has been cut by all the rules above
+// it, even those that take nothing from it, so if it's in shreds then it's cut afresh.
+fn pieces_taken(
   book: Rulebook,
+  left: Remainder,
   matched: Family,
   form: [Term],
   index: Size,
-  pieces: Size,
-) -> Bool {
+  scope: Scope,
+) -> List<Family> {
+  proved require fits(form, matched.slots.size), left.slot_count() == matched.slots.size
+  proved require every address: Address {
+    if left.contains(address) and scope.has(address) {
+      gets_past(book.rules, index, filled(form, address))
+    }
+  }
+
+  claim every piece in result { piece.slots.size == matched.slots.size }
+  claim every address: Address {
+    if is_in_any(result, address) {
+      matched.contains(address)
+        and (not scope.has(address) or gets_past(book.rules, index, filled(form, address)))
+    }
+  }
+
+  claim every address: Address {
+    if left.contains(address) and matched.contains(address) and scope.has(address) {
+      is_in_any(result, address)
+    }
+  }
+
+  pieces = match scope {
+    // Each rival makes about one piece for each segment.
+    :everything => left.parts_in(matched, scope, most: 1)
+      else left.parts_in(matched, scope, most: count_rivals(book, matched, form, index) * form.size)
+    // A rival that had to be cut out may have none of this rule's members that are in scope.
+    :only(_) => left.parts_in(matched, scope, most: 0)
+  }
+
+  pieces else unclaimed(book, matched, form, index, scope)
+}
+
+// Counts the earlier rules that may take some of the members that this one matches.
+fn count_rivals(book: Rulebook, matched: Family, form: [Term], index: Size) -> Size {
   proved require fits(form, matched.slots.size)
 
-  if pieces <= 1 { return false }
-  rivals = book.candidates(matched, form)
+  book.candidates(matched, form)
     .count(other => other < index and matched.may_match(form, book.rules[other].pattern))
-  rivals * form.size < pieces
 }
 
 // Returns the members that get past the first `count` rules, after the form has rewritten them.
@@ -138,27 +172,28 @@ pub fn unclaimed(
     }
   }
 
-  var left: List<Family> = [family]
+  var left = Remainder(family)
   candidates = book.candidates(family, form).filter(index => index < count)
   for at, index in candidates {
+    invariant left.slot_count() == family.slots.size
     invariant every address: Address {
-      if is_in_any(left, address) { family.contains(address) }
+      if left.contains(address) { family.contains(address) }
     }
 
     invariant every address: Address {
       if scope.has(address) {
-        is_in_any(left, address)
+        left.contains(address)
           == (family.contains(address)
             and misses(book.rules, candidates[..at], filled(form, address)))
       }
     }
 
-    if left.is_empty() { break }
+    if left.is_used_up() { break }
     matched = family.matching(form, book.rules[index].pattern) else continue
-    left = divide(left, matched, scope).1
+    if scope.meets(matched) { left = left.without(matched, scope) }
   }
 
-  left
+  left.families()
 }
 
 pub spec fn is_right(
@@ -181,42 +216,4 @@ pub spec fn is_right(
 
 pub spec fn is_shared_out(shares: [Share], address: [Int]) -> Bool {
   any share in shares { share.family.contains(address) }
-}
-
-// Returns the parts of the pieces that are in the family, and the parts that aren't. A piece stays
-// whole, among the latter, if its part in the family is out of scope.
-fn divide(take pieces: List<Family>, family: Family, scope: Scope) -> (List<Family>, List<Family>) {
-  proved require every piece in pieces { piece.slots.size == family.slots.size }
-  claim every piece in result.0 { piece.slots.size == family.slots.size }
-  claim every piece in result.1 { piece.slots.size == family.slots.size }
-  claim every address: Address {
-    (is_in_any(result.0, address) or is_in_any(result.1, address)) == is_in_any(old pieces, address)
-  }
-
-  claim every address: Address {
-    if is_in_any(result.0, address) { family.contains(address) }
-  }
-
-  claim every address: Address {
-    if is_in_any(result.1, address) and scope.has(address) { not family.contains(address) }
-  }
-
-  var taken = List<Family>(), rest = List<Family>()
-  for at, piece in take pieces {
-    invariant every each in taken { each.slots.size == family.slots.size }
-    invariant every each in rest { each.slots.size == family.slots.size }
-    invariant every address: Address {
-      (is_in_any(taken, address) or is_in_any(rest, address))
-        == is_in_any((old pieces)[..at], address)
-    }
-
-    if piece.intersection(family) is some(part) and scope.meets(part) {
-      rest.append(piece.without(part))
-      taken.push(part)
-    } else {
-      rest.push(piece)
-    }
-  }
-
-  (taken, rest)
 }

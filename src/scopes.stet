@@ -1,5 +1,5 @@
 // Says which members of a family matter, so that it isn't cut up for the sake of the others.
-import ./families { Address, Family, identity, is_in_any }
+import ./families { Address, Family, is_in_any }
 
 pub type Scope = everything | only(List<Family>)
 
@@ -24,7 +24,10 @@ pub fn Scope.meets(self, family: Family) -> Bool {
     every address: Address { not (@has(address) and family.contains(address)) }
   }
 
-  :only(parts) = self else return true
-  unchanged = identity(family.slots.size)
-  parts.any(part => family.may_match(unchanged, part))
+  self is not :only(parts) or parts.any(part => family.overlaps(part))
+}
+
+// A quick test, which can wrongly say no.
+pub fn Scope.has_all(self, family: Family) -> Bool {
+  self is not :only(parts) or parts.any(part => family.is_plainly_in(part))
 }
