@@ -1,7 +1,7 @@
 // A list of rules, with an index that finds the few that a family could match.
 import ./families { Address, Family, Term, filled, fits }
 import ./routing { Rule }
-import ./segments { Segment }
+import ./segments { Segment, Segments }
 
 pub type Rulebook { pub readonly rules: List<Rule>, groups: List<Group> }
   claim every group in @groups { is_indexed(@rules, group) }
@@ -16,7 +16,7 @@ pub type Rulebook { pub readonly rules: List<Rule>, groups: List<Group> }
 data Group { size: Size, members: List<Size>, columns: List<Column> }
 
 // A group's rules, by the literal that they have at one position.
-data Column { at: Size, by_literal: Map<Segment, List<Size>> }
+data Column { at: Size, literals: Segments, by_literal: Map<Segment, List<Size>> }
 
 spec fn is_indexed(rules: [Rule], group: Group) -> Bool {
   every column in group.columns {
@@ -27,9 +27,18 @@ spec fn is_indexed(rules: [Rule], group: Group) -> Bool {
 // True if the column lists the rule under every segment that the rule matches there.
 spec fn is_listed(rules: [Rule], index: Size, column: Column) -> Bool {
   rules.get(index)?.pattern.slots.get(column.at) is some(slot) and every segment: Segment {
-    if slot.contains(segment) {
-      column.by_literal.get(segment) is some(listed) and listed.has(index)
-    }
+    if slot.contains(segment) { column.lists(index, segment) }
+  }
+}
+
+spec fn Column.lists(self, index: Size, segment: Int) -> Bool {
+  @literals.contains(segment) and @by_literal.get(segment) is some(listed) and listed.has(index)
+}
+
+// True if each column lists the rule under the address's segment.
+spec fn Group.files_under(self, index: Size, address: [Int]) -> Bool {
+  every column in @columns {
+    address.get(column.at) is some(segment) and column.lists(index, segment)
   }
 }
 
@@ -60,13 +69,20 @@ fn column_at(rules: [Rule], members: [Size], at: Size) -> Column? {
     column.at == at and every index in members { is_listed(rules, index, column) }
   }
 
-  var column = Column { at, by_literal: Map() }
-  for index in members {
+  var by_literal = Map<Segment, List<Size>>()
+  for done, index in members {
+    invariant every each in members[..done] {
+      rules.get(each)?.pattern.slots.get(at) is some(slot) and every segment: Segment {
+        if slot.contains(segment) { by_literal.get(segment) is some(listed) and listed.has(each) }
+      }
+    }
+
     literal = try rules[index].pattern.slots[at].sole_member()
-    column.by_literal.get_or_insert(literal, []).push(index)
+    by_literal.get_or_insert(literal, []).push(index)
   }
 
-  column
+  literals = segments.union(members.map(index => rules[index].pattern.slots[at]))
+  Column { at, literals, by_literal }
 }
 
 // True if the list has every rule that matches a member once the form has rewritten it.
@@ -99,7 +115,7 @@ pub fn Rulebook.candidates(self, family: Family, form: [Term]) -> List<Size> {
       }
     }
 
-    if group.size == form.size { found.extend(group.candidates(family, form)) }
+    if group.size == form.size { found.append(group.candidates(family, form)) }
   }
 
   found.sort()
@@ -107,13 +123,53 @@ pub fn Rulebook.candidates(self, family: Family, form: [Term]) -> List<Size> {
 }
 
 // Each segment that's known rules some members out, and this goes by the one that rules out most.
-fn Group.candidates(self, family: Family, form: [Term]) -> [Size] {
+fn Group.candidates(self, family: Family, form: [Term]) -> List<Size> {
+  claim every address: Address {
+    every index in @members {
+      if family.contains(address) and @files_under(index, filled(form, address)) {
+        result.has(index)
+      }
+    }
+  }
+
   var fewest = @members[..]
   for column in @columns {
+    invariant every address: Address {
+      every index in @members {
+        if family.contains(address) and @files_under(index, filled(form, address)) {
+          fewest.has(index)
+        }
+      }
+    }
+
     :fixed(segment) = family.resolve(form[column.at]) else continue
     listed = column.by_literal.get(segment) else return []
     if listed.size < fewest.size { fewest = listed[..] }
   }
 
+  if fewest.size <= few_rules { return fewest }
+
+  // So does a slot's list of exceptions, which may be thousands long.
+  for column in @columns {
+    :slot(at) = family.resolve(form[column.at]) else continue
+    if column.literals.is_plainly_in(family.slots[at]) { continue }
+    listed = column.listed_under(family.slots[at])
+    if listed.size < fewest.size { return listed }
+  }
+
   fewest
+}
+
+// It's quicker to try this many rules than to go through a long list of exceptions.
+const few_rules = 100
+
+fn Column.listed_under(self, set: Segments) -> List<Size> {
+  claim every segment: Segment {
+    every index: Size {
+      if set.contains(segment) and @lists(index, segment) { result.has(index) }
+    }
+  }
+
+  shared = @literals.intersection(set) else return []
+  shared.members().flat_map(literal => @by_literal[literal])
 }

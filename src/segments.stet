@@ -76,6 +76,25 @@ pub fn Segments.first(self) -> Segment {
   @spans()[0].start
 }
 
+pub fn Segments.members(self) -> List<Segment> {
+  claim every segment: Segment { result.has(segment) == @contains(segment) }
+
+  var members = List<Segment>()
+  for at, span in @spans() {
+    invariant every segment: Segment { members.has(segment) == covers(@spans()[..at], segment) }
+
+    for member in span.start..span.end {
+      invariant every segment: Segment {
+        members.has(segment) == (covers(@spans()[..at], segment) or span.start <= segment < member)
+      }
+
+      members.push(member)
+    }
+  }
+
+  members
+}
+
 // Returns the first member that isn't to be avoided, or just the first if they all are.
 pub fn Segments.first_except(self, avoid: [Segment]) -> Segment {
   claim @contains(result)

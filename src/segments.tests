@@ -15,6 +15,7 @@ test "the operations agree with bit masks, and equal sets have equal spans" {
     for right in 1..64 {
       ours = set_of(members_of(left)) else panic("the mask isn't 0")
       theirs = set_of(members_of(right)) else panic("the mask isn't 0")
+      expect ours.members() == members_of(left)
       expect ours.intersection(theirs) == set_of(members_of(left & right))
       expect ours.without(theirs) == set_of(members_of(left & ~right))
       expect union([theirs, ours]) == set_of(members_of(left | right))
