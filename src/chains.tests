@@ -50,7 +50,7 @@ test "a loop that's longer than the limit is unresolved" {
 test "the scope holds after a redirect too" {
   rules = [redirect([(0, 9)], [:fixed(1), :slot(0)]), serve([(1, 1), (0, 4)])]
   family = family_of([(0, 9)])
-  expect trace_family(Rulebook(rules), family, 20, :only([family_of([(5, 9)])]))
+  expect trace_family(Rulebook(rules), family, 20, scopes.scope_of(family, [family_of([(5, 9)])]))
       .map(chain => (chain.family, chain.ending))
     == [(family, :not_found)]
 }

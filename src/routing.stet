@@ -1,5 +1,5 @@
 // Ordered routing rules, and how they divide a family among themselves.
-import ./families { Address, Family, Form, Term, filled, fits, is_in_any }
+import ./families { Address, Family, Form, Term, filled, fits, identity, is_in_any }
 import ./remainders { Remainder }
 import ./rulebook { Rulebook }
 import ./scopes { Scope }
@@ -52,7 +52,7 @@ pub fn split(
   }
 
   var shares = List<Share>(), left = Remainder(family)
-  candidates = book.candidates(family, form)
+  candidates = candidates_in(book, family, form, scope)
   for at, index in candidates {
     invariant left.slot_count() == family.slots.size
     invariant every share in shares { is_right(share, book.rules, family, form, scope) }
@@ -87,6 +87,24 @@ pub fn split(
   }
 
   shares + left.families().map(piece => Share { family: piece, rule: none })
+}
+
+// Returns, in order, the rules that could match a member that's in scope.
+fn candidates_in(book: Rulebook, family: Family, form: [Term], scope: Scope) -> List<Size> {
+  claim result.is_sorted()
+  claim every address: Address {
+    every index, rule in book.rules {
+      if family.contains(address)
+          and scope.has(address)
+          and rule.pattern.contains(filled(form, address)) {
+        result.has(index)
+      }
+    }
+  }
+
+  :only(_, hull) = scope else return book.candidates(family, form)
+  part = family.matching(identity(family.slots.size), hull) else return []
+  book.candidates(part, form)
 }
 
 // True if none of the first `count` rules matches the address.
@@ -136,7 +154,7 @@ fn pieces_taken(
     :everything => left.parts_in(matched, scope, most: 1)
       else left.parts_in(matched, scope, most: count_rivals(book, matched, form, index) * form.size)
     // A rival that had to be cut out may have none of this rule's members that are in scope.
-    :only(_) => left.parts_in(matched, scope, most: 0)
+    :only(_, _) => left.parts_in(matched, scope, most: 0)
   }
 
   pieces else unclaimed(book, matched, form, index, scope)
@@ -173,7 +191,7 @@ pub fn unclaimed(
   }
 
   var left = Remainder(family)
-  candidates = book.candidates(family, form).filter(index => index < count)
+  candidates = candidates_in(book, family, form, scope).filter(index => index < count)
   for at, index in candidates {
     invariant left.slot_count() == family.slots.size
     invariant every address: Address {

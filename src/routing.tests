@@ -44,16 +44,22 @@ test "a rule that the earlier ones take nothing from has one share" (patterns: L
 
 test "a rule that takes only members that are out of scope doesn't cut the family" {
   book = Rulebook([serve([(3, 3)]), serve([(9, 9)]), serve([(0, 9)])])
-  expect split(book, family_of([(0, 9)]), identity(1), :only([family_of([(4, 9)])])) == [
-    Share { family: family_of([(9, 9)]), rule: 1 },
-    Share { family: family_of([(0, 8)]), rule: 2 },
-  ]
+  expect split(
+    book,
+    family_of([(0, 9)]),
+    identity(1),
+    scopes.scope_of(family_of([(0, 9)]), [family_of([(4, 9)])]),
+  )
+    == [
+      Share { family: family_of([(9, 9)]), rule: 1 },
+      Share { family: family_of([(0, 8)]), rule: 2 },
+    ]
 }
 
 test "a share isn't cut where it crosses an earlier one out of scope" {
   book = Rulebook([serve([(0, 0), (0, 9)]), serve([(0, 9), (0, 0)])])
   family = family_of([(0, 9), (0, 9)])
-  scope: Scope = :only(family.without(family_of([(0, 0), (0, 0)])))
+  scope = scopes.scope_of(family, family.without(family_of([(0, 0), (0, 0)])))
   expect split(book, family, identity(2), scope).map(share => share.family)
     == [book.rules[0].pattern, book.rules[1].pattern, family_of([(1, 9), (1, 9)])]
 }

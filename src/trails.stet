@@ -125,7 +125,9 @@ pub fn trails_from(
   scope = scope_of(image, arrivals.map(arrival => arrival.image(start)))
   traced = chains.trace_family(book, image, depth, scope)
   prove every address: Address {
-    if is_in_any(arrivals, address) { scope.has(filled(start, address)) }
+    if family.contains(address) and is_in_any(arrivals, address) {
+      scope.has(filled(start, address))
+    }
   }
 
   var found = List<(Family, Trail)>()
