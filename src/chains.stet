@@ -122,7 +122,7 @@ pub fn follow(
 }
 
 // Takes the redirect that an unresolved chain has stopped at.
-fn advance(book: Rulebook, parent: Chain, scope: Scope) -> List<Chain> {
+pub fn advance(book: Rulebook, parent: Chain, scope: Scope) -> List<Chain> {
   proved require is_well_formed(book.rules, parent), parent.ending is :unresolved(_)
   claim every chain in result {
     is_well_formed(book.rules, chain)

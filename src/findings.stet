@@ -6,7 +6,9 @@ import ./routes { Route, has_route, is_sound, starts_at }
 import ./routing { Rule, first_match }
 import ./rulebook { Rulebook }
 import ./shortcuts { Proposal, is_safe }
-import ./widths { is_kept_or_narrow, is_widest_first, widest }
+import ./surveys { survey }
+import ./tallies { Tally, families_of }
+import ./widths { is_kept_or_narrow, is_widest_first }
 
 part proofs/findings
 
@@ -16,7 +18,7 @@ pub data Finding {
   // The widest routes that start at the rule. If it's unreachable there's one, which shows where an
   // address of its pattern goes instead.
   routes: List<Route>,
-  routes_left_out: Size,
+  routes_left_out: Int,
   fewest_redirects: Size,
   most_redirects: Size,
   proposal: Proposal? = none,  // for a long chain
@@ -159,53 +161,30 @@ fn findings_at(book: Rulebook, index: Size, limits: Limits) -> List<Finding> {
 
   claim is_accounted_for(book.rules, limits, result, index)
 
-  found = routes.routes_from_rule(book, index, limits.depth)
+  found = survey(book, index, limits)
   if found.is_empty() {
     instead = route_instead(book, index, limits.depth)
-    return [summarize(:unreachable(index), index, [instead], limits.families)]
+    return [summarize(:unreachable(index), index, Tally(instead, limits.families))]
   }
 
-  proposal = shortcuts.propose(book.rules, index, found, limits)
-  spec all = found
-  by_cause = group_by_cause(found, limits.long)
-  spec groups = by_cause
-  prove every cause, group in groups {
-    every route in group { is_evidence(book.rules, limits, index, cause, route) }
+  prove every cause, tally in found.tallies {
+    every route in tally.routes { is_evidence(book.rules, limits, index, cause, route) }
   } by {
     causes.shown_cause_is_met(book.rules, limits, route.chain, route.example, cause)
   }
 
+  proposal = shortcuts.propose(book.rules, index, found, limits)
   var findings = List<Finding>()
-  for cause, group in take by_cause {
+  for cause, tally in found.tallies {
     invariant every at in 0..findings.size {
-      findings[at].cause == groups.entry_list()[at].key and findings[at].rule == index
+      findings[at].cause == found.tallies.entry_list()[at].key and findings[at].rule == index
     }
 
-    finding = summarize(cause, index, group, limits.families)
+    finding = summarize(cause, index, tally)
     findings.push(if cause is :long_chain(_) { Finding { ..finding, proposal } } else { finding })
   }
 
-  proof routes_account_for_rule(book.rules, limits, index, all, findings)
   findings
-}
-
-// Leaves out the routes that are harmless.
-fn group_by_cause(take found: List<Route>, long: Long) -> Map<Cause, List<Route>> {
-  claim every cause, group in result {
-    group.size > 0
-      and every route in group { (old found).has(route) and shows(route.chain, long, cause) }
-  }
-
-  claim every route in old found {
-    is_harmless(route.chain, long) or any cause, _ in result { shows(route.chain, long, cause) }
-  }
-
-  var by_cause = Map<Cause, List<Route>>()
-  for route in take found {
-    if cause_of(route.chain, long) is some(cause) { by_cause.get_or_insert(cause, []).push(route) }
-  }
-
-  by_cause
 }
 
 fn route_instead(book: Rulebook, index: Size, depth: Depth) -> Route {
@@ -215,22 +194,19 @@ fn route_instead(book: Rulebook, index: Size, depth: Depth) -> Route {
   elsewhere.min_by(route => route.chain.hops.size) else panic("a family has a member")
 }
 
-spec fn families_of(found: [Route]) -> [Family] { found.map(route => route.chain.family) }
-
-fn summarize(cause: Cause, rule: Size, found: [Route], shown: FamilyCount) -> Finding {
+fn summarize(cause: Cause, rule: Size, tally: Tally) -> Finding {
   claim is_widest_first(families_of(result.routes))
-  claim every route in found {
-    is_kept_or_narrow(route.chain.family, families_of(result.routes))
+  claim every family: Family {
+    if tally.has_weighed(family) { is_kept_or_narrow(family, families_of(result.routes)) }
   }
 
-  lengths = found.map(route => route.chain.hops.size).sorted()
   Finding {
     cause,
     rule,
-    routes: widest(found, shown, route => route.chain.family),
-    routes_left_out: max(found.size - shown, 0),
-    fewest_redirects: lengths[0],
-    most_redirects: lengths[lengths.size - 1],
+    routes: tally.widest(),
+    routes_left_out: max(tally.count - tally.limit, 0),
+    fewest_redirects: tally.fewest_redirects,
+    most_redirects: tally.most_redirects,
   }
 }
 

@@ -1,4 +1,4 @@
-import ./routes
+import ./helpers { routes_from_rule }
 import ./samples { for_each_sample }
 import ./site { read_site }
 
@@ -146,7 +146,7 @@ test "a family that isn't cut short reads back as itself" {
     site = read_site(sample.text)
     var reader = copy site.notation
     for index, source in site.sources {
-      for route in routes.routes_from_rule(site.book, index, sample.limits.depth) {
+      for route in routes_from_rule(site.book, index, sample.limits.depth) {
         text = pattern_text(site.notation, route.chain.family, source.names, :brief)
         expect text.contains("...") or reader.read_pattern(text).family == route.chain.family
       }

@@ -64,7 +64,7 @@ fn takers_text(site: Site, rule: Size, family: Family, version: Str = "") -> Tex
   if takers.is_empty() { "" } else { "  (unless taken by {version}{lines_text(site, takers)})" }
 }
 
-fn left_out_text(count: Size) -> Text {
+fn left_out_text(count: Int) -> Text {
   if count == 0 { "" } else { "  and {count.with_noun("more family", "more families")}\n" }
 }
 

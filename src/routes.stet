@@ -77,33 +77,8 @@ pub spec fn starts_at(rules: [Rule], index: Size, route: Route, depth: Int) -> B
     }
 }
 
-// Returns the routes that start at a rule. There are none exactly when it's unreachable.
-//
-// The rule's whole pattern is followed, so a route's family may include addresses that earlier
-// rules take. That keeps the families few and short to write, as one would write a new rule.
-pub fn routes_from_rule(book: Rulebook, index: Size, depth: Depth) -> List<Route> {
-  require index < book.rules.size
-  claim every route in result { starts_at(book.rules, index, route, depth) }
-  claim every address: Address {
-    if first_match(book.rules, address) == index { has_route(result, address) }
-  }
-
-  claim result.is_empty() == every address: Address { first_match(book.rules, address) != index }
-
-  arrivals = arrivals_at(book, index)
-  if arrivals.is_empty() { return [] }
-
-  start = Chain {
-    family: book.rules[index].pattern,
-    hops: [],
-    ending: chains.ending_at(book.rules, index),
-  }
-
-  with_examples(book.rules, start.family, arrivals, chains.follow(book, start, depth), depth)
-}
-
 // True if the chain is about part of the whole, and is right for its members that are arrivals.
-spec fn is_right_for(rules: [Rule], whole: Family, arrivals: [Family], chain: Chain) -> Bool {
+pub spec fn is_right_for(rules: [Rule], whole: Family, arrivals: [Family], chain: Chain) -> Bool {
   every address: Address {
     if chain.family.contains(address) {
       whole.contains(address)
@@ -114,7 +89,7 @@ spec fn is_right_for(rules: [Rule], whole: Family, arrivals: [Family], chain: Ch
 
 // Gives each chain an example from among the arrivals, and leaves out those that have none. If an
 // example comes round before its chain does, the members like it get a shorter chain of their own.
-fn with_examples(
+pub fn with_examples(
   rules: [Rule],
   whole: Family,
   arrivals: [Family],

@@ -1,4 +1,4 @@
-import ./helpers { family_of, redirect, serve }
+import ./helpers { family_of, redirect, routes_from_rule, serve }
 
 test "a rule is unreachable when earlier ones take all of it between them" {
   rules = [serve([(0, 4), (0, 9)]), serve([(5, 9), (0, 8)]), serve([(0, 9), (3, 8)])]

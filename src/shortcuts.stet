@@ -5,6 +5,8 @@ import ./limits { Depth, Limits, Long }
 import ./routes { Route, has_route, starts_at }
 import ./routing { Rule, first_match, location_after, response, unclaimed }
 import ./rulebook { Rulebook }
+import ./surveys { Survey, survey }
+import ./tallies { families_of }
 import ./widths { is_kept_or_narrow, is_widest_first, widest }
 
 part proofs/shortcuts
@@ -76,18 +78,13 @@ pub spec fn gets_shortcut(rules: [Rule], proposals: [Proposal], address: [Int]) 
     and any_matches(proposal.shortcuts, address)
 }
 
-pub spec fn is_long(chain: Chain, long: Int) -> Bool {
-  chain.ending is :page(_) and chain.hops.size >= long
-}
-
 spec fn patterns_of(rules: [Rule]) -> [Family] { rules.map(rule => rule.pattern) }
 
-// Returns a rule that skips the route's redirects, if it takes `long` or more to get to a page.
-fn shortcut_for(route: Route, long: Long) -> Rule? {
-  chain = route.chain
-  last = try chain.hops.last()
-  if chain.ending is not :page(_) or chain.hops.size < long { return none }
-  redirect_to(chain.family, last.to)
+// Returns a rule that skips the route's redirects.
+fn shortcut_for(route: Route) -> Rule {
+  claim result.pattern == route.chain.family
+
+  redirect_to(route.chain.family, route.chain.form_after(route.chain.hops.size))
 }
 
 // A slot that has just one member is written as that member, so the target can't name it.
@@ -95,50 +92,34 @@ fn redirect_to(pattern: Family, target: [Term]) -> Rule {
   Rule { pattern, action: :redirect(target.map(term => pattern.resolve(term))) }
 }
 
-// Returns the widest shortcuts for a rule, given its routes. If they leave it nothing to do, they
+// Returns the widest shortcuts for a rule, given its survey. If they leave it nothing to do, they
 // replace it.
-pub fn propose(rules: [Rule], index: Size, found: [Route], limits: Limits) -> Proposal {
-  proved require every route in found { starts_at(rules, index, route, limits.depth) }
+pub fn propose(rules: [Rule], index: Size, found: Survey, limits: Limits) -> Proposal {
+  proved require found.is_true(rules, limits, index)
   proved require every address: Address {
-    if first_match(rules, address) == index { has_route(found, address) }
+    if first_match(rules, address) == index { found.covers(rules, limits, address) }
   }
 
   claim is_safe(rules, index, result)
-  claim (result.shortcuts.size > 0) == any route in found { is_long(route.chain, limits.long) }
+  claim (result.shortcuts.size > 0) == found.tallies.has(:long_chain(index))
   claim is_widest_first(patterns_of(result.shortcuts))
-  claim every route in found {
-    if is_long(route.chain, limits.long) {
-      is_kept_or_narrow(route.chain.family, patterns_of(result.shortcuts))
+  claim every family: Family {
+    if found.tallies.get(:long_chain(index)) is some(long) and long.has_weighed(family) {
+      is_kept_or_narrow(family, patterns_of(result.shortcuts))
     }
   }
 
-  var shortcuts = List<Rule>(), replaces_rule = not found.is_empty()
-  for at, route in found {
-    invariant every shortcut in shortcuts { is_shortcut(rules, index, shortcut) }
-    invariant every address: Address {
-      if replaces_rule and has_route(found[..at], address) {
-        any shortcut in shortcuts { shortcut.pattern.contains(address) }
-      }
-    }
-
-    invariant every done in found[..at] {
-      if is_long(done.chain, limits.long) {
-        any shortcut in shortcuts { shortcut.pattern == done.chain.family }
-      }
-    }
-
-    if shortcut_for(route, limits.long) is some(shortcut) {
-      proof shortcut_is_safe(rules, index, route, limits.depth, limits.long, shortcut)
-      shortcuts.push(shortcut)
-    } else {
-      replaces_rule = false
-    }
+  tally = found.tallies.get(:long_chain(index))
+    else return Proposal { shortcuts: [], replaces_rule: false }
+  kept = tally.widest()
+  shortcuts = kept.map(route => shortcut_for(route))
+  prove patterns_of(shortcuts) == families_of(kept)
+  prove every at, shortcut in shortcuts { is_shortcut(rules, index, shortcut) } by {
+    shortcut_is_safe(rules, index, kept[at], limits.depth, shortcut)
   }
 
-  Proposal {
-    shortcuts: widest(shortcuts, limits.families, shortcut => shortcut.pattern),
-    replaces_rule: replaces_rule and shortcuts.size <= limits.families,
-  }
+  is_all_long = found.tallies.size == 1 and not found.has_harmless_route
+  Proposal { shortcuts, replaces_rule: is_all_long and tally.count <= limits.families }
 }
 
 // Returns a proposal for each rule.
@@ -147,7 +128,7 @@ pub fn propose_all(book: Rulebook, limits: Limits) -> List<Proposal> {
   claim every index, proposal in result { is_safe(book.rules, index, proposal) }
 
   List.filled_by(book.rules.size, index => {
-    propose(book.rules, index, routes.routes_from_rule(book, index, limits.depth), limits)
+    propose(book.rules, index, survey(book, index, limits), limits)
   })
 }
 

@@ -1,8 +1,8 @@
 import ./helpers { redirect, serve }
 
 fn proposal_for(rules: [Rule], index: Size, depth: Depth = 20, long: Long = 2) -> Proposal {
-  found = routes.routes_from_rule(Rulebook(rules), index, depth)
-  propose(rules, index, found, Limits { depth, long, families: 3 })
+  limits = Limits { depth, long, families: 3 }
+  propose(rules, index, survey(Rulebook(rules), index, limits), limits)
 }
 
 // Addresses with one segment move to section 1, and then to section 2, where these have pages.

@@ -45,10 +45,17 @@ fn measure(family: Family) -> big.Integer {
   product
 }
 
-// What the item at this position is sorted by, so that each family is measured just once.
-data Rank { at: Size, width: big.Integer, fixed_slots: Size }
+// What families are sorted by, so that each is measured just once.
+pub data Rank { width: big.Integer, fixed_slots: Size }
 
-fn Rank.is_before(self, other: Rank) -> Bool {
+pub fn Rank.of(family: Family) -> Rank {
+  claim result.width.value() == width(family.slots)
+
+  fixed_slots = family.slots.count(slot => slot.sole_member() is not none)
+  Rank { width: measure(family), fixed_slots }
+}
+
+pub fn Rank.is_before(self, other: Rank) -> Bool {
   order = @width.compare(other.width)
   order > 0 or (order == 0 and @fixed_slots < other.fixed_slots)
 }
@@ -70,12 +77,7 @@ pub fn widest<T: Copy>(items: [T], count: FamilyCount, family_of: fn(T) -> read 
     is_kept_or_narrow(family_of(item), result.map(kept => family_of(kept)))
   }
 
-  var ranks = List.filled_by(items.size, at => {
-    family = family_of(items[at])
-    fixed_slots = family.slots.count(slot => slot.sole_member() is not none)
-    Rank { at, width: measure(family), fixed_slots }
-  })
-
-  ranks.sort_with((one, other) => one.is_before(other))
-  ranks.first_items(count).map(rank => items[rank.at])
+  var ranked = List.filled_by(items.size, at => (at, Rank.of(family_of(items[at]))))
+  ranked.sort_with((one, other) => one.1.is_before(other.1))
+  ranked.first_items(count).map(each => items[each.0])
 }

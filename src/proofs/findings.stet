@@ -46,45 +46,3 @@ proof fn stays_accounted_for(
   require is_accounted_for(rules, limits, before, index), is_kept(before, after)
   claim is_accounted_for(rules, limits, after, index)
 }
-
-proof fn routes_account_for_rule(
-  rules: [Rule],
-  limits: Limits,
-  index: Size,
-  found: [Route],
-  findings: [Finding],
-) {
-  require not is_unreachable(rules, index)
-  require every route in found { starts_at(rules, index, route, limits.depth) }
-  require every address: Address {
-    if first_match(rules, address) == index { has_route(found, address) }
-  }
-
-  require every route in found {
-    is_harmless(route.chain, limits.long) or any finding in findings {
-      names(finding, index) and shows(route.chain, limits.long, finding.cause)
-    }
-  }
-
-  claim is_accounted_for(rules, limits, findings, index)
-
-  prove every address: Address {
-    every route in found {
-      if first_match(rules, address) == index
-          and route.chain.family.contains(address)
-          and goes_wrong(rules, limits, address) {
-        any finding in findings {
-          names(finding, index) and runs_into(rules, limits, address, finding.cause)
-        }
-      }
-    }
-  } by {
-    if is_harmless(route.chain, limits.long) {
-      causes.harmless_chain_is_right(rules, limits, route.chain, address)
-    } else if findings.first_where(
-      each => names(each, index) and shows(route.chain, limits.long, each.cause)
-    ) is some(finding) {
-      causes.shown_cause_is_met(rules, limits, route.chain, address, finding.cause)
-    }
-  }
-}

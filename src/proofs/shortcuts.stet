@@ -17,15 +17,9 @@ spec fn is_edited_up_to(rules: [Rule], count: Int, edited: [Rule], address: [Int
   }
 }
 
-proof fn shortcut_is_safe(
-  rules: [Rule],
-  index: Size,
-  route: Route,
-  depth: Depth,
-  long: Long,
-  shortcut: Rule,
-) {
-  require starts_at(rules, index, route, depth), shortcut_for(route, long) == shortcut
+proof fn shortcut_is_safe(rules: [Rule], index: Size, route: Route, depth: Depth, shortcut: Rule) {
+  require starts_at(rules, index, route, depth), shortcut_for(route) == shortcut
+  require route.chain.ending is :page(_), route.chain.hops.size > 0
   claim is_shortcut(rules, index, shortcut)
 
   chain = route.chain

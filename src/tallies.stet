@@ -1,0 +1,103 @@
+// Counts a finding's routes, of which there can be millions, and holds on to just the widest.
+import ./families { Address, Family }
+import ./limits { FamilyCount }
+import ./routes { Route, has_route }
+import ./widths { Rank, is_kept_or_narrow, is_widest_first, widest, width }
+
+pub type Tally {
+  pub readonly limit: FamilyCount,
+  pub readonly routes: List<Route>,  // cut back to the limit whenever there are twice as many
+  floor: Rank?,                      // of the last route that made the latest cut
+  pub readonly count: Int,
+  pub readonly fewest_redirects: Size,
+  pub readonly most_redirects: Size,
+}
+  claim 1 <= @routes.size <= @count and @routes.size < 2 * @limit
+  claim if @floor is some(floor) {
+    @count > @limit
+      and every route in @routes { width(route.chain.family.slots) >= floor.width.value() }
+  }
+
+// True if the family is still in the running, or is no wider than any that is.
+pub spec fn Tally.has_weighed(self, family: Family) -> Bool {
+  (any route in @routes { route.chain.family == family })
+    or (@floor is some(floor) and width(family.slots) <= floor.width.value())
+}
+
+// True if the address is in one of the routes, or some routes will be left out.
+pub spec fn Tally.may_have(self, address: [Int]) -> Bool {
+  @count > @limit or has_route(@routes, address)
+}
+
+// True if the tally has forgotten nothing that matters of an earlier one.
+pub spec fn Tally.includes(self, earlier: Tally) -> Bool {
+  @limit == earlier.limit
+    and (every family: Family { not earlier.has_weighed(family) or @has_weighed(family) })
+    and every address: Address { not earlier.may_have(address) or @may_have(address) }
+}
+
+pub fn Tally.new(route: Route, limit: FamilyCount) -> Tally {
+  claim result.limit == limit and result.routes == [route]
+
+  redirects = route.chain.hops.size
+  Tally {
+    limit,
+    routes: [route],
+    floor: none,
+    count: 1,
+    fewest_redirects: redirects,
+    most_redirects: redirects,
+  }
+}
+
+// True if a route with this family would be left out, whatever comes later.
+pub fn Tally.outranks(self, family: Family) -> Bool {
+  claim if result {
+    @count > @limit and @has_weighed(family)
+  } else {
+    @floor is not some(floor) or width(family.slots) >= floor.width.value()
+  }
+
+  @floor is some(floor) and not Rank.of(family).is_before(floor)
+}
+
+pub fn Tally.add(edit self, route: Route) {
+  claim @includes(old self) and @has_weighed(route.chain.family)
+  claim every each in @routes { each == route or (old @routes).has(each) }
+  claim every address: Address {
+    if route.chain.family.contains(address) { @may_have(address) }
+  }
+
+  @note(route.chain.hops.size)
+  if @outranks(route.chain.family) { return }
+  @routes.push(route)
+  if @routes.size / 2 >= @limit {
+    @routes = widest(@routes, @limit, each => each.chain.family)
+    @floor = Rank.of(@routes[@routes.size - 1].chain.family)
+  }
+}
+
+// Counts a route without keeping it.
+pub fn Tally.note(edit self, redirects: Size) {
+  claim @includes(old self) and @routes == old @routes and @count == old @count + 1
+
+  @count += 1
+  @fewest_redirects = min(@fewest_redirects, redirects)
+  @most_redirects = max(@most_redirects, redirects)
+}
+
+pub spec fn families_of(found: [Route]) -> [Family] { found.map(route => route.chain.family) }
+
+pub fn Tally.widest(self) -> List<Route> {
+  claim 1 <= result.size <= @limit and every route in result { @routes.has(route) }
+  claim is_widest_first(families_of(result))
+  claim every family: Family {
+    if @has_weighed(family) { is_kept_or_narrow(family, families_of(result)) }
+  }
+
+  claim every address: Address {
+    if @count <= @limit and @may_have(address) { has_route(result, address) }
+  }
+
+  widest(@routes, @limit, route => route.chain.family)
+}
