@@ -134,10 +134,8 @@ pub fn advance(book: Rulebook, parent: Chain, scope: Scope) -> List<Chain> {
     if parent.family.contains(address) and scope.has(address) { is_covered(result, address) }
   }
 
-  :unresolved(rule) = parent.ending else panic("the chain has ended")
-  :redirect(target) = book.rules[rule].action else panic("the rule doesn't redirect")
-  to = compose(parent.form_after(parent.hops.size), target)
-  hops = parent.hops + [Hop { rule, to }]
+  hop = parent.next_hop(book.rules)
+  hops = parent.hops + [hop]
   prove every address: Address {
     if parent.family.contains(address) and follows(book.rules, parent, address) {
       takes_hops(book.rules, hops, address)
@@ -149,7 +147,7 @@ pub fn advance(book: Rulebook, parent: Chain, scope: Scope) -> List<Chain> {
   }
 
   // A share may loop where the whole family doesn't, if a slot has been narrowed to one member.
-  split(book, parent.family, to, scope).map(share => {
+  split(book, parent.family, hop.to, scope).map(share => {
     ending: Ending = match first_repeat(share.family, hops) {
       some(back_to) => :loop(back_to)
       none => ending_at(book.rules, share.rule)
@@ -187,6 +185,28 @@ pub fn ending_at(rules: [Rule], rule: Size?) -> Ending {
 
 pub fn Chain.form_after(self, count: Size) -> Form {
   if count == 0 { identity(@family.slots.size) } else { @hops[count - 1].to }
+}
+
+// Where a member is sent by the redirect that an unresolved chain has stopped at.
+pub spec fn Chain.next_address(self, rules: [Rule], start: [Int]) -> [Int] {
+  last = address_after(@hops, @hops.size, start)
+  if @ending is :unresolved(rule) and rules.get(rule)?.action is some(:redirect(target)) {
+    filled(target, last)
+  } else {
+    last
+  }
+}
+
+pub fn Chain.next_hop(self, rules: [Rule]) -> Hop {
+  proved require is_well_formed(rules, self), @ending is :unresolved(_)
+  claim @ending == :unresolved(result.rule) and fits(result.to, @family.slots.size)
+  claim every address: Address {
+    if @family.contains(address) { filled(result.to, address) == @next_address(rules, address) }
+  }
+
+  :unresolved(rule) = @ending else panic("the chain has ended")
+  :redirect(target) = rules[rule].action else panic("the rule doesn't redirect")
+  Hop { rule, to: compose(@form_after(@hops.size), target) }
 }
 
 // Returns the rule that handles the chain's members themselves.

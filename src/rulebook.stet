@@ -1,9 +1,14 @@
 // A list of rules, with an index that finds the few that a family could match.
 import ./families { Address, Family, Term, filled, fits }
+import ./marks { Marks }
 import ./routing { Rule }
 import ./segments { Segment, Segments }
 
-pub type Rulebook { pub readonly rules: List<Rule>, groups: List<Group> }
+pub type Rulebook { pub readonly rules: List<Rule>, groups: List<Group>, marks: Marks }
+  claim every rule in @rules {
+    every slot in rule.pattern.slots { @marks.outline(slot) }
+  }
+
   claim every group in @groups { is_indexed(@rules, group) }
   claim every index, rule in @rules {
     any group in @groups {
@@ -49,7 +54,8 @@ pub fn Rulebook.new(take rules: List<Rule>) -> Rulebook {
     .filled_by(rules.size, index => Size(index))
     .group_by(index => rules[index].pattern.slots.map(slot => slot.sole_member() is none))
   groups = by_shape.map((shape, members) => Group(rules, shape.size, members))
-  Rulebook { rules, groups }
+  marks = Marks(rules.flat_map(rule => rule.pattern.slots))
+  Rulebook { rules, groups, marks }
 }
 
 fn Group.new(rules: [Rule], size: Size, members: [Size]) -> Group {
@@ -172,4 +178,17 @@ fn Column.listed_under(self, set: Segments) -> List<Size> {
 
   shared = @literals.intersection(set) else return []
   shared.members().flat_map(literal => @by_literal[literal])
+}
+
+pub spec fn is_alike(rules: [Rule], one: Int, other: Int) -> Bool {
+  every rule in rules {
+    every slot in rule.pattern.slots { slot.contains(one) == slot.contains(other) }
+  }
+}
+
+// True if no pattern can tell the two segments apart. It can wrongly say no.
+pub fn Rulebook.treats_alike(self, one: Segment, other: Segment) -> Bool {
+  claim if result { is_alike(@rules, one, other) }
+
+  not @marks.separate(one, other)
 }

@@ -1,6 +1,7 @@
 // Follows one family along several chains at once, such as its chains in two files.
 import ./chains {
-  Chain, Ending, address_after, follows, is_covered, is_finished, stays_there, visitor_follows,
+  Chain, Ending, address_after, follows, is_covered, is_finished, redirects_add_up, stays_there,
+  visitor_follows,
 }
 import ./families { Address, Family, Form, Term, compose, fill, filled, fits, is_in_any }
 import ./limits { Depth }

@@ -40,3 +40,9 @@ pub proof fn stays_there(rules: [Rule], address: [Int], count: Int, later: Int) 
     response(rules, location_after(rules, address, count)) is not :moved(_)
   claim location_after(rules, address, later) == location_after(rules, address, count)
 }
+
+pub proof fn redirects_add_up(rules: [Rule], start: [Int], first: Int, more: Int) {
+  require first >= 0, more >= 0
+  claim location_after(rules, start, first + more)
+    == location_after(rules, location_after(rules, start, first), more)
+}

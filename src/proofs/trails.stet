@@ -52,9 +52,3 @@ proof fn never_stops(rules: [Rule], start: [Int], back_to: Int, last: Int, count
     redirects_add_up(rules, start, last, count - last)
   }
 }
-
-proof fn redirects_add_up(rules: [Rule], start: [Int], first: Int, more: Int) {
-  require first >= 0, more >= 0
-  claim location_after(rules, start, first + more)
-    == location_after(rules, location_after(rules, start, first), more)
-}
