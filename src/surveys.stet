@@ -7,6 +7,10 @@ import ./routes { Route, arrivals_at, has_route, is_right_for, starts_at, with_e
 import ./routing { Rule, first_match }
 import ./rulebook { Rulebook }
 import ./tallies { Tally }
+import ./twins { are_twins }
+import ./verdicts { has_page }
+
+part proofs/surveys
 
 pub data Survey { tallies: Map<Cause, Tally> = Map(), has_harmless_route: Bool = false }
 
@@ -44,49 +48,22 @@ pub fn survey(book: Rulebook, index: Size, limits: Limits) -> Survey {
   origin = Origin { index, pattern, arrivals: arrivals_at(book, index) }
   start = Chain { family: pattern, hops: [], ending: chains.ending_at(book.rules, index) }
   var found = Survey {}
-  found.walk(book, limits, origin, start)
+  _ = found.walk(book, limits, origin, start)
   found
 }
 
 // A rule, and the parts of its pattern that no earlier rule takes.
 data Origin { index: Size, pattern: Family, arrivals: List<Family> }
 
-// True if the chain starts at the origin, and is right for its members that get there.
-spec fn is_from(rules: [Rule], limits: Limits, origin: Origin, chain: Chain) -> Bool {
-  rules.get(origin.index) is some(rule)
-    and rule.pattern == origin.pattern
-    and (every address: Address {
-      is_in_any(origin.arrivals, address) == (first_match(rules, address) == origin.index)
-    })
-    and is_well_formed(rules, chain)
-    and chain.hops.size <= limits.depth
-    and is_right_for(rules, origin.pattern, origin.arrivals, chain)
-}
-
-// True if the survey is an earlier one with the chain's arrivals added.
-spec fn Survey.adds(
-  self,
-  earlier: Survey,
-  rules: [Rule],
-  limits: Limits,
-  origin: Origin,
-  chain: Chain,
-) -> Bool {
-  @is_true(rules, limits, origin.index) and every address: Address {
-    if earlier.covers(rules, limits, address)
-        or (chain.family.contains(address) and is_in_any(origin.arrivals, address)) {
-      @covers(rules, limits, address)
-    }
-  }
-}
-
 // Adds every route that the chain leads to, in the order that `chains.follow` would list them.
-fn Survey.walk(edit self, book: Rulebook, limits: Limits, origin: Origin, start: Chain) {
+// Returns true if all of them are long chains that were left out.
+fn Survey.walk(edit self, book: Rulebook, limits: Limits, origin: Origin, start: Chain) -> Bool {
   proved require @is_true(book.rules, limits, origin.index),
     is_from(book.rules, limits, origin, start)
   claim @adds(old self, book.rules, limits, origin, start)
+  claim if result { has_pages(book.rules, limits, origin, start) }
 
-  var pending: List<Chain> = [start]
+  var pending: List<Chain> = [start], is_all_left_out = true
   while not pending.is_empty() {
     invariant @is_true(book.rules, limits, origin.index)
     invariant every chain in pending { is_from(book.rules, limits, origin, chain) }
@@ -100,22 +77,139 @@ fn Survey.walk(edit self, book: Rulebook, limits: Limits, origin: Origin, start:
       }
     }
 
+    invariant every address: Address {
+      if is_all_left_out
+          and start.family.contains(address)
+          and is_in_any(origin.arrivals, address) {
+        has_page(book.rules, limits.depth, address) or is_covered(pending, address)
+      }
+    }
+
     chain = pending.pop() else break
     if not origin.arrivals.any(arrival => chain.family.overlaps(arrival)) { continue }
-    if chain.ending is :unresolved(_) and chain.hops.size < limits.depth {
+    if chain.ending is not :unresolved(_) or chain.hops.size == limits.depth {
+      if not @add_chain(book.rules, limits, origin, chain) { is_all_left_out = false }
+    } else if is_twin_next(book, origin, chain, pending) {
+      if not @walk_twins(book, limits, origin, chain, edit pending) { is_all_left_out = false }
+    } else {
       var next = chains.advance(book, chain, :everything)
       next.reverse()
       pending.append(next)
-    } else {
-      @add_chain(book.rules, limits, origin, chain)
     }
   }
+
+  is_all_left_out
 }
 
-fn Survey.add_chain(edit self, rules: [Rule], limits: Limits, origin: Origin, chain: Chain) {
+// Twins only have as many routes as each other if no earlier rule takes any of their members.
+fn is_twin_next(book: Rulebook, origin: Origin, chain: Chain, pending: [Chain]) -> Bool {
+  proved require is_well_formed(book.rules, chain)
+  proved require every each in pending { is_well_formed(book.rules, each) }
+  claim if result {
+    pending.last() is some(next)
+      and twins.is_twin(book.rules, chain, next)
+      and every address: Address {
+        if chain.family.contains(address) { is_in_any(origin.arrivals, address) }
+      }
+  }
+
+  pending.last() is some(next)
+    and are_twins(book, chain, next)
+    and origin.arrivals.any(arrival => chain.family.is_plainly_in(arrival))
+    and origin.arrivals.any(arrival => next.family.is_plainly_in(arrival))
+}
+
+// Walks the chain. If all its routes are long chains that are left out, then each of the twins that
+// come next has as many, so theirs are counted without being listed.
+//
+// Twins differ in a segment that their parent didn't fix, so this can't recurse more times than the
+// pattern has captures.
+fn Survey.walk_twins(
+  edit self,
+  book: Rulebook,
+  limits: Limits,
+  origin: Origin,
+  chain: Chain,
+  edit pending: List<Chain>,
+) -> Bool {
+  proved require @is_true(book.rules, limits, origin.index),
+    is_from(book.rules, limits, origin, chain)
+  proved require chain.hops.size < limits.depth
+  proved require every each in pending { is_from(book.rules, limits, origin, each) }
+  claim @adds(old self, book.rules, limits, origin, chain)
+  claim if result { has_pages(book.rules, limits, origin, chain) }
+  claim every each in pending { is_from(book.rules, limits, origin, each) }
+  claim every address: Address {
+    if is_covered(old pending, address) and is_in_any(origin.arrivals, address) {
+      is_covered(pending, address)
+        or (@covers(book.rules, limits, address) and has_page(book.rules, limits.depth, address))
+    }
+  }
+
+  long = Cause.long_chain(origin.index)
+  before = @tallies.get(long)?.count else 0
+  if not @walk(book, limits, origin, chain) { return false }
+
+  twin_count = drop_twins(book, limits, origin, chain, edit pending)
+  edit tally = @tallies.get(long) else panic("a long chain was left out")
+  tally.leave_out(twin_count * (tally.count - before))
+  true
+}
+
+// Returns how many there were. The limits are only for the claims.
+fn drop_twins(
+  book: Rulebook,
+  limits: Limits,
+  origin: Origin,
+  chain: Chain,
+  edit pending: List<Chain>,
+) -> Int {
+  proved require is_from(book.rules, limits, origin, chain), chain.hops.size < limits.depth
+  proved require has_pages(book.rules, limits, origin, chain)
+  proved require every each in pending { is_from(book.rules, limits, origin, each) }
+  claim every each in pending { is_from(book.rules, limits, origin, each) }
+  claim every address: Address {
+    if is_covered(old pending, address) and is_in_any(origin.arrivals, address) {
+      is_covered(pending, address) or has_page(book.rules, limits.depth, address)
+    }
+  }
+
+  var count = 0
+  while is_twin_next(book, origin, chain, pending) {
+    invariant every each in pending { is_from(book.rules, limits, origin, each) }
+    invariant every address: Address {
+      if is_covered(old pending, address) and is_in_any(origin.arrivals, address) {
+        is_covered(pending, address) or has_page(book.rules, limits.depth, address)
+      }
+    }
+
+    twin = pending.pop() else break
+    prove every address: Address {
+      if twin.family.contains(address) and is_in_any(origin.arrivals, address) {
+        has_page(book.rules, limits.depth, address)
+      }
+    } by {
+      twins.twin_has_page(book.rules, limits.depth, chain, twin, address)
+    }
+
+    count += 1
+  }
+
+  count
+}
+
+// Returns true if it's a long chain, and is left out.
+fn Survey.add_chain(
+  edit self,
+  rules: [Rule],
+  limits: Limits,
+  origin: Origin,
+  chain: Chain,
+) -> Bool {
   proved require @is_true(rules, limits, origin.index), is_from(rules, limits, origin, chain)
   proved require is_finished(chain, limits.depth)
   claim @adds(old self, rules, limits, origin, chain)
+  claim if result { has_pages(rules, limits, origin, chain) }
 
   // A chain that's left out needs no example, unless one could come round and split it.
   if chain.ending is :page(_) | :not_found
@@ -129,7 +223,7 @@ fn Survey.add_chain(edit self, rules: [Rule], limits: Limits, origin: Origin, ch
     }
 
     tally.note(chain.hops.size)
-    return
+    return cause is :long_chain(_)
   }
 
   found = with_examples(rules, origin.pattern, origin.arrivals, [chain], limits.depth)
@@ -144,6 +238,8 @@ fn Survey.add_chain(edit self, rules: [Rule], limits: Limits, origin: Origin, ch
 
     @add_route(rules, limits, origin, route)
   }
+
+  false
 }
 
 // The rules and the origin are only for the claims.

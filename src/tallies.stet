@@ -86,6 +86,14 @@ pub fn Tally.note(edit self, redirects: Size) {
   @most_redirects = max(@most_redirects, redirects)
 }
 
+// Counts routes that are just like some that have been left out.
+pub fn Tally.leave_out(edit self, count: Int) {
+  require @count > @limit, count >= 0
+  claim @includes(old self) and @routes == old @routes and @count > @limit
+
+  @count += count
+}
+
 pub spec fn families_of(found: [Route]) -> [Family] { found.map(route => route.chain.family) }
 
 pub fn Tally.widest(self) -> List<Route> {
