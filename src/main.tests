@@ -1125,6 +1125,21 @@ test "--families may be as large as any number" with scenarios {
   })
 }
 
+test "the families that are left out are counted beyond 64 bits" with scenarios {
+  set_time_limit(120s)
+  var rules = "", path = ""
+  for size in 1..=11 {
+    path.add("/\{p{size}}")
+    for prefix in 0..(if size < 11 { 100 } else { 1 }) { rules.add("/v{prefix}{path} -> {path}\n") }
+    rules.add("{path} serve\n")
+  }
+
+  with_tool(() => {
+    expect run_command("check - --families 1", input: rules).stdout
+      .contains("  and 101,010,101,010,101,010,099 more families\n")
+  })
+}
+
 fn with_site(rules: Str, scene: fn()) {
   scenarios.run(main, autostart: false, files: [("site.rules", rules.bytes)], scene)
 }
