@@ -1,4 +1,5 @@
 // Picks out the routes that are problems, and gathers those with one cause into one finding.
+import big
 import ./causes { Cause, cause_of, goes_wrong, is_harmless, runs_into, shows }
 import ./families { Address, Family }
 import ./limits { Depth, FamilyCount, Limits, Long }
@@ -18,7 +19,7 @@ pub data Finding {
   // The widest routes that start at the rule. If it's unreachable there's one, which shows where an
   // address of its pattern goes instead.
   routes: List<Route>,
-  routes_left_out: Int,
+  routes_left_out: big.Integer,
   fewest_redirects: Size,
   most_redirects: Size,
   proposal: Proposal? = none,  // for a long chain
@@ -204,7 +205,7 @@ fn summarize(cause: Cause, rule: Size, tally: Tally) -> Finding {
     cause,
     rule,
     routes: tally.widest(),
-    routes_left_out: max(tally.count - tally.limit, 0),
+    routes_left_out: tally.left_out(),
     fewest_redirects: tally.fewest_redirects,
     most_redirects: tally.most_redirects,
   }

@@ -1,4 +1,5 @@
 // Writes what the analysis found, for people to read.
+import big
 import ./causes { Cause }
 import ./comparison { Difference }
 import ./families { Family }
@@ -64,8 +65,12 @@ fn takers_text(site: Site, rule: Size, family: Family, version: Str = "") -> Tex
   if takers.is_empty() { "" } else { "  (unless taken by {version}{lines_text(site, takers)})" }
 }
 
-fn left_out_text(count: Int) -> Text {
-  if count == 0 { "" } else { "  and {count.with_noun("more family", "more families")}\n" }
+fn left_out_text(count: big.Integer) -> Text {
+  match count.to_int() {
+    some(0) => ""
+    some(1) => "  and 1 more family\n"
+    else => "  and {count.decimal().with_commas()} more families\n"
+  }
 }
 
 // The proof is about rules and not their text, so `reader` checks that each line says the same.
@@ -144,7 +149,7 @@ pub fn compare_report(was: Site, now: Site, found: [Difference]) -> Text {
       text.add(example_text(notation, now, evidence.now, "new:"))
     }
 
-    text.add(left_out_text(difference.families_left_out))
+    text.add(left_out_text(big.Integer.from_int(difference.families_left_out)))
     if not difference.also_from.is_empty() {
       text.add("  also reached from old {lines_text(was, difference.also_from)}\n")
     }

@@ -1,4 +1,5 @@
 // Goes through the routes that start at a rule one at a time, and tallies them by their causes.
+import big
 import ./causes { Cause, cause_of, goes_wrong, runs_into, shows }
 import ./chains { Chain, follows, is_covered, is_finished, is_well_formed }
 import ./families { Address, Family, is_in_any }
@@ -147,12 +148,12 @@ fn Survey.walk_twins(
   }
 
   long = Cause.long_chain(origin.index)
-  before = @tallies.get(long)?.count else 0
+  before = @tallies.get(long)?.left_out() else big.Integer.from_int(0)
   if not @walk(book, limits, origin, chain) { return false }
 
   twin_count = drop_twins(book, limits, origin, chain, edit pending)
   edit tally = @tallies.get(long) else panic("a long chain was left out")
-  tally.leave_out(twin_count * (tally.count - before))
+  tally.leave_out(tally.left_out().sub(before).mul_int(twin_count))
   true
 }
 

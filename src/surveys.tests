@@ -17,7 +17,7 @@ fn expect_plain_answers(text: Str, limits: Limits) {
       all = groups[cause]
       lengths = all.map(route => route.chain.hops.size)
       expect tally.widest() == widest(all, limits.families, route => route.chain.family)
-      expect tally.count == all.size
+      expect tally.left_out().to_int() == all.size - tally.widest().size
       expect tally.fewest_redirects == lengths.min() and tally.most_redirects == lengths.max()
     }
   }

@@ -1,4 +1,5 @@
 // Counts a finding's routes, of which there can be millions, and holds on to just the widest.
+import big
 import ./families { Address, Family }
 import ./limits { FamilyCount }
 import ./routes { Route, has_route }
@@ -8,7 +9,8 @@ pub type Tally {
   pub readonly limit: FamilyCount,
   pub readonly routes: List<Route>,  // cut back to the limit whenever there are twice as many
   floor: Rank?,                      // of the last route that made the latest cut
-  pub readonly count: Int,
+  pub readonly count: Int,           // of the routes that came one by one
+  in_bulk: big.Integer,              // counts the rest
   pub readonly fewest_redirects: Size,
   pub readonly most_redirects: Size,
 }
@@ -45,6 +47,7 @@ pub fn Tally.new(route: Route, limit: FamilyCount) -> Tally {
     routes: [route],
     floor: none,
     count: 1,
+    in_bulk: big.Integer.from_int(0),
     fewest_redirects: redirects,
     most_redirects: redirects,
   }
@@ -87,12 +90,14 @@ pub fn Tally.note(edit self, redirects: Size) {
 }
 
 // Counts routes that are just like some that have been left out.
-pub fn Tally.leave_out(edit self, count: Int) {
-  require @count > @limit, count >= 0
+pub fn Tally.leave_out(edit self, count: big.Integer) {
+  require @count > @limit
   claim @includes(old self) and @routes == old @routes and @count > @limit
 
-  @count += count
+  @in_bulk = @in_bulk.add(count)
 }
+
+pub fn Tally.left_out(self) -> big.Integer { @in_bulk.add_int(max(@count - @limit, 0)) }
 
 pub spec fn families_of(found: [Route]) -> [Family] { found.map(route => route.chain.family) }
 
