@@ -182,6 +182,8 @@ fn findings_at(book: Rulebook, index: Size, limits: Limits) -> List<Finding> {
     }
 
     finding = summarize(cause, index, tally)
+    prove every route in finding.routes { is_evidence(book.rules, limits, index, cause, route) }
+    prove cause is not :long_chain(first) or first == index
     findings.push(if cause is :long_chain(_) { Finding { ..finding, proposal } } else { finding })
   }
 

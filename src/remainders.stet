@@ -96,7 +96,8 @@ pub fn Remainder.without(take self, family: Family, scope: Scope) -> Remainder {
   }
 
   Remainder { bounds, pieces } = take self
-  if bounds.sole_slot_outside(family) is some(at) and scope.has_all(family) {
+  is_in_scope = scope.has_all(family)
+  if is_in_scope and bounds.sole_slot_outside(family) is some(at) {
     return match bounds.dropping(at, family.slots[at]) {
       some(narrower) => Remainder { bounds: narrower, pieces }
       none => Remainder { bounds: family, pieces: [] }
@@ -118,10 +119,14 @@ pub fn Remainder.without(take self, family: Family, scope: Scope) -> Remainder {
       }
     }
 
-    if piece.intersection(bounded) is some(part) and scope.meets(part) {
-      rest.append(piece.without(family))
-    } else {
+    is_cut = piece.overlaps(bounded)
+      and (is_in_scope or (piece.intersection(bounded) is some(part) and scope.meets(part)))
+    if not is_cut {
       rest.push(piece)
+    } else if piece.sole_slot_outside(family) is some(slot) {
+      if piece.dropping(slot, family.slots[slot]) is some(narrower) { rest.push(narrower) }
+    } else {
+      rest.append(piece.without(family))
     }
   }
 

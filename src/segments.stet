@@ -184,6 +184,8 @@ fn count_below(spans: [Span], segment: Segment) -> Size {
   claim result <= spans.size
   claim every at, span in spans { (at < result) == (span.end <= segment) }
 
+  // Words are numbered as they're met, so a set's next exception is usually in its last span.
+  if spans.last() is some(last) and last.start <= segment < last.end { return spans.size - 1 }
   spans.partition_point(span => span.end <= segment)
 }
 

@@ -68,3 +68,10 @@ for stride in 4999 1237 2503; do
   run 1 compare dealt edited
   expect_same "$(tail -n 1 out)" 'compared: 5 diverted'
 done
+
+# If the renames only take years, each has to be cut out of each piece, but that mustn't take minutes.
+seconds=40
+sed '/story/s/{y}/{y: year}/' mixed.rules > years
+sed 1d years > edited
+run 1 compare years edited
+expect_same "$(tail -n 1 out)" 'compared: 5 diverted'
