@@ -158,7 +158,6 @@ pub fn Family.intersection(self, other: Family) -> Family? {
   if not @overlaps(other) { return none }
   var slots = copy @slots
   for at, slot in other.slots {
-    invariant slots.size == @slots.size
     invariant every index, each in slots {
       every segment: Segment {
         each.contains(segment)
@@ -393,7 +392,6 @@ pub fn Family.agreeing_member(self, left: [Term], right: [Term]) -> Address? {
   // Wherever the first member's two addresses differ, both terms are narrowed to what they share.
   var part = copy self
   loop {
-    invariant part.slots.size == @slots.size
     invariant every address: Address {
       if part.contains(address) { @contains(address) }
     }

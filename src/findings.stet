@@ -183,7 +183,12 @@ fn findings_at(book: Rulebook, index: Size, limits: Limits) -> List<Finding> {
 
     finding = summarize(cause, index, tally)
     prove every route in finding.routes { is_evidence(book.rules, limits, index, cause, route) }
-    prove cause is not :long_chain(first) or first == index
+
+    // Any one route shows that a long chain's cause is this rule, so that the proposal is for it.
+    prove cause is not :long_chain(first) or first == index by {
+      prove is_evidence(book.rules, limits, index, cause, finding.routes[0])
+    }
+
     findings.push(if cause is :long_chain(_) { Finding { ..finding, proposal } } else { finding })
   }
 

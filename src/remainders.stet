@@ -63,10 +63,6 @@ pub fn Remainder.parts_in(self, family: Family, scope: Scope, most: Int) -> List
   bounded = @bounds.intersection(family) else return parts
   for at, piece in @pieces {
     invariant every address: Address {
-      if is_in_any(parts, address) { is_in_any(@pieces, address) and bounded.contains(address) }
-    }
-
-    invariant every address: Address {
       if is_in_any(@pieces[..at], address) and bounded.contains(address) and scope.has(address) {
         is_in_any(parts, address)
       }
@@ -108,7 +104,6 @@ pub fn Remainder.without(take self, family: Family, scope: Scope) -> Remainder {
   spec before = pieces
   var rest = List<Family>()
   for at, piece in take pieces {
-    invariant every each in rest { each.slots.size == family.slots.size }
     invariant every address: Address {
       if is_in_any(rest, address) { is_in_any(before[..at], address) }
     }

@@ -193,7 +193,6 @@ pub fn unclaimed(
   var left = Remainder(family)
   candidates = candidates_in(book, family, form, scope).filter(index => index < count)
   for at, index in candidates {
-    invariant left.slot_count() == family.slots.size
     invariant every address: Address {
       if left.contains(address) { family.contains(address) }
     }

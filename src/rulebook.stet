@@ -140,14 +140,6 @@ fn Group.candidates(self, family: Family, form: [Term]) -> List<Size> {
 
   var fewest = @members[..]
   for column in @columns {
-    invariant every address: Address {
-      every index in @members {
-        if family.contains(address) and @files_under(index, filled(form, address)) {
-          fewest.has(index)
-        }
-      }
-    }
-
     :fixed(segment) = family.resolve(form[column.at]) else continue
     listed = column.by_literal.get(segment) else return []
     if listed.size < fewest.size { fewest = listed[..] }

@@ -81,8 +81,6 @@ pub fn Segments.members(self) -> List<Segment> {
 
   var members = List<Segment>()
   for at, span in @spans() {
-    invariant every segment: Segment { members.has(segment) == covers(@spans()[..at], segment) }
-
     for member in span.start..span.end {
       invariant every segment: Segment {
         members.has(segment) == (covers(@spans()[..at], segment) or span.start <= segment < member)
@@ -208,7 +206,6 @@ fn inside(spans: [Span], windows: [Span]) -> List<Span> {
 
   var parts = List<Span>(), at = 0, next = 0
   while at < spans.size and next < windows.size {
-    invariant at <= spans.size and next <= windows.size and is_in_order(parts)
     invariant every part in parts {
       (at > 0 and part.end <= spans[at - 1].end) or (next > 0 and part.end <= windows[next - 1].end)
     }

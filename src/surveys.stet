@@ -178,11 +178,6 @@ fn drop_twins(
   var count = 0
   while is_twin_next(book, origin, chain, pending) {
     invariant every each in pending { is_from(book.rules, limits, origin, each) }
-    invariant every address: Address {
-      if is_covered(old pending, address) and is_in_any(origin.arrivals, address) {
-        is_covered(pending, address) or has_page(book.rules, limits.depth, address)
-      }
-    }
 
     twin = pending.pop() else break
     prove every address: Address {

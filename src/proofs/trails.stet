@@ -30,7 +30,6 @@ pub proof fn ending_is_met(rules: [Rule], depth: Int, trail: Trail, member: [Int
   }
 
   last = trail.stops.size - 1
-  prove filled(trail.stops[0], member) == start
   match trail.ending {
     :page(_) | :not_found => stays_there(rules, start, last, depth)
     :loop(back_to) => never_stops(rules, start, back_to, last, depth)

@@ -38,7 +38,6 @@ proof fn alike_end_alike(rules: [Rule], one: [Int], other: [Int], count: Int) {
   claim has_page(rules, count, one) == has_page(rules, count, other)
 
   prove every rule in rules { rule.pattern.contains(one) == rule.pattern.contains(other) }
-  prove first_match(rules, one) == first_match(rules, other)
 
   if count > 0
       and response(rules, one) is :moved(next)
