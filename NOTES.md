@@ -18,6 +18,8 @@ None.
 12. Nothing that `--families` leaves out is wider than a family or shortcut that's kept beside it. Each is measured whole, before `shortcuts` cuts anything out of it.
 13. Every address that gets a shortcut from `shorten` gets one from `shortcuts` too.
 14. What `shortcuts` prints is a valid file of rules by itself.
+15. An edit that passes `compare` redirects no address to nowhere, unless OLD did so too.
+16. Nothing is skipped to save time or memory: the findings, the families and their counts are those that listing every route would give.
 
 ## Other rules that a user would notice
 - Leading zeros matter, so `/7` and `/07` are different addresses.

@@ -182,7 +182,8 @@ match addresses as "Writing rules" says.
   made from. It matches an address exactly when the address's first rule has a shortcut for it.
 - **`--families` keeps the widest.** When a finding's families or a rule's shortcuts are cut to that
   many, none that's left out is wider than one that's kept, and those that are kept come widest
-  first. Gathering the families beforehand, and printing them in that order, are only tested.
+  first. Bringing each family to that cut, and printing them in that order, are only tested. So is
+  the width of the long chains that are counted in bulk (see "Speed").
 - **"Taken by" is exact.** The lines after those words are all the earlier rules that get some
   address of the family, and no others.
 - **`trace` misses nothing.** Every address of the pattern is in one of the chains found for it.
@@ -197,6 +198,7 @@ match addresses as "Writing rules" says.
   pass.
 - **Nor does it add a redirect to nowhere.** After such a comparison, any address that NEW redirects
   without getting to a page was redirected without getting to one in OLD too.
+- **`compare` never runs against an OLD with no rules.**
 - **An address's text means that address.** Each piece between its slashes stands for just the
   segment that it was written for, so different addresses have different texts. A word that stands
   for "any other", such as `example`, is never one that the rules name.
@@ -229,7 +231,7 @@ Only tested:
   sorts them, and leaves no line out of `also reached from`
 - that its families hold the addresses that changed, go as their examples do, and aren't cut up for
   what earlier old lines take
-- that families don't overlap, and how long a large file takes
+- that families don't overlap, and how much time and memory a large file takes
 
 The tests hold what `check`, `trace`, `shorten` and `shortcuts` print for 4,000 random files against
 a plain router that works on text. Half of the files use all of the notation, with varied options
@@ -238,21 +240,38 @@ and escapes. The tests carry out the printed shortcuts singly, by finding and al
 
 ## Speed
 
-5,000 rules usually take a second or so. The work grows with the number of families, and each
-general rule has a family for every special case that it leads to:
+5,000 rules usually take a second or two, or a few seconds for `compare`. The work grows with the
+number of families. Each general rule has a family for every special case that it leads to, and
+redirects that can follow each other multiply them. The times below are for one core. Where no
+memory is given it's under 200 MB. REVIEWS.md has the four files that are named.
 
-- 500 old sections that lead to 4,000 renamed stories take about 7 seconds.
-- Special cases that differ in several segments cost more. Each general rule that leads to 5,000
-  stories, spread over sections and dates, takes about 2 seconds.
-- 1,000 rules that each fix a different two of five segments take about half a minute.
+`check`, `shorten` and `shortcuts` keep only the widest families, and count the rest. Where
+neighboring rules lead on alike to pages, their long chains are counted in bulk. Loops, dead ends,
+unresolved chains and those shorter than `--long` are always followed one by one. `compare` follows
+every family, and holds all of one rule's at once, as `trace` does with its pattern's.
 
-`shortcuts` usually takes about as long as `shorten`, but its file grows with the special cases that
-a shortcut has to be cut around. One general rule below 5,000 dated stories gets about 5,700 lines.
-Below 300 rules that each fix two of five segments, it gets 230,000, in about 10 seconds and 340 MB.
+| Site | `check` or `shorten` | `compare`, with one line deleted |
+|-|-|-|
+| 500 old sections that lead to 4,000 renamed stories | 1 s | 4 s, or 11 s if all their pages move |
+| `mixed.rules`: 2,500 moved stories, 2,400 renamed for any date and 100 renamed sections | 1 s | 2 s |
+| The same, if the renames take only years and the other rules take any segment there | 7 s, 400 MB | 8 s, 400 MB |
+| `padded.rules`: 2,060 renames and fixes that combine in 8 million ways | 1 s | 80 s, 5 GB |
+| The same, if only years are served, so that each way has a dead end too | 40 s | not measured |
+| `reordered.rules`: 45 renamed sections, and a rule that reorders segments in a loop | 45 s | 60 s |
+| `prefixes.rules`: 96 rules that drop 15 old prefixes | under 1 s | 75 s, 600 MB |
 
-`compare` takes a few seconds at most for two ordinary files of 5,000 rules. Its work grows with the
-families too, in both files at once:
+The last two grow very steeply, with each section or each segment that's added. Some other shapes
+are slow too:
 
-- The 500 old sections above take about 12 seconds, or 30 if all their pages move.
-- Special cases that cross are the worst. 50 general rules that each lead to 1,000 deleted stories,
-  in any of 700 sections, take over a minute and 500 MB.
+- `check` of `padded.rules` takes 20 seconds with `--depth 3`, which cuts most of its chains off,
+  and a minute with `--long 6`, which makes none of them long.
+- Each general rule that leads to 5,000 stories, spread over sections and dates, takes up to a
+  second or so.
+- 1,000 rules that each fix two of five segments, from 20 words, take about 10 seconds. If each rule
+  has a word of its own, just 300 take 80 seconds and 6 GB.
+- `shortcuts` usually takes about as long as `shorten`, but its file grows with the special cases
+  that a shortcut has to be cut around. One general rule below 5,000 dated stories gets about 5,700
+  lines. Below 300 rules that each fix two of five segments, it can get 230,000, in up to 10 seconds
+  and 340 MB.
+- `compare` is slow where special cases cross. 50 general rules that each lead to 1,000 deleted
+  stories, in any of 700 sections, can take from 15 seconds to over a minute, and up to 500 MB.
