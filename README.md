@@ -256,7 +256,7 @@ every family, and holds all of one rule's at once, as `trace` does with its patt
 | `mixed.rules`: 2,500 moved stories, 2,400 renamed for any date and 100 renamed sections | 1 s | 2 s |
 | The same, if the renames take only years and the other rules take any segment there | 7 s, 400 MB | 8 s, 400 MB |
 | `padded.rules`: 2,060 renames and fixes that combine in 8 million ways | 1 s | 80 s, 5 GB |
-| The same, if only years are served, so that each way has a dead end too | 40 s | not measured |
+| The same, if only years are served, so that each way has a dead end too | 40 s | 155 s, 11 GB |
 | `reordered.rules`: 45 renamed sections, and a rule that reorders segments in a loop | 45 s | 60 s |
 | `prefixes.rules`: 96 rules that drop 15 old prefixes | under 1 s | 75 s, 600 MB |
 
