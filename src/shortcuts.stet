@@ -119,7 +119,7 @@ pub fn propose(rules: [Rule], index: Size, found: Survey, limits: Limits) -> Pro
   }
 
   is_all_long = found.tallies.size == 1 and not found.has_harmless_route
-  Proposal { shortcuts, replaces_rule: is_all_long and tally.count <= limits.families }
+  Proposal { shortcuts, replaces_rule: is_all_long and not tally.is_over_limit() }
 }
 
 // Returns a proposal for each rule.

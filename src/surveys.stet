@@ -1,7 +1,12 @@
 // Goes through the routes that start at a rule one at a time, and tallies them by their causes.
-import big
+//
+// A rule can have millions of long chains, so most of those are never listed. Twins are chains that
+// go on alike (see twins.stet), so each has as many routes as the other, of the same widths and
+// lengths. If all of one chain's routes were long chains too narrow to be shown, then so are all of
+// its twins', and a multiplication counts them. In any other case the twins are walked too.
 import ./causes { Cause, cause_of, goes_wrong, runs_into, shows }
 import ./chains { Chain, follows, is_covered, is_finished, is_well_formed }
+import ./counts { Count }
 import ./families { Address, Family, is_in_any }
 import ./limits { Limits }
 import ./routes { Route, arrivals_at, has_route, is_right_for, starts_at, with_examples }
@@ -56,16 +61,30 @@ pub fn survey(book: Rulebook, index: Size, limits: Limits) -> Survey {
 // A rule, and the parts of its pattern that no earlier rule takes.
 data Origin { index: Size, pattern: Family, arrivals: List<Family> }
 
+// What the routes of a chain turned out to be, which decides whether its twins have to be walked.
+type Walked =
+  | outranked(long_chains: Count)  // they're all long chains that are too narrow to be shown
+  | worth_listing                  // one of them may be shown, or isn't a long chain
+
+fn Walked.add(edit self, other: Walked) {
+  if other is :outranked(more) {
+    if edit self is :outranked(count) { count.add(more) }
+  } else {
+    self = :worth_listing
+  }
+}
+
 // Adds every route that the chain leads to, in the order that `chains.follow` would list them.
-// Returns true if all of them are long chains that were left out.
-fn Survey.walk(edit self, book: Rulebook, limits: Limits, origin: Origin, start: Chain) -> Bool {
+fn Survey.walk(edit self, book: Rulebook, limits: Limits, origin: Origin, start: Chain) -> Walked {
   proved require @is_true(book.rules, limits, origin.index),
     is_from(book.rules, limits, origin, start)
   claim @adds(old self, book.rules, limits, origin, start)
-  claim if result { has_pages(book.rules, limits, origin, start) }
+  claim if result is :outranked(_) { has_pages(book.rules, limits, origin, start) }
+  claim @has_counted(old self, origin, result)
 
-  var pending: List<Chain> = [start], is_all_left_out = true
+  var pending: List<Chain> = [start], walked = Walked.outranked(Count(0))
   while not pending.is_empty() {
+    invariant @has_counted(old self, origin, walked)
     invariant @is_true(book.rules, limits, origin.index)
     invariant every chain in pending { is_from(book.rules, limits, origin, chain) }
     invariant every address: Address {
@@ -79,7 +98,7 @@ fn Survey.walk(edit self, book: Rulebook, limits: Limits, origin: Origin, start:
     }
 
     invariant every address: Address {
-      if is_all_left_out
+      if walked is :outranked(_)
           and start.family.contains(address)
           and is_in_any(origin.arrivals, address) {
         has_page(book.rules, limits.depth, address) or is_covered(pending, address)
@@ -89,9 +108,9 @@ fn Survey.walk(edit self, book: Rulebook, limits: Limits, origin: Origin, start:
     chain = pending.pop() else break
     if not origin.arrivals.any(arrival => chain.family.overlaps(arrival)) { continue }
     if chain.ending is not :unresolved(_) or chain.hops.size == limits.depth {
-      if not @add_chain(book.rules, limits, origin, chain) { is_all_left_out = false }
+      walked.add(@add_chain(book.rules, limits, origin, chain))
     } else if is_twin_next(book, origin, chain, pending) {
-      if not @walk_twins(book, limits, origin, chain, edit pending) { is_all_left_out = false }
+      walked.add(@walk_twins(book, limits, origin, chain, edit pending))
     } else {
       var next = chains.advance(book, chain, :everything)
       next.reverse()
@@ -99,7 +118,7 @@ fn Survey.walk(edit self, book: Rulebook, limits: Limits, origin: Origin, start:
     }
   }
 
-  is_all_left_out
+  walked
 }
 
 // Twins only have as many routes as each other if no earlier rule takes any of their members.
@@ -120,8 +139,8 @@ fn is_twin_next(book: Rulebook, origin: Origin, chain: Chain, pending: [Chain]) 
     and origin.arrivals.any(arrival => next.family.is_plainly_in(arrival))
 }
 
-// Walks the chain. If all its routes are long chains that are left out, then each of the twins that
-// come next has as many, so theirs are counted without being listed.
+// Walks the chain, and if all its routes are outranked, counts as many again for each of the twins
+// that come next. Otherwise the twins stay pending.
 //
 // Twins differ in a segment that their parent didn't fix, so this can't recurse more times than the
 // pattern has captures.
@@ -132,13 +151,14 @@ fn Survey.walk_twins(
   origin: Origin,
   chain: Chain,
   edit pending: List<Chain>,
-) -> Bool {
+) -> Walked {
   proved require @is_true(book.rules, limits, origin.index),
     is_from(book.rules, limits, origin, chain)
   proved require chain.hops.size < limits.depth
   proved require every each in pending { is_from(book.rules, limits, origin, each) }
   claim @adds(old self, book.rules, limits, origin, chain)
-  claim if result { has_pages(book.rules, limits, origin, chain) }
+  claim if result is :outranked(_) { has_pages(book.rules, limits, origin, chain) }
+  claim @has_counted(old self, origin, result)
   claim every each in pending { is_from(book.rules, limits, origin, each) }
   claim every address: Address {
     if is_covered(old pending, address) and is_in_any(origin.arrivals, address) {
@@ -147,24 +167,26 @@ fn Survey.walk_twins(
     }
   }
 
-  long = Cause.long_chain(origin.index)
-  before = @tallies.get(long)?.left_out() else big.Integer.from_int(0)
-  if not @walk(book, limits, origin, chain) { return false }
+  var walked = @walk(book, limits, origin, chain)
+  if edit walked is :outranked(count) {
+    for_twins = count.times(drop_twins(book, limits, origin, chain, edit pending))
+    edit tally = @tallies.get(:long_chain(origin.index)) else panic("a long chain was outranked")
+    tally.count_in_bulk(for_twins)
+    count.add(for_twins)
+  }
 
-  twin_count = drop_twins(book, limits, origin, chain, edit pending)
-  edit tally = @tallies.get(long) else panic("a long chain was left out")
-  tally.leave_out(tally.left_out().sub(before).mul_int(twin_count))
-  true
+  walked
 }
 
-// Returns how many there were. The limits are only for the claims.
+// Takes the chain's twins off the end of the list, and returns how many there were. The limits are
+// only for the claims.
 fn drop_twins(
   book: Rulebook,
   limits: Limits,
   origin: Origin,
   chain: Chain,
   edit pending: List<Chain>,
-) -> Int {
+) -> Size {
   proved require is_from(book.rules, limits, origin, chain), chain.hops.size < limits.depth
   proved require has_pages(book.rules, limits, origin, chain)
   proved require every each in pending { is_from(book.rules, limits, origin, each) }
@@ -194,20 +216,21 @@ fn drop_twins(
   count
 }
 
-// Returns true if it's a long chain, and is left out.
+// Adds a finished chain, which is one route unless its example comes round early.
 fn Survey.add_chain(
   edit self,
   rules: [Rule],
   limits: Limits,
   origin: Origin,
   chain: Chain,
-) -> Bool {
+) -> Walked {
   proved require @is_true(rules, limits, origin.index), is_from(rules, limits, origin, chain)
   proved require is_finished(chain, limits.depth)
   claim @adds(old self, rules, limits, origin, chain)
-  claim if result { has_pages(rules, limits, origin, chain) }
+  claim if result is :outranked(_) { has_pages(rules, limits, origin, chain) }
+  claim @has_counted(old self, origin, result)
 
-  // A chain that's left out needs no example, unless one could come round and split it.
+  // A chain that's outranked needs no example, unless one could come round and split it.
   if chain.ending is :page(_) | :not_found
       and cause_of(chain, limits.long) is some(cause)
       and edit @tallies.get(cause) is some(tally)
@@ -218,8 +241,9 @@ fn Survey.add_chain(
       causes.shown_cause_is_met(rules, limits, chain, address, cause)
     }
 
-    tally.note(chain.hops.size)
-    return cause is :long_chain(_)
+    tally.count_outranked(chain)
+    is_long = cause == :long_chain(origin.index)
+    return if is_long { :outranked(Count(1)) } else { :worth_listing }
   }
 
   found = with_examples(rules, origin.pattern, origin.arrivals, [chain], limits.depth)
@@ -235,7 +259,7 @@ fn Survey.add_chain(
     @add_route(rules, limits, origin, route)
   }
 
-  false
+  :worth_listing
 }
 
 // The rules and the origin are only for the claims.
@@ -262,7 +286,7 @@ fn Survey.add_route(edit self, rules: [Rule], limits: Limits, origin: Origin, ro
   }
 
   if edit @tallies.get(cause) is some(tally) {
-    tally.add(route)
+    tally.count_and_rank(route)
   } else {
     @tallies[cause] = Tally(route, limits.families)
   }

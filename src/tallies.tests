@@ -1,4 +1,4 @@
-import ./chains { Chain, Hop }
+import ./chains { Hop }
 import ./helpers { family_of }
 
 type Small = Int where 1 <= it <= 4
@@ -16,10 +16,10 @@ test "a tally keeps what ranking all the routes at once would" (
   }
 
   var tally = Tally(found[0], limit)
-  for route in found[1..] { tally.add(route) }
+  for route in found[1..] { tally.count_and_rank(route) }
 
   lengths = found.map(route => route.chain.hops.size)
   expect tally.widest() == widest(found, limit, route => route.chain.family)
-  expect tally.count == found.size
+  expect tally.count.total().to_int() == found.size
   expect tally.fewest_redirects == lengths.min() and tally.most_redirects == lengths.max()
 }

@@ -37,3 +37,13 @@ spec fn has_pages(rules: [Rule], limits: Limits, origin: Origin, chain: Chain) -
     }
   }
 }
+
+spec fn Survey.long_chain_count(self, origin: Origin) -> Int {
+  if @tallies.get(:long_chain(origin.index)) is some(tally) { tally.count.value() } else { 0 }
+}
+
+// True if the long chains that a walk reports are just those that were tallied during it.
+spec fn Survey.has_counted(self, earlier: Survey, origin: Origin, walked: Walked) -> Bool {
+  walked is not :outranked(count)
+    or @long_chain_count(origin) == earlier.long_chain_count(origin) + count.value()
+}
