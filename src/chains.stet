@@ -142,13 +142,13 @@ pub fn advance(book: Rulebook, parent: Chain, scope: Scope) -> List<Chain> {
     }
   }
 
-  if first_repeat(parent.family, hops) is some(back_to) {
+  if shared_loop_start(parent.family, hops) is some(back_to) {
     return [Chain { family: parent.family, hops, ending: :loop(back_to) }]
   }
 
   // A share may loop where the whole family doesn't, if a slot has been narrowed to one member.
   split(book, parent.family, hop.to, scope).map(share => {
-    ending: Ending = match first_repeat(share.family, hops) {
+    ending: Ending = match shared_loop_start(share.family, hops) {
       some(back_to) => :loop(back_to)
       none => ending_at(book.rules, share.rule)
     }
@@ -158,8 +158,8 @@ pub fn advance(book: Rulebook, parent: Chain, scope: Scope) -> List<Chain> {
 }
 
 // Returns how many hops it took to first get to the last address, if every member has been there
-// before.
-fn first_repeat(family: Family, hops: [Hop]) -> Size? {
+// before. A loop that only some members make is left to bundles.stet.
+fn shared_loop_start(family: Family, hops: [Hop]) -> Size? {
   proved require every hop in hops { fits(hop.to, family.slots.size) }
   claim if result is some(back_to) {
     back_to < hops.size and every address: Address {

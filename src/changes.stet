@@ -1,15 +1,13 @@
 // Works out which families of addresses fare differently under two versions of the rules.
+import ./bundles { Bundle, bundles, fixed_segments, has_example, is_bundled, is_part }
 import ./chains { Chain, follows, is_covered, is_finished, is_well_formed }
 import ./families { Address, Family, Term, filled, fits, identity, is_in_any }
 import ./limits { Depth }
-import ./routes { arrivals_at, fixed_segments }
+import ./routes { arrivals_at }
 import ./routing { first_match, gets_past, location_after, unclaimed }
 import ./scopes { scope_of }
 import ./segments { Segment }
-import ./trails {
-  Bundle, Trail, bundles, has_example, is_bundled, is_part, is_taken, never_comes_round,
-  trails_from,
-}
+import ./trails { Trail, is_taken, never_comes_round, trails_from }
 import ./verdicts { Heading, Kind, Versions, accounts_for, change_to, is_follower, is_true_of }
 
 part proofs/changes

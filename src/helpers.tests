@@ -23,5 +23,6 @@ pub fn routes_from_rule(book: Rulebook, index: Size, depth: Depth) -> List<Route
   pattern = book.rules[index].pattern
   start = Chain { family: pattern, hops: [], ending: chains.ending_at(book.rules, index) }
   arrivals = routes.arrivals_at(book, index)
-  routes.with_examples(book.rules, pattern, arrivals, chains.follow(book, start, depth), depth)
+  chains.follow(book, start, depth)
+    .flat_map(chain => routes.with_examples(book.rules, pattern, arrivals, chain, depth))
 }

@@ -1,12 +1,17 @@
 // Works out what becomes of the addresses that reach a rule, with an example of each outcome.
+import ./bundles { Bundle, bundles, fixed_segments, has_example, is_bundled, is_part }
 import ./chains {
-  Chain, address_after, continues, follows, is_covered, is_finished, is_well_formed,
+  Chain, address_after, follows, hops_are_redirects, is_covered, is_finished, is_well_formed,
+  redirects_add_up,
 }
-import ./families { Address, Family, Term, fill, identity, is_in_any }
+import ./families { Address, Family, fill, filled, identity, is_in_any }
 import ./limits { Depth }
 import ./routing { Rule, first_match, split, unclaimed }
 import ./rulebook { Rulebook }
 import ./segments { Segment, Segments }
+import ./trails { Trail, is_trail_of }
+
+part proofs/routes
 
 // A chain, and one address that follows it.
 pub data Route { chain: Chain, example: Address } where example.size == chain.family.slots.size
@@ -54,7 +59,19 @@ pub fn routes_of_family(book: Rulebook, family: Family, depth: Depth) -> List<Ro
     if family.contains(address) { has_route(result, address) }
   }
 
-  with_examples(book.rules, family, [family], chains.trace_family(book, family, depth), depth)
+  traced = chains.trace_family(book, family, depth)
+  spec all = traced
+  arrivals = [family]
+  var routes = List<Route>()
+  for at, chain in take traced {
+    invariant every address: Address {
+      if family.contains(address) and is_covered(all[..at], address) { has_route(routes, address) }
+    }
+
+    routes.append(with_examples(book.rules, family, arrivals, chain, depth))
+  }
+
+  routes
 }
 
 pub fn route_of(book: Rulebook, address: [Segment], depth: Depth) -> Route {
@@ -87,21 +104,17 @@ pub spec fn is_right_for(rules: [Rule], whole: Family, arrivals: [Family], chain
   }
 }
 
-// Gives each chain an example from among the arrivals, and leaves out those that have none. If an
-// example comes round before its chain does, the members like it get a shorter chain of their own.
+// Gives a chain an example from among the arrivals. That makes one route, or none if no member is
+// an arrival, or several if an example comes round early.
 pub fn with_examples(
   rules: [Rule],
   whole: Family,
   arrivals: [Family],
-  take pending: List<Chain>,
+  chain: Chain,
   depth: Depth,
 ) -> List<Route> {
-  proved require every chain in pending {
-    is_well_formed(rules, chain)
-      and is_finished(chain, depth)
-      and is_right_for(rules, whole, arrivals, chain)
-  }
-
+  proved require is_well_formed(rules, chain), is_finished(chain, depth)
+  proved require is_right_for(rules, whole, arrivals, chain)
   claim every route in result {
     is_sound(rules, route, depth)
       and is_in_any(arrivals, route.example)
@@ -109,78 +122,39 @@ pub fn with_examples(
   }
 
   claim every address: Address {
-    if is_in_any(arrivals, address) and is_covered(old pending, address) {
+    if is_in_any(arrivals, address) and chain.family.contains(address) {
       has_route(result, address)
     }
   }
 
+  avoid = fixed_segments(chain.hops.flat_map(hop => hop.to))
+  own = Trail.of(chain)
+  spec trail = own
+  found = bundles(chain.family, [own], arrivals, avoid)
+  spec all = found
   var routes = List<Route>()
-  pending.reverse()
-  while not pending.is_empty() {
-    invariant every chain in pending {
-      is_well_formed(rules, chain)
-        and is_finished(chain, depth)
-        and is_right_for(rules, whole, arrivals, chain)
-    }
-
+  for at, bundle in take found {
     invariant every address: Address {
-      if is_in_any(arrivals, address) and is_covered(old pending, address) {
-        has_route(routes, address) or is_covered(pending, address)
-      }
+      if is_bundled(all[..at], address) { has_route(routes, address) }
     }
 
-    chain = pending.pop() else break
-    avoid = fixed_segments(chain.hops.flat_map(hop => hop.to))
-    example = example_among(arrivals, chain.family, avoid) else continue
-    route = Route { chain, example }
-    if early_loop(rules, route) is some(looping) {
-      others = route.chain.family.without(looping.chain.family)
-      pending.append(others.map(family => Chain { ..route.chain, family }))
-      routes.push(looping)
-    } else {
-      routes.push(route)
-    }
+    spec before = bundle
+    route = route_in(bundle, chain)
+    proof bundle_is_route(rules, whole, arrivals, chain, depth, trail, before, route)
+    routes.push(route)
   }
 
   routes
 }
 
-// If the example comes round before its chain says so, returns its route as far as that.
-fn early_loop(rules: [Rule], route: Route) -> Route? {
-  proved require is_well_formed(rules, route.chain), route.chain.family.contains(route.example)
-  claim if result is none { stops_on_coming_round(route) }
-  claim if result is some(looping) {
-    looping.example == route.example
-      and looping.chain.family.contains(route.example)
-      and looping.chain.hops.size <= route.chain.hops.size
-      and looping.chain.ending is :loop(_)
-      and is_well_formed(rules, looping.chain)
-      and continues(rules, looping.chain, route.chain, :everything)
-      and stops_on_coming_round(looping)
-  }
+// Returns the chain for just the bundle's members, and only as far as its one trail goes.
+fn route_in(take bundle: Bundle, chain: Chain) -> Route {
+  claim is_route_in(result, old bundle, chain)
 
-  Route { chain, example } = route
-  (back_to, count) = try first_return(route.visits())
-  if count == chain.hops.size and chain.ending is :loop(_) { return none }
-  family = chain.family.agreeing_like(example, chain.form_after(back_to), chain.form_after(count))
-  Route { chain: Chain { family, hops: chain.hops[..count], ending: :loop(back_to) }, example }
-}
-
-// Returns both positions of the first address to come up for a second time.
-pub fn first_return(visits: [Address]) -> (Size, Size)? {
-  claim if result is some((first, second)) {
-    first < second < visits.size and visits[first] == visits[second]
-  }
-
-  claim every later in 0..(result?.1 else visits.size) {
-    every earlier in 0..later { visits[earlier] != visits[later] }
-  }
-
-  for second, address in visits {
-    if visits[..second].find(address) is some(first) { return (first, second) }
-  }
-
-  none
+  Bundle { family, trails, example } = take bundle
+  [trail] = trails else panic("the bundle was made from one trail")
+  hops = chain.hops[..trail.stops.size - 1]
+  Route { chain: Chain { family, hops, ending: trail.ending }, example }
 }
 
 // Returns the parts of a rule's pattern that no earlier rule takes.
@@ -192,28 +166,6 @@ pub fn arrivals_at(book: Rulebook, index: Size) -> List<Family> {
 
   pattern = book.rules[index].pattern
   unclaimed(book, pattern, identity(pattern.slots.size), index)
-}
-
-// Returns a member of the family that's also an arrival, if there is one.
-pub fn example_among(arrivals: [Family], family: Family, avoid: [Segment]) -> Address? {
-  claim match result {
-    some(example) => family.contains(example) and is_in_any(arrivals, example)
-    none => every address: Address {
-      not (family.contains(address) and is_in_any(arrivals, address))
-    }
-  }
-
-  unchanged = identity(family.slots.size)
-  for arrival in arrivals {
-    if family.matching(unchanged, arrival) is some(common) { return common.example(avoid) }
-  }
-
-  none
-}
-
-// An example avoids these, or it might seem to loop sooner than the rest of its family does.
-pub fn fixed_segments(targets: [Term]) -> List<Segment> {
-  targets.filter_map(term => if term is :fixed(segment) { segment } else { none })
 }
 
 pub spec fn takes_some(rules: [Rule], index: Int, family: Family) -> Bool {

@@ -246,7 +246,7 @@ fn Survey.add_chain(
     return if is_long { :outranked(Count(1)) } else { :worth_listing }
   }
 
-  found = with_examples(rules, origin.pattern, origin.arrivals, [chain], limits.depth)
+  found = with_examples(rules, origin.pattern, origin.arrivals, chain, limits.depth)
   for at, route in found {
     invariant @is_true(rules, limits, origin.index)
     invariant every address: Address {

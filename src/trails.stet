@@ -3,13 +3,11 @@ import ./chains {
   Chain, Ending, address_after, follows, is_covered, is_finished, redirects_add_up, stays_there,
   visitor_follows,
 }
-import ./families { Address, Family, Form, Term, compose, fill, filled, fits, is_in_any }
+import ./families { Address, Family, Form, Term, compose, filled, fits, is_in_any }
 import ./limits { Depth }
-import ./routes { example_among, first_return }
 import ./routing { Rule, first_match, location_after, response }
 import ./rulebook { Rulebook }
 import ./scopes { scope_of }
-import ./segments { Segment }
 import ./verdicts { has_page, is_cut_off }
 
 part proofs/trails
@@ -34,6 +32,14 @@ pub spec fn is_taken(rules: [Rule], depth: Int, trail: Trail, member: [Int], sta
       :loop(back_to) => back_to < last and filled(trail.stops[back_to], member) == end
       :unresolved(_) => last == depth and response(rules, end) is :moved(_)
     }
+}
+
+pub spec fn never_comes_round(trail: Trail, member: [Int]) -> Bool {
+  every later in 0..trail.stops.size {
+    every earlier in 0..later {
+      filled(trail.stops[earlier], member) != filled(trail.stops[later], member)
+    }
+  }
 }
 
 pub spec fn Trail.is_for(self, size: Int) -> Bool {
@@ -154,117 +160,4 @@ pub fn trails_from(
   }
 
   found
-}
-
-// A family whose members take all of the trails, and an example that comes round on none of them
-// before it ends.
-pub data Bundle { family: Family, trails: List<Trail>, example: Address }
-
-pub spec fn is_bundled(found: [Bundle], address: [Int]) -> Bool {
-  any bundle in found { bundle.family.contains(address) }
-}
-
-pub spec fn never_comes_round(trail: Trail, member: [Int]) -> Bool {
-  every later in 0..trail.stops.size {
-    every earlier in 0..later {
-      filled(trail.stops[earlier], member) != filled(trail.stops[later], member)
-    }
-  }
-}
-
-// True if the trail is the longer one, or is that one up to where the member comes round.
-pub spec fn stands_for(trail: Trail, longer: Trail, member: [Int]) -> Bool {
-  last = trail.stops.size - 1
-  trail == longer
-    or (longer.ending is :loop(_) | :unresolved(_)
-      and trail.first_rule == longer.first_rule
-      and trail.stops.size <= longer.stops.size
-      and (every at, stop in trail.stops { stop == longer.stops[at] })
-      and trail.ending is :loop(back_to)
-      and back_to < last
-      and filled(trail.stops[back_to], member) == filled(trail.stops[last], member))
-}
-
-// True if the family is part of the whole, and for its members each trail stands for the whole's.
-pub spec fn is_part(family: Family, trails: [Trail], whole: Family, longer: [Trail]) -> Bool {
-  family.slots.size == whole.slots.size and trails.size == longer.size and every address: Address {
-    if family.contains(address) {
-      whole.contains(address)
-        and every at, trail in trails { stands_for(trail, longer[at], address) }
-    }
-  }
-}
-
-// True if the example is an arrival, and any trail that's unresolved really is so for it.
-pub spec fn has_example(bundle: Bundle, arrivals: [Family]) -> Bool {
-  bundle.family.contains(bundle.example)
-    and is_in_any(arrivals, bundle.example)
-    and every trail in bundle.trails {
-      trail.ending is not :unresolved(_) or never_comes_round(trail, bundle.example)
-    }
-}
-
-// Picks an example from among the arrivals, and leaves out a family that has none. If it comes
-// round before a trail does, the members like it get a bundle of their own, in which that trail is
-// shorter.
-pub fn bundles(
-  whole: Family,
-  trails: List<Trail>,
-  arrivals: [Family],
-  avoid: [Segment],
-) -> List<Bundle> {
-  claim every bundle in result {
-    is_part(bundle.family, bundle.trails, whole, trails) and has_example(bundle, arrivals)
-  }
-
-  claim every address: Address {
-    if whole.contains(address) and is_in_any(arrivals, address) { is_bundled(result, address) }
-  }
-
-  var found = List<Bundle>(), pending: List<(Family, List<Trail>)> = [(whole, trails)]
-  while not pending.is_empty() {
-    invariant every (family, taken) in pending { is_part(family, taken, whole, trails) }
-    invariant every address: Address {
-      if whole.contains(address) and is_in_any(arrivals, address) {
-        is_bundled(found, address) or any (family, _) in pending { family.contains(address) }
-      }
-    }
-
-    (family, taken) = pending.pop() else break
-    example = example_among(arrivals, family, avoid) else continue
-    bundle = Bundle { family, trails: taken, example }
-    if early_loop(bundle) is some(looping) {
-      pending.append(bundle.family.without(looping.family).map(rest => (rest, bundle.trails)))
-      pending.push((looping.family, looping.trails))
-    } else {
-      found.push(bundle)
-    }
-  }
-
-  found
-}
-
-// If the example comes round before one of the trails says so, cuts that trail short.
-fn early_loop(bundle: Bundle) -> Bundle? {
-  proved require bundle.family.contains(bundle.example)
-  claim match result {
-    some(looping) => is_part(looping.family, looping.trails, bundle.family, bundle.trails)
-    none => every trail in bundle.trails {
-      trail.ending is not :unresolved(_) or never_comes_round(trail, bundle.example)
-    }
-  }
-
-  Bundle { family, example, .. } = bundle
-  for at, trail in bundle.trails {
-    if trail.ending is :page(_) | :not_found { continue }
-    (back_to, count) = first_return(trail.stops.map(stop => fill(stop, example))) else continue
-    if count == trail.stops.size - 1 and trail.ending is :loop(_) { continue }
-
-    var trails = copy bundle.trails
-    trails[at] = Trail { ..trail, stops: trail.stops[..count + 1], ending: :loop(back_to) }
-    alike = family.agreeing_like(example, trail.stops[back_to], trail.stops[count])
-    return Bundle { family: alike, trails, example }
-  }
-
-  none
 }
