@@ -1,4 +1,12 @@
 // Works out which families of addresses fare differently under two versions of the rules.
+//
+// Each step narrows a family down, and hands the parts to the next:
+// 1. `changes_from_rule` splits an old rule's addresses by their chains in the old version, and
+//    `changes_from_no_rule` does the same for those that no old rule matched.
+// 2. `follow_in_new` splits those by their chains in the new version.
+// 3. `pick_examples` drops what plainly hasn't changed, and gives the rest examples.
+// 4. `judge_pair` reads the change from the two trails, if they're enough to tell.
+// 5. `judge_by_old_page` takes those that were redirected to a page, and asks where that page went.
 import ./bundles { Bundle, bundles, fixed_segments, has_example, is_bundled, is_part }
 import ./chains { Chain, follows, is_covered, is_finished, is_well_formed }
 import ./families { Address, Family, Term, filled, fits, identity, is_in_any }
@@ -45,33 +53,35 @@ pub spec fn is_observed(
   }
 }
 
+type Standing = served | redirected | no_page(Lack) | cut_off
+
 // An address is stranded if it's redirected into a loop or a dead end.
-type Standing = served | redirected | unmatched | stranded | cut_off
+type Lack = unmatched | stranded
 
 fn standing(trail: Trail) -> Standing {
   match trail.ending {
     :page(_) => if trail.stops.size == 1 { :served } else { :redirected }
-    :not_found | :loop(_) => if trail.stops.size == 1 { :unmatched } else { :stranded }
+    :not_found | :loop(_) => :no_page(if trail.stops.size == 1 { :unmatched } else { :stranded })
     :unresolved(_) => :cut_off
   }
 }
 
 // The change to an address that doesn't follow its old page.
 table kind_of(was: Standing, now: Standing) -> Kind? {
-  :cut_off                | _                       => :unresolved
-  _                       | :cut_off                => :unresolved
-  :unmatched              | :stranded               => :broken
-  :unmatched or :stranded | :unmatched or :stranded => none
-  :unmatched or :stranded | _                       => :gained
-  _                       | :unmatched or :stranded => :lost
-  :redirected             | _                       => :diverted
-  :served                 | :redirected             => :moved
-  :served                 | :served                 => none
+  :cut_off             | _                   => :unresolved
+  _                    | :cut_off            => :unresolved
+  :no_page(:unmatched) | :no_page(:stranded) => :broken
+  :no_page(_)          | :no_page(_)         => none
+  :no_page(_)          | _                   => :gained
+  _                    | :no_page(_)         => :lost
+  :redirected          | _                   => :diverted
+  :served              | :redirected         => :moved
+  :served              | :served             => none
 }
 
-// Returns the changes to the addresses that start at a rule of the old version, and those that they
-// follow.
-pub fn changes_at(versions: Versions, index: Size, depth: Depth) -> List<Observation> {
+// Step 1. Returns the changes to the addresses that start at a rule of the old version, and those
+// that they follow.
+pub fn changes_from_rule(versions: Versions, index: Size, depth: Depth) -> List<Observation> {
   claim every each in result { is_real(versions, depth, each) }
   claim every address: Address {
     if first_match(versions.was.rules, address) == index {
@@ -91,14 +101,14 @@ pub fn changes_at(versions: Versions, index: Size, depth: Depth) -> List<Observa
       }
     }
 
-    seen.append(changes_along(versions, chain, arrivals, depth))
+    seen.append(follow_in_new(versions, chain, arrivals, depth))
   }
 
   seen
 }
 
-// Returns the changes to the addresses that matched no rule, and now start at this one.
-pub fn changes_from_nothing(versions: Versions, index: Size, depth: Depth) -> List<Observation> {
+// Step 1. Returns the changes to the addresses that matched no rule, and now start at this one.
+pub fn changes_from_no_rule(versions: Versions, index: Size, depth: Depth) -> List<Observation> {
   claim every each in result { is_real(versions, depth, each) }
   claim every address: Address {
     if first_match(versions.was.rules, address) is none
@@ -115,7 +125,7 @@ pub fn changes_from_nothing(versions: Versions, index: Size, depth: Depth) -> Li
     }
 
     unmatched = Chain { family, hops: [], ending: :not_found }
-    seen.append(changes_along(versions, unmatched, [family], depth))
+    seen.append(follow_in_new(versions, unmatched, [family], depth))
   }
 
   seen
@@ -144,8 +154,8 @@ fn newly_matched(versions: Versions, index: Size) -> List<Family> {
   found
 }
 
-// Returns the changes to those of the arrivals that took this chain in the old version.
-fn changes_along(
+// Step 2. Returns the changes to those of the arrivals that took this chain in the old version.
+fn follow_in_new(
   versions: Versions,
   chain: Chain,
   arrivals: [Family],
@@ -188,14 +198,15 @@ fn changes_along(
     }
 
     proof families.has_member(part.family)
-    seen.append(changes_between(versions, part.family, was, now, members, depth))
+    seen.append(pick_examples(versions, part.family, was, now, members, depth))
   }
 
   seen
 }
 
-// Returns the changes to those of the arrivals that are in the family, given their two trails.
-fn changes_between(
+// Step 3. Returns the changes to those of the arrivals that are in the family, given their two
+// trails.
+fn pick_examples(
   versions: Versions,
   family: Family,
   was: Trail,
@@ -211,7 +222,7 @@ fn changes_between(
     }
   }
 
-  if ends_alike(family, was, now) {
+  if is_plainly_unchanged(family, was, now) {
     prove every address: Address {
       if family.contains(address) and is_in_any(arrivals, address) {
         change_to(versions, depth, address) is none
@@ -237,25 +248,25 @@ fn changes_between(
       }
     }
 
-    seen.append(changes_in(versions, pair, arrivals, avoid, depth))
+    seen.append(judge_pair(versions, pair, arrivals, avoid, depth))
   }
 
   seen
 }
 
 // A quick test for most families of most edits, which have no change and follow none.
-fn ends_alike(family: Family, was: Trail, now: Trail) -> Bool {
+fn is_plainly_unchanged(family: Family, was: Trail, now: Trail) -> Bool {
   proved require was.is_for(family.slots.size), now.is_for(family.slots.size)
 
-  match (standing(was), standing(now)) {
-    (:unmatched, :unmatched) | (:stranded, :unmatched | :stranded) => true
-    (:served | :redirected, :served | :redirected) => family.agrees_on(was.end(), now.end())
-    else => false
+  if was.ending is :page(_) and now.ending is :page(_) {
+    family.agrees_on(was.end(), now.end())
+  } else {
+    kind_of(standing(was), standing(now)) is none
   }
 }
 
-// The pair has the trails that its family takes in the old version and in the new.
-fn changes_in(
+// Step 4. The pair has the trails that its family takes in the old version and in the new.
+fn judge_pair(
   versions: Versions,
   pair: Bundle,
   arrivals: [Family],
@@ -282,6 +293,27 @@ fn changes_in(
 
     kind = kind_of(standing(was), standing(now)) else return []
     return [:change(change(kind, pair, pair.example))]
+  }
+
+  judge_by_old_page(versions, pair, arrivals, avoid, depth)
+}
+
+// Step 5. An address that was redirected to a page has no change of its own if it follows that
+// page.
+fn judge_by_old_page(
+  versions: Versions,
+  pair: Bundle,
+  arrivals: [Family],
+  avoid: [Segment],
+  depth: Depth,
+) -> List<Observation> {
+  proved require is_pair(versions, depth, pair, arrivals),
+    needs_page(pair.trails[0], pair.trails[1])
+  claim every each in result { is_real(versions, depth, each) }
+  claim every address: Address {
+    if pair.family.contains(address) and is_in_any(arrivals, address) {
+      is_observed(versions, depth, result, address)
+    }
   }
 
   members = pair.family.parts_in(arrivals)
@@ -407,9 +439,9 @@ fn redirected_change(
 
   match (standing(now), standing(page)) {
     (_, :cut_off) => change(:unresolved, triple, triple.example)
-    (:unmatched | :stranded, :unmatched | :stranded) => none
-    (:unmatched | :stranded, _) => change(:lost, triple, triple.example)
-    (_, :unmatched | :stranded) => change(:diverted, triple, triple.example)
+    (:no_page(_), :no_page(_)) => none
+    (:no_page(_), _) => change(:lost, triple, triple.example)
+    (_, :no_page(_)) => change(:diverted, triple, triple.example)
     else => {
       example = try triple.family.differing_member(now.end(), page.end(), arrivals, avoid)
       change(:diverted, triple, example)
@@ -427,7 +459,7 @@ fn follower_in(versions: Versions, depth: Depth, triple: Bundle, arrivals: [Fami
   (was, now, page) = (triple.trails[0], triple.trails[1], triple.trails[2])
   :page(rule) = was.ending else panic("the triple had a page")
   (kind, example): (Kind, Address) = match (standing(now), standing(page)) {
-    (:unmatched | :stranded, :unmatched | :stranded) => (:lost, triple.example)
+    (:no_page(_), :no_page(_)) => (:lost, triple.example)
     (:served | :redirected, :redirected) =>
       (:moved, try agreeing_arrival(triple.family, now.end(), page.end(), arrivals))
     else => return none

@@ -8,7 +8,7 @@ fn versions(was: [Rule], now: [Rule]) -> Versions {
 
 // Returns the kind, the family and the example of each change at the old version's first rule.
 fn outline(was: [Rule], now: [Rule], depth: Depth = 20) -> List<(Kind, Family, Address)> {
-  changes_at(versions(was, now), 0, depth)
+  changes_from_rule(versions(was, now), 0, depth)
     .filter_map(seen => if seen is :change(each) { each } else { none })
     .map(each => (each.heading.kind, each.family, each.example))
 }
@@ -59,7 +59,7 @@ test "a diverted family's example isn't one whose ends coincide" {
 test "an address that matched no rule belongs to the new rule that first matches it" {
   both = versions([page(0)], [page(9), serve([(0, 9)])])
   heading = Heading { kind: :gained, was: none, now: 1 }
-  expect changes_from_nothing(both, 1, 20)
+  expect changes_from_no_rule(both, 1, 20)
     == [:change(Change { heading, family: family_of([(1, 8)]), example: [1] })]
 }
 
@@ -67,12 +67,12 @@ test "an address that matched no rule is broken by a loop or a dead end, unless 
   both = versions([page(9)], [sends(0, 1), sends(1, each(0, 2))])
   (depth, kind) = each<(Depth, Kind)>((2, :broken), (1, :unresolved))
   heading = Heading { kind, was: none, now: 0 }
-  expect changes_from_nothing(both, 0, depth)
+  expect changes_from_no_rule(both, 0, depth)
     == [:change(Change { heading, family: family_of([(0, 0)]), example: [0] })]
 }
 
 fn followed(was: [Rule], now: [Rule]) -> List<Heading> {
-  changes_at(versions(was, now), 0, 20)
+  changes_from_rule(versions(was, now), 0, 20)
     .filter_map(seen => if seen is :follower(each) { each.page } else { none })
 }
 

@@ -1,6 +1,6 @@
 // Gathers the changes between two versions into findings, one for each kind and pair of rules.
 import ./changes {
-  Change, Observation, changes_at, changes_from_nothing, is_observed, is_real_change,
+  Change, Observation, changes_from_rule, changes_from_no_rule, is_observed, is_real_change,
 }
 import ./families { Address, Family }
 import ./limits { Depth, Limits }
@@ -87,7 +87,7 @@ pub fn compare(versions: Versions, limits: Limits) -> List<Difference> {
       }
     }
 
-    seen = changes_at(versions, index, depth)
+    seen = changes_from_rule(versions, index, depth)
     found.append(gather(versions, seen, limits))
     note_followers(versions, depth, edit followers, seen)
   }
@@ -101,7 +101,7 @@ pub fn compare(versions: Versions, limits: Limits) -> List<Difference> {
       }
     }
 
-    found.append(gather(versions, changes_from_nothing(versions, index, depth), limits))
+    found.append(gather(versions, changes_from_no_rule(versions, index, depth), limits))
   }
 
   var complete =
