@@ -7,7 +7,9 @@
 // 3. `pick_examples` drops what plainly hasn't changed, and gives the rest examples.
 // 4. `judge_pair` reads the change from the two trails, if they're enough to tell.
 // 5. `judge_by_old_page` takes those that were redirected to a page, and asks where that page went.
-import ./bundles { Bundle, bundles, fixed_segments, has_example, is_bundled, is_part }
+import ./bundles {
+  Bundle, bundles, fixed_segments, has_example, is_bundled, is_part, stops_in_time,
+}
 import ./chains { Chain, follows, is_covered, is_finished, is_well_formed }
 import ./families { Address, Family, Term, filled, fits, identity, is_in_any }
 import ./limits { Depth }
@@ -77,6 +79,36 @@ table kind_of(was: Standing, now: Standing) -> Kind? {
   :redirected          | _                   => :diverted
   :served              | :redirected         => :moved
   :served              | :served             => none
+}
+
+// A family whose members take one trail in the old version and one in the new, and its example.
+data Pair { family: Family, example: Address, was: Trail, now: Trail }
+
+// A pair that was redirected to a page, and the trail that the page's address takes in the new
+// version.
+data Triple { pair: Pair, page: Trail }
+
+// A bundle has its trails in the order that they were given in: old, new, and then the page's.
+fn Pair.of(take bundle: Bundle) -> Pair {
+  require bundle.trails.size == 2
+  claim result.is_made_of(old bundle)
+
+  now = bundle.trails.pop() else panic("there are two")
+  was = bundle.trails.pop() else panic("there are two")
+  Pair { family: take bundle.family, example: take bundle.example, was, now }
+}
+
+fn Triple.of(take bundle: Bundle) -> Triple {
+  require bundle.trails.size == 3
+  claim result.is_made_of(old bundle)
+
+  page = bundle.trails.pop() else panic("there are three")
+  Triple { pair: Pair.of(bundle), page }
+}
+
+fn Pair.change(self, kind: Kind, example: Address) -> Change {
+  heading = Heading { kind, was: @was.first_rule, now: @now.first_rule }
+  Change { heading, family: @family, example }
 }
 
 // Step 1. Returns the changes to the addresses that start at a rule of the old version, and those
@@ -235,19 +267,18 @@ fn pick_examples(
   }
 
   avoid = fixed_segments(was.terms() + now.terms())
-  pairs = bundles(family, [was, now], arrivals, avoid)
-  prove every pair in pairs { is_pair(versions, depth, pair, arrivals) } by {
-    part_is_pair(versions, depth, pair, family, [was, now], arrivals)
-  }
-
+  found = bundles(family, [was, now], arrivals, avoid)
+  spec all = found
   var seen = List<Observation>()
-  for at, pair in pairs {
+  for at, bundle in take found {
     invariant every address: Address {
-      if is_bundled(pairs[..at], address) and is_in_any(arrivals, address) {
+      if is_bundled(all[..at], address) and is_in_any(arrivals, address) {
         is_observed(versions, depth, seen, address)
       }
     }
 
+    pair = Pair.of(bundle)
+    proof part_is_pair(versions, depth, pair, all[at], family, was, now, arrivals)
     seen.append(judge_pair(versions, pair, arrivals, avoid, depth))
   }
 
@@ -265,10 +296,10 @@ fn is_plainly_unchanged(family: Family, was: Trail, now: Trail) -> Bool {
   }
 }
 
-// Step 4. The pair has the trails that its family takes in the old version and in the new.
+// Step 4. Returns the changes to those of the arrivals that are in the pair.
 fn judge_pair(
   versions: Versions,
-  pair: Bundle,
+  pair: Pair,
   arrivals: [Family],
   avoid: [Segment],
   depth: Depth,
@@ -281,7 +312,7 @@ fn judge_pair(
     }
   }
 
-  (was, now) = (pair.trails[0], pair.trails[1])
+  Pair { was, now, .. } = pair
   if standing(was) is not :redirected or standing(now) is :cut_off {
     prove every address: Address {
       if pair.family.contains(address) and is_in_any(arrivals, address) {
@@ -292,7 +323,7 @@ fn judge_pair(
     }
 
     kind = kind_of(standing(was), standing(now)) else return []
-    return [:change(change(kind, pair, pair.example))]
+    return [:change(pair.change(kind, pair.example))]
   }
 
   judge_by_old_page(versions, pair, arrivals, avoid, depth)
@@ -302,13 +333,12 @@ fn judge_pair(
 // page.
 fn judge_by_old_page(
   versions: Versions,
-  pair: Bundle,
+  pair: Pair,
   arrivals: [Family],
   avoid: [Segment],
   depth: Depth,
 ) -> List<Observation> {
-  proved require is_pair(versions, depth, pair, arrivals),
-    needs_page(pair.trails[0], pair.trails[1])
+  proved require is_pair(versions, depth, pair, arrivals), needs_page(pair.was, pair.now)
   claim every each in result { is_real(versions, depth, each) }
   claim every address: Address {
     if pair.family.contains(address) and is_in_any(arrivals, address) {
@@ -326,7 +356,7 @@ fn judge_by_old_page(
 
     invariant every each in followers { is_real(versions, depth, each) }
     invariant every address: Address {
-      if is_bundled(triples[..at], address) and is_in_any(members, address) {
+      if has_triple(triples[..at], address) and is_in_any(members, address) {
         is_among(versions, depth, changes, address)
       }
     }
@@ -345,52 +375,83 @@ fn judge_by_old_page(
   changes.map(each => Observation.change(each)) + followers
 }
 
-// Splits a pair by where its old pages go in the new version, which is each triple's third trail.
+// Splits a pair by where its old pages go in the new version.
 fn with_page_trails(
   versions: Versions,
-  pair: Bundle,
+  pair: Pair,
   arrivals: [Family],
   avoid: [Segment],
   depth: Depth,
-) -> List<Bundle> {
-  proved require is_pair(versions, depth, pair, arrivals),
-    needs_page(pair.trails[0], pair.trails[1])
+) -> List<Triple> {
+  proved require is_pair(versions, depth, pair, arrivals), needs_page(pair.was, pair.now)
   claim every triple in result {
     is_triple(versions, depth, triple, arrivals) and every address: Address {
-      if triple.family.contains(address) { pair.family.contains(address) }
+      if triple.pair.family.contains(address) { pair.family.contains(address) }
     }
   }
 
   claim every address: Address {
     if pair.family.contains(address) and is_in_any(arrivals, address) {
-      is_bundled(result, address)
+      has_triple(result, address)
     }
   }
 
-  (was, now) = (pair.trails[0], pair.trails[1])
-  parts = trails_from(versions.now, pair.family, arrivals, was.end(), depth)
-  var found = List<Bundle>()
+  parts = trails_from(versions.now, pair.family, arrivals, pair.was.end(), depth)
+  var found = List<Triple>()
   for at, (family, page) in parts {
     invariant every address: Address {
       if is_in_any(arrivals, address) and any (part, _) in parts[..at] { part.contains(address) } {
-        is_bundled(found, address)
+        has_triple(found, address)
       }
     }
 
-    triples = bundles(family, [copy was, copy now, copy page], arrivals, avoid)
-    prove every triple in triples { is_triple(versions, depth, triple, arrivals) } by {
-      part_is_triple(versions, depth, triple, family, [was, now, page], arrivals)
-    }
-
-    found.append(triples)
+    found.append(triples_in(versions, family, pair, page, arrivals, avoid, depth))
   }
 
   found
 }
 
+// Picks examples for a part of the pair whose old pages take one trail. The versions and the depth
+// are only for the claims.
+fn triples_in(
+  versions: Versions,
+  part: Family,
+  pair: Pair,
+  page: Trail,
+  arrivals: [Family],
+  avoid: [Segment],
+  depth: Depth,
+) -> List<Triple> {
+  proved require are_all_taken(versions, depth, part, pair.was, pair.now, page, arrivals)
+  claim every triple in result {
+    is_triple(versions, depth, triple, arrivals) and every address: Address {
+      if triple.pair.family.contains(address) { part.contains(address) }
+    }
+  }
+
+  claim every address: Address {
+    if part.contains(address) and is_in_any(arrivals, address) { has_triple(result, address) }
+  }
+
+  found = bundles(part, [pair.was, pair.now, page], arrivals, avoid)
+  spec all = found
+  var triples = List<Triple>()
+  for at, bundle in take found {
+    invariant every address: Address {
+      if is_bundled(all[..at], address) { has_triple(triples, address) }
+    }
+
+    triple = Triple.of(bundle)
+    proof part_is_triple(versions, depth, triple, all[at], part, pair.was, pair.now, page, arrivals)
+    triples.push(triple)
+  }
+
+  triples
+}
+
 // The old page's trail isn't printed, so it doesn't split a family that changes in one way
 // throughout.
-fn rejoined(take parts: List<Change>, pair: Bundle) -> List<Change> {
+fn rejoined(take parts: List<Change>, pair: Pair) -> List<Change> {
   claim every part in old parts {
     any each in result { each.heading == part.heading }
   }
@@ -412,25 +473,26 @@ fn rejoined(take parts: List<Change>, pair: Bundle) -> List<Change> {
 fn redirected_change(
   versions: Versions,
   depth: Depth,
-  triple: Bundle,
+  triple: Triple,
   arrivals: [Family],
   avoid: [Segment],
 ) -> Change? {
   proved require is_triple(versions, depth, triple, arrivals)
   claim if result is some(found) {
-    found.family == triple.family and is_real_change(versions, depth, found)
+    found.family == triple.pair.family and is_real_change(versions, depth, found)
   }
 
   claim every address: Address {
-    if triple.family.contains(address) and is_in_any(arrivals, address) {
+    if triple.pair.family.contains(address) and is_in_any(arrivals, address) {
       change_to(versions, depth, address) is none
         or (result is some(found) and accounts_for(versions, depth, address, found.heading))
     }
   }
 
-  (was, now, page) = (triple.trails[0], triple.trails[1], triple.trails[2])
+  Triple { pair, page } = triple
+  Pair { was, now, .. } = pair
   prove every address: Address {
-    if triple.family.contains(address) and is_in_any(arrivals, address) {
+    if triple.pair.family.contains(address) and is_in_any(arrivals, address) {
       is_judged_by_three(versions, depth, was, now, page, address)
     }
   } by {
@@ -438,30 +500,31 @@ fn redirected_change(
   }
 
   match (standing(now), standing(page)) {
-    (_, :cut_off) => change(:unresolved, triple, triple.example)
+    (_, :cut_off) => pair.change(:unresolved, pair.example)
     (:no_page(_), :no_page(_)) => none
-    (:no_page(_), _) => change(:lost, triple, triple.example)
-    (_, :no_page(_)) => change(:diverted, triple, triple.example)
+    (:no_page(_), _) => pair.change(:lost, pair.example)
+    (_, :no_page(_)) => pair.change(:diverted, pair.example)
     else => {
-      example = try triple.family.differing_member(now.end(), page.end(), arrivals, avoid)
-      change(:diverted, triple, example)
+      example = try pair.family.differing_member(now.end(), page.end(), arrivals, avoid)
+      pair.change(:diverted, example)
     }
   }
 }
 
 // Returns an arrival that follows its old page, if there is one and that page is lost or moved.
-fn follower_in(versions: Versions, depth: Depth, triple: Bundle, arrivals: [Family]) -> Follower? {
+fn follower_in(versions: Versions, depth: Depth, triple: Triple, arrivals: [Family]) -> Follower? {
   proved require is_triple(versions, depth, triple, arrivals)
   claim if result is some(each) {
     is_follower(versions, depth, each.example, each.rule, each.page)
   }
 
-  (was, now, page) = (triple.trails[0], triple.trails[1], triple.trails[2])
+  Triple { pair, page } = triple
+  Pair { was, now, .. } = pair
   :page(rule) = was.ending else panic("the triple had a page")
   (kind, example): (Kind, Address) = match (standing(now), standing(page)) {
-    (:no_page(_), :no_page(_)) => (:lost, triple.example)
+    (:no_page(_), :no_page(_)) => (:lost, pair.example)
     (:served | :redirected, :redirected) =>
-      (:moved, try agreeing_arrival(triple.family, now.end(), page.end(), arrivals))
+      (:moved, try agreeing_arrival(pair.family, now.end(), page.end(), arrivals))
     else => return none
   }
 
@@ -486,9 +549,4 @@ fn agreeing_arrival(family: Family, left: [Term], right: [Term], arrivals: [Fami
   }
 
   none
-}
-
-fn change(kind: Kind, bundle: Bundle, example: Address) -> Change {
-  heading = Heading { kind, was: bundle.trails[0].first_rule, now: bundle.trails[1].first_rule }
-  Change { heading, family: bundle.family, example }
 }

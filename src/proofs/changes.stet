@@ -22,28 +22,60 @@ spec fn are_taken(
   }
 }
 
-spec fn is_pair(versions: Versions, depth: Int, pair: Bundle, arrivals: [Family]) -> Bool {
-  pair.trails.size >= 2
-    and has_example(pair, arrivals)
-    and are_taken(versions, depth, pair.family, pair.trails[0], pair.trails[1], arrivals)
-}
-
-spec fn is_triple(versions: Versions, depth: Int, triple: Bundle, arrivals: [Family]) -> Bool {
-  triple.trails.size == 3
-    and is_pair(versions, depth, triple, arrivals)
-    and needs_page(triple.trails[0], triple.trails[1])
-    and triple.trails[2].is_for(triple.family.slots.size)
+// True if they also take the third trail from their old page, which the change depends on.
+spec fn are_all_taken(
+  versions: Versions,
+  depth: Int,
+  family: Family,
+  was: Trail,
+  now: Trail,
+  page: Trail,
+  arrivals: [Family],
+) -> Bool {
+  are_taken(versions, depth, family, was, now, arrivals)
+    and needs_page(was, now)
+    and page.is_for(family.slots.size)
     and every address: Address {
-      if triple.family.contains(address) and is_in_any(arrivals, address) {
-        is_taken(
-          versions.now.rules,
-          depth,
-          triple.trails[2],
-          address,
-          filled(triple.trails[0].end(), address),
-        )
+      if family.contains(address) and is_in_any(arrivals, address) {
+        is_taken(versions.now.rules, depth, page, address, filled(was.end(), address))
       }
     }
+}
+
+spec fn is_pair(versions: Versions, depth: Int, pair: Pair, arrivals: [Family]) -> Bool {
+  pair.family.contains(pair.example)
+    and is_in_any(arrivals, pair.example)
+    and stops_in_time(pair.was, pair.example)
+    and stops_in_time(pair.now, pair.example)
+    and are_taken(versions, depth, pair.family, pair.was, pair.now, arrivals)
+}
+
+spec fn is_triple(versions: Versions, depth: Int, triple: Triple, arrivals: [Family]) -> Bool {
+  Triple { pair, page } = triple
+  is_pair(versions, depth, pair, arrivals)
+    and stops_in_time(page, pair.example)
+    and are_all_taken(versions, depth, pair.family, pair.was, pair.now, page, arrivals)
+}
+
+spec fn has_triple(triples: [Triple], address: [Int]) -> Bool {
+  any triple in triples { triple.pair.family.contains(address) }
+}
+
+spec fn Pair.is_made_of(self, bundle: Bundle) -> Bool {
+  @family == bundle.family
+    and @example == bundle.example
+    and bundle.trails is [was, now]
+    and @was == was
+    and @now == now
+}
+
+spec fn Triple.is_made_of(self, bundle: Bundle) -> Bool {
+  @pair.family == bundle.family
+    and @pair.example == bundle.example
+    and bundle.trails is [was, now, page]
+    and @pair.was == was
+    and @pair.now == now
+    and @page == page
 }
 
 // True if the change depends on where the old page has gone.
@@ -144,20 +176,20 @@ proof fn three_trails_judge(
 proof fn part_is_pair(
   versions: Versions,
   depth: Int,
-  pair: Bundle,
+  pair: Pair,
+  bundle: Bundle,
   whole: Family,
-  longer: [Trail],
+  was: Trail,
+  now: Trail,
   arrivals: [Family],
 ) {
-  require longer.size >= 2,
-    is_part(pair.family, pair.trails, whole, longer),
-    has_example(pair, arrivals)
-  require are_taken(versions, depth, whole, longer[0], longer[1], arrivals)
+  require is_part(bundle.family, bundle.trails, whole, [was, now]), has_example(bundle, arrivals)
+  require pair.is_made_of(bundle), are_taken(versions, depth, whole, was, now, arrivals)
   claim is_pair(versions, depth, pair, arrivals)
 
   prove every address: Address {
     if pair.family.contains(address) and is_in_any(arrivals, address) {
-      takes_both(versions, depth, pair.trails[0], pair.trails[1], address)
+      takes_both(versions, depth, pair.was, pair.now, address)
     }
   }
 }
@@ -165,26 +197,24 @@ proof fn part_is_pair(
 proof fn part_is_triple(
   versions: Versions,
   depth: Int,
-  triple: Bundle,
+  triple: Triple,
+  bundle: Bundle,
   whole: Family,
-  longer: [Trail],
+  was: Trail,
+  now: Trail,
+  page: Trail,
   arrivals: [Family],
 ) {
-  require longer.size == 3,
-    is_part(triple.family, triple.trails, whole, longer),
-    has_example(triple, arrivals)
-  require are_taken(versions, depth, whole, longer[0], longer[1], arrivals),
-    needs_page(longer[0], longer[1])
-  require longer[2].is_for(whole.slots.size),
-    every address: Address {
-      if whole.contains(address) and is_in_any(arrivals, address) {
-        is_taken(versions.now.rules, depth, longer[2], address, filled(longer[0].end(), address))
-      }
-    }
-
+  require is_part(bundle.family, bundle.trails, whole, [was, now, page])
+  require has_example(bundle, arrivals), triple.is_made_of(bundle)
+  require are_all_taken(versions, depth, whole, was, now, page, arrivals)
   claim is_triple(versions, depth, triple, arrivals)
 
-  part_is_pair(versions, depth, triple, whole, longer, arrivals)
+  prove every address: Address {
+    if triple.pair.family.contains(address) and is_in_any(arrivals, address) {
+      takes_both(versions, depth, triple.pair.was, triple.pair.now, address)
+    }
+  }
 }
 
 spec fn is_among(versions: Versions, depth: Int, changes: [Change], address: [Int]) -> Bool {
