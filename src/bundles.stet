@@ -4,7 +4,7 @@
 // most take two redirects, but `/x/x` takes one, and an example mustn't be shown going on from
 // there. `check` and `trace` print one chain for an example, and `compare` judges it by up to
 // three, so this takes a list of trails.
-import ./families { Address, Family, Term, fill, filled, identity, is_in_any }
+import ./families { Address, Family, Term, fill, filled, is_in_any }
 import ./segments { Segment }
 import ./trails { Trail }
 
@@ -160,9 +160,8 @@ fn example_among(arrivals: [Family], family: Family, avoid: [Segment]) -> Addres
     }
   }
 
-  unchanged = identity(family.slots.size)
   for arrival in arrivals {
-    if family.matching(unchanged, arrival) is some(common) { return common.example(avoid) }
+    if family.intersection(arrival) is some(common) { return common.example(avoid) }
   }
 
   none

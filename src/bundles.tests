@@ -1,3 +1,4 @@
+import ./families { identity }
 import ./helpers { family_of, redirect }
 import ./rulebook { Rulebook }
 import ./trails { trails_from }

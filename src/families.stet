@@ -147,8 +147,8 @@ pub fn Family.may_match(self, form: [Term], pattern: Family) -> Bool {
   true
 }
 
+// Returns the members that the other family has too. It's `matching` for addresses as they are.
 pub fn Family.intersection(self, other: Family) -> Family? {
-  proved require other.slots.size == @slots.size
   claim if result is some(part) { part.slots.size == @slots.size }
   claim every address: Address {
     (result is some(part) and part.contains(address))
@@ -200,8 +200,7 @@ pub fn Family.parts_in(self, others: [Family]) -> List<Family> {
     is_in_any(result, address) == (@contains(address) and is_in_any(others, address))
   }
 
-  unchanged = identity(@slots.size)
-  others.filter_map(other => @matching(unchanged, other))
+  others.filter_map(other => @intersection(other))
 }
 
 // Returns the members that the other family lacks, as families that don't overlap.

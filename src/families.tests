@@ -14,6 +14,14 @@ test "a slot that's used twice has to match in both places" {
   expect family.matching([:slot(0), :slot(0)], family_of([(0, 3), (4, 9)])) is none
 }
 
+test "an intersection is what matching gives for addresses as they are" (
+  ours: List<(Small, Small)>,
+  theirs: List<(Small, Small)>,
+) {
+  (one, other) = (family_between(ours), family_between(theirs))
+  expect one.intersection(other) == one.matching(identity(ours.size), other)
+}
+
 test "taking a corner away leaves pieces that don't overlap" {
   square = family_of([(0, 9), (0, 9)])
   expect square.without(family_of([(0, 4), (0, 4)]))
@@ -35,6 +43,10 @@ test "composing forms is the same as filling one after the other" {
 type Small = Int where 0 <= it < 3
 type Choice = fixed(Small) | slot(Small)
 
+fn family_between(ends: [(Small, Small)]) -> Family {
+  family_of(ends.map(((one, other)) => (Int(min(one, other)), Int(max(one, other)))))
+}
+
 fn term_of(choice: Choice) -> Term {
   match choice {
     :fixed(segment) => :fixed(segment)
@@ -47,7 +59,7 @@ test "a member on which two forms agree, or differ, is found if there is one" (
   pairs: [(Choice, Choice); 3],
   avoid: Small,
 ) {
-  family = family_of(ends.map(((one, other)) => (Int(min(one, other)), Int(max(one, other)))))
+  family = family_between(ends)
   (left, right) = (pairs.map(pair => term_of(pair.0)), pairs.map(pair => term_of(pair.1)))
   members = List
     .filled_by(27, at => List<Int>.filled_by(3, place => at / Int(3).pow(place) % 3))

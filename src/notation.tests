@@ -6,7 +6,7 @@ fn matches(pattern: Str, address: Str) -> Bool {
   notation.define_set(`section = "news" | "sport"`)
   family = notation.read_pattern(pattern).family
   wanted = notation.read_pattern(address).family
-  wanted.matching(families.identity(wanted.slots.size), family) is not none
+  wanted.intersection(family) is not none
 }
 
 test "a pattern matches whole segments, and the case of letters matters" {

@@ -38,7 +38,7 @@ pub fn Remainder.families(self) -> List<Family> {
 
 // Returns each piece's part in the family, apart from those that are out of scope. It gives up as
 // soon as there are more than `most`.
-pub fn Remainder.parts_in(self, family: Family, scope: Scope, most: Int) -> List<Family>? {
+pub fn Remainder.few_pieces_in(self, family: Family, scope: Scope, most: Int) -> List<Family>? {
   proved require family.slots.size == @slot_count()
   claim if result is some(parts) {
     every part in parts { part.slots.size == @slot_count() }
@@ -92,7 +92,7 @@ pub fn Remainder.without(take self, family: Family, scope: Scope) -> Remainder {
   }
 
   Remainder { bounds, pieces } = take self
-  is_in_scope = scope.has_all(family)
+  is_in_scope = scope.plainly_has_all(family)
   if is_in_scope and bounds.sole_slot_outside(family) is some(at) {
     return match bounds.dropping(at, family.slots[at]) {
       some(narrower) => Remainder { bounds: narrower, pieces }

@@ -1,5 +1,5 @@
 // Ordered routing rules, and how they divide a family among themselves.
-import ./families { Address, Family, Form, Term, filled, fits, identity, is_in_any }
+import ./families { Address, Family, Form, Term, filled, fits, is_in_any }
 import ./remainders { Remainder }
 import ./rulebook { Rulebook }
 import ./scopes { Scope }
@@ -103,7 +103,7 @@ fn candidates_in(book: Rulebook, family: Family, form: [Term], scope: Scope) -> 
   }
 
   :only(_, hull) = scope else return book.candidates(family, form)
-  part = family.matching(identity(family.slots.size), hull) else return []
+  part = family.intersection(hull) else return []
   book.candidates(part, form)
 }
 
@@ -151,10 +151,13 @@ fn pieces_taken(
 
   pieces = match scope {
     // Each rival makes about one piece for each segment.
-    :everything => left.parts_in(matched, scope, most: 1)
-      else left.parts_in(matched, scope, most: count_rivals(book, matched, form, index) * form.size)
+    :everything => left.few_pieces_in(matched, scope, most: 1) else left.few_pieces_in(
+      matched,
+      scope,
+      most: count_rivals(book, matched, form, index) * form.size,
+    )
     // A rival that had to be cut out may have none of this rule's members that are in scope.
-    :only(_, _) => left.parts_in(matched, scope, most: 0)
+    :only(_, _) => left.few_pieces_in(matched, scope, most: 0)
   }
 
   pieces else unclaimed(book, matched, form, index, scope)

@@ -35,7 +35,7 @@ test "a rule that the earlier ones take nothing from has one share" (patterns: L
   rules = patterns.map(corners => corners.rule())
   shares = split(Rulebook(rules), family_of([(0, 3), (0, 3)]), identity(2))
   for index, rule in rules {
-    if rules[..index].all(earlier => earlier.pattern.matching(identity(2), rule.pattern) is none) {
+    if rules[..index].all(earlier => earlier.pattern.intersection(rule.pattern) is none) {
       expect shares.filter(share => share.rule == index).map(share => share.family)
         == [rule.pattern]
     }

@@ -58,6 +58,6 @@ pub fn Scope.meets(self, family: Family) -> Bool {
 }
 
 // A quick test, which can wrongly say no.
-pub fn Scope.has_all(self, family: Family) -> Bool {
+pub fn Scope.plainly_has_all(self, family: Family) -> Bool {
   self is not :only(parts, _) or parts.any(part => family.is_plainly_in(part))
 }
