@@ -36,26 +36,25 @@ pub fn Remainder.families(self) -> List<Family> {
   @pieces.filter_map(piece => piece.intersection(@bounds))
 }
 
-// Returns each piece's part in the family, apart from those that are out of scope. It gives up as
-// soon as there are more than `most`.
-pub fn Remainder.few_pieces_in(self, family: Family, scope: Scope, most: Int) -> List<Family>? {
-  proved require family.slots.size == @slot_count()
+// True if some piece has a part in the family that's in scope.
+pub fn Remainder.meets(self, family: Family, scope: Scope) -> Bool {
+  claim every address: Address {
+    if @contains(address) and family.contains(address) and scope.has(address) { result }
+  }
+
+  bounded = @bounds.intersection(family) else return false
+  @pieces.any(piece => piece.intersection(bounded) is some(part) and scope.meets(part))
+}
+
+// Returns each piece's part in the family, or none as soon as there are more than `most`.
+pub fn Remainder.few_pieces_in(self, family: Family, most: Int) -> List<Family>? {
   claim if result is some(parts) {
     every part in parts { part.slots.size == @slot_count() }
   }
 
   claim every address: Address {
-    if result is some(parts) and is_in_any(parts, address) {
-      @contains(address) and family.contains(address)
-    }
-  }
-
-  claim every address: Address {
-    if result is some(parts)
-        and @contains(address)
-        and family.contains(address)
-        and scope.has(address) {
-      is_in_any(parts, address)
+    if result is some(parts) {
+      is_in_any(parts, address) == (@contains(address) and family.contains(address))
     }
   }
 
@@ -63,12 +62,10 @@ pub fn Remainder.few_pieces_in(self, family: Family, scope: Scope, most: Int) ->
   bounded = @bounds.intersection(family) else return parts
   for at, piece in @pieces {
     invariant every address: Address {
-      if is_in_any(@pieces[..at], address) and bounded.contains(address) and scope.has(address) {
-        is_in_any(parts, address)
-      }
+      is_in_any(parts, address) == (is_in_any(@pieces[..at], address) and bounded.contains(address))
     }
 
-    if piece.intersection(bounded) is some(part) and scope.meets(part) {
+    if piece.intersection(bounded) is some(part) {
       if parts.size == most { return none }
       parts.push(part)
     }

@@ -17,10 +17,9 @@ test "the pieces are just those that come of cutting each one in turn" (cuts: Li
   for ranges in cuts {
     cut = family_with(ranges)
     parts = pieces.filter_map(piece => piece.intersection(cut))
-    expect left.few_pieces_in(cut, :everything, most: parts.size) == parts
-    if parts.size > 0 {
-      expect left.few_pieces_in(cut, :everything, most: parts.size - 1) is none
-    }
+    expect left.few_pieces_in(cut, most: parts.size) == parts
+    expect left.meets(cut, :everything) == (parts.size > 0)
+    if parts.size > 0 { expect left.few_pieces_in(cut, most: parts.size - 1) is none }
 
     pieces = pieces.flat_map(piece => {
       if piece.overlaps(cut) { piece.without(cut) } else { List.filled(1, piece) }

@@ -118,8 +118,12 @@ spec fn misses(rules: [Rule], indexes: [Size], address: [Int]) -> Bool {
   }
 }
 
-// Returns what's left of the members that a rule matches. That has been cut by all the rules above
-// it, even those that take nothing from it, so if it's in shreds then it's cut afresh.
+// Returns what's left of the members that a rule matches, in one of two shapes. `left` has it in
+// pieces that all the rules above have cut, even those that take nothing from this one. `unclaimed`
+// cuts it afresh, by just its rivals, which are the rules above that do.
+//
+// The pieces become the families and shortcuts that are printed, so the choice isn't mere tuning.
+// Any change to when each shape is used changes what a user sees.
 fn pieces_taken(
   book: Rulebook,
   left: Remainder,
@@ -149,18 +153,30 @@ fn pieces_taken(
     }
   }
 
-  pieces = match scope {
-    // Each rival makes about one piece for each segment.
-    :everything => left.few_pieces_in(matched, scope, most: 1) else left.few_pieces_in(
-      matched,
-      scope,
-      most: count_rivals(book, matched, form, index) * form.size,
-    )
-    // A rival that had to be cut out may have none of this rule's members that are in scope.
-    :only(_, _) => left.few_pieces_in(matched, scope, most: 0)
+  kept: List<Family>? = match scope {
+    :everything => pieces_unless_shredded(book, left, matched, form, index)
+    // A rival that had to be cut out of `left` may have none of this rule's members that are in
+    // scope, so `left` is only trusted to say that the rule gets nothing.
+    :only(_, _) => if left.meets(matched, scope) { none } else { [] }
   }
 
-  pieces else unclaimed(book, matched, form, index, scope)
+  kept else unclaimed(book, matched, form, index, scope)
+}
+
+// Returns the matched members in the pieces that they're in already, unless those are more than the
+// rivals would make. Each rival makes about one piece for each segment.
+fn pieces_unless_shredded(
+  book: Rulebook,
+  left: Remainder,
+  matched: Family,
+  form: [Term],
+  index: Size,
+) -> List<Family>? {
+  proved require fits(form, matched.slots.size), left.slot_count() == matched.slots.size
+
+  // One piece is never too many, even with no rivals, and then they needn't be counted.
+  left.few_pieces_in(matched, most: 1)
+    else left.few_pieces_in(matched, most: count_rivals(book, matched, form, index) * form.size)
 }
 
 // Counts the earlier rules that may take some of the members that this one matches.

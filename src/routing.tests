@@ -42,6 +42,28 @@ test "a rule that the earlier ones take nothing from has one share" (patterns: L
   }
 }
 
+// The last rule has one rival and two segments, so it keeps up to two pieces. Each dot above it
+// takes nothing from it, but cuts what's left once more.
+fn last_shares(dots: Size, scope: Scope) -> List<Family> {
+  rules = List.filled_by(dots, at => serve([(at, at), (at, at)]))
+    + [serve([(0, 9), (9, 9)]), serve([(0, 9), (5, 9)])]
+  split(Rulebook(rules), family_of([(0, 9), (0, 9)]), identity(2), scope)
+    .filter(share => share.rule == dots + 1)
+    .map(share => share.family)
+}
+
+test "a share stays in up to one piece for each rival and segment, and otherwise is cut afresh" {
+  expect last_shares(1, :everything) == [family_of([(1, 9), (5, 8)]), family_of([(0, 0), (5, 8)])]
+  expect last_shares(2, :everything) == [family_of([(0, 9), (5, 8)])]
+}
+
+test "within a scope, a share is always cut afresh, and there's none if nothing in scope is left" {
+  family = family_of([(0, 9), (0, 9)])
+  expect last_shares(1, scopes.scope_of(family, [family_of([(0, 9), (0, 8)])]))
+    == [family_of([(0, 9), (5, 9)])]
+  expect last_shares(1, scopes.scope_of(family, [family_of([(0, 9), (9, 9)])])).is_empty()
+}
+
 test "a rule that takes only members that are out of scope doesn't cut the family" {
   book = Rulebook([serve([(3, 3)]), serve([(9, 9)]), serve([(0, 9)])])
   expect split(
