@@ -1,7 +1,7 @@
 // Works out what becomes of the addresses that reach a rule, with an example of each outcome.
 import ./bundles { Bundle, bundles, fixed_segments, has_example, is_bundled, is_part }
 import ./chains {
-  Chain, address_after, follows, hops_are_redirects, is_covered, is_finished, is_well_formed,
+  Chain, Hop, address_after, follows, hops_are_redirects, is_covered, is_finished, is_well_formed,
   redirects_add_up,
 }
 import ./families { Address, Family, fill, filled, identity, is_in_any }
@@ -149,12 +149,18 @@ pub fn with_examples(
 
 // Returns the chain for just the bundle's members, and only as far as its one trail goes.
 fn route_in(take bundle: Bundle, chain: Chain) -> Route {
+  require bundle.trails.size == 1
   claim is_route_in(result, old bundle, chain)
 
-  Bundle { family, trails, example } = take bundle
-  [trail] = trails else panic("the bundle was made from one trail")
-  hops = chain.hops[..trail.stops.size - 1]
-  Route { chain: Chain { family, hops, ending: trail.ending }, example }
+  var trail = bundle.trails.pop() else panic("there is one")
+
+  // The trail's forms are the chain's, and moving them saves a copy of each.
+  hops = List.filled_by(trail.stops.size - 1, at => {
+    Hop { rule: chain.hops[at].rule, to: replace(edit trail.stops[at + 1], []) }
+  })
+
+  shorter = Chain { family: take bundle.family, hops, ending: trail.ending }
+  Route { chain: shorter, example: take bundle.example }
 }
 
 // Returns the parts of a rule's pattern that no earlier rule takes.

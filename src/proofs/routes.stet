@@ -8,7 +8,9 @@ spec fn is_route_in(route: Route, bundle: Bundle, chain: Chain) -> Bool {
     and route.chain.ending == trail.ending
     and route.chain.hops.size == trail.stops.size - 1
     and route.chain.hops.size <= chain.hops.size
-    and every at, hop in route.chain.hops { hop == chain.hops[at] }
+    and every at, hop in route.chain.hops {
+      hop.rule == chain.hops[at].rule and hop.to == trail.stops[at + 1]
+    }
 }
 
 proof fn bundle_is_route(
