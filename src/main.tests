@@ -1,22 +1,9 @@
 // These tests run the real main on a simulated machine.
 import server/scenarios { CommandResult, run_command, start_command }
-
-const newspaper: [u8] = embed "../examples/newspaper.rules"
-
-fn with_tool(scene: fn()) {
-  scenarios.run(main, autostart: false, files: [("rules", newspaper)], scene)
-}
-
-fn printed(lines: Str, exit_code: u8 = 0) -> CommandResult {
-  CommandResult { exit_code, stdout: "{lines}\n" }
-}
-
-fn refused(message: Str) -> CommandResult {
-  CommandResult { exit_code: 2, stderr: "redirects: {message}\n" }
-}
+import ./commands/harness { archive, newspaper, printed, refused, with_files }
 
 test "trace follows one address" with scenarios {
-  with_tool(() => {
+  with_files([("rules", newspaper)], () => {
     expect run_command("trace rules /archive/2007/sport/final") == printed("""
       /archive/2007/sport/final
         example:  /archive/2007/sport/final
@@ -28,7 +15,7 @@ test "trace follows one address" with scenarios {
 }
 
 test "trace splits a pattern wherever its addresses part ways" with scenarios {
-  with_tool(() => {
+  with_files([("rules", newspaper)], () => {
     expect run_command(`trace rules /comment/{x}`) == printed("""
       /comment/\{x: word}
         example:  /comment/example
@@ -45,7 +32,7 @@ test "trace splits a pattern wherever its addresses part ways" with scenarios {
 }
 
 test "trace tells a missing page, a dead end and an unresolved chain apart" with scenarios {
-  with_tool(() => {
+  with_files([("rules", newspaper)], () => {
     expect run_command("trace rules /x").stdout.ends_with(" /x\n            no rule matches\n")
     expect run_command("trace rules /stories/news/1999/a").stdout
       .ends_with(" dead end: no rule matches\n")
@@ -55,7 +42,7 @@ test "trace tells a missing page, a dead end and an unresolved chain apart" with
 }
 
 test "check reports the newspaper's problems" with scenarios {
-  with_tool(() => {
+  with_files([("rules", newspaper)], () => {
     expect run_command("check rules") == printed(
       lines: """
         rules:8: unreachable: all that it matches is taken by line 7
@@ -100,7 +87,7 @@ test "check says what earlier rules take from a family, and where to add a short
     /b/\{x: number} -> /c/\{x}
     /\{y: "b" | "c"}/\{x} serve
     """
-  with_tool(() => {
+  with_files([], () => {
     expect run_command("check -", input: rules) == printed(
       lines: """
         -:2: long chain: it takes up to 2 redirects to get to a page
@@ -141,7 +128,7 @@ test "check shows the widest families, and keeps a rule whose shortcuts it doesn
     /c/\{x} serve
     """
 
-  with_tool(() => {
+  with_files([], () => {
     expect run_command("check - --families 1", input: rules) == printed(
       """
         -:1: long chain: it takes up to 2 redirects to get to a page
@@ -168,7 +155,7 @@ test "check shows the widest families, and keeps a rule whose shortcuts it doesn
 
 test "a rule whose only visitor comes straight back is a loop, even at depth 1" with scenarios {
   rules = "/b serve\n/\{x: \"a\" | \"b\"} -> /a"
-  with_tool(() => {
+  with_files([], () => {
     expect run_command(each("check -", "check - --depth 1"), input: rules) == printed(
       """
         -:2: loop: the redirects go in a circle through line 2
@@ -185,7 +172,7 @@ test "a rule whose only visitor comes straight back is a loop, even at depth 1" 
 }
 
 test "shorten prints the rules with their shortcuts" with scenarios {
-  with_tool(() => {
+  with_files([], () => {
     expect run_command("shorten -", input: "/a -> /b\n/b -> /c\n/c serve\n")
       == printed("/a -> /c\n/b -> /c\n/c serve")
   })
@@ -193,7 +180,7 @@ test "shorten prints the rules with their shortcuts" with scenarios {
 
 test "every command follows 20 redirects, unless --depth says otherwise" with scenarios {
   rules = List.filled_by(21, at => "/{at} -> /{at + 1}\n").join("") + "/21 serve\n"
-  with_tool(() => {
+  with_files([], () => {
     expect run_command("check -", input: rules).stdout
       .ends_with(": 1 unresolved chain, 19 long chains\n")
     expect run_command("check - --depth 21", input: rules).stdout.ends_with(": 20 long chains\n")
@@ -208,7 +195,7 @@ test "a rule gets three shortcuts, unless --families or --long says otherwise" w
   rule = "/a/\{x} -> /b/\{x}\n"
   rest = List.filled_by(4, at => "/b/{at} -> /c\n").join("") + "/\{x: any}/\{y} serve\n/c serve\n"
   shortcuts = List.filled_by(4, at => "/a/{at} -> /c\n")
-  with_tool(() => {
+  with_files([], () => {
     expect run_command("check -", input: rule + rest).stdout.contains("""
         and 1 more family
         shortcut: just above line 1, add
@@ -223,7 +210,7 @@ test "a rule gets three shortcuts, unless --families or --long says otherwise" w
 }
 
 test "bad input is refused, with where it went wrong" with scenarios {
-  with_tool(() => {
+  with_files([("rules", newspaper)], () => {
     expect run_command("trace x /") == refused("\"x\": no such file or folder")
     expect run_command("trace - /", input: "\na serve")
       == refused("-:2: a path has to start with `/`")
@@ -242,7 +229,7 @@ test "check writes a file's name just as an error message does" with scenarios {
     (`"old \ new"`, `"old \ new"`),
   )
 
-  scenarios.run(main, autostart: false, () => {
+  with_files([], () => {
     scenarios.write_file(name, "/a -> /b\n")
     expect run_command("check '{name}'") == printed(
       """
@@ -263,14 +250,14 @@ test "check writes a file's name just as an error message does" with scenarios {
 }
 
 test "a file whose lines end with a bare CR isn't passed as one long comment" with scenarios {
-  with_tool(() => {
+  with_files([], () => {
     expect run_command("check -", input: "# Routes\r/a -> /b\r/b -> /a\r")
       == refused("-:1: a line has to end with LF or CR LF, and not with U+000D")
   })
 }
 
 test "a no-break space after a target doesn't hide a loop" with scenarios {
-  with_tool(() => {
+  with_files([], () => {
     expect run_command("shorten -", input: "/a -> /b\u{a0}\n/b -> /a\n/\{x} serve\n")
       == refused("-:1: a segment can't contain U+00A0, which is a space or is invisible")
   })
@@ -278,7 +265,7 @@ test "a no-break space after a target doesn't hide a loop" with scenarios {
 
 test "an escaped accent doesn't hide a loop" with scenarios {
   rules = "/a -> /café\n/caf%C3%A9 -> /a\n/\{x} serve\n"
-  with_tool(() => {
+  with_files([], () => {
     expect run_command("check -", input: rules) == printed(
       """
         -:1: loop: the redirects go in a circle through lines 1, 2
@@ -309,7 +296,7 @@ test "check compares and prints each segment in one spelling" with scenarios {
     /a:b/$5-off/%3Aslug serve
     """
 
-  with_tool(() => {
+  with_files([], () => {
     expect run_command("check -", input: rules) == printed(
       """
         -:4: unreachable: all that it matches is taken by line 2
@@ -331,7 +318,7 @@ test "check compares and prints each segment in one spelling" with scenarios {
 
 test "trace reads the escapes in its pattern" with scenarios {
   rules = "/\{y: year}/\{slug} -> /news/\{y}/\{slug}\n/news/\{y}/\{slug} serve\n"
-  with_tool(() => {
+  with_files([], () => {
     expect run_command("trace - /%32004/%41%2fb%c2%a0%2541", input: rules) == printed("""
       /2004/A%2Fb%C2%A0%2541
         example:  /2004/A%2Fb%C2%A0%2541
@@ -343,14 +330,14 @@ test "trace reads the escapes in its pattern" with scenarios {
 
 test "shorten respells only the lines that it replaces" with scenarios {
   rest = "/food -> /caf%c3%a9/hot%20drinks  # from the log\n/café/\{page} serve"
-  with_tool(() => {
+  with_files([], () => {
     expect run_command("shorten -", input: "/men%c3%bc -> /food\n{rest}\n")
       == printed("/menü -> /café/hot%20drinks\n{rest}")
   })
 }
 
 test "a percent sign that starts no escape is refused" with scenarios {
-  with_tool(() => {
+  with_files([], () => {
     expect run_command("check -", input: "/offers serve\n/50%-off -> /offers\n") == refused(
       "-:2: a `%` needs two hex digits after it, so write a percent sign in `50%-off` as `%25`"
     )
@@ -360,7 +347,7 @@ test "a percent sign that starts no escape is refused" with scenarios {
 test "another server's placeholder doesn't pass for a plain word" with scenarios {
   hiding = "/old/:slug -> /new/:slug\n/new/\{slug} serve\n/old/budget -> /new/budget-2004\n"
   advice = "looks like another server's placeholder, and here a capture is written as `\{name}`"
-  with_tool(() => {
+  with_files([("rules", newspaper)], () => {
     expect run_command("check -", input: hiding) == refused("-:1: `:slug` {advice}")
     expect run_command("check -", input: "/new/\{slug} serve\n/old/\{slug} -> /new/$1\n")
       == refused("-:2: `$1` {advice}")
@@ -370,7 +357,7 @@ test "another server's placeholder doesn't pass for a plain word" with scenarios
 }
 
 test "a slip at the end of a path doesn't hide a loop" with scenarios {
-  with_tool(() => {
+  with_files([], () => {
     expect run_command("check -", input: "/a -> /b\n/b -> /a;\n/\{x} serve\n")
       == refused("-:2: a segment can't end with `;`, so remove it from `a;` or write it as `%3B`")
     expect run_command("check -", input: "/a->/b\n/b-->/a\n/\{x} serve\n")
@@ -380,7 +367,7 @@ test "a slip at the end of a path doesn't hide a loop" with scenarios {
 
 test "what only looks like such a slip is read as it's written" with scenarios {
   rules = "/a- -> /b;v=1  # was --> /b;\n/b;v=1->/c%3b\n/\{x} serve\n"
-  with_tool(() => {
+  with_files([], () => {
     expect run_command("shortcuts -", input: rules) == printed("/a- -> /c%3B  # line 1")
   })
 }
@@ -394,7 +381,7 @@ test "a wide range is printed with both of its ends" with scenarios {
     /q/\{n: 01..99 | 100..200} -> /lost
     """
 
-  with_tool(() => {
+  with_files([], () => {
     expect run_command("check -", input: rules.lines()[0]).stdout
       .contains("  family:   /story/\{id: 1..2500000}\n")
     expect run_command("check -", input: rules) == printed(
@@ -434,7 +421,7 @@ test "a wide range is printed with both of its ends" with scenarios {
 }
 
 test "a reader that goes away ends the tool with 141" with scenarios {
-  with_tool(() => {
+  with_files([("rules", newspaper)], () => {
     process = start_command("trace rules /")
     process.close_output()
     expect process.wait_for_exit(1m) == 141
@@ -446,7 +433,7 @@ test "a damaged file is refused or analyzed, and never causes a panic" {
   var analyzed = 0
   for at in 0..newspaper.size {
     for byte in "/\{}|\"#:. 0a\r\n".bytes {
-      var damaged = copy newspaper
+      var damaged = copy newspaper.bytes
       damaged[at] = byte
       text = damaged.into_text() else panic("the file is ASCII")
       site = site.read_site(text) catch _ { continue }
@@ -460,11 +447,6 @@ test "a damaged file is refused or analyzed, and never causes a panic" {
   expect analyzed > 1000
 }
 
-fn with_versions(was: Str, now: Str, scene: fn()) {
-  files = [("old.rules", was.bytes), ("new.rules", now.bytes)]
-  scenarios.run(main, autostart: false, files: files, scene)
-}
-
 test "compare finds the links that a deleted redirect kept alive" with scenarios {
   was = """
     /news/\{slug} serve
@@ -474,7 +456,7 @@ test "compare finds the links that a deleted redirect kept alive" with scenarios
     /news/\{slug} serve
     """
 
-  with_versions(was, now, () => {
+  with_files([("old.rules", was), ("new.rules", now)], () => {
     expect run_command("compare old.rules new.rules") == printed(
       """
         lost: was line 2, now no rule
@@ -506,7 +488,7 @@ test "compare finds swapped captures, and its example isn't one that coincides" 
     /diary/\{a}/\{b} serve
     """
 
-  with_versions(was, now, () => {
+  with_files([("old.rules", was), ("new.rules", now)], () => {
     expect run_command("compare old.rules new.rules") == printed(
       """
         diverted: was line 3, now line 3
@@ -549,7 +531,7 @@ test "compare doesn't mind which lines serve a page, or how many redirects it ta
     /gone -> /gone
     """
 
-  with_versions(was, now, () => {
+  with_files([("old.rules", was), ("new.rules", now)], () => {
     expect run_command("compare old.rules -", input: now) == printed("compared: no changes")
   })
 }
@@ -568,7 +550,7 @@ test "compare calls a loop lost, and a chain that's cut off unresolved" with sce
     /y -> /home
     """
 
-  with_versions(was, now, () => {
+  with_files([("old.rules", was), ("new.rules", now)], () => {
     expect run_command("compare old.rules new.rules --depth 2") == printed(
       """
         lost: was line 2, now line 2
@@ -619,7 +601,7 @@ test "compare names the file that has a mistake, and takes `-` for either but no
   good = "/news/\{slug} serve\n"
   mistake =
     "2: `:slug` looks like another server's placeholder, and here a capture is written as `\{name}`"
-  with_versions(good, good + "/old/:slug -> /news/:slug\n", () => {
+  with_files([("old.rules", good), ("new.rules", good + "/old/:slug -> /news/:slug\n")], () => {
     expect run_command(each("compare old.rules new.rules", "compare new.rules old.rules"))
       == refused("new.rules:{mistake}")
     expect run_command("compare - new.rules", input: "a serve")
@@ -634,7 +616,7 @@ test "compare names the file that has a mistake, and takes `-` for either but no
 const no_rules = "it has no rules, so there's nothing to compare with"
 
 test "compare refuses an empty OLD, as when `git show` has failed" with scenarios {
-  with_tool(() => {
+  with_files([("rules", newspaper)], () => {
     expect run_command("compare - rules", input: "") == refused("-: {no_rules}")
   })
 }
@@ -642,14 +624,14 @@ test "compare refuses an empty OLD, as when `git show` has failed" with scenario
 test "an OLD with no rules is refused whatever else it holds, and whatever is wrong with NEW"
     with scenarios {
   was = each("", "\u{feff}") + each("", " \r\n", "# /a serve\n") + each("", "set few = 1..3")
-  with_versions(was, each("/a serve", "", "a serve"), () => {
+  with_files([("old.rules", was), ("new.rules", each("/a serve", "", "a serve"))], () => {
     expect run_command("compare old.rules new.rules") == refused("old.rules: {no_rules}")
     expect run_command("compare old.rules missing") == refused("old.rules: {no_rules}")
   })
 }
 
 test "an empty file is valid as NEW, and for the other commands" with scenarios {
-  with_versions("/a serve", "", () => {
+  with_files([("old.rules", "/a serve"), ("new.rules", "")], () => {
     expect run_command("compare old.rules new.rules").stdout.ends_with("compared: 1 lost\n")
     expect run_command("check new.rules") == printed("0 rules checked: no problems")
     expect run_command("trace new.rules /a").exit_code == 0
@@ -671,7 +653,7 @@ test "a clean redesign passes, and its old links follow their pages" with scenar
     /story/\{id} serve
     """
 
-  with_versions(was, now, () => {
+  with_files([("old.rules", was), ("new.rules", now)], () => {
     expect run_command("compare old.rules new.rules") == printed("""
       moved: was line 2, now line 2
         family:   /news/\{slug}  (unless taken by old line 1)
@@ -706,7 +688,7 @@ test "compare writes a set out if its members have changed" with scenarios {
     /stories/\{s: section}/\{y: year}/\{slug} -> /\{s}/\{y}/\{slug}
     """
 
-  with_versions(was, now, () => {
+  with_files([("old.rules", was), ("new.rules", now)], () => {
     expect run_command("compare old.rules new.rules") == printed(
       """
         lost: was line 2, now no rule
@@ -741,7 +723,7 @@ test "compare tells a link that follows its page from one that's diverted" with 
     /help -> /contact
     """
 
-  with_versions(was, now, () => {
+  with_files([("old.rules", was), ("new.rules", now)], () => {
     expect run_command("compare old.rules new.rules") == printed(
       """
         diverted: was line 4, now line 5
@@ -789,7 +771,7 @@ test "compare names captures as the old line does, and only the sets that both f
     with scenarios {
   was = "set desk = \"a\" | \"b\"\nset only = 1..5\n/\{d: desk}/\{n: only} serve"
   now = "set desk = \"b\" | \"a\"\nset fresh = 6..9\n/\{x: desk}/\{y: fresh} serve"
-  with_versions(was, now, () => {
+  with_files([("old.rules", was), ("new.rules", now)], () => {
     expect run_command("compare old.rules new.rules").stdout
         .lines()
         .filter(line => line.contains("family:"))
@@ -801,7 +783,7 @@ test "compare leaves a family whole where only what an earlier old line takes wo
     with scenarios {
   was = "/news/a -> /gone\n/news/b -> /gone\n/news/\{slug} serve"
   now = "/news/a -> /gone\n/news/\{slug} -> /story/\{slug}\n/story/b -> /gone\n/story/\{id} serve"
-  with_versions(was, now, () => {
+  with_files([("old.rules", was), ("new.rules", now)], () => {
     expect run_command("compare old.rules new.rules").stdout.starts_with("""
       broken: was no rule, now line 3
         family:   /story/b
@@ -835,7 +817,7 @@ test "compare finds new redirects that loop or meet a dead end" with scenarios {
     /b -> /a
     """
 
-  with_versions(was, now, () => {
+  with_files([("old.rules", was), ("new.rules", now)], () => {
     expect run_command("compare old.rules new.rules") == printed(
       """
         broken: was no rule, now line 2
@@ -881,7 +863,7 @@ test "compare tells the broken part of a widened rule from the gained part" with
     /old/\{y: 1998..2026}/\{name} -> /news/\{y}/\{name}
     """
 
-  with_versions(was, now, () => {
+  with_files([("old.rules", was), ("new.rules", now)], () => {
     expect run_command("compare old.rules new.rules") == printed(
       """
         broken: was no rule, now line 2
@@ -924,7 +906,7 @@ test "broken comes between diverted and unresolved, and an old dead end isn't br
     /gone -> /nowhere
     """
 
-  with_versions(was, now, () => {
+  with_files([("old.rules", was), ("new.rules", now)], () => {
     expect run_command("compare old.rules new.rules --depth 1") == printed(
       """
         diverted: was line 3, now line 5
@@ -959,17 +941,8 @@ test "broken comes between diverted and unresolved, and an old dead end isn't br
   })
 }
 
-const archive = """
-  /old/\{y: 1998..2024}/\{slug} -> /mid/\{y}/\{slug}
-  /mid/\{y: 1998..1999}/\{slug} -> /a/\{y}/\{slug}
-  /mid/\{y: 2000..2001}/\{slug} -> /b/\{y}/\{slug}
-  /mid/\{y: 2002..2003}/\{slug} -> /c/\{y}/\{slug}
-  /mid/\{y: 2004..2024}/\{slug} -> /news/\{y}/\{slug}
-  /\{s: "a" | "b" | "c" | "news"}/\{y: year}/\{slug} serve
-  """
-
 test "check lists 21 years of an archive before any two" with scenarios {
-  with_tool(() => {
+  with_files([], () => {
     expect run_command("check -", input: archive) == printed(
       """
         -:1: long chain: it takes up to 2 redirects to get to a page
@@ -1002,7 +975,7 @@ test "check lists 21 years of an archive before any two" with scenarios {
 }
 
 test "shorten speeds up as much of an archive as three shortcuts can" with scenarios {
-  with_tool(() => {
+  with_files([], () => {
     expect run_command("shorten -", input: archive) == printed("""
       /old/\{y: 2004..2024}/\{slug} -> /news/\{y}/\{slug}
       /old/\{y: 1998..1999}/\{slug} -> /a/\{y}/\{slug}
@@ -1013,7 +986,7 @@ test "shorten speeds up as much of an archive as three shortcuts can" with scena
 }
 
 test "compare shows the biggest loss" with scenarios {
-  with_versions(archive, archive.lines()[1..].join("\n"), () => {
+  with_files([("old.rules", archive), ("new.rules", archive.lines()[1..].join("\n"))], () => {
     expect run_command("compare old.rules new.rules --families 1") == printed(
       """
         lost: was line 1, now no rule
@@ -1039,7 +1012,7 @@ test "a family with fewer captures can be the wider one" with scenarios {
     /mid/\{y: 2002..2019}/a serve
     """
 
-  with_tool(() => {
+  with_files([], () => {
     expect run_command("check -", input: rules) == printed(
       """
         -:1: dead end: it redirects to where no rule matches
@@ -1068,7 +1041,7 @@ test "a segment counts for a million at most" with scenarios {
     /\{s: "live" | "story" | "brief"}/\{id} serve
     """
 
-  with_tool(() => {
+  with_files([], () => {
     expect run_command("shorten -", input: rules) == printed("""
       /old/\{y: 2002..2004}/\{id: 1..2000000} -> /story/\{id}
       /old/\{y: 2000..2001}/\{id: word} -> /live/\{id}
@@ -1088,7 +1061,7 @@ test "widths are told apart beyond 64 bits" with scenarios {
     /\{s: "x" | "y" | "z"}/{rest} serve
     """
 
-  with_tool(() => {
+  with_files([], () => {
     expect run_command("shorten -", input: rules) == printed("""
       /old/{rest}/\{n: 5..7} -> /z/{rest}
       /old/{rest}/\{n: 1..2} -> /x/{rest}
@@ -1108,7 +1081,7 @@ test "a family is measured whole, though it's printed cut short or earlier lines
     /\{s: "a" | "b"} serve
     """
 
-  with_versions(rules, rules.replace(rules.lines()[1], ""), () => {
+  with_files([("old.rules", rules), ("new.rules", rules.replace(rules.lines()[1], ""))], () => {
     family = `family:   /old/{n: 10 | 12 | 14 | 16 | 18 | ...3 more}`
     expect run_command("check old.rules --families 1").stdout.contains(family)
     expect run_command("compare old.rules new.rules --families 1").stdout.contains(family)
@@ -1118,7 +1091,7 @@ test "a family is measured whole, though it's printed cut short or earlier lines
 }
 
 test "--families may be as large as any number" with scenarios {
-  with_versions(archive, archive.lines()[1..].join("\n"), () => {
+  with_files([("old.rules", archive), ("new.rules", archive.lines()[1..].join("\n"))], () => {
     command = each("check old.rules", "shorten old.rules", "compare old.rules new.rules")
     count = each(92337203685477580, Int.max_value())
     expect run_command("{command} --families {count}") == run_command("{command} --families 4")
@@ -1134,19 +1107,15 @@ test "the families that are left out are counted beyond 64 bits" with scenarios 
     rules.add("{path} serve\n")
   }
 
-  with_tool(() => {
+  with_files([], () => {
     expect run_command("check - --families 1", input: rules).stdout
       .contains("  and 101,010,101,010,101,010,099 more families\n")
   })
 }
 
-fn with_site(rules: Str, scene: fn()) {
-  scenarios.run(main, autostart: false, files: [("site.rules", rules.bytes)], scene)
-}
-
 test "shortcuts prints just the shortcuts, for the chains that --long and --depth choose"
     with scenarios {
-  with_site("/a -> /b\n/b -> /c\n/c -> /d\n/d serve\n", () => {
+  with_files([("site.rules", "/a -> /b\n/b -> /c\n/c -> /d\n/d serve\n")], () => {
     expect run_command("shortcuts site.rules") == printed("/a -> /d  # line 1\n/b -> /d  # line 2")
     expect run_command("shortcuts site.rules --long 3") == printed("/a -> /d  # line 1")
     expect run_command("shortcuts site.rules --depth 2") == printed("/b -> /d  # line 2")
@@ -1165,7 +1134,7 @@ test "shortcuts writes the site's sets out, and drops indents and comments" with
 
     """
 
-  with_tool(() => {
+  with_files([], () => {
     expect run_command("shortcuts -", input: rules)
       == printed(`/archive/{y: year}/{s: "news" | "sport"}/{slug} -> /{s}/{y}/{slug}  # line 6`)
   })
@@ -1183,27 +1152,29 @@ test "shortcuts puts a line's widest first, and --families keeps those" with sce
 
   wide = `/old/{y: 2010..2019}/{slug} -> /news/{y}/{slug}  # line 1`
   narrow = `/old/{y: 2005..2009}/{slug} -> /vault/{y}/{slug}  # line 1`
-  with_site(rules, () => {
+  with_files([("site.rules", rules)], () => {
     expect run_command("shortcuts site.rules") == printed("{wide}\n{narrow}")
     expect run_command("shortcuts site.rules --families 1") == printed(wide)
   })
 }
 
 test "shortcuts prints one spelling, and ends its lines with LF" with scenarios {
-  with_site("/caf%c3%a9 -> /food\r\n/food -> /eat%20out\r\n/eat%20out serve\r\n", () => {
+  rules = "/caf%c3%a9 -> /food\r\n/food -> /eat%20out\r\n/eat%20out serve\r\n"
+  with_files([("site.rules", rules)], () => {
     expect run_command("shortcuts site.rules") == printed("/café -> /eat%20out  # line 1")
   })
 }
 
 test "shortcuts prints nothing if no chain is long, whatever else is wrong" with scenarios {
-  with_site("/a -> /b\n/b -> /a\n/c -> /d\n/d -> /nowhere\n/e -> /f\n/f serve\n", () => {
+  rules = "/a -> /b\n/b -> /a\n/c -> /d\n/d -> /nowhere\n/e -> /f\n/f serve\n"
+  with_files([("site.rules", rules)], () => {
     expect run_command("shortcuts site.rules") == CommandResult { exit_code: 0 }
     expect run_command("shortcuts -", input: "") == CommandResult { exit_code: 0 }
   })
 }
 
 test "shortcuts refuses bad input as shorten does" with scenarios {
-  with_site("/a -> /b\n/b -> /c\n/c\n", () => {
+  with_files([("site.rules", "/a -> /b\n/b -> /c\n/c\n")], () => {
     expect run_command("shortcuts site.rules") == refused(
       "site.rules:3: expected `PATTERN serve`, `PATTERN -> TARGET` or `set NAME = MEMBERS`"
     )
@@ -1225,7 +1196,7 @@ test "the CDN passes on what an earlier line serves or sends elsewhere" with sce
     /new/\{slug} serve
     """
 
-  with_site(rules, () => {
+  with_files([("site.rules", rules)], () => {
     expect run_command("shortcuts site.rules") == printed("""
       /old/far -> /new/away  # line 4
       /old/\{slug: any except "kept" | "near" | "gone" | "far"} -> /new/\{slug}  # line 5
@@ -1248,7 +1219,7 @@ test "--families counts a line's shortcuts before they're cut, and all the piece
     /old/\{y: 2011..2019}/1 -> /news/\{y}/1  # line 2
     """
 
-  with_site(rules, () => {
+  with_files([("site.rules", rules)], () => {
     expect run_command("shortcuts site.rules --families 1") == printed(pieces)
     expect run_command("shortcuts site.rules")
       == printed(`/old/{y: 2005..2009}/{m: 1..12} -> /vault/{y}/{m}  # line 2` + "\n{pieces}")
