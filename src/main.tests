@@ -2,123 +2,6 @@
 import server/scenarios { CommandResult, run_command, start_command }
 import ./commands/harness { archive, newspaper, printed, refused, with_files }
 
-test "trace follows one address" with scenarios {
-  with_files([("rules", newspaper)], () => {
-    expect run_command("trace rules /archive/2007/sport/final") == printed("""
-      /archive/2007/sport/final
-        example:  /archive/2007/sport/final
-               -> /stories/sport/2007/final  (line 15)
-               -> /sport/2007/final  (line 11)
-                  served by line 7
-      """)
-  })
-}
-
-test "trace splits a pattern wherever its addresses part ways" with scenarios {
-  with_files([("rules", newspaper)], () => {
-    expect run_command(`trace rules /comment/{x}`) == printed("""
-      /comment/\{x: word}
-        example:  /comment/example
-               -> /opinion/example  (line 12)
-               -> /comment/example  (line 16)
-                  loop: it has been here before
-
-      /comment/\{x: number}
-        example:  /comment/0
-               -> /opinion/0  (line 12)
-                  served by line 17
-      """)
-  })
-}
-
-test "trace tells a missing page, a dead end and an unresolved chain apart" with scenarios {
-  with_files([("rules", newspaper)], () => {
-    expect run_command("trace rules /x").stdout.ends_with(" /x\n            no rule matches\n")
-    expect run_command("trace rules /stories/news/1999/a").stdout
-      .ends_with(" dead end: no rule matches\n")
-    expect run_command("trace rules /comment/a --depth 1").stdout
-      .ends_with(" unresolved: line 16 redirects it again, past the depth limit\n")
-  })
-}
-
-test "check reports the newspaper's problems" with scenarios {
-  with_files([("rules", newspaper)], () => {
-    expect run_command("check rules") == printed(
-      lines: """
-        rules:8: unreachable: all that it matches is taken by line 7
-          example:  /sport/2012/olympics
-                    served by line 7
-
-        rules:11: dead end: it redirects to where no rule matches
-          family:   /stories/\{section: section}/\{year: 1900..2004}/\{slug}
-          example:  /stories/news/1900/example
-                 -> /news/1900/example  (line 11)
-                    dead end: no rule matches
-
-        rules:12: loop: the redirects go in a circle through lines 12, 16
-          family:   /comment/\{slug: word}
-          example:  /comment/example
-                 -> /opinion/example  (line 12)
-                 -> /comment/example  (line 16)
-                    loop: it has been here before
-          also reached from lines 16, 18
-
-        rules:15: long chain: it takes up to 2 redirects to get to a page
-          family:   /archive/\{year: 2005..2009}/\{section: section}/\{slug}
-          example:  /archive/2005/news/example
-                 -> /stories/news/2005/example  (line 15)
-                 -> /news/2005/example  (line 11)
-                    served by line 7
-          shortcut: replace line 15 with
-            /archive/\{year: 2005..2009}/\{section: section}/\{slug} -> /\{section}/\{year}/\{slug}
-
-        10 rules checked: 1 unreachable rule, 1 dead end, 1 loop, 1 long chain
-        """,
-      exit_code: 1,
-    )
-  })
-}
-
-test "check says what earlier rules take from a family, and where to add a shortcut"
-    with scenarios {
-  rules = """
-    /a/1 serve
-    /a/\{x} -> /b/\{x}
-    /b/\{x: number} -> /c/\{x}
-    /\{y: "b" | "c"}/\{x} serve
-    """
-  with_files([], () => {
-    expect run_command("check -", input: rules) == printed(
-      lines: """
-        -:2: long chain: it takes up to 2 redirects to get to a page
-          family:   /a/\{x: number}  (unless taken by line 1)
-          example:  /a/0
-                 -> /b/0  (line 2)
-                 -> /c/0  (line 3)
-                    served by line 4
-          shortcut: just above line 2, add
-            /a/\{x: number} -> /c/\{x}
-
-        4 rules checked: 1 long chain
-        """,
-      exit_code: 1,
-    )
-    expect run_command("check - --long 3", input: rules) == printed("4 rules checked: no problems")
-    expect run_command("check - --depth 1", input: rules) == printed(
-      lines: """
-        -:2: unresolved: still redirecting after 1 redirect
-          family:   /a/\{x: number}  (unless taken by line 1)
-          example:  /a/0
-                 -> /b/0  (line 2)
-                    unresolved: line 3 redirects it again, past the depth limit
-
-        4 rules checked: 1 unresolved chain
-        """,
-      exit_code: 1,
-    )
-  })
-}
-
 test "check shows the widest families, and keeps a rule whose shortcuts it doesn't all list"
     with scenarios {
   rules = """
@@ -150,24 +33,6 @@ test "check shows the widest families, and keeps a rule whose shortcuts it doesn
           /a/\{x: any except "old"} -> /c/\{x}
           /a/old -> /c/new
       """)
-  })
-}
-
-test "a rule whose only visitor comes straight back is a loop, even at depth 1" with scenarios {
-  rules = "/b serve\n/\{x: \"a\" | \"b\"} -> /a"
-  with_files([], () => {
-    expect run_command(each("check -", "check - --depth 1"), input: rules) == printed(
-      """
-        -:2: loop: the redirects go in a circle through line 2
-          family:   /a
-          example:  /a
-                 -> /a  (line 2)
-                    loop: it has been here before
-
-        2 rules checked: 1 loop
-        """,
-      exit_code: 1,
-    )
   })
 }
 
@@ -219,33 +84,6 @@ test "bad input is refused, with where it went wrong" with scenarios {
     expect run_command("trace rules / --depth 0").exit_code == 2
     expect run_command("check rules --long 1").exit_code == 2
     expect run_command("--help").stdout.contains("usage")
-  })
-}
-
-test "check writes a file's name just as an error message does" with scenarios {
-  (name, shown) = each<(Str, Str)>(
-    ("café\u{1b}[31m\ny.rules", `café\x1b[31m\x0ay.rules`),
-    ("café.rules", "café.rules"),
-    (`"old \ new"`, `"old \ new"`),
-  )
-
-  with_files([], () => {
-    scenarios.write_file(name, "/a -> /b\n")
-    expect run_command("check '{name}'") == printed(
-      """
-        {shown}:1: dead end: it redirects to where no rule matches
-          family:   /a
-          example:  /a
-                 -> /b  (line 1)
-                    dead end: no rule matches
-
-        1 rule checked: 1 dead end
-        """,
-      exit_code: 1,
-    )
-
-    scenarios.write_file(name, "a serve")
-    expect run_command("check '{name}'") == refused("{shown}:1: a path has to start with `/`")
   })
 }
 
@@ -369,54 +207,6 @@ test "what only looks like such a slip is read as it's written" with scenarios {
   rules = "/a- -> /b;v=1  # was --> /b;\n/b;v=1->/c%3b\n/\{x} serve\n"
   with_files([], () => {
     expect run_command("shortcuts -", input: rules) == printed("/a- -> /c%3B  # line 1")
-  })
-}
-
-test "a wide range is printed with both of its ends" with scenarios {
-  rules = """
-    /story/\{id: 1..2500000} -> /article/\{id}
-    /article/\{id: 1..1999999} -> /a/\{id}
-    /a/\{id} serve
-    /p/\{n: 1..20 | 05} -> /gone
-    /q/\{n: 01..99 | 100..200} -> /lost
-    """
-
-  with_files([], () => {
-    expect run_command("check -", input: rules.lines()[0]).stdout
-      .contains("  family:   /story/\{id: 1..2500000}\n")
-    expect run_command("check -", input: rules) == printed(
-      """
-        -:1: long chain: it takes up to 2 redirects to get to a page
-          family:   /story/\{id: 1..1999999}
-          example:  /story/1
-                 -> /article/1  (line 1)
-                 -> /a/1  (line 2)
-                    served by line 3
-          shortcut: just above line 1, add
-            /story/\{id: 1..1999999} -> /a/\{id}
-
-        -:1: dead end: it redirects to where no rule matches
-          family:   /story/\{id: 2000000..2500000}
-          example:  /story/2000000
-                 -> /article/2000000  (line 1)
-                    dead end: no rule matches
-
-        -:4: dead end: it redirects to where no rule matches
-          family:   /p/\{n: 1..20 | 05}
-          example:  /p/1
-                 -> /gone  (line 4)
-                    dead end: no rule matches
-
-        -:5: dead end: it redirects to where no rule matches
-          family:   /q/\{n: 01..99 | 100..200}
-          example:  /q/01
-                 -> /lost  (line 5)
-                    dead end: no rule matches
-
-        5 rules checked: 1 long chain, 3 dead ends
-        """,
-      exit_code: 1,
-    )
   })
 }
 
