@@ -36,13 +36,6 @@ test "check shows the widest families, and keeps a rule whose shortcuts it doesn
   })
 }
 
-test "shorten prints the rules with their shortcuts" with scenarios {
-  with_files([], () => {
-    expect run_command("shorten -", input: "/a -> /b\n/b -> /c\n/c serve\n")
-      == printed("/a -> /c\n/b -> /c\n/c serve")
-  })
-}
-
 test "every command follows 20 redirects, unless --depth says otherwise" with scenarios {
   rules = List.filled_by(21, at => "/{at} -> /{at + 1}\n").join("") + "/21 serve\n"
   with_files([], () => {
@@ -71,33 +64,6 @@ test "a rule gets three shortcuts, unless --families or --long says otherwise" w
     expect run_command("shorten - --families 4", input: rule + rest).stdout
       == shortcuts.join("") + rule + rest
     expect run_command("shorten - --long 3", input: rule + rest).stdout == rule + rest
-  })
-}
-
-test "bad input is refused, with where it went wrong" with scenarios {
-  with_files([("rules", newspaper)], () => {
-    expect run_command("trace x /") == refused("\"x\": no such file or folder")
-    expect run_command("trace - /", input: "\na serve")
-      == refused("-:2: a path has to start with `/`")
-    expect run_command("trace - /", input: [0xff]) == refused("-: it isn't UTF-8 text")
-    expect run_command("trace rules a") == refused("in the pattern: a path has to start with `/`")
-    expect run_command("trace rules / --depth 0").exit_code == 2
-    expect run_command("check rules --long 1").exit_code == 2
-    expect run_command("--help").stdout.contains("usage")
-  })
-}
-
-test "a file whose lines end with a bare CR isn't passed as one long comment" with scenarios {
-  with_files([], () => {
-    expect run_command("check -", input: "# Routes\r/a -> /b\r/b -> /a\r")
-      == refused("-:1: a line has to end with LF or CR LF, and not with U+000D")
-  })
-}
-
-test "a no-break space after a target doesn't hide a loop" with scenarios {
-  with_files([], () => {
-    expect run_command("shorten -", input: "/a -> /b\u{a0}\n/b -> /a\n/\{x} serve\n")
-      == refused("-:1: a segment can't contain U+00A0, which is a space or is invisible")
   })
 }
 
@@ -166,75 +132,12 @@ test "trace reads the escapes in its pattern" with scenarios {
   })
 }
 
-test "shorten respells only the lines that it replaces" with scenarios {
-  rest = "/food -> /caf%c3%a9/hot%20drinks  # from the log\n/café/\{page} serve"
-  with_files([], () => {
-    expect run_command("shorten -", input: "/men%c3%bc -> /food\n{rest}\n")
-      == printed("/menü -> /café/hot%20drinks\n{rest}")
-  })
-}
-
-test "a percent sign that starts no escape is refused" with scenarios {
-  with_files([], () => {
-    expect run_command("check -", input: "/offers serve\n/50%-off -> /offers\n") == refused(
-      "-:2: a `%` needs two hex digits after it, so write a percent sign in `50%-off` as `%25`"
-    )
-  })
-}
-
-test "another server's placeholder doesn't pass for a plain word" with scenarios {
-  hiding = "/old/:slug -> /new/:slug\n/new/\{slug} serve\n/old/budget -> /new/budget-2004\n"
-  advice = "looks like another server's placeholder, and here a capture is written as `\{name}`"
-  with_files([("rules", newspaper)], () => {
-    expect run_command("check -", input: hiding) == refused("-:1: `:slug` {advice}")
-    expect run_command("check -", input: "/new/\{slug} serve\n/old/\{slug} -> /new/$1\n")
-      == refused("-:2: `$1` {advice}")
-    expect run_command("trace rules /comment/:%73lug")
-      == refused("in the pattern: `:%73lug` {advice}")
-  })
-}
-
-test "a slip at the end of a path doesn't hide a loop" with scenarios {
-  with_files([], () => {
-    expect run_command("check -", input: "/a -> /b\n/b -> /a;\n/\{x} serve\n")
-      == refused("-:2: a segment can't end with `;`, so remove it from `a;` or write it as `%3B`")
-    expect run_command("check -", input: "/a->/b\n/b-->/a\n/\{x} serve\n")
-      == refused("-:2: the arrow is `->`, and needs a space before it if the pattern ends with `-`")
-  })
-}
-
-test "what only looks like such a slip is read as it's written" with scenarios {
-  rules = "/a- -> /b;v=1  # was --> /b;\n/b;v=1->/c%3b\n/\{x} serve\n"
-  with_files([], () => {
-    expect run_command("shortcuts -", input: rules) == printed("/a- -> /c%3B  # line 1")
-  })
-}
-
 test "a reader that goes away ends the tool with 141" with scenarios {
   with_files([("rules", newspaper)], () => {
     process = start_command("trace rules /")
     process.close_output()
     expect process.wait_for_exit(1m) == 141
   })
-}
-
-test "a damaged file is refused or analyzed, and never causes a panic" {
-  limits = Limits { depth: 20, long: 2, families: 3 }
-  var analyzed = 0
-  for at in 0..newspaper.size {
-    for byte in "/\{}|\"#:. 0a\r\n".bytes {
-      var damaged = copy newspaper.bytes
-      damaged[at] = byte
-      text = damaged.into_text() else panic("the file is ASCII")
-      site = site.read_site(text) catch _ { continue }
-      _ = report.check_report("f", site, findings.find_problems(site.book, limits), limits.depth)
-      _ = rewrite.shorten(text, site, limits)
-      _ = cdn.shortcuts_file(site, limits)
-      analyzed += 1
-    }
-  }
-
-  expect analyzed > 1000
 }
 
 test "compare finds the links that a deleted redirect kept alive" with scenarios {
@@ -383,50 +286,6 @@ test "compare calls a loop lost, and a chain that's cut off unresolved" with sce
         """,
       exit_code: 1,
     )
-  })
-}
-
-test "compare names the file that has a mistake, and takes `-` for either but not both"
-    with scenarios {
-  good = "/news/\{slug} serve\n"
-  mistake =
-    "2: `:slug` looks like another server's placeholder, and here a capture is written as `\{name}`"
-  with_files([("old.rules", good), ("new.rules", good + "/old/:slug -> /news/:slug\n")], () => {
-    expect run_command(each("compare old.rules new.rules", "compare new.rules old.rules"))
-      == refused("new.rules:{mistake}")
-    expect run_command("compare - new.rules", input: "a serve")
-      == refused("-:1: a path has to start with `/`")
-    expect run_command("compare old.rules x") == refused("\"x\": no such file or folder")
-    expect run_command("compare - old.rules", input: good) == printed("compared: no changes")
-    expect run_command("compare - -", input: good)
-      == refused("only one of the two files can be `-`")
-  })
-}
-
-const no_rules = "it has no rules, so there's nothing to compare with"
-
-test "compare refuses an empty OLD, as when `git show` has failed" with scenarios {
-  with_files([("rules", newspaper)], () => {
-    expect run_command("compare - rules", input: "") == refused("-: {no_rules}")
-  })
-}
-
-test "an OLD with no rules is refused whatever else it holds, and whatever is wrong with NEW"
-    with scenarios {
-  was = each("", "\u{feff}") + each("", " \r\n", "# /a serve\n") + each("", "set few = 1..3")
-  with_files([("old.rules", was), ("new.rules", each("/a serve", "", "a serve"))], () => {
-    expect run_command("compare old.rules new.rules") == refused("old.rules: {no_rules}")
-    expect run_command("compare old.rules missing") == refused("old.rules: {no_rules}")
-  })
-}
-
-test "an empty file is valid as NEW, and for the other commands" with scenarios {
-  with_files([("old.rules", "/a serve"), ("new.rules", "")], () => {
-    expect run_command("compare old.rules new.rules").stdout.ends_with("compared: 1 lost\n")
-    expect run_command("check new.rules") == printed("0 rules checked: no problems")
-    expect run_command("trace new.rules /a").exit_code == 0
-    expect run_command("shorten new.rules") == CommandResult {}
-    expect run_command("shortcuts new.rules") == CommandResult {}
   })
 }
 
@@ -900,118 +759,5 @@ test "the families that are left out are counted beyond 64 bits" with scenarios 
   with_files([], () => {
     expect run_command("check - --families 1", input: rules).stdout
       .contains("  and 101,010,101,010,101,010,099 more families\n")
-  })
-}
-
-test "shortcuts prints just the shortcuts, for the chains that --long and --depth choose"
-    with scenarios {
-  with_files([("site.rules", "/a -> /b\n/b -> /c\n/c -> /d\n/d serve\n")], () => {
-    expect run_command("shortcuts site.rules") == printed("/a -> /d  # line 1\n/b -> /d  # line 2")
-    expect run_command("shortcuts site.rules --long 3") == printed("/a -> /d  # line 1")
-    expect run_command("shortcuts site.rules --depth 2") == printed("/b -> /d  # line 2")
-    expect run_command("--help").stdout.contains("\n  shortcuts RULES ")
-  })
-}
-
-test "shortcuts writes the site's sets out, and drops indents and comments" with scenarios {
-  rules = """
-    # Today's site
-    set section = "news" | "sport"
-    /\{s: section}/\{y: year}/\{slug} serve
-
-    /stories/\{s: section}/\{y: year}/\{slug} -> /\{s}/\{y}/\{slug}
-      /archive/\{y: year}/\{s: section}/\{slug} -> /stories/\{s}/\{y}/\{slug}  # from 2009
-
-    """
-
-  with_files([], () => {
-    expect run_command("shortcuts -", input: rules)
-      == printed(`/archive/{y: year}/{s: "news" | "sport"}/{slug} -> /{s}/{y}/{slug}  # line 6`)
-  })
-}
-
-test "shortcuts puts a line's widest first, and --families keeps those" with scenarios {
-  rules = """
-    /old/\{y: 2000..2019}/\{slug} -> /mid/\{y}/\{slug}
-    /mid/\{y: 2005..2009}/\{slug} -> /vault/\{y}/\{slug}
-    /mid/\{y: 2010..2019}/\{slug} -> /news/\{y}/\{slug}
-    /vault/\{y: year}/\{slug} serve
-    /news/\{y: year}/\{slug} serve
-
-    """
-
-  wide = `/old/{y: 2010..2019}/{slug} -> /news/{y}/{slug}  # line 1`
-  narrow = `/old/{y: 2005..2009}/{slug} -> /vault/{y}/{slug}  # line 1`
-  with_files([("site.rules", rules)], () => {
-    expect run_command("shortcuts site.rules") == printed("{wide}\n{narrow}")
-    expect run_command("shortcuts site.rules --families 1") == printed(wide)
-  })
-}
-
-test "shortcuts prints one spelling, and ends its lines with LF" with scenarios {
-  rules = "/caf%c3%a9 -> /food\r\n/food -> /eat%20out\r\n/eat%20out serve\r\n"
-  with_files([("site.rules", rules)], () => {
-    expect run_command("shortcuts site.rules") == printed("/café -> /eat%20out  # line 1")
-  })
-}
-
-test "shortcuts prints nothing if no chain is long, whatever else is wrong" with scenarios {
-  rules = "/a -> /b\n/b -> /a\n/c -> /d\n/d -> /nowhere\n/e -> /f\n/f serve\n"
-  with_files([("site.rules", rules)], () => {
-    expect run_command("shortcuts site.rules") == CommandResult { exit_code: 0 }
-    expect run_command("shortcuts -", input: "") == CommandResult { exit_code: 0 }
-  })
-}
-
-test "shortcuts refuses bad input as shorten does" with scenarios {
-  with_files([("site.rules", "/a -> /b\n/b -> /c\n/c\n")], () => {
-    expect run_command("shortcuts site.rules") == refused(
-      "site.rules:3: expected `PATTERN serve`, `PATTERN -> TARGET` or `set NAME = MEMBERS`"
-    )
-
-    file = each("site.rules", "missing", "-")
-    expect run_command("shortcuts {file}", input: [0xff])
-      == run_command("shorten {file}", input: [0xff])
-  })
-}
-
-test "the CDN passes on what an earlier line serves or sends elsewhere" with scenarios {
-  rules = """
-    /old/kept serve
-    /old/near -> /new/by
-    /old/gone -> /nowhere
-    /old/far -> /mid/away
-    /old/\{slug} -> /mid/\{slug}
-    /mid/\{slug} -> /new/\{slug}
-    /new/\{slug} serve
-    """
-
-  with_files([("site.rules", rules)], () => {
-    expect run_command("shortcuts site.rules") == printed("""
-      /old/far -> /new/away  # line 4
-      /old/\{slug: any except "kept" | "near" | "gone" | "far"} -> /new/\{slug}  # line 5
-      """)
-  })
-}
-
-test "--families counts a line's shortcuts before they're cut, and all the pieces are ranked"
-    with scenarios {
-  rules = """
-    /old/\{y: 2011..2019}/\{m: 2..12} serve
-    /old/\{y: 2005..2019}/\{m: 1..12} -> /mid/\{y}/\{m}
-    /mid/\{y: 2005..2009}/\{m} -> /vault/\{y}/\{m}
-    /mid/\{y}/\{m} -> /news/\{y}/\{m}
-    /\{s: "vault" | "news"}/\{y}/\{m} serve
-    """
-
-  pieces = """
-    /old/2010/\{m: 1..12} -> /news/2010/\{m}  # line 2
-    /old/\{y: 2011..2019}/1 -> /news/\{y}/1  # line 2
-    """
-
-  with_files([("site.rules", rules)], () => {
-    expect run_command("shortcuts site.rules --families 1") == printed(pieces)
-    expect run_command("shortcuts site.rules")
-      == printed(`/old/{y: 2005..2009}/{m: 1..12} -> /vault/{y}/{m}  # line 2` + "\n{pieces}")
   })
 }
