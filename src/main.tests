@@ -1,313 +1,11 @@
-// These tests run the real main on a simulated machine.
-import server/scenarios { CommandResult, run_command, start_command }
-import ./commands/harness { archive, newspaper, printed, refused, with_files }
-
-test "check shows the widest families, and keeps a rule whose shortcuts it doesn't all list"
-    with scenarios {
-  rules = """
-    /a/\{x} -> /b/\{x}
-    /b/old -> /c/new
-    /b/\{x} -> /c/\{x}
-    /c/\{x} serve
-    """
-
-  with_files([], () => {
-    expect run_command("check - --families 1", input: rules) == printed(
-      """
-        -:1: long chain: it takes up to 2 redirects to get to a page
-          family:   /a/\{x: any except "old"}
-          example:  /a/example
-                 -> /b/example  (line 1)
-                 -> /c/example  (line 3)
-                    served by line 4
-          and 1 more family
-          shortcut: just above line 1, add
-            /a/\{x: any except "old"} -> /c/\{x}
-
-        4 rules checked: 1 long chain
-        """,
-      exit_code: 1,
-    )
-    expect run_command("check -", input: rules).stdout.contains("""
-        shortcut: replace line 1 with
-          /a/\{x: any except "old"} -> /c/\{x}
-          /a/old -> /c/new
-      """)
-  })
-}
-
-test "every command follows 20 redirects, unless --depth says otherwise" with scenarios {
-  rules = List.filled_by(21, at => "/{at} -> /{at + 1}\n").join("") + "/21 serve\n"
-  with_files([], () => {
-    expect run_command("check -", input: rules).stdout
-      .ends_with(": 1 unresolved chain, 19 long chains\n")
-    expect run_command("check - --depth 21", input: rules).stdout.ends_with(": 20 long chains\n")
-    expect run_command("trace - /0", input: rules).stdout.ends_with(" past the depth limit\n")
-    expect run_command("trace - /1", input: rules).stdout.ends_with(" served by line 22\n")
-    expect run_command("shorten -", input: rules).stdout.starts_with("/0 -> /1\n/1 -> /21\n")
-    expect run_command("shorten - --depth 21", input: rules).stdout.starts_with("/0 -> /21\n")
-  })
-}
-
-test "a rule gets three shortcuts, unless --families or --long says otherwise" with scenarios {
-  rule = "/a/\{x} -> /b/\{x}\n"
-  rest = List.filled_by(4, at => "/b/{at} -> /c\n").join("") + "/\{x: any}/\{y} serve\n/c serve\n"
-  shortcuts = List.filled_by(4, at => "/a/{at} -> /c\n")
-  with_files([], () => {
-    expect run_command("check -", input: rule + rest).stdout.contains("""
-        and 1 more family
-        shortcut: just above line 1, add
-          {shortcuts[..3].join("    ")}
-      """)
-    expect run_command("shorten -", input: rule + rest).stdout
-      == shortcuts[..3].join("") + rule + rest
-    expect run_command("shorten - --families 4", input: rule + rest).stdout
-      == shortcuts.join("") + rule + rest
-    expect run_command("shorten - --long 3", input: rule + rest).stdout == rule + rest
-  })
-}
-
-test "an escaped accent doesn't hide a loop" with scenarios {
-  rules = "/a -> /café\n/caf%C3%A9 -> /a\n/\{x} serve\n"
-  with_files([], () => {
-    expect run_command("check -", input: rules) == printed(
-      """
-        -:1: loop: the redirects go in a circle through lines 1, 2
-          family:   /a
-          example:  /a
-                 -> /café  (line 1)
-                 -> /a  (line 2)
-                    loop: it has been here before
-          also reached from line 2
-
-        3 rules checked: 1 loop
-        """,
-      exit_code: 1,
-    )
-    expect run_command("shorten -", input: rules).stdout == rules
-  })
-}
-
-test "check compares and prints each segment in one spelling" with scenarios {
-  rules = """
-    set desk = "caf%c3%a9" | "%7Eann"
-    /\{d: desk} serve
-    /old -> /café
-    /~ann -> /old
-    /latin -> /caf%e9
-    /a+b serve
-    /a%2bb serve
-    /a:b/$5-off/%3Aslug serve
-    """
-
-  with_files([], () => {
-    expect run_command("check -", input: rules) == printed(
-      """
-        -:4: unreachable: all that it matches is taken by line 2
-          example:  /~ann
-                    served by line 2
-
-        -:5: dead end: it redirects to where no rule matches
-          family:   /latin
-          example:  /latin
-                 -> /caf%E9  (line 5)
-                    dead end: no rule matches
-
-        7 rules checked: 1 unreachable rule, 1 dead end
-        """,
-      exit_code: 1,
-    )
-  })
-}
-
-test "trace reads the escapes in its pattern" with scenarios {
-  rules = "/\{y: year}/\{slug} -> /news/\{y}/\{slug}\n/news/\{y}/\{slug} serve\n"
-  with_files([], () => {
-    expect run_command("trace - /%32004/%41%2fb%c2%a0%2541", input: rules) == printed("""
-      /2004/A%2Fb%C2%A0%2541
-        example:  /2004/A%2Fb%C2%A0%2541
-               -> /news/2004/A%2Fb%C2%A0%2541  (line 1)
-                  served by line 2
-      """)
-  })
-}
+// How the process itself behaves. The tests of each command, and of bad input, are in commands/.
+import server/scenarios { start_command }
+import ./commands/harness { newspaper, with_files }
 
 test "a reader that goes away ends the tool with 141" with scenarios {
   with_files([("rules", newspaper)], () => {
     process = start_command("trace rules /")
     process.close_output()
     expect process.wait_for_exit(1m) == 141
-  })
-}
-
-test "check lists 21 years of an archive before any two" with scenarios {
-  with_files([], () => {
-    expect run_command("check -", input: archive) == printed(
-      """
-        -:1: long chain: it takes up to 2 redirects to get to a page
-          family:   /old/\{y: 2004..2024}/\{slug}
-          example:  /old/2004/example
-                 -> /mid/2004/example  (line 1)
-                 -> /news/2004/example  (line 5)
-                    served by line 6
-          family:   /old/\{y: 1998..1999}/\{slug}
-          example:  /old/1998/example
-                 -> /mid/1998/example  (line 1)
-                 -> /a/1998/example  (line 2)
-                    served by line 6
-          family:   /old/\{y: 2000..2001}/\{slug}
-          example:  /old/2000/example
-                 -> /mid/2000/example  (line 1)
-                 -> /b/2000/example  (line 3)
-                    served by line 6
-          and 1 more family
-          shortcut: just above line 1, add
-            /old/\{y: 2004..2024}/\{slug} -> /news/\{y}/\{slug}
-            /old/\{y: 1998..1999}/\{slug} -> /a/\{y}/\{slug}
-            /old/\{y: 2000..2001}/\{slug} -> /b/\{y}/\{slug}
-
-        6 rules checked: 1 long chain
-        """,
-      exit_code: 1,
-    )
-  })
-}
-
-test "shorten speeds up as much of an archive as three shortcuts can" with scenarios {
-  with_files([], () => {
-    expect run_command("shorten -", input: archive) == printed("""
-      /old/\{y: 2004..2024}/\{slug} -> /news/\{y}/\{slug}
-      /old/\{y: 1998..1999}/\{slug} -> /a/\{y}/\{slug}
-      /old/\{y: 2000..2001}/\{slug} -> /b/\{y}/\{slug}
-      {archive}
-      """)
-  })
-}
-
-test "compare shows the biggest loss" with scenarios {
-  with_files([("old.rules", archive), ("new.rules", archive.lines()[1..].join("\n"))], () => {
-    expect run_command("compare old.rules new.rules --families 1") == printed(
-      """
-        lost: was line 1, now no rule
-          family:   /old/\{y: 2004..2024}/\{slug}
-          old:      /old/2004/example
-                 -> /mid/2004/example  (line 1)
-                 -> /news/2004/example  (line 5)
-                    served by line 6
-          new:      /old/2004/example
-                    no rule matches
-          and 3 more families
-
-        compared: 1 lost
-        """,
-      exit_code: 1,
-    )
-  })
-}
-
-test "a family with fewer captures can be the wider one" with scenarios {
-  rules = """
-    /old/\{y: 2000..2019}/\{s: "a" | "b"} -> /mid/\{y}/\{s}
-    /mid/\{y: 2002..2019}/a serve
-    """
-
-  with_files([], () => {
-    expect run_command("check -", input: rules) == printed(
-      """
-        -:1: dead end: it redirects to where no rule matches
-          family:   /old/\{y: 2002..2019}/b
-          example:  /old/2002/b
-                 -> /mid/2002/b  (line 1)
-                    dead end: no rule matches
-          family:   /old/\{y: 2000..2001}/\{s: "a" | "b"}
-          example:  /old/2000/a
-                 -> /mid/2000/a  (line 1)
-                    dead end: no rule matches
-
-        2 rules checked: 1 dead end
-        """,
-      exit_code: 1,
-    )
-  })
-}
-
-test "a segment counts for a million at most" with scenarios {
-  rules = """
-    /old/\{y: 2000..2024}/\{id} -> /mid/\{y}/\{id}
-    /mid/\{y: 2000..2001}/\{id: word} -> /live/\{id}
-    /mid/\{y: 2002..2004}/\{id: 1..2000000} -> /story/\{id}
-    /mid/\{y: 2005..2024}/\{id: 1..9999} -> /brief/\{id}
-    /\{s: "live" | "story" | "brief"}/\{id} serve
-    """
-
-  with_files([], () => {
-    expect run_command("shorten -", input: rules) == printed("""
-      /old/\{y: 2002..2004}/\{id: 1..2000000} -> /story/\{id}
-      /old/\{y: 2000..2001}/\{id: word} -> /live/\{id}
-      /old/\{y: 2005..2024}/\{id: 1..9999} -> /brief/\{id}
-      {rules}
-      """)
-  })
-}
-
-test "widths are told apart beyond 64 bits" with scenarios {
-  rest = `{a}/{b}/{c}/{d}`
-  rules = """
-    /old/{rest}/\{n: 1..7} -> /mid/\{n}/{rest}
-    /mid/\{n: 1..2}/{rest} -> /x/{rest}
-    /mid/\{n: 3..4}/{rest} -> /y/{rest}
-    /mid/\{n: 5..7}/{rest} -> /z/{rest}
-    /\{s: "x" | "y" | "z"}/{rest} serve
-    """
-
-  with_files([], () => {
-    expect run_command("shorten -", input: rules) == printed("""
-      /old/{rest}/\{n: 5..7} -> /z/{rest}
-      /old/{rest}/\{n: 1..2} -> /x/{rest}
-      /old/{rest}/\{n: 3..4} -> /y/{rest}
-      {rules.lines()[1..].join("\n")}
-      """)
-  })
-}
-
-test "a family is measured whole, though it's printed cut short or earlier lines take most of it"
-    with scenarios {
-  rules = """
-    /old/\{n: 12 | 14 | 16 | 18 | 20 | 22} serve
-    /old/\{n: 1..7 | 10 | 12 | 14 | 16 | 18 | 20 | 22 | 24} -> /mid/\{n}
-    /mid/\{n: 1..7} -> /a
-    /mid/\{n} -> /b
-    /\{s: "a" | "b"} serve
-    """
-
-  with_files([("old.rules", rules), ("new.rules", rules.replace(rules.lines()[1], ""))], () => {
-    family = `family:   /old/{n: 10 | 12 | 14 | 16 | 18 | ...3 more}`
-    expect run_command("check old.rules --families 1").stdout.contains(family)
-    expect run_command("compare old.rules new.rules --families 1").stdout.contains(family)
-    expect run_command("shorten old.rules --families 1").stdout.lines()[1]
-      == `/old/{n: 10 | 12 | 14 | 16 | 18 | 20 | 22 | 24} -> /b`
-  })
-}
-
-test "--families may be as large as any number" with scenarios {
-  with_files([("old.rules", archive), ("new.rules", archive.lines()[1..].join("\n"))], () => {
-    command = each("check old.rules", "shorten old.rules", "compare old.rules new.rules")
-    count = each(92337203685477580, Int.max_value())
-    expect run_command("{command} --families {count}") == run_command("{command} --families 4")
-  })
-}
-
-test "the families that are left out are counted beyond 64 bits" with scenarios {
-  set_time_limit(120s)
-  var rules = "", path = ""
-  for size in 1..=11 {
-    path.add("/\{p{size}}")
-    for prefix in 0..(if size < 11 { 100 } else { 1 }) { rules.add("/v{prefix}{path} -> {path}\n") }
-    rules.add("{path} serve\n")
-  }
-
-  with_files([], () => {
-    expect run_command("check - --families 1", input: rules).stdout
-      .contains("  and 101,010,101,010,101,010,099 more families\n")
   })
 }
