@@ -1,7 +1,7 @@
 // These tests read what's printed for random rules, and hold it against the model.
 import ./model { Router }
 import ./rewrite
-import ./samples { Sample, for_each_sample }
+import ./samples { Sample, expect_same_destinations, for_each_sample }
 
 fn file_for(text: Str, limits: Limits) -> Text { shortcuts_file(read_site(text), limits) }
 
@@ -15,13 +15,7 @@ fn line_sped_up(shortcut: Str) -> Int {
 
 test "with the CDN in front of the site, every address ends where it did" {
   set_time_limit(120s)
-  for_each_file((sample, file) => {
-    both = Router(file + sample.text)
-    for address in sample.addresses {
-      (before, after) = (sample.router.visit(address), both.visit(address))
-      expect after.fate == before.fate and after.last == before.last
-    }
-  })
+  for_each_file((sample, file) => expect_same_destinations(sample, Router(file + sample.text)))
 }
 
 test "an address that shorten speeds up has one line, which names its rule, and no other has any" {

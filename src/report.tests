@@ -4,7 +4,7 @@ import ./limits { Limits }
 import ./model { Router, Visit }
 import ./printed { expect_alike, expect_chain }
 import ./rewrite
-import ./samples { Sample, for_each_sample, respelled }
+import ./samples { Sample, expect_same_destinations, for_each_sample, respelled }
 import ./site { read_site }
 
 fn for_each_report(check: fn(Sample, [printed.Finding])) {
@@ -282,13 +282,6 @@ test "--families keeps the widest of a finding's families and shortcuts, and cou
       }
     }
   })
-}
-
-fn expect_same_destinations(sample: Sample, edited: Router) {
-  for address in sample.addresses {
-    (before, after) = (sample.router.visit(address), edited.visit(address))
-    expect after.fate == before.fate and after.last == before.last
-  }
 }
 
 test "any one shortcut, added above its rule, keeps every destination" {

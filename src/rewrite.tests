@@ -1,5 +1,5 @@
 import ./model { Router }
-import ./samples { for_each_sample }
+import ./samples { expect_same_destinations, for_each_sample }
 
 fn shortened(text: Str) -> Text {
   shorten(text, read_site(text), Limits { depth: 20, long: 2, families: 1000 })
@@ -41,9 +41,9 @@ test "in the model, every address ends where it did, and no page is two redirect
     output = shortened(sample.text)
     if output != sample.text { changed += 1 }
     edited = Router(output)
+    expect_same_destinations(sample, edited)
     for address in sample.addresses {
       (before, after) = (sample.router.visit(address), edited.visit(address))
-      expect after.fate == before.fate and after.last == before.last
       expect after.lines.size
         == if after.fate is :page { min(before.lines.size, 1) } else { before.lines.size }
     }

@@ -18,6 +18,14 @@ pub fn for_each_sample(check: fn(Sample)) {
   }
 }
 
+// Checks that each of the sample's addresses ends where it did, and in the same way.
+pub fn expect_same_destinations(sample: Sample, edited: Router) {
+  for address in sample.addresses {
+    (before, after) = (sample.router.visit(address), edited.visit(address))
+    expect after.fate == before.fate and after.last == before.last
+  }
+}
+
 // A file, and the same file after a few edits. Both have the addresses that matter to either.
 pub data Edit { was: Sample, now: Sample }
 
