@@ -1,6 +1,6 @@
 // What `check` reports.
 import server/scenarios { run_command }
-import ./harness { archive, newspaper, printed, refused, with_files }
+import ./harness { newspaper, printed, refused, with_files }
 
 test "check reports the newspaper's problems" with scenarios {
   with_files([("rules", newspaper)], () => {

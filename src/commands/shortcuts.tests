@@ -1,6 +1,6 @@
 // What `shortcuts` prints for a CDN.
 import server/scenarios { CommandResult, run_command }
-import ./harness { archive, printed, with_files }
+import ./harness { printed, with_files }
 
 test "shortcuts prints just the shortcuts, for the chains that --long and --depth choose"
     with scenarios {

@@ -1,6 +1,6 @@
 // What `trace` prints.
 import server/scenarios { run_command }
-import ./harness { archive, newspaper, printed, with_files }
+import ./harness { newspaper, printed, with_files }
 
 test "trace follows one address" with scenarios {
   with_files([("rules", newspaper)], () => {
