@@ -14,15 +14,12 @@
 11. Nothing is skipped to save time or memory: the findings, the families and their counts are those that listing every route would give.
 
 ## Other rules that a user would notice
-- Leading zeros matter, so `/7` and `/07` are different addresses.
 - `/a` and `/a/` are different addresses. A capture never matches the nothing after a final slash.
 - A segment can't be `.` or `..`, even escaped. It can hold any kind of space, a control character, an invisible character or any of `" # * < > ? \ { | }` only as an escape. So there are no queries, fragments or redirects to other sites. The joiners and variation selectors that some scripts and emoji are spelled with are allowed plainly.
 - A `#` starts a comment only at the start of a line or after white space.
 - A line ends with LF or CR LF. Any other line break inside a line, such as a bare CR, is refused, even in a comment.
 - A rule may use a set that's defined further down. A set may use only those above it, and can't be defined twice.
 - Only one mistake in a file is reported, and line ends are checked first, then sets and then rules.
-- An address that matches no rule is a dead end only if a redirect leads to it.
-- A loop is an address that comes up twice. Meeting the same rule twice isn't one.
 - A loop or a dead end is reported once, at the rule that's nearest to it, with the other rules that lead there. A rule in a loop's circle is nearer than any outside it. Loops through the same set of rules count as one.
 - If an example comes round sooner than the rest of its family, the addresses like the example are split off as a family of their own.
 - A shortcut replaces its rule if the rule is left with nothing to do, and otherwise goes just above it.
