@@ -77,6 +77,7 @@ pub fn bundles(
 
   var found = List<Bundle>(), pending: List<(Family, List<Trail>)> = [(whole, trails)]
   while not pending.is_empty() {
+    // What is pending is part of the whole, and each arrival is either bundled or pending.
     invariant every (family, taken) in pending { is_part(family, taken, whole, old trails) }
     invariant every address: Address {
       if whole.contains(address) and is_in_any(arrivals, address) {

@@ -437,10 +437,6 @@ fn triples_in(
   spec all = found
   var triples = List<Triple>()
   for at, bundle in take found {
-    invariant every address: Address {
-      if is_bundled(all[..at], address) { has_triple(triples, address) }
-    }
-
     triple = Triple.of(bundle)
     proof part_is_triple(versions, depth, triple, all[at], part, pair.was, pair.now, page, arrivals)
     triples.push(triple)

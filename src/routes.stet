@@ -131,13 +131,8 @@ pub fn with_examples(
   own = Trail.of(chain)
   spec trail = own
   found = bundles(chain.family, [own], arrivals, avoid)
-  spec all = found
   var routes = List<Route>()
-  for at, bundle in take found {
-    invariant every address: Address {
-      if is_bundled(all[..at], address) { has_route(routes, address) }
-    }
-
+  for bundle in take found {
     spec before = bundle
     route = route_in(bundle, chain)
     proof bundle_is_route(rules, whole, arrivals, chain, depth, trail, before, route)

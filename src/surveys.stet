@@ -84,6 +84,7 @@ fn Survey.walk(edit self, book: Rulebook, limits: Limits, origin: Origin, start:
 
   var pending: List<Chain> = [start], walked = Walked.outranked(Count(0))
   while not pending.is_empty() {
+    // So long as every route has been outranked, `walked` has counted just what the tally has.
     invariant @has_counted(old self, origin, walked)
     invariant @is_true(book.rules, limits, origin.index)
     invariant every chain in pending { is_from(book.rules, limits, origin, chain) }
@@ -248,7 +249,6 @@ fn Survey.add_chain(
 
   found = with_examples(rules, origin.pattern, origin.arrivals, chain, limits.depth)
   for at, route in found {
-    invariant @is_true(rules, limits, origin.index)
     invariant every address: Address {
       if (old self).covers(rules, limits, address)
           or (has_route(found[..at], address) and is_in_any(origin.arrivals, address)) {

@@ -65,6 +65,7 @@ proof fn ended_without_coming_round(
   require 0 <= earlier < later <= chain.hops.size
   claim address_after(chain.hops, earlier, address) != address_after(chain.hops, later, address)
 
+  // Both addresses are where a visitor is, and so are those that lie `rest` redirects on.
   rest = chain.hops.size - later
   hops_are_redirects(rules, chain.hops, address, earlier)
   hops_are_redirects(rules, chain.hops, address, later)
