@@ -172,3 +172,27 @@ test "check writes a file's name just as an error message does" with scenarios {
     expect run_command("check '{name}'") == refused("{shown}:1: a path has to start with `/`")
   })
 }
+
+test "an unresolved family says what an earlier line takes from it" with scenarios {
+  rules = """
+    /old/kept serve
+    /old/\{slug} -> /mid/\{slug}
+    /mid/\{slug} -> /new/\{slug}
+    /new/\{slug} serve
+    """
+
+  with_files([("site.rules", rules)], () => {
+    expect run_command("check site.rules --depth 1") == printed(
+      """
+        site.rules:2: unresolved: still redirecting after 1 redirect
+          family:   /old/\{slug}  (unless taken by line 1)
+          example:  /old/example
+                 -> /mid/example  (line 2)
+                    unresolved: line 3 redirects it again, past the depth limit
+
+        4 rules checked: 1 unresolved chain
+        """,
+      exit_code: 1,
+    )
+  })
+}

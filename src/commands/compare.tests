@@ -451,3 +451,100 @@ test "compare leaves a family whole where only what an earlier old line takes wo
       """)
   })
 }
+
+test "compare splits off the addresses that come round before the depth limit" with scenarios {
+  was = "/\{x: 1..2}/1/\{slug} serve\n"
+  now = "/\{x: 1..2}/\{y: 1}/\{slug} -> /\{y}/\{y}/\{slug}\n"
+
+  with_files([("old.rules", was), ("new.rules", now)], () => {
+    expect run_command("compare old.rules new.rules --depth 1") == printed(
+      """
+        lost: was line 1, now line 1
+          family:   /1/1/\{slug}
+          old:      /1/1/example
+                    served by line 1
+          new:      /1/1/example
+                 -> /1/1/example  (line 1)
+                    loop: it has been here before
+
+        unresolved: was line 1, now line 1
+          family:   /2/1/\{slug}
+          old:      /2/1/example
+                    served by line 1
+          new:      /2/1/example
+                 -> /1/1/example  (line 1)
+                    unresolved: line 1 redirects it again, past the depth limit
+
+        compared: 1 lost, 1 unresolved
+        """,
+      exit_code: 1,
+    )
+  })
+}
+
+test "an address is unresolved if its old page's chain is cut off, though its own are complete"
+    with scenarios {
+  was = """
+    /a -> /p
+    /p serve
+    /q -> /r
+    /r serve
+    """
+  now = """
+    /a -> /r
+    /p -> /q
+    /q -> /r
+    /r serve
+    """
+
+  with_files([("old.rules", was), ("new.rules", now)], () => {
+    expect run_command("compare old.rules new.rules --depth 1") == printed(
+      """
+        unresolved: was line 1, now line 1
+          family:   /a
+          old:      /a
+                 -> /p  (line 1)
+                    served by line 2
+          new:      /a
+                 -> /r  (line 1)
+                    served by line 4
+
+        unresolved: was line 2, now line 2
+          family:   /p
+          old:      /p
+                    served by line 2
+          new:      /p
+                 -> /q  (line 2)
+                    unresolved: line 3 redirects it again, past the depth limit
+
+        compared: 2 unresolved
+        """,
+      exit_code: 1,
+    )
+  })
+}
+
+test "a link to a lost page is listed under that page's finding" with scenarios {
+  was = """
+    /news/\{slug} serve
+    /n/\{slug} -> /news/\{slug}
+    """
+  now = ""
+
+  with_files([("old.rules", was), ("new.rules", now)], () => {
+    expect run_command("compare old.rules new.rules") == printed(
+      """
+        lost: was line 1, now no rule
+          family:   /news/\{slug}
+          old:      /news/example
+                    served by line 1
+          new:      /news/example
+                    no rule matches
+          also reached from old line 2
+
+        compared: 1 lost
+        """,
+      exit_code: 1,
+    )
+  })
+}

@@ -238,3 +238,64 @@ test "the families that are left out are counted beyond 64 bits" with scenarios 
       .contains("  and 101,010,101,010,101,010,099 more families\n")
   })
 }
+
+test "families that are counted in bulk are among those that a finding leaves out" with scenarios {
+  rules = """
+    /\{m}/\{d}/ -> /\{m}/\{d}
+    /1/\{d} -> /01/\{d}
+    /2/\{d} -> /02/\{d}
+    /3/\{d} -> /03/\{d}
+    /\{m}/1 -> /\{m}/01
+    /\{m}/2 -> /\{m}/02
+    /\{m}/\{d} serve
+    """
+
+  with_files([("site.rules", rules)], () => {
+    expect run_command("check site.rules --families 1") == printed(
+      """
+        site.rules:1: long chain: it takes up to 3 redirects to get to a page
+          family:   /1/\{d: any except 1..2}/
+          example:  /1/example/
+                 -> /1/example  (line 1)
+                 -> /01/example  (line 2)
+                    served by line 7
+          and 10 more families
+          shortcut: just above line 1, add
+            /1/\{d: any except 1..2}/ -> /01/\{d}
+
+        site.rules:2: long chain: it takes up to 2 redirects to get to a page
+          family:   /1/1
+          example:  /1/1
+                 -> /01/1  (line 2)
+                 -> /01/01  (line 5)
+                    served by line 7
+          and 1 more family
+          shortcut: just above line 2, add
+            /1/1 -> /01/01
+
+        site.rules:3: long chain: it takes up to 2 redirects to get to a page
+          family:   /2/1
+          example:  /2/1
+                 -> /02/1  (line 3)
+                 -> /02/01  (line 5)
+                    served by line 7
+          and 1 more family
+          shortcut: just above line 3, add
+            /2/1 -> /02/01
+
+        site.rules:4: long chain: it takes up to 2 redirects to get to a page
+          family:   /3/1
+          example:  /3/1
+                 -> /03/1  (line 4)
+                 -> /03/01  (line 5)
+                    served by line 7
+          and 1 more family
+          shortcut: just above line 4, add
+            /3/1 -> /03/01
+
+        7 rules checked: 4 long chains
+        """,
+      exit_code: 1,
+    )
+  })
+}

@@ -102,3 +102,19 @@ test "--families counts a line's shortcuts before they're cut, and all the piece
       == printed(`/old/{y: 2005..2009}/{m: 1..12} -> /vault/{y}/{m}  # line 2` + "\n{pieces}")
   })
 }
+
+test "a shortcut that an earlier line crosses is cut into pieces" with scenarios {
+  rules = """
+    /old/\{y: 2001..2009}/budget serve
+    /old/\{y: 2000..2009}/\{slug} -> /mid/\{y}/\{slug}
+    /mid/\{y}/\{slug} -> /news/\{y}/\{slug}
+    /news/\{y}/\{slug} serve
+    """
+
+  with_files([("site.rules", rules)], () => {
+    expect run_command("shortcuts site.rules") == printed("""
+      /old/\{y: 2001..2009}/\{slug: any except "budget"} -> /news/\{y}/\{slug}  # line 2
+      /old/2000/\{slug} -> /news/2000/\{slug}  # line 2
+      """)
+  })
+}

@@ -16,3 +16,13 @@ test "shorten respells only the lines that it replaces" with scenarios {
       == printed("/menü -> /café/hot%20drinks\n{rest}")
   })
 }
+
+test "shorten drops a byte order mark, and ends every line with CR LF if any had one"
+    with scenarios {
+  rules = "\u{feff}# Old links\r\n  /a  ->  /b # since 2009\n/b->/c\n/c serve"
+
+  with_files([("site.rules", rules)], () => {
+    expect run_command("shorten site.rules")
+      == printed("# Old links\r\n  /a -> /c  # since 2009\r\n/b->/c\r\n/c serve\r")
+  })
+}

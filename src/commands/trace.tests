@@ -40,3 +40,25 @@ test "trace tells a missing page, a dead end and an unresolved chain apart" with
       .ends_with(" unresolved: line 16 redirects it again, past the depth limit\n")
   })
 }
+
+test "trace splits off the addresses that come round before the depth limit" with scenarios {
+  rules = "/\{x: 1..2}/\{y: 1}/\{slug} -> /\{y}/\{y}/\{slug}\n"
+
+  with_files([("site.rules", rules)], () => {
+    expect run_command(`trace site.rules '/{x: 1..3}/1/{slug}' --depth 1`) == printed("""
+      /1/1/\{slug}
+        example:  /1/1/example
+               -> /1/1/example  (line 1)
+                  loop: it has been here before
+
+      /2/1/\{slug}
+        example:  /2/1/example
+               -> /1/1/example  (line 1)
+                  unresolved: line 1 redirects it again, past the depth limit
+
+      /3/1/\{slug}
+        example:  /3/1/example
+                  no rule matches
+      """)
+  })
+}
